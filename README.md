@@ -1,0 +1,2 @@
+# slotcars
+Tests a digital slot car layout by racing on it.

@@ -1,0 +1,34 @@
+// These tests run the real main on a simulated machine.
+import server/scenarios { CommandResult, run_command }
+
+const oval = """
+  straight 2000
+  curve left 400 180
+  straight 2000
+  curve left 400 180
+  """
+
+fn with_tool(scene: fn()) {
+  scenarios.run(main, autostart: false, files: [("oval", oval)], scene)
+}
+
+test "a layout is read from a file or from standard input" with scenarios {
+  with_tool(() => {
+    from_file = run_command("oval")
+    expect from_file.stdout.starts_with(
+      "The left lane is 6.199 m long, and the right lane 6.827 m."
+    )
+    expect run_command("-", input: oval) == CommandResult { stdout: from_file.stdout }
+  })
+}
+
+test "each mistake has its message and exit code" with scenarios {
+  with_tool(() => {
+    expect run_command("-", input: "\nramp")
+      == CommandResult { exit_code: 1, stderr: "slotcars: line 2: unknown keyword 'ramp'\n" }
+    expect run_command("-")
+      == CommandResult { exit_code: 1, stderr: "slotcars: there's no track\n" }
+    expect run_command("x")
+      == CommandResult { exit_code: 2, stderr: "slotcars: \"x\": no such file or folder\n" }
+  })
+}

@@ -1,0 +1,37 @@
+// The fixed-point units of the race. Distances are in nanometers and time is in ticks, so a speed
+// is also the distance that a car covers in one tick. Every number that a layout file can give
+// converts to these units exactly.
+
+pub const tick_ms = 5
+
+pub const millimeter = 1_000_000
+pub const meter = 1000 * millimeter
+pub const meter_per_second = meter / 1000 * tick_ms
+pub const meter_per_second_squared = meter_per_second / 1000 * tick_ms
+
+pub const car_length = 150 * millimeter
+pub const lane_spacing = 100 * millimeter
+
+// A lane, as a driver sees it who is going the way of the race.
+pub type Side = left | right
+
+pub fn Side.other(self) -> Side {
+  if self is :left { :right } else { :left }
+}
+
+// Formats a distance in meters, to the nearest millimeter.
+pub fn meters_text(distance: Int) -> Text {
+  thousandths_text((distance + millimeter / 2) / millimeter)
+}
+
+fn thousandths_text(thousandths: Int) -> Text {
+  require thousandths >= 0
+
+  "{thousandths / 1000}.{(thousandths % 1000).zero_pad(3)}"
+}
+
+test meters_text {
+  0             => "0.000"
+  1_499_999     => "0.001"
+  9_999_500_000 => "10.000"
+}

@@ -1,0 +1,64 @@
+// Takes apart one line of a layout file, such as `curve left 300 90 noise=5 # the hairpin`. Words
+// with an equals sign are settings, and the others are operands.
+
+pub data Mistake { line_number: Int?, message: Text }
+
+// A number that a line can give, with its name and its range.
+pub data Quantity { name: Str, low: Int, high: Int, unit: Str }
+
+type Number = Decimal(3)
+
+// The words that haven't been used yet.
+pub type Line { pub readonly number: Int, operands: Deque<Text>, settings: Map<Text, Text> }
+
+pub fn Line.new(number: Int, text: Str) -> Line {
+  var line = Line { number, operands: Deque(), settings: Map() }
+  for word in text.cut('#').0.words() {
+    (name, setting) = word.cut('=')
+    if setting is some(value) {
+      if line.settings.has(name) { fail line.mistake("{name} is set twice") }
+      line.settings[name] = value
+    } else {
+      line.operands.push_back(word)
+    }
+  }
+
+  line
+}
+
+pub fn Line.is_empty(self) -> Bool { @operands.is_empty() and @settings.is_empty() }
+
+pub fn Line.mistake(self, message: Str) -> Mistake { Mistake { line_number: @number, message } }
+
+pub fn Line.operand(edit self, name: Str) -> Text {
+  @operands.pop_front() else fail @mistake("the {name} is missing")
+}
+
+pub fn Line.setting(edit self, name: Str) -> Text? { @settings.swap_remove(name) }
+
+// Returns the next operand, in thousandths of its unit.
+pub fn Line.number_operand(edit self, quantity: Quantity) -> Int {
+  word = @operand(quantity.name)
+  @thousandths(word, quantity)
+}
+
+// Returns a setting in thousandths of its unit. `usual` is in whole units.
+pub fn Line.number_setting(edit self, quantity: Quantity, usual: Int) -> Int {
+  word = @setting(quantity.name) else return usual * 1000
+  @thousandths(word, quantity)
+}
+
+fn Line.thousandths(self, word: Str, quantity: Quantity) -> Int {
+  Quantity { name, low, high, unit } = quantity
+  if Number.read(word) is some(number) and low * 1000 <= number.units <= high * 1000 {
+    return number.units
+  }
+
+  fail @mistake("{name} must be from {low} to {high} {unit}, with at most 3 decimals, not '{word}'")
+}
+
+// Fails if a word is left over, so that a misspelled setting isn't ignored.
+pub fn Line.finish(self) {
+  if @operands.first() is some(word) { fail @mistake("unexpected '{word}'") }
+  if @settings.keys().first() is some(name) { fail @mistake("unknown setting '{name}'") }
+}

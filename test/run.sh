@@ -1,0 +1,12 @@
+#!/bin/sh
+# Tests the output and exit codes of the built program, $PROGRAM. It runs in an empty folder.
+set -e
+
+echo 'curve left 1000 360' > circle
+"$PROGRAM" circle > out
+grep -q 'left lane is 5.969 m long' out
+
+code=0
+echo ramp | "$PROGRAM" - 2> err || code=$?
+[ "$code" = 1 ]
+grep -q 'line 1: unknown keyword' err
