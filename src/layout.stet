@@ -2,11 +2,12 @@
 import ./units { Side, lane_spacing, millimeter }
 import ./words { Line, Mistake, Quantity }
 
-pub data Layout { pieces: List<Piece> = [] }
+// The first piece is the start line, which isn't in the file.
+pub data Layout { pieces: List<Piece> }
 
 pub data Piece { line_number: Int, shape: Shape }
 
-pub type Shape = straight(Int) | curve(Curve)
+pub type Shape = start_line | checkpoint | straight(Int) | curve(Curve)
 
 // The radius is that of the center line, and the angle is in thousandths of a degree.
 pub data Curve { turn: Side, radius: Int, angle: Int }
@@ -17,6 +18,7 @@ pub fn Curve.lane_radius(self, side: Side) -> Int {
 
 pub fn Shape.length(self, side: Side) -> Int {
   match self {
+    :start_line | :checkpoint => 0
     :straight(length) => length
     // 355/113 is pi to seven digits. The radius is a whole number of micrometers.
     :curve(curve) => curve.lane_radius(side) / 1000 * curve.angle * 355 / (113 * 180)
@@ -28,7 +30,7 @@ pub fn Layout.lane_length(self, side: Side) -> Int {
 }
 
 pub fn parse(text: Str) -> Layout fails Mistake {
-  var layout = Layout {}
+  var layout = Layout { pieces: [Piece { line_number: 0, shape: :start_line }] }
   for index, words in text.lines() {
     var line = Line(index + 1, words)
     if line.is_empty() { continue }
@@ -37,7 +39,7 @@ pub fn parse(text: Str) -> Layout fails Mistake {
     line.finish()
   }
 
-  if layout.pieces.is_empty() {
+  if layout.lane_length(:left) == 0 {
     fail Mistake { line_number: none, message: "there's no track" }
   }
 
@@ -46,6 +48,7 @@ pub fn parse(text: Str) -> Layout fails Mistake {
 
 fn read_piece(keyword: Str, edit line: Line) -> Piece {
   shape: Shape = match keyword {
+    "checkpoint" => :checkpoint
     "straight" => :straight(read_distance(edit line, "length", 1))
     "curve" => :curve(read_curve(edit line))
     else => fail line.mistake("unknown keyword '{keyword}'")

@@ -5,6 +5,7 @@ fn refusal(text: Str) -> Text {
 
 test "pieces keep their line numbers, past comments and blank lines" {
   expect parse("# hall\n\nstraight 350.5 # pits\r\n\tcurve right 300 22.5").pieces == [
+    Piece { line_number: 0, shape: :start_line },
     Piece { line_number: 3, shape: :straight(350_500_000) },
     Piece {
       line_number: 4,
@@ -21,7 +22,7 @@ test "the inside lane of a curve is shorter" {
 
 test refusal {
   "curve left 100000 360" => "accepted"
-  "# nothing"             => "0: there's no track"
+  "checkpoint"            => "0: there's no track"
   "straight 1\nloop 3"    => "2: unknown keyword 'loop'"
   "a=1"                   => "1: the keyword is missing"
   "straight"              => "1: the length is missing"

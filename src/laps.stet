@@ -1,0 +1,53 @@
+// Counts one car's laps. It knows only which sensors the car has crossed, and when.
+
+// Times are in microseconds, and `end` is from the start of the race.
+pub data Lap { end: Int, time: Int }
+
+pub type LapCounter {
+  pub readonly laps: List<Lap> = [],
+  checkpoint_count: Size,
+  next_checkpoint: Size = 0,
+  lap_start: Int? = none,  // Cars start behind the line, so the first crossing only starts a lap.
+  crossed: ProofOnly<List<Int>> = proof_only([]),  // Every checkpoint crossed since the line.
+}
+  claim @next_checkpoint <= @checkpoint_count
+  claim every count in 0..=@checkpoint_count {
+    has_in_order(@crossed, count) == (count <= @next_checkpoint)
+  }
+
+// Whether checkpoints 0, 1 and so on up to `count` - 1 are among those crossed, in that order.
+spec fn has_in_order(crossed: [Int], count: Int) -> Bool {
+  if count <= 0 { return true }
+  last = crossed.last() else return false
+  earlier = crossed[..crossed.size - 1]
+  has_in_order(earlier, count) or (last == count - 1 and has_in_order(earlier, count - 1))
+}
+
+pub fn LapCounter.new(checkpoint_count: Size) -> LapCounter { LapCounter { checkpoint_count } }
+
+pub fn LapCounter.cross_checkpoint(edit self, checkpoint: Int) {
+  require 0 <= checkpoint < @checkpoint_count
+  claim @crossed == old @crossed + [checkpoint]
+  claim @laps == old @laps and @lap_start == old @lap_start
+
+  @crossed = proof_only(@crossed + [checkpoint])
+  if checkpoint == @next_checkpoint { @next_checkpoint += 1 }
+}
+
+pub fn LapCounter.cross_line(edit self, now: Int) {
+  claim if old @lap_start is some(start) and has_in_order(old @crossed, @checkpoint_count) {
+    @laps == old @laps + [Lap { end: now, time: now - start }]
+  } else {
+    @laps == old @laps
+  }
+
+  claim @crossed.is_empty() and @lap_start == now
+
+  if @lap_start is some(start) and @next_checkpoint == @checkpoint_count {
+    @laps.push(Lap { end: now, time: now - start })
+  }
+
+  @lap_start = now
+  @next_checkpoint = 0
+  @crossed = proof_only([])
+}

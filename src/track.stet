@@ -1,0 +1,57 @@
+// Cuts each lane into stretches. Nothing about the track changes within a stretch, so a car needs
+// attention only as it enters the next. The two lanes' stretches are side by side, index for index.
+import ./layout { Layout }
+import ./units { Side }
+
+// What a car's nose meets as it enters a stretch.
+pub type Mark = nothing | start_line | checkpoint(Int)
+
+pub data Stretch {
+  piece: Int,  // An index into the layout's pieces.
+  start: Int,
+  length: Int,  // A checkpoint or the line has none.
+  mark: Mark = :nothing,
+  radius: Int? = none,
+}
+
+pub fn Stretch.end(self) -> Int { @start + @length }
+
+pub data Track { lanes: [List<Stretch>; 2], checkpoint_count: Size }
+
+pub fn Track.new(layout: Layout) -> Track {
+  Track {
+    lanes: [cut_lane(layout, :left), cut_lane(layout, :right)],
+    checkpoint_count: layout.pieces.count(piece => piece.shape is :checkpoint),
+  }
+}
+
+fn cut_lane(layout: Layout, side: Side) -> List<Stretch> {
+  var stretches = List<Stretch>(), start = 0, checkpoints = 0
+  for index, piece in layout.pieces {
+    whole = Stretch { piece: index, start, length: piece.shape.length(side) }
+    match piece.shape {
+      :start_line => stretches.push(Stretch { ..whole, mark: :start_line })
+      :checkpoint => {
+        stretches.push(Stretch { ..whole, mark: :checkpoint(checkpoints) })
+        checkpoints += 1
+      }
+      :straight(_) => stretches.push(whole)
+      :curve(curve) => stretches.push(Stretch { ..whole, radius: curve.lane_radius(side) })
+    }
+
+    start = whole.end()
+  }
+
+  stretches
+}
+
+pub fn Track.stretch(self, side: Side, index: Int) -> read Stretch { @lanes[Int(side)][index] }
+
+pub fn Track.index_after(self, index: Int) -> Int {
+  if index + 1 == @lanes[0].size { 0 } else { index + 1 }
+}
+
+// The index of the stretch that a position is in.
+pub fn Track.index_at(self, side: Side, position: Int) -> Int {
+  @lanes[Int(side)].partition_point(stretch => stretch.end() <= position)
+}
