@@ -1,9 +1,30 @@
 // Reads a layout file, whose format is in README.md.
-import ./units { Side, lane_spacing, millimeter }
+import ./motion { Speed, max_speed }
+import ./packet { address_count }
+import ./units { Side, lane_spacing, meter_per_second, meter_per_second_squared, millimeter }
 import ./words { Line, Mistake, Quantity }
 
-// The first piece is the start line, which isn't in the file.
-pub data Layout { pieces: List<Piece> }
+// The length of lane that each car takes on the starting grid.
+pub const grid_spacing = 250 * millimeter
+
+// The first piece is the start line, which isn't in the file. A car's index is its address.
+pub data Layout { pieces: List<Piece>, cars: List<CarSpec> = [] }
+
+pub data CarSpec {
+  name: Text,
+  driver: Habits,
+  top_speed: Speed,
+  acceleration: Speed,  // Gained in one tick.
+  braking: Speed,  // Lost in one tick.
+  grip: Speed,  // The most sideways speed that the car can gain in one tick without sliding off.
+}
+
+pub data Habits {
+  name: Text,
+  nerve: Int,    // The speed aimed for in a curve, in 100,000ths of the speed that slides off.
+  wobble: Int,   // How many microseconds early or late the driver may brake.
+  headway: Int,  // How many microseconds the driver stays behind the car ahead.
+}
 
 pub data Piece { line_number: Int, shape: Shape }
 
@@ -31,19 +52,78 @@ pub fn Layout.lane_length(self, side: Side) -> Int {
 
 pub fn parse(text: Str) -> Layout fails Mistake {
   var layout = Layout { pieces: [Piece { line_number: 0, shape: :start_line }] }
+  var drivers = Map<Text, Habits>()
   for index, words in text.lines() {
     var line = Line(index + 1, words)
     if line.is_empty() { continue }
     keyword = line.operand("keyword")
-    layout.pieces.push(read_piece(keyword, edit line))
+    match keyword {
+      "driver" => {
+        habits = read_driver(edit line)
+        if drivers.has(habits.name) { fail line.mistake("two drivers are named '{habits.name}'") }
+        drivers[habits.name] = habits
+      }
+      "car" => {
+        car = read_car(edit line, drivers)
+        if layout.cars.any(other => other.name == car.name) {
+          fail line.mistake("two cars are named '{car.name}'")
+        }
+
+        if layout.cars.size == address_count {
+          fail line.mistake("a packet can address only {address_count} cars")
+        }
+
+        layout.cars.push(car)
+      }
+      else => layout.pieces.push(read_piece(keyword, edit line))
+    }
+
     line.finish()
   }
 
-  if layout.lane_length(:left) == 0 {
-    fail Mistake { line_number: none, message: "there's no track" }
+  if layout.reason_not_to_race() is some(message) { fail Mistake { line_number: none, message } }
+  layout
+}
+
+fn Layout.reason_not_to_race(self) -> Str? {
+  shorter_lane = min(@lane_length(:left), @lane_length(:right))
+  if shorter_lane == 0 { return "there's no track" }
+  if @cars.is_empty() { return "there are no cars" }
+  if shorter_lane < @cars.size.ceil_div(2) * grid_spacing {
+    return "the track is too short for the starting grid"
   }
 
-  layout
+  none
+}
+
+fn read_driver(edit line: Line) -> Habits {
+  Habits {
+    name: line.operand("driver's name"),
+    nerve: line.number_setting(Quantity { name: "nerve", low: 50, high: 150, unit: "percent" }, 90),
+    wobble: line.number_setting(Quantity { name: "wobble", low: 0, high: 1000, unit: "ms" }, 20),
+    headway: line.number_setting(Quantity { name: "headway", low: 0, high: 5000, unit: "ms" }, 50),
+  }
+}
+
+fn read_car(edit line: Line, drivers: Map<Text, Habits>) -> CarSpec {
+  name = line.operand("car's name")
+  driver_name = line.operand("driver's name")
+  driver =
+    drivers.get(driver_name) else fail line.mistake("no driver above is named '{driver_name}'")
+  speeds = Quantity { name: "speed", low: 1, high: max_speed / meter_per_second, unit: "m/s" }
+  CarSpec {
+    name,
+    driver,
+    top_speed: line.number_setting(speeds, 5) * (meter_per_second / 1000),
+    acceleration: read_acceleration(edit line, "accel", 8),
+    braking: read_acceleration(edit line, "brake", 12),
+    grip: read_acceleration(edit line, "grip", 20),
+  }
+}
+
+fn read_acceleration(edit line: Line, name: Str, usual: Int) -> Speed {
+  thousandths = line.number_setting(Quantity { name, low: 1, high: 100, unit: "m/s^2" }, usual)
+  thousandths * (meter_per_second_squared / 1000)
 }
 
 fn read_piece(keyword: Str, edit line: Line) -> Piece {

@@ -6,6 +6,8 @@ const oval = """
   curve left 400 180
   straight 2000
   curve left 400 180
+  driver ann
+  car red ann
   """
 
 fn with_tool(scene: fn()) {

@@ -1,8 +1,8 @@
-import ./layout
+import ./samples { with_one_car }
 import ./units { millimeter }
 
 test "a lane's stretches follow on from each other, with checkpoints numbered in order" {
-  track = Track(layout.parse("straight 500\ncheckpoint\ncurve left 300 90\ncheckpoint"))
+  track = Track(with_one_car("straight 500\ncheckpoint\ncurve left 300 90\ncheckpoint"))
   expect track.lanes[0].map(stretch => (stretch.start / millimeter, stretch.mark)) == [
     (0, :start_line),
     (0, :nothing),
@@ -15,6 +15,6 @@ test "a lane's stretches follow on from each other, with checkpoints numbered in
 }
 
 test "a position on a joint is in the piece after it" {
-  track = Track(layout.parse("straight 500\ncheckpoint\nstraight 500"))
+  track = Track(with_one_car("straight 500\ncheckpoint\nstraight 500"))
   expect [0, 499, 500].map(mm => track.index_at(:left, mm * millimeter)) == [1, 1, 3]
 }

@@ -2,7 +2,7 @@
 # Tests the output and exit codes of the built program, $PROGRAM. It runs in an empty folder.
 set -e
 
-echo 'curve left 1000 360' > circle
+printf 'curve left 1000 360\ndriver ann\ncar red ann\n' > circle
 "$PROGRAM" circle > out
 grep -q 'left lane is 5.969 m long' out
 
