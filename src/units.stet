@@ -3,6 +3,7 @@
 // converts to these units exactly.
 
 pub const tick_ms = 5
+pub const tick_microseconds = tick_ms * 1000
 
 pub const millimeter = 1_000_000
 pub const meter = 1000 * millimeter
