@@ -2,14 +2,21 @@ import cli
 import io
 import system
 import ./layout
+import ./race
 import ./report
+import ./units { tick_ms }
+
+// The upper limit keeps the sums of a race's times inside 64 bits.
+type Period = Duration where 0s <= it <= 10_000h, "must be from 0s to 10000h"
 
 // Races digital slot cars on a layout, and prints a lap chart and the trouble spots.
 data Options {
   file: cli.FileOrDash,  // the track, the drivers and the cars
+  time: Period = 10m,    // how long the race lasts
+  seed: Int = 1,         // picks the drivers' mistakes and the sparks
 }
 
-Options is cli.Cli { file as "FILE" }
+Options is cli.Cli { file as "FILE", time as "-t --time DURATION" }
 
 fn report_error(exit_code: u8, message: Str) -> u8 {
   io.report(exit_code, "slotcars: {system.unquoted_line(message)}")
@@ -29,7 +36,8 @@ fn main() -> u8 {
     return report_error(1, "{place}{e.message}")
   }
 
-  output = report.track_summary(plan)
+  settings = race.Settings { ticks: options.time.ms() / tick_ms, seed: options.seed }
+  output = report.text(plan, race.run(plan, settings))
   io.with_stdout(add => add(output)) catch e {
     return report_error(3, "the output is incomplete: {e}")
   }

@@ -16,11 +16,11 @@ fn with_tool(scene: fn()) {
 
 test "a layout is read from a file or from standard input" with scenarios {
   with_tool(() => {
-    from_file = run_command("oval")
+    from_file = run_command("oval -t 10s")
     expect from_file.stdout.starts_with(
       "The left lane is 6.199 m long, and the right lane 6.827 m."
     )
-    expect run_command("-", input: oval) == CommandResult { stdout: from_file.stdout }
+    expect run_command("- -t 10s", input: oval) == CommandResult { stdout: from_file.stdout }
   })
 }
 

@@ -25,6 +25,9 @@ pub fn meters_text(distance: Int) -> Text {
   thousandths_text((distance + millimeter / 2) / millimeter)
 }
 
+// Formats a time in seconds, to the nearest millisecond.
+pub fn seconds_text(microseconds: Int) -> Text { thousandths_text((microseconds + 500) / 1000) }
+
 fn thousandths_text(thousandths: Int) -> Text {
   require thousandths >= 0
 

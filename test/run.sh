@@ -5,6 +5,7 @@ set -e
 printf 'curve left 1000 360\ndriver ann\ncar red ann\n' > circle
 "$PROGRAM" circle > out
 grep -q 'left lane is 5.969 m long' out
+grep -q '^1  *red  *ann' out
 
 code=0
 echo ramp | "$PROGRAM" - 2> err || code=$?
