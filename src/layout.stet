@@ -26,7 +26,8 @@ pub data Habits {
   headway: Int,  // How many microseconds the driver stays behind the car ahead.
 }
 
-pub data Piece { line_number: Int, shape: Shape }
+// `label` is how the report names the piece.
+pub data Piece { line_number: Int, label: Text, shape: Shape }
 
 pub type Shape = start_line | checkpoint | straight(Int) | curve(Curve)
 
@@ -51,7 +52,10 @@ pub fn Layout.lane_length(self, side: Side) -> Int {
 }
 
 pub fn parse(text: Str) -> Layout fails Mistake {
-  var layout = Layout { pieces: [Piece { line_number: 0, shape: :start_line }] }
+  var layout = Layout {
+    pieces: [Piece { line_number: 0, label: "start line", shape: :start_line }],
+  }
+
   var drivers = Map<Text, Habits>()
   for index, words in text.lines() {
     var line = Line(index + 1, words)
@@ -134,7 +138,7 @@ fn read_piece(keyword: Str, edit line: Line) -> Piece {
     else => fail line.mistake("unknown keyword '{keyword}'")
   }
 
-  Piece { line_number: line.number, shape }
+  Piece { line_number: line.number, label: line.text, shape }
 }
 
 fn read_curve(edit line: Line) -> Curve {

@@ -7,10 +7,11 @@ fn refusal(text: Str) -> Text {
 
 test "pieces keep their line numbers, past comments and blank lines" {
   expect with_one_car("# hall\n\nstraight 350.5 # pits\r\n\tcurve right 300 22.5").pieces == [
-    Piece { line_number: 0, shape: :start_line },
-    Piece { line_number: 3, shape: :straight(350_500_000) },
+    Piece { line_number: 0, label: "start line", shape: :start_line },
+    Piece { line_number: 3, label: "straight 350.5", shape: :straight(350_500_000) },
     Piece {
       line_number: 4,
+      label: "curve right 300 22.5",
       shape: :curve(Curve { turn: :right, radius: 300_000_000, angle: 22_500 }),
     },
   ]

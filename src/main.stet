@@ -8,15 +8,20 @@ import ./units { tick_ms }
 
 // The upper limit keeps the sums of a race's times inside 64 bits.
 type Period = Duration where 0s <= it <= 10_000h, "must be from 0s to 10000h"
+type Rows = Int where it >= 0, "can't be negative"
 
 // Races digital slot cars on a layout, and prints a lap chart and the trouble spots.
 data Options {
   file: cli.FileOrDash,  // the track, the drivers and the cars
   time: Period = 10m,    // how long the race lasts
+  marshal: Period = 3s,  // how long a marshal takes to reach a car
   seed: Int = 1,         // picks the drivers' mistakes and the sparks
+  rows: Rows = 12,       // the most laps and trouble spots to show, or 0 for all
 }
 
-Options is cli.Cli { file as "FILE", time as "-t --time DURATION" }
+Options is cli.Cli {
+  file as "FILE", time as "-t --time DURATION", marshal as "--marshal DURATION"
+}
 
 fn report_error(exit_code: u8, message: Str) -> u8 {
   io.report(exit_code, "slotcars: {system.unquoted_line(message)}")
@@ -36,8 +41,14 @@ fn main() -> u8 {
     return report_error(1, "{place}{e.message}")
   }
 
-  settings = race.Settings { ticks: options.time.ms() / tick_ms, seed: options.seed }
-  output = report.text(plan, race.run(plan, settings))
+  settings = race.Settings {
+    ticks: options.time.ms() / tick_ms,
+    marshal_ticks: options.marshal.ms() / tick_ms,
+    seed: options.seed,
+  }
+
+  max_rows = if options.rows == 0 { Int.max_value() } else { options.rows }
+  output = report.text(plan, race.run(plan, settings), max_rows)
   io.with_stdout(add => add(output)) catch e {
     return report_error(3, "the output is incomplete: {e}")
   }

@@ -1,5 +1,5 @@
 // Runs the race on one clock. In each tick the controller sends one packet, every car moves, and
-// then each car that needs attention gets it, in the order of their addresses.
+// then each car that needs attention or a marshal gets it, in the order of their addresses.
 import random
 import ./driver { Driver, Traffic }
 import ./laps { Lap, LapCounter }
@@ -8,17 +8,28 @@ import ./motion { Motion }
 import ./packet { Address, Command, Decoder, full_throttle }
 import ./ring { Ring }
 import ./track { Stretch, Track }
-import ./units { Side, millimeter, tick_microseconds }
+import ./trouble { Tally, Trouble }
+import ./units { Side, meter, meter_per_second_squared, millimeter, tick_microseconds, tick_ms }
 
 // How far the front row's noses are behind the line.
 const grid_setback = 50 * millimeter
 
-pub data Settings { ticks: Int, seed: Int }
+// How quickly a car that has left its slot skids to a stop.
+const skid_braking = 10 * meter_per_second_squared
 
-// What happened to each car, by its address.
-pub data Outcome { cars: List<CarOutcome> }
+// A marshal waits for this much clear track behind a car's place, but only for so many ticks.
+const marshal_clearance = meter
+const marshal_patience = 2000 / tick_ms
 
-pub data CarOutcome { laps: List<Lap> }
+pub data Settings { ticks: Int, marshal_ticks: Int, seed: Int }
+
+// What happened to each car, by its address, and in each lane of each piece.
+pub data Outcome { cars: List<CarOutcome>, spots: List<[Tally; 2]> }
+
+pub data CarOutcome { laps: List<Lap>, troubles: Tally }
+
+// A car that's off the track has the tick at which a marshal gets to it.
+type Status = racing | off_track(Int)
 
 // The parts of a car that most ticks don't touch. The rest is its Motion.
 type Car {
@@ -28,26 +39,33 @@ type Car {
   counter: LapCounter,
   side: Side,
   stretch: Int = 0,
+  status: Status = :racing,
+  troubles: Tally = Tally {},
 }
 
 type Race {
   track: Track,
   rings: [Ring; 2],
+  marshal_ticks: Int,
+  spots: List<[Tally; 2]>,
   cars: List<Car> = [],
   motions: List<Motion> = [],
-  now: Int = 0,         // The number of ticks that have begun.
-  polled: Address = 0,  // The car whose packet is next.
+  now: Int = 0,               // The number of ticks that have begun.
+  polled: Address = 0,        // The car whose packet is next.
+  awaiting_marshal: u64 = 0,  // A bit for each car.
 }
 
 pub fn run(layout: Layout, settings: Settings) -> Outcome {
   var race = Race(layout, settings)
   for _ in 0..settings.ticks { race.tick() }
-  Outcome { cars: race.cars.map(car => CarOutcome { laps: car.counter.laps }) }
+  cars = race.cars.map(car => CarOutcome { laps: car.counter.laps, troubles: car.troubles })
+  Outcome { cars, spots: race.spots }
 }
 
 fn Race.new(layout: Layout, settings: Settings) -> Race {
   rings = [Ring(layout.lane_length(:left)), Ring(layout.lane_length(:right))]
-  var race = Race { track: Track(layout), rings }
+  spots = List.filled(layout.pieces.size, [Tally {}; 2])
+  var race = Race { track: Track(layout), rings, marshal_ticks: settings.marshal_ticks, spots }
   for address, specs in layout.cars {
     side = Side.all[address % 2]
     race.motions.push(Motion {})
@@ -60,18 +78,21 @@ fn Race.new(layout: Layout, settings: Settings) -> Race {
     })
 
     nose = layout.lane_length(side) - grid_setback - address / 2 * grid_spacing
-    if not race.put_down(address, nose) { panic("the layout has room for its grid") }
+    if not race.put_down(address, nose, 0) { panic("the layout has room for its grid") }
   }
 
   race
 }
 
 // Puts a car in its lane, at rest, if there's room.
-fn Race.put_down(edit self, address: Address, nose: Int) -> Bool {
+fn Race.put_down(edit self, address: Address, nose: Int, clearance: Size) -> Bool {
   side = @cars[address].side
-  if not @rings[Int(side)].insert(address, nose) { return false }
+  if not @rings[Int(side)].insert(address, nose, clearance) { return false }
   @cars[address].stretch = @track.index_at(side, nose)
-  @motions[address] = Motion { to_go: @stretch_of(address).end() - nose }
+  @cars[address].status = :racing
+  stretch = @stretch_of(address)
+  slide_speed = driver.slide_speed(@cars[address].specs, stretch)
+  @motions[address] = Motion { to_go: stretch.end() - nose, slide_speed }
   @set_motor(address)
   true
 }
@@ -90,15 +111,29 @@ fn Race.tick(edit self) {
   @send_packet(@polled)
   @polled = if @polled + 1 == @cars.size { 0 } else { @polled + 1 }
 
-  var attention = @rings[0].advance(edit @motions) | @rings[1].advance(edit @motions)
-  while attention != 0 {
-    @attend(attention.trailing_zeros())
-    attention &= attention - 1
+  attention = @rings[0].advance(edit @motions) | @rings[1].advance(edit @motions)
+  each_address(attention, address => @attend(address))
+  each_address(copy @awaiting_marshal, address => @marshal(address))
+}
+
+inline fn each_address(bits: u64, visit: fn(Address)) {
+  var rest = bits
+  while rest != 0 {
+    visit(rest.trailing_zeros())
+    rest &= rest - 1
   }
+}
+
+// Counts a trouble against the car, and against the place where it is.
+fn Race.record(edit self, address: Address, trouble: Trouble) {
+  piece = @stretch_of(address).piece
+  @spots[piece][Int(@cars[address].side)].add(trouble)
+  @cars[address].troubles.add(trouble)
 }
 
 // Every car hears a packet, but the others are proved to ignore it, so they aren't shown it.
 fn Race.send_packet(edit self, address: Address) {
+  if @cars[address].status is :off_track(_) { return }
   sent = packet.encode(address, @ask_driver(address))
   if @cars[address].decoder.hear(sent) { @set_motor(address) }
 }
@@ -125,7 +160,12 @@ fn Race.set_motor(edit self, address: Address) {
 }
 
 fn Race.attend(edit self, address: Address) {
-  while @motions[address].to_go <= 0 { @enter_next_stretch(address) }
+  if @motions[address].has_bumped() { @record(address, :bumped) }
+  while not @motions[address].is_sliding() and @motions[address].to_go <= 0 {
+    @enter_next_stretch(address)
+  }
+
+  if @motions[address].is_sliding() { @come_off(address, :slid_off) }
 }
 
 fn Race.enter_next_stretch(edit self, address: Address) {
@@ -135,6 +175,7 @@ fn Race.enter_next_stretch(edit self, address: Address) {
   stretch = @track.stretch(car.side, car.stretch)
   overshoot = -motion.to_go
   motion.to_go += stretch.length
+  motion.slide_speed = driver.slide_speed(car.specs, stretch)
   if stretch.radius is not none { car.driver.enter_curve() }
   match stretch.mark {
     :nothing => {}
@@ -144,4 +185,34 @@ fn Race.enter_next_stretch(edit self, address: Address) {
       @now * tick_microseconds - overshoot * tick_microseconds / motion.speed
     )
   }
+}
+
+// Takes a car out of its lane. It skids on beside the slot, where no sensor can see it.
+fn Race.come_off(edit self, address: Address, cause: Trouble) {
+  @record(address, cause)
+  @rings[Int(@cars[address].side)].remove(address)
+  @cars[address].status = :off_track(@now + @marshal_ticks)
+  @awaiting_marshal |= u64(1) << address
+
+  speed = @motions[address].speed
+  @motions[address].to_go -= speed * speed / (2 * skid_braking)
+  while @motions[address].to_go <= 0 {
+    @cars[address].stretch = @track.index_after(@cars[address].stretch)
+    @motions[address].to_go += @stretch_of(address).length
+    if @stretch_of(address).mark is :start_line | :checkpoint(_) {
+      @record(address, :missed_checkpoint)
+    }
+  }
+}
+
+fn Race.marshal(edit self, address: Address) {
+  match @cars[address].status {
+    :off_track(due) => {
+      clearance = if @now < due + marshal_patience { marshal_clearance } else { 0 }
+      if @now < due or not @put_down(address, @nose_of(address), clearance) { return }
+    }
+    :racing => panic("only a car in trouble awaits a marshal")
+  }
+
+  @awaiting_marshal &= ~(u64(1) << address)
 }

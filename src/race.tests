@@ -1,5 +1,5 @@
 fn race_for(seconds: Int, text: Str) -> Outcome {
-  run(layout.parse(text), Settings { ticks: seconds * 200, seed: 1 })
+  run(layout.parse(text), Settings { ticks: seconds * 200, marshal_ticks: 600, seed: 1 })
 }
 
 test "a car at a steady 2 m/s takes exactly 2.5005 s over 5.001 m" {
@@ -18,4 +18,47 @@ test "a fast car is held up by a slow one in its lane, but not by one in the oth
     car stuck a speed=4
     """).cars
   expect cars.map(car => car.laps.size) == [15, 60, 15]
+}
+
+// A tight curve between two straights, with a checkpoint 50 mm into it.
+fn hairpin(habits: Str) -> Text {
+  """
+    straight 3000
+    curve left 250 14.324
+    checkpoint
+    curve left 250 20
+    straight 3000
+    driver a {habits}
+    car x a
+    """
+}
+
+test "a driver at the very limit stays on" {
+  car = race_for(60, hairpin("nerve=100 wobble=0")).cars[0]
+  expect car.troubles.is_empty() and car.laps.size > 30
+}
+
+test "a car that slides off skids past a checkpoint, and its laps don't count" {
+  outcome = race_for(60, hairpin("nerve=101 wobble=0"))
+  car = outcome.cars[0]
+  slides = car.troubles.count(:slid_off)
+  expect slides == 13  // A lap takes 3 s for the marshal, and under 2 s of driving.
+  expect car.laps.is_empty()
+  expect outcome.spots[2][0].count(:slid_off) == slides
+  expect outcome.spots[3][0].count(:missed_checkpoint) == slides
+}
+
+test "a driver who sometimes brakes late sometimes slides off" {
+  car = race_for(120, hairpin("nerve=95 wobble=30")).cars[0]
+  expect car.troubles.count(:slid_off) > 3 and car.laps.size > 20
+}
+
+test "a marshal waits for clear track, and then for any gap" {
+  plan = layout.parse("straight 900\ndriver a\ncar x a\ncar y a\ncar z a speed=1")
+  var race = Race(plan, Settings { ticks: 0, marshal_ticks: 10, seed: 1 })
+  race.come_off(0, :slid_off)
+  while race.cars[0].status is not :racing { race.tick() }
+
+  // The lane is too short ever to have a clear meter, and a car passes in 60 ticks.
+  expect 410 <= race.now <= 470
 }

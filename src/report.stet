@@ -2,10 +2,15 @@
 import unicode { Align }
 import ./layout { Layout }
 import ./race { CarOutcome, Outcome }
-import ./units { meters_text, seconds_text }
+import ./trouble { Tally, Trouble }
+import ./units { Side, meters_text, seconds_text }
 
-pub fn text(layout: Layout, outcome: Outcome) -> Text {
-  [track_summary(layout), standings(layout, outcome)].join("\n")
+pub fn text(layout: Layout, outcome: Outcome, max_rows: Int) -> Text {
+  [
+    track_summary(layout),
+    standings(layout, outcome),
+    trouble_spots(layout, outcome, max_rows),
+  ].join("\n")
 }
 
 fn track_summary(layout: Layout) -> Text {
@@ -28,7 +33,9 @@ fn finishing_order(cars: [CarOutcome]) -> List<Int> {
 }
 
 fn standings(layout: Layout, outcome: Outcome) -> Text {
-  var rows: List<List<Text>> = [["place", "car", "driver", "laps", "best", "mean"]]
+  var rows: List<List<Text>> = [
+    heading(["place", "car", "driver", "laps", "best", "mean"], outcome),
+  ]
   for index, address in finishing_order(outcome.cars) {
     specs = layout.cars[address]
     times = outcome.cars[address].laps.map(lap => lap.time)
@@ -39,8 +46,50 @@ fn standings(layout: Layout, outcome: Outcome) -> Text {
       row.extend(["-", "-"])
     }
 
-    rows.push(row)
+    rows.push(row + trouble_cells(outcome.cars[address].troubles, outcome))
   }
 
   titled_table("Standings (times in seconds)", rows, 3)
+}
+
+// A kind of trouble only gets a column if it happened.
+fn troubles_seen(outcome: Outcome) -> List<Trouble> {
+  Trouble.all.filter(trouble => outcome.cars.any(car => car.troubles.count(trouble) > 0))
+}
+
+fn heading(first: [Str], outcome: Outcome) -> List<Text> {
+  first.map(name => "{name}") + troubles_seen(outcome).map(trouble => "{trouble.heading}")
+}
+
+fn trouble_cells(tally: Tally, outcome: Outcome) -> List<Text> {
+  troubles_seen(outcome).map(trouble => match tally.count(trouble) {
+    0 => "."
+    count => "{count}"
+  })
+}
+
+data Spot { piece: Int, side: Side, tally: Tally }
+
+fn trouble_spots(layout: Layout, outcome: Outcome, max_rows: Int) -> Text {
+  var spots = List<Spot>()
+  for piece, lanes in outcome.spots {
+    for side in Side.all {
+      tally = lanes[Int(side)]
+      if not tally.is_empty() { spots.push(Spot { piece, side, tally }) }
+    }
+  }
+
+  if spots.is_empty() { return "There were no trouble spots.\n" }
+  spots.sort_by(spot => spot.tally.rank())
+
+  var rows: List<List<Text>> = [heading(["line", "piece", "lane"], outcome)]
+  for spot in spots[..min(max_rows, spots.size)] {
+    piece = layout.pieces[spot.piece]
+    line = if piece.shape is :start_line { "-" } else { "{piece.line_number}" }
+    place: List<Text> = [line, piece.label, spot.side.name]
+    rows.push(place + trouble_cells(spot.tally, outcome))
+  }
+
+  shown = if max_rows < spots.size { "the worst {max_rows} of {spots.size}" } else { "worst first" }
+  titled_table("Trouble spots ({shown})", rows, 3)
 }

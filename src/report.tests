@@ -7,7 +7,7 @@ fn car_with(lap_ends_ms: [Int]) -> CarOutcome {
     start = end
   }
 
-  CarOutcome { laps }
+  CarOutcome { laps, troubles: Tally {} }
 }
 
 fn three_cars() -> Layout {
@@ -15,7 +15,10 @@ fn three_cars() -> Layout {
 }
 
 fn close_finish() -> Outcome {
-  Outcome { cars: [car_with([1000, 2100, 3300]), car_with([1100, 2100, 3200]), car_with([])] }
+  Outcome {
+    cars: [car_with([1000, 2100, 3300]), car_with([1100, 2100, 3200]), car_with([])],
+    spots: [],
+  }
 }
 
 test "cars with equal laps are placed by who finished them first" {
@@ -26,4 +29,24 @@ test "cars with equal laps are placed by who finished them first" {
     "2      red   ann        3  1.000  1.100",
     "3      gray  ann        0      -      -",
   ]
+}
+
+test "one call for a marshal is worse than any number of bumps" {
+  var outcome = Outcome { ..close_finish(), spots: [[Tally {}; 2], [Tally {}; 2]] }
+  expect trouble_spots(three_cars(), outcome, 9) == "There were no trouble spots.\n"
+
+  for (piece, lane, trouble) in [(0, 0, Trouble.bumped), (0, 0, :bumped), (1, 1, :slid_off)] {
+    outcome.spots[piece][lane].add(trouble)
+    outcome.cars[0].troubles.add(trouble)
+  }
+
+  expect trouble_spots(three_cars(), outcome, 2).lines() == [
+    "Trouble spots (worst first)",
+    "line  piece         lane   slid  bumped",
+    "1     straight 900  right     1       .",
+    "-     start line    left      .       2",
+  ]
+  expect trouble_spots(three_cars(), outcome, 1).starts_with("Trouble spots (the worst 1 of 2)")
+  expect standings(three_cars(), outcome).lines()[3]
+    == "2      red   ann        3  1.000  1.100     1       2"
 }

@@ -9,11 +9,17 @@ pub data Quantity { name: Str, low: Int, high: Int, unit: Str }
 type Number = Decimal(3)
 
 // The words that haven't been used yet.
-pub type Line { pub readonly number: Int, operands: Deque<Text>, settings: Map<Text, Text> }
+pub type Line {
+  pub readonly number: Int,
+  pub readonly text: Text,  // All of the words, with no comment.
+  operands: Deque<Text>,
+  settings: Map<Text, Text>,
+}
 
 pub fn Line.new(number: Int, text: Str) -> Line {
-  var line = Line { number, operands: Deque(), settings: Map() }
-  for word in text.cut('#').0.words() {
+  words = text.cut('#').0.words().list()
+  var line = Line { number, text: words.join(" "), operands: Deque(), settings: Map() }
+  for word in words {
     (name, setting) = word.cut('=')
     if setting is some(value) {
       if line.settings.has(name) { fail line.mistake("{name} is set twice") }
