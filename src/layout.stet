@@ -27,7 +27,10 @@ pub data Habits {
 }
 
 // `label` is how the report names the piece.
-pub data Piece { line_number: Int, label: Text, shape: Shape }
+pub data Piece { line_number: Int, label: Text, shape: Shape, rails: [Rails; 2] = [Rails {}; 2] }
+
+// Dead rails carry neither power nor packets. `noise` is how many in 100,000 packets are garbled.
+pub data Rails { is_dead: Bool = false, noise: Int = 0 }
 
 pub type Shape = start_line | checkpoint | straight(Int) | curve(Curve)
 
@@ -138,7 +141,21 @@ fn read_piece(keyword: Str, edit line: Line) -> Piece {
     else => fail line.mistake("unknown keyword '{keyword}'")
   }
 
-  Piece { line_number: line.number, label: line.text, shape }
+  rails = if shape is :checkpoint { [Rails {}; 2] } else { read_rails(edit line) }
+  Piece { line_number: line.number, label: line.text, shape, rails }
+}
+
+fn read_rails(edit line: Line) -> [Rails; 2] {
+  noise = line.number_setting(Quantity { name: "noise", low: 0, high: 100, unit: "percent" }, 0)
+  dead = line.setting("dead") else "none"
+  if dead is not "none" | "left" | "right" | "both" {
+    fail line.mistake("dead must be none, left, right or both, not '{dead}'")
+  }
+
+  [
+    Rails { is_dead: dead is "left" | "both", noise },
+    Rails { is_dead: dead is "right" | "both", noise },
+  ]
 }
 
 fn read_curve(edit line: Line) -> Curve {

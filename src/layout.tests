@@ -35,6 +35,8 @@ test refusal {
   "straight 1\nloop 3"                       => "2: unknown keyword 'loop'"
   "a=1"                                      => "1: the keyword is missing"
   "straight"                                 => "1: the length is missing"
+  "straight 5 dead=yes"                      => "1: dead must be none, left, right or both, not 'yes'"
+  "checkpoint dead=both"                     => "1: unknown setting 'dead'"
   "straight 5 6"                             => "1: unexpected '6'"
   "straight 5 bank=1"                        => "1: unknown setting 'bank'"
   "straight 5 a=1 a=2"                       => "1: a is set twice"

@@ -1,21 +1,27 @@
 // Runs the race on one clock. In each tick the controller sends one packet, every car moves, and
 // then each car that needs attention or a marshal gets it, in the order of their addresses.
-import random
+import random { Rng }
 import ./driver { Driver, Traffic }
 import ./laps { Lap, LapCounter }
 import ./layout { CarSpec, Layout, grid_spacing }
 import ./motion { Motion }
-import ./packet { Address, Command, Decoder, full_throttle }
+import ./packet { Address, Command, Decoder, Spark, address_count, full_throttle }
 import ./ring { Ring }
 import ./track { Stretch, Track }
 import ./trouble { Tally, Trouble }
-import ./units { Side, meter, meter_per_second_squared, millimeter, tick_microseconds, tick_ms }
+import ./units {
+  Side, meter, meter_per_second, meter_per_second_squared, millimeter, tick_microseconds, tick_ms,
+}
 
 // How far the front row's noses are behind the line.
 const grid_setback = 50 * millimeter
 
 // How quickly a car that has left its slot skids to a stop.
 const skid_braking = 10 * meter_per_second_squared
+
+// How quickly a car slows on dead rails, and how fast a marshal pushes it off them if it stops.
+const coast_braking = 2 * meter_per_second_squared
+const push_speed = meter_per_second / 2
 
 // A marshal waits for this much clear track behind a car's place, but only for so many ticks.
 const marshal_clearance = meter
@@ -28,14 +34,15 @@ pub data Outcome { cars: List<CarOutcome>, spots: List<[Tally; 2]> }
 
 pub data CarOutcome { laps: List<Lap>, troubles: Tally }
 
-// A car that's off the track has the tick at which a marshal gets to it.
-type Status = racing | off_track(Int)
+// A car that's off the track or stalled has the tick at which a marshal gets to it.
+type Status = racing | off_track(Int) | stalled(Int) | pushed
 
 // The parts of a car that most ticks don't touch. The rest is its Motion.
 type Car {
   specs: CarSpec,
   driver: Driver,
   decoder: Decoder,
+  sparks: Rng,
   counter: LapCounter,
   side: Side,
   stretch: Int = 0,
@@ -73,6 +80,7 @@ fn Race.new(layout: Layout, settings: Settings) -> Race {
       specs,
       driver: Driver(specs, race.track, layout.cars.size, random.stream(settings.seed, address)),
       decoder: Decoder(address),
+      sparks: random.stream(settings.seed, address_count + address),
       counter: LapCounter(race.track.checkpoint_count),
       side,
     })
@@ -89,7 +97,7 @@ fn Race.put_down(edit self, address: Address, nose: Int, clearance: Size) -> Boo
   side = @cars[address].side
   if not @rings[Int(side)].insert(address, nose, clearance) { return false }
   @cars[address].stretch = @track.index_at(side, nose)
-  @cars[address].status = :racing
+  @cars[address].status = if @stretch_of(address).rails.is_dead { :pushed } else { :racing }
   stretch = @stretch_of(address)
   slide_speed = driver.slide_speed(@cars[address].specs, stretch)
   @motions[address] = Motion { to_go: stretch.end() - nose, slide_speed }
@@ -134,8 +142,17 @@ fn Race.record(edit self, address: Address, trouble: Trouble) {
 // Every car hears a packet, but the others are proved to ignore it, so they aren't shown it.
 fn Race.send_packet(edit self, address: Address) {
   if @cars[address].status is :off_track(_) { return }
-  sent = packet.encode(address, @ask_driver(address))
-  if @cars[address].decoder.hear(sent) { @set_motor(address) }
+  rails = @stretch_of(address).rails
+  if rails.is_dead { return @record(address, :missed_packet) }
+
+  var heard = packet.encode(address, @ask_driver(address))
+  edit car = @cars[address]
+  if rails.noise > 0 and car.sparks.below(100_000) < rails.noise {
+    spark = Spark { flips: u8(car.sparks.between(1, 255)), first_bit: car.sparks.between(0, 16) }
+    heard = spark.garble(heard)
+  }
+
+  if car.decoder.hear(heard) { @set_motor(address) } else { @record(address, :garbled_packet) }
 }
 
 fn Race.ask_driver(self, address: Address) -> Command {
@@ -153,10 +170,16 @@ fn Race.traffic_ahead(self, address: Address) -> Traffic? {
 // The motor follows the decoder, and never the driver.
 fn Race.set_motor(edit self, address: Address) {
   car = @cars[address]
+  is_dead = @stretch_of(address).rails.is_dead
   edit motion = @motions[address]
-  motion.target = car.specs.top_speed * car.decoder.command.throttle / full_throttle
   motion.rise = car.specs.acceleration
-  motion.fall = car.specs.braking
+  if is_dead {
+    motion.target = if car.status is :pushed { push_speed } else { 0 }
+    motion.fall = coast_braking
+  } else {
+    motion.target = car.specs.top_speed * car.decoder.command.throttle / full_throttle
+    motion.fall = car.specs.braking
+  }
 }
 
 fn Race.attend(edit self, address: Address) {
@@ -165,7 +188,16 @@ fn Race.attend(edit self, address: Address) {
     @enter_next_stretch(address)
   }
 
-  if @motions[address].is_sliding() { @come_off(address, :slid_off) }
+  if @motions[address].is_sliding() { return @come_off(address, :slid_off) }
+
+  if not @stretch_of(address).rails.is_dead {
+    @cars[address].status = :racing
+  } else if @motions[address].speed == 0 and @cars[address].status is :racing {
+    @record(address, :stalled)
+    @call_marshal(address, :stalled(@now + @marshal_ticks))
+  }
+
+  @set_motor(address)
 }
 
 fn Race.enter_next_stretch(edit self, address: Address) {
@@ -191,8 +223,7 @@ fn Race.enter_next_stretch(edit self, address: Address) {
 fn Race.come_off(edit self, address: Address, cause: Trouble) {
   @record(address, cause)
   @rings[Int(@cars[address].side)].remove(address)
-  @cars[address].status = :off_track(@now + @marshal_ticks)
-  @awaiting_marshal |= u64(1) << address
+  @call_marshal(address, :off_track(@now + @marshal_ticks))
 
   speed = @motions[address].speed
   @motions[address].to_go -= speed * speed / (2 * skid_braking)
@@ -205,13 +236,23 @@ fn Race.come_off(edit self, address: Address, cause: Trouble) {
   }
 }
 
+fn Race.call_marshal(edit self, address: Address, status: Status) {
+  @cars[address].status = status
+  @awaiting_marshal |= u64(1) << address
+}
+
 fn Race.marshal(edit self, address: Address) {
   match @cars[address].status {
     :off_track(due) => {
       clearance = if @now < due + marshal_patience { marshal_clearance } else { 0 }
       if @now < due or not @put_down(address, @nose_of(address), clearance) { return }
     }
-    :racing => panic("only a car in trouble awaits a marshal")
+    :stalled(due) => {
+      if @now < due { return }
+      @cars[address].status = :pushed
+      @set_motor(address)
+    }
+    :racing | :pushed => panic("only a car in trouble awaits a marshal")
   }
 
   @awaiting_marshal &= ~(u64(1) << address)

@@ -62,3 +62,50 @@ test "a marshal waits for clear track, and then for any gap" {
   // The lane is too short ever to have a clear meter, and a car passes in 60 ticks.
   expect 410 <= race.now <= 470
 }
+
+test "a dead strip before a curve keeps a careful driver from braking, in that lane alone" {
+  outcome = race_for(60, """
+    straight 3000
+    straight 800 dead=right
+    curve left 250 180
+    straight 1000
+    driver a nerve=95 wobble=0
+    car x a
+    car y a
+    """)
+  expect outcome.cars[0].troubles.is_empty()
+  expect outcome.spots[2][1].count(:missed_packet) > 100
+  expect outcome.spots[3][1].count(:slid_off) > 10
+}
+
+test "a slow car stalls on a long dead strip, and is pushed to its end past a checkpoint" {
+  outcome = race_for(60, """
+    straight 1000
+    straight 500 dead=both
+    checkpoint
+    straight 500 dead=both
+    straight 1000
+    driver a
+    car x a speed=1
+    """)
+
+  // A lap has 2 s of driving, 0.5 s of coasting, 3 s of waiting and 1.5 s of pushing.
+  car = outcome.cars[0]
+  expect car.laps.size == 8 and car.laps.all(lap => 7_000_000 < lap.time < 7_100_000)
+  expect car.troubles.count(:stalled) == 9 and outcome.spots[2][0].count(:stalled) == 9
+}
+
+test "a car that never gets an intact packet never moves" {
+  plan = layout.parse("straight 900 noise=100\ndriver a\ncar x a\ncar y a")
+  var race = Race(plan, Settings { ticks: 0, marshal_ticks: 0, seed: 1 })
+  for _ in 0..20_000 { race.tick() }
+  for address in 0..2 {
+    expect race.nose_of(address) == 850 * millimeter
+    expect race.cars[address].troubles.count(:garbled_packet) == 10_000
+  }
+}
+
+test "noise garbles its share of packets" {
+  garbled = race_for(50, "straight 900 noise=25\ndriver a\ncar x a").cars[0].troubles
+  expect 2350 < garbled.count(:garbled_packet) < 2650
+}

@@ -1,6 +1,6 @@
 // Cuts each lane into stretches. Nothing about the track changes within a stretch, so a car needs
 // attention only as it enters the next. The two lanes' stretches are side by side, index for index.
-import ./layout { Layout }
+import ./layout { Layout, Rails }
 import ./units { Side }
 
 // What a car's nose meets as it enters a stretch.
@@ -10,6 +10,7 @@ pub data Stretch {
   piece: Int,  // An index into the layout's pieces.
   start: Int,
   length: Int,  // A checkpoint or the line has none.
+  rails: Rails,
   mark: Mark = :nothing,
   radius: Int? = none,
 }
@@ -28,7 +29,8 @@ pub fn Track.new(layout: Layout) -> Track {
 fn cut_lane(layout: Layout, side: Side) -> List<Stretch> {
   var stretches = List<Stretch>(), start = 0, checkpoints = 0
   for index, piece in layout.pieces {
-    whole = Stretch { piece: index, start, length: piece.shape.length(side) }
+    length = piece.shape.length(side)
+    whole = Stretch { piece: index, start, length, rails: piece.rails[Int(side)] }
     match piece.shape {
       :start_line => stretches.push(Stretch { ..whole, mark: :start_line })
       :checkpoint => {

@@ -1,11 +1,14 @@
 // What can go wrong for a car, and counts of it.
 
-pub type Severity = needs_marshal | costs_time
+pub type Severity = needs_marshal | costs_time | loses_packet
 
 pub table Trouble   | heading: Str | severity: Severity {
   slid_off          | "slid"       | :needs_marshal
+  stalled           | "stalled"    | :needs_marshal
   missed_checkpoint | "uncounted"  | :costs_time
   bumped            | "bumped"     | :costs_time
+  missed_packet     | "missed"     | :loses_packet
+  garbled_packet    | "garbled"    | :loses_packet
 }
 
 pub data Tally { counts: [Int; Trouble.all.size] = [0; Trouble.all.size] }
