@@ -1,9 +1,9 @@
-// Decides what a driver does with the throttle. Speeds are compared by their squares, since braking
-// over a distance takes the same amount off the square at any speed.
+// Decides what a driver does with the hand controller. Speeds are compared by their squares, since
+// braking over a distance takes the same amount off the square at any speed.
 import random { Rng }
-import ./layout { CarSpec }
+import ./layout { CarSpec, LaneHabit }
 import ./motion { Motion, Speed, max_speed }
-import ./packet { Throttle, full_throttle }
+import ./packet { Command, full_throttle }
 import ./track { Stretch, Track }
 import ./units { Side, meter, tick_microseconds }
 
@@ -65,20 +65,28 @@ pub fn Driver.enter_curve(edit self) {
   @early = @rng.between(-@car.driver.wobble, @car.driver.wobble)
 }
 
-// Returns the most throttle that seems safe until the car's next packet.
-pub fn Driver.throttle(
-  self,
-  side: Side,
-  stretch: Int,
-  motion: Motion,
-  ahead: Traffic?,
-) -> Throttle {
-  var square = @square_for_curves(side, stretch, motion)
-  if ahead is some(traffic) {
-    square = min(square, @square_for_traffic(motion.speed, traffic))
+// Returns the most throttle that seems safe until the car's next packet, and whether the driver
+// would like the other lane.
+pub fn Driver.wish(self, side: Side, stretch: Int, motion: Motion, ahead: Traffic?) -> Command {
+  alone = @square_for_curves(side, stretch, motion)
+  square = if ahead is some(traffic) {
+    min(alone, @square_for_traffic(motion.speed, traffic))
+  } else {
+    alone
   }
 
-  square.isqrt() * full_throttle / @car.top_speed
+  Command {
+    throttle: square.isqrt() * full_throttle / @car.top_speed,
+    is_changing_lane: wants_other_lane(@car.driver.lanes, side, square < alone),
+  }
+}
+
+table wants_other_lane(habit: LaneHabit, side: Side, is_held_up: Bool) -> Bool {
+  :left  | :right | _    => true
+  :right | :left  | _    => true
+  :pass  | _      | true => true
+  :weave | _      | _    => true
+  _      | _      | _    => false
 }
 
 fn Driver.square_for_curves(self, side: Side, stretch: Int, motion: Motion) -> Int {

@@ -21,22 +21,24 @@ fn cruising(to_go_mm: Int) -> Motion {
 }
 
 test "a driver is flat out on a straight, and brakes for a curve beyond the line" {
-  expect ann().throttle(:left, 2, cruising(1200), none) == 511
-  expect ann().throttle(:left, 2, cruising(271), none) == 300  // 3^2 = 2^2 + 2 * 10 * 0.25
-  expect ann().throttle(:left, 2, cruising(20), none) == 200
-  expect ann().throttle(:left, 1, cruising(1), none) == 200
+  expect ann().wish(:left, 2, cruising(1200), none).throttle == 511
+  expect ann().wish(:left, 2, cruising(271), none).throttle == 300  // 3^2 = 2^2 + 2 * 10 * 0.25
+  expect ann().wish(:left, 2, cruising(20), none).throttle == 200
+  expect ann().wish(:left, 1, cruising(1), none).throttle == 200
 }
 
-test "the outside lane is faster" { expect ann().throttle(:right, 1, cruising(99), none) == 244 }
+test "the outside lane is faster" {
+  expect ann().wish(:right, 1, cruising(99), none).throttle == 244
+}
 
 test "a driver who is late brakes as if the curve were further off" {
   late = Driver { ..ann(), early: -100_000 }
-  expect late.throttle(:left, 2, cruising(71), none) == 300
+  expect late.wish(:left, 2, cruising(71), none).throttle == 300
 }
 
 test "a driver matches the speed of a car that's one headway ahead" {
   for (gap_mm, expected) in [(220, 100), (370, 200), (0, 0)] {
     ahead = Traffic { gap: gap_mm * millimeter, speed: meter_per_second }
-    expect ann().throttle(:left, 2, cruising(4000), ahead) == expected
+    expect ann().wish(:left, 2, cruising(4000), ahead).throttle == expected
   }
 }

@@ -1,6 +1,7 @@
 // Reads a layout file, whose format is in README.md.
 import ./motion { Speed, max_speed }
 import ./packet { address_count }
+import ./switch
 import ./units { Side, lane_spacing, meter_per_second, meter_per_second_squared, millimeter }
 import ./words { Line, Mistake, Quantity }
 
@@ -24,7 +25,15 @@ pub data Habits {
   nerve: Int,    // The speed aimed for in a curve, in 100,000ths of the speed that slides off.
   wobble: Int,   // How many microseconds early or late the driver may brake.
   headway: Int,  // How many microseconds the driver stays behind the car ahead.
+  lanes: LaneHabit,
 }
+
+pub type LaneHabit =
+  | keep  // Never changes lanes.
+  | left  // Heads for the left lane.
+  | right
+  | pass   // Changes when held up.
+  | weave  // Changes at every switch, and is the only one who doesn't look first.
 
 // `label` is how the report names the piece.
 pub data Piece { line_number: Int, label: Text, shape: Shape, rails: [Rails; 2] = [Rails {}; 2] }
@@ -32,7 +41,7 @@ pub data Piece { line_number: Int, label: Text, shape: Shape, rails: [Rails; 2] 
 // Dead rails carry neither power nor packets. `noise` is how many in 100,000 packets are garbled.
 pub data Rails { is_dead: Bool = false, noise: Int = 0 }
 
-pub type Shape = start_line | checkpoint | straight(Int) | curve(Curve)
+pub type Shape = start_line | checkpoint | straight(Int) | curve(Curve) | switch_to(Side)
 
 // The radius is that of the center line, and the angle is in thousandths of a degree.
 pub data Curve { turn: Side, radius: Int, angle: Int }
@@ -45,6 +54,7 @@ pub fn Shape.length(self, side: Side) -> Int {
   match self {
     :start_line | :checkpoint => 0
     :straight(length) => length
+    :switch_to(_) => switch.piece_length
     // 355/113 is pi to seven digits. The radius is a whole number of micrometers.
     :curve(curve) => curve.lane_radius(side) / 1000 * curve.angle * 355 / (113 * 180)
   }
@@ -107,9 +117,16 @@ fn read_driver(edit line: Line) -> Habits {
   Habits {
     name: line.operand("driver's name"),
     nerve: line.number_setting(Quantity { name: "nerve", low: 50, high: 150, unit: "percent" }, 90),
-    wobble: line.number_setting(Quantity { name: "wobble", low: 0, high: 1000, unit: "ms" }, 20),
+    wobble: line.number_setting(Quantity { name: "wobble", low: 0, high: 1000, unit: "ms" }, 10),
     headway: line.number_setting(Quantity { name: "headway", low: 0, high: 5000, unit: "ms" }, 50),
+    lanes: read_lane_habit(edit line),
   }
+}
+
+fn read_lane_habit(edit line: Line) -> LaneHabit {
+  word = line.setting("lanes") else return :pass
+  LaneHabit.from_name(word)
+    else fail line.mistake("lanes must be keep, left, right, pass or weave, not '{word}'")
 }
 
 fn read_car(edit line: Line, drivers: Map<Text, Habits>) -> CarSpec {
@@ -137,6 +154,7 @@ fn read_piece(keyword: Str, edit line: Line) -> Piece {
   shape: Shape = match keyword {
     "checkpoint" => :checkpoint
     "straight" => :straight(read_distance(edit line, "length", 1))
+    "switch" => :switch_to(read_side(edit line))
     "curve" => :curve(read_curve(edit line))
     else => fail line.mistake("unknown keyword '{keyword}'")
   }

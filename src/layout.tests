@@ -37,6 +37,8 @@ test refusal {
   "straight"                                 => "1: the length is missing"
   "straight 5 dead=yes"                      => "1: dead must be none, left, right or both, not 'yes'"
   "checkpoint dead=both"                     => "1: unknown setting 'dead'"
+  "driver a lanes=all"                       => "1: lanes must be keep, left, right, pass or weave, not 'all'"
+  "switch"                                   => "1: the direction is missing"
   "straight 5 6"                             => "1: unexpected '6'"
   "straight 5 bank=1"                        => "1: unknown setting 'bank'"
   "straight 5 a=1 a=2"                       => "1: a is set twice"
@@ -51,7 +53,7 @@ test "a car's settings are converted exactly, and those left out have their usua
   expect parse("straight 250\ndriver ann nerve=97.5\ncar red ann speed=4.001 grip=1").cars == [
     CarSpec {
       name: "red",
-      driver: Habits { name: "ann", nerve: 97_500, wobble: 20_000, headway: 50_000 },
+      driver: Habits { name: "ann", nerve: 97_500, wobble: 10_000, headway: 50_000, lanes: :pass },
       top_speed: 20_005_000,
       acceleration: 200_000,
       braking: 300_000,

@@ -34,3 +34,18 @@ test "each mistake has its message and exit code" with scenarios {
       == CommandResult { exit_code: 2, stderr: "slotcars: \"x\": no such file or folder\n" }
   })
 }
+
+test "a race that takes no time has no laps" with scenarios {
+  with_tool(() => {
+    expect run_command("oval -t 0s").stdout
+      .ends_with("No car finished a lap.\n\nThere were no trouble spots.\n")
+  })
+}
+
+test "--rows limits the lap chart, and 0 shows all of it" with scenarios {
+  with_tool(() => {
+    expect run_command("oval -t 30s --rows 3").stdout.contains("for 3 of 14 laps")
+    expect run_command("oval -t 30s --rows 0").stdout.contains("(time and place)")
+    expect run_command("oval --rows -1").exit_code == 2
+  })
+}

@@ -1,5 +1,6 @@
 // Runs the race on one clock. In each tick the controller sends one packet, every car moves, and
-// then each car that needs attention or a marshal gets it, in the order of their addresses.
+// then each car that needs attention or a marshal gets it, in the order of their addresses. The
+// switches move last, when every car is in its place.
 import random { Rng }
 import ./driver { Driver, Traffic }
 import ./laps { Lap, LapCounter }
@@ -7,6 +8,7 @@ import ./layout { CarSpec, Layout, grid_spacing }
 import ./motion { Motion }
 import ./packet { Address, Command, Decoder, Spark, address_count, full_throttle }
 import ./ring { Ring }
+import ./switch { Switch }
 import ./track { Stretch, Track }
 import ./trouble { Tally, Trouble }
 import ./units {
@@ -15,6 +17,9 @@ import ./units {
 
 // How far the front row's noses are behind the line.
 const grid_setback = 50 * millimeter
+
+// The clear track that a driver wants in the other lane, both ahead and behind.
+const lane_change_clearance = 300 * millimeter
 
 // How quickly a car that has left its slot skids to a stop.
 const skid_braking = 10 * meter_per_second_squared
@@ -47,12 +52,15 @@ type Car {
   side: Side,
   stretch: Int = 0,
   status: Status = :racing,
+  request: Bool? = none,  // What the sensor read from this car, until it reaches the fork.
   troubles: Tally = Tally {},
 }
 
 type Race {
   track: Track,
   rings: [Ring; 2],
+  switches: List<Switch>,
+  unsettled: List<Int> = [],  // The switches that may have a move to make.
   marshal_ticks: Int,
   spots: List<[Tally; 2]>,
   cars: List<Car> = [],
@@ -72,7 +80,9 @@ pub fn run(layout: Layout, settings: Settings) -> Outcome {
 fn Race.new(layout: Layout, settings: Settings) -> Race {
   rings = [Ring(layout.lane_length(:left)), Ring(layout.lane_length(:right))]
   spots = List.filled(layout.pieces.size, [Tally {}; 2])
-  var race = Race { track: Track(layout), rings, marshal_ticks: settings.marshal_ticks, spots }
+  track = Track(layout)
+  switches = track.new_switches()
+  var race = Race { track, rings, switches, marshal_ticks: settings.marshal_ticks, spots }
   for address, specs in layout.cars {
     side = Side.all[address % 2]
     race.motions.push(Motion {})
@@ -122,6 +132,12 @@ fn Race.tick(edit self) {
   attention = @rings[0].advance(edit @motions) | @rings[1].advance(edit @motions)
   each_address(attention, address => @attend(address))
   each_address(copy @awaiting_marshal, address => @marshal(address))
+  if not @unsettled.is_empty() { @settle_switches() }
+}
+
+fn Race.settle_switches(edit self) {
+  for index in @unsettled { @switches[index].settle(@rings) }
+  @unsettled.retain(index => not @switches[index].is_settled())
 }
 
 inline fn each_address(bits: u64, visit: fn(Address)) {
@@ -157,14 +173,37 @@ fn Race.send_packet(edit self, address: Address) {
 
 fn Race.ask_driver(self, address: Address) -> Command {
   car = @cars[address]
-  ahead = @traffic_ahead(address)
-  Command { throttle: car.driver.throttle(car.side, car.stretch, @motions[address], ahead) }
+  var command = car.driver.wish(car.side, car.stretch, @motions[address], @traffic_ahead(address))
+  if command.is_changing_lane and car.specs.driver.lanes is not :weave {
+    command.is_changing_lane = @is_other_lane_clear(address)
+  }
+
+  command
 }
 
+// The position in the other lane that's level with a car's nose. It's exact except on a curve.
+fn Race.abreast_of(self, address: Address) -> Int {
+  beside = @track.stretch(@cars[address].side.other(), @cars[address].stretch)
+  beside.end() - min(@motions[address].to_go, beside.length)
+}
+
+fn Race.is_other_lane_clear(self, address: Address) -> Bool {
+  other_lane = @rings[Int(@cars[address].side.other())]
+  other_lane.has_room(@abreast_of(address), lane_change_clearance, lane_change_clearance)
+}
+
+// A driver who is coming up to a thrown flap watches both lanes. Otherwise a car that had just
+// crossed would seem to have gone, and the one behind would speed up and follow it into its side.
 fn Race.traffic_ahead(self, address: Address) -> Traffic? {
-  ahead = try @rings[Int(@cars[address].side)].ahead_of(@nose_of(address))
-  if ahead.car == address { return none }
-  Traffic { gap: ahead.gap, speed: @motions[ahead.car].speed }
+  side = @cars[address].side
+  var nearest = @rings[Int(side)].ahead_of(@nose_of(address)) else panic("the car is in its lane")
+  if @stretch_of(address).mark is :sensor(index) and @switches[index].is_thrown {
+    across = @rings[Int(side.other())].ahead_of(@abreast_of(address))
+    if across is some(other) and other.gap < nearest.gap { nearest = other }
+  }
+
+  if nearest.car == address { return none }
+  Traffic { gap: nearest.gap, speed: @motions[nearest.car].speed }
 }
 
 // The motor follows the decoder, and never the driver.
@@ -186,6 +225,7 @@ fn Race.attend(edit self, address: Address) {
   if @motions[address].has_bumped() { @record(address, :bumped) }
   while not @motions[address].is_sliding() and @motions[address].to_go <= 0 {
     @enter_next_stretch(address)
+    if @cars[address].status is :off_track(_) { return }
   }
 
   if @motions[address].is_sliding() { return @come_off(address, :slid_off) }
@@ -212,6 +252,12 @@ fn Race.enter_next_stretch(edit self, address: Address) {
   match stretch.mark {
     :nothing => {}
     :checkpoint(number) => car.counter.cross_checkpoint(number)
+    :sensor(index) => {
+      car.request = car.decoder.command.is_changing_lane
+      @switches[index].request(car.decoder.command.is_changing_lane)
+      @unsettled.push_unique(index)
+    }
+    :fork(index) => @take_fork(address, @switches[index].is_thrown)
     // The time is worked back to the moment within the tick, to tell close cars apart.
     :start_line => car.counter.cross_line(
       @now * tick_microseconds - overshoot * tick_microseconds / motion.speed
@@ -219,10 +265,25 @@ fn Race.enter_next_stretch(edit self, address: Address) {
   }
 }
 
+// A car goes the way that the flap points, whatever it asked for.
+fn Race.take_fork(edit self, address: Address, is_thrown: Bool) {
+  if @cars[address].request.take() is some(request) and request != is_thrown {
+    @record(address, :misrouted)
+  }
+
+  if not is_thrown { return }
+  side = @cars[address].side
+  nose = @abreast_of(address)
+  if not @rings[Int(side.other())].insert(address, nose) { return @come_off(address, :swiped) }
+  @rings[Int(side)].remove(address)
+  @cars[address].side = side.other()
+}
+
 // Takes a car out of its lane. It skids on beside the slot, where no sensor can see it.
 fn Race.come_off(edit self, address: Address, cause: Trouble) {
   @record(address, cause)
   @rings[Int(@cars[address].side)].remove(address)
+  @cars[address].request = none
   @call_marshal(address, :off_track(@now + @marshal_ticks))
 
   speed = @motions[address].speed

@@ -109,3 +109,67 @@ test "noise garbles its share of packets" {
   garbled = race_for(50, "straight 900 noise=25\ndriver a\ncar x a").cars[0].troubles
   expect 2350 < garbled.count(:garbled_packet) < 2650
 }
+
+fn with_switches(cars: Str) -> Text {
+  "straight 3000\nswitch right\nstraight 3000\ncheckpoint\nswitch left\nstraight 3300\n{cars}"
+}
+
+test "a driver who passes gets by slow cars, and one who keeps a lane doesn't" {
+  laps = ["pass", "keep"].map(habit => {
+    race_for(101, with_switches("""
+      driver steady lanes=keep
+      driver quick lanes={habit}
+      car slow steady speed=1
+      car other steady speed=3
+      car fast quick speed=3
+      """)).cars[2].laps.size
+  })
+
+  expect laps[0] >= 25 and laps[1] == 10
+}
+
+test "a driver heads for a favorite lane and stays there" {
+  var race = Race(layout.parse(with_switches("driver a lanes=right\ncar x a")), ten_seconds)
+  var sides = List<Side>()
+  for _ in 0..ten_seconds.ticks {
+    race.tick()
+    sides.push(race.cars[0].side)
+  }
+
+  sides.dedup()
+  expect sides == [:left, :right]
+}
+
+const ten_seconds = Settings { ticks: 2000, marshal_ticks: 600, seed: 1 }
+
+// Races cars from a standing start at the given millimeters, until they're past the first switch.
+fn past_first_switch(cars: Str, noses_mm: [Int]) -> Race {
+  drivers = "driver straight lanes=keep headway=0\ndriver weaver lanes=weave headway=0"
+  var race = Race(layout.parse(with_switches("{drivers}\n{cars}")), ten_seconds)
+  for address, nose in noses_mm {
+    race.rings[address % 2].remove(address)
+    if not race.put_down(address, nose * millimeter, 0) { panic("the test's cars fit") }
+  }
+
+  for _ in 0..400 { race.tick() }
+  race
+}
+
+test "a car on another's tail is dragged across with it, since the flap can't move back" {
+  cars = "car a weaver speed=1\ncar b straight speed=1\ncar c straight"
+  race = past_first_switch(cars, [2500, 0, 2300])
+  expect race.cars[0].side == :right and race.cars[2].side == :right
+  expect race.cars.map(car => car.troubles.count(:misrouted)) == [0, 0, 1]
+}
+
+test "a car that's switched into the side of another comes off" {
+  race = past_first_switch("car a weaver speed=1\ncar b straight speed=1", [2500, 2450])
+  expect race.cars[0].status is :off_track(_) and race.spots[2][0].count(:swiped) == 1
+  expect race.cars[1].troubles.is_empty()
+}
+
+test "a driver who looks doesn't ask for a lane with a car alongside" {
+  cars = "driver looker lanes=right\ncar a looker speed=1\ncar b straight speed=1"
+  race = past_first_switch(cars, [2500, 2450])
+  expect race.cars[0].side == :left and race.cars[0].troubles.is_empty()
+}

@@ -9,6 +9,7 @@ pub fn text(layout: Layout, outcome: Outcome, max_rows: Int) -> Text {
   [
     track_summary(layout),
     standings(layout, outcome),
+    lap_chart(layout, outcome, max_rows),
     trouble_spots(layout, outcome, max_rows),
   ].join("\n")
 }
@@ -50,6 +51,40 @@ fn standings(layout: Layout, outcome: Outcome) -> Text {
   }
 
   titled_table("Standings (times in seconds)", rows, 3)
+}
+
+// A row for each lap that's shown, with the time that each car took over it, and the place that the
+// car was in at the end of it.
+fn lap_chart(layout: Layout, outcome: Outcome, max_rows: Int) -> Text {
+  order = finishing_order(outcome.cars)
+  lap_count = outcome.cars[order[0]].laps.size
+  if lap_count == 0 { return "No car finished a lap.\n" }
+
+  var rows: List<List<Text>> = [["lap"]]
+  for address in order { rows[0].push(layout.cars[address].name) }
+  for lap in spread_over(lap_count, max_rows) {
+    var row: List<Text> = ["{lap + 1}"]
+    for address in order { row.push(lap_cell(outcome.cars, address, lap)) }
+    rows.push(row)
+  }
+
+  shown = if max_rows < lap_count { ", for {max_rows} of {lap_count} laps" } else { "" }
+  titled_table("Lap chart (time and place{shown})", rows, 0)
+}
+
+// At most `max_rows` of the numbers below `count`, evenly spaced, and ending with the last.
+fn spread_over(count: Int, max_rows: Int) -> List<Int> {
+  require count >= 1, max_rows >= 1
+
+  rows = min(count, max_rows)
+  if rows == 1 { return [count - 1] }
+  List.filled_by(rows, row => row * (count - 1) / (rows - 1))
+}
+
+fn lap_cell(cars: [CarOutcome], address: Int, lap: Int) -> Text {
+  own = cars[address].laps.get(lap) else return "-"
+  ahead = cars.count(car => car.laps.get(lap) is some(other) and other.end < own.end)
+  "{seconds_text(own.time)} P{(ahead + 1).zero_pad("{cars.size}".size)}"
 }
 
 // A kind of trouble only gets a column if it happened.

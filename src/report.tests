@@ -50,3 +50,21 @@ test "one call for a marshal is worse than any number of bumps" {
   expect standings(three_cars(), outcome).lines()[3]
     == "2      red   ann        3  1.000  1.100     1       2"
 }
+
+test "the lap chart shows the lead changing, and a dead heat" {
+  expect lap_chart(three_cars(), close_finish(), 3).lines() == [
+    "Lap chart (time and place)",
+    "lap      blue       red  gray",
+    "  1  1.100 P2  1.000 P1     -",
+    "  2  1.000 P1  1.100 P1     -",
+    "  3  1.100 P1  1.200 P2     -",
+  ]
+  expect lap_chart(three_cars(), close_finish(), 2)
+    .starts_with("Lap chart (time and place, for 2 of 3 laps)")
+}
+
+test spread_over {
+  3, 12  => [0, 1, 2]
+  101, 5 => [0, 25, 50, 75, 100]
+  101, 1 => [100]
+}

@@ -89,13 +89,13 @@ fn Ring.behind(self, nose: Int) -> Neighbor? {
   Neighbor { car: last.car, gap: nose + @length - car_length - last.nose }
 }
 
-// Whether another car would fit with its nose at `nose`, and leave `clearance` behind its tail.
-pub fn Ring.has_room(self, nose: Int, clearance: Size) -> Bool {
+// Whether another car would fit with its nose at `nose`, with this much clear track around it.
+pub fn Ring.has_room(self, nose: Int, clear_behind: Size, clear_ahead: Size = 0) -> Bool {
   (some(ahead), some(behind)) = (@ahead_of(nose), @behind(nose)) else return true
-  ahead.gap >= 0 and behind.gap >= clearance
+  ahead.gap >= clear_ahead and behind.gap >= clear_behind
 }
 
-// Puts a car in the lane, if there's room for it.
+// Puts a car in the lane, if there's room for it and for `clearance` behind it.
 pub fn Ring.insert(edit self, car: Address, nose: Int, clearance: Size = 0) -> Bool {
   require 0 <= nose < @length
   claim if not result { @slots == old @slots }

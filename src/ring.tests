@@ -23,6 +23,8 @@ test "a car fits nose to tail with another, even across the line, but no closer"
   expect not ring.has_room(50 * millimeter, 0)
   expect ring.has_room(210 * millimeter, 10 * millimeter)
   expect not ring.has_room(210 * millimeter, 10 * millimeter + 1)
+  expect ring.has_room(890 * millimeter, 0, 10 * millimeter)
+  expect not ring.has_room(890 * millimeter, 0, 10 * millimeter + 1)
 }
 
 test "the car ahead is found round the line" {

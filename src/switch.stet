@@ -7,7 +7,7 @@
 // No car covers more than 100 mm in a tick, so each of those is reached in a different tick, and a
 // car is still over the flap when it takes the fork.
 import ./ring { Ring }
-import ./units { Side, car_length, millimeter }
+import ./units { car_length, millimeter }
 
 pub const piece_length = 350 * millimeter
 pub const fork_offset = 200 * millimeter
@@ -15,13 +15,12 @@ const flap_start = 100 * millimeter
 const flap_end = 150 * millimeter
 
 pub type Switch {
-  pub readonly from: Side,  // The lane that cars leave.
   pub readonly is_thrown: Bool = false,
   starts: [Int; 2],  // Where the piece starts in each lane.
   should_be_thrown: Bool = false,
 }
 
-pub fn Switch.new(from: Side, starts: [Int; 2]) -> Switch { Switch { from, starts } }
+pub fn Switch.new(starts: [Int; 2]) -> Switch { Switch { starts } }
 
 // Notes what a car at the sensor wants, in place of any earlier request.
 pub fn Switch.request(edit self, is_changing_lane: Bool) {

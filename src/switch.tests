@@ -1,8 +1,8 @@
-import ./units { meter }
+import ./units { Side, meter }
 
 // Whether a switch that starts at 1 m in the left lane and 2 m in the right moves, with one car.
 fn moves_with_car_at(side: Side, nose: Int) -> Bool {
-  var switch = Switch(:left, [meter, 2 * meter]), rings = [Ring(5 * meter), Ring(5 * meter)]
+  var switch = Switch([meter, 2 * meter]), rings = [Ring(5 * meter), Ring(5 * meter)]
   _ = rings[Int(side)].insert(0, nose)
   switch.request(true)
   switch.settle(rings)
@@ -20,7 +20,7 @@ test moves_with_car_at {
 }
 
 test "a request waits for the flap to be clear" {
-  var switch = Switch(:left, [0, 0]), rings = [Ring(meter), Ring(meter)]
+  var switch = Switch([0, 0]), rings = [Ring(meter), Ring(meter)]
   _ = rings[0].insert(7, 200 * millimeter)
   switch.request(true)
   switch.settle(rings)

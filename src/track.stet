@@ -1,10 +1,11 @@
 // Cuts each lane into stretches. Nothing about the track changes within a stretch, so a car needs
 // attention only as it enters the next. The two lanes' stretches are side by side, index for index.
 import ./layout { Layout, Rails }
+import ./switch { Switch, fork_offset }
 import ./units { Side }
 
-// What a car's nose meets as it enters a stretch.
-pub type Mark = nothing | start_line | checkpoint(Int)
+// What a car's nose meets as it enters a stretch. A sensor and a fork have their switch's index.
+pub type Mark = nothing | start_line | checkpoint(Int) | sensor(Int) | fork(Int)
 
 pub data Stretch {
   piece: Int,  // An index into the layout's pieces.
@@ -27,7 +28,7 @@ pub fn Track.new(layout: Layout) -> Track {
 }
 
 fn cut_lane(layout: Layout, side: Side) -> List<Stretch> {
-  var stretches = List<Stretch>(), start = 0, checkpoints = 0
+  var stretches = List<Stretch>(), start = 0, checkpoints = 0, switches = 0
   for index, piece in layout.pieces {
     length = piece.shape.length(side)
     whole = Stretch { piece: index, start, length, rails: piece.rails[Int(side)] }
@@ -37,6 +38,18 @@ fn cut_lane(layout: Layout, side: Side) -> List<Stretch> {
         stretches.push(Stretch { ..whole, mark: :checkpoint(checkpoints) })
         checkpoints += 1
       }
+      :switch_to(to) => {
+        approach = Stretch { ..whole, length: fork_offset }
+        exit = Stretch { ..whole, start: approach.end(), length: length - fork_offset }
+        if side == to {
+          stretches.extend([approach, exit])
+        } else {
+          stretches.push(Stretch { ..approach, mark: :sensor(switches) })
+          stretches.push(Stretch { ..exit, mark: :fork(switches) })
+        }
+
+        switches += 1
+      }
       :straight(_) => stretches.push(whole)
       :curve(curve) => stretches.push(Stretch { ..whole, radius: curve.lane_radius(side) })
     }
@@ -45,6 +58,18 @@ fn cut_lane(layout: Layout, side: Side) -> List<Stretch> {
   }
 
   stretches
+}
+
+// The switches, in order, with their flaps set straight on.
+pub fn Track.new_switches(self) -> List<Switch> {
+  var switches = List<Switch>()
+  for index in 0..@lanes[0].size {
+    if Side.all.any(side => @stretch(side, index).mark is :sensor(_)) {
+      switches.push(Switch([@lanes[0][index].start, @lanes[1][index].start]))
+    }
+  }
+
+  switches
 }
 
 pub fn Track.stretch(self, side: Side, index: Int) -> read Stretch { @lanes[Int(side)][index] }

@@ -4,8 +4,10 @@ pub type Severity = needs_marshal | costs_time | loses_packet
 
 pub table Trouble   | heading: Str | severity: Severity {
   slid_off          | "slid"       | :needs_marshal
+  swiped            | "swiped"     | :needs_marshal
   stalled           | "stalled"    | :needs_marshal
   missed_checkpoint | "uncounted"  | :costs_time
+  misrouted         | "misrouted"  | :costs_time
   bumped            | "bumped"     | :costs_time
   missed_packet     | "missed"     | :loses_packet
   garbled_packet    | "garbled"    | :loses_packet
