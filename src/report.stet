@@ -1,9 +1,10 @@
 // Writes what the command prints.
 import unicode { Align }
+import ./floor
 import ./layout { Layout }
 import ./race { CarOutcome, Outcome }
 import ./trouble { Tally, Trouble }
-import ./units { Side, meters_text, seconds_text }
+import ./units { Side, meters_text, millimeter, seconds_text, thousandths_text }
 
 pub fn text(layout: Layout, outcome: Outcome, max_rows: Int) -> Text {
   [
@@ -17,7 +18,16 @@ pub fn text(layout: Layout, outcome: Outcome, max_rows: Int) -> Text {
 fn track_summary(layout: Layout) -> Text {
   left = meters_text(layout.lane_length(:left))
   right = meters_text(layout.lane_length(:right))
-  "The left lane is {left} m long, and the right lane {right} m.\n"
+  lanes = "The left lane is {left} m long, and the right lane {right} m."
+
+  footprint = floor.footprint(layout)
+  size = "The track takes {meters_text(footprint.length)} m by {meters_text(footprint.width)} m"
+  if footprint.gap < millimeter and footprint.skew == 0 {
+    return "{lanes}\n{size}, and its ends meet.\n"
+  }
+
+  miss = "{meters_text(footprint.gap)} m and {thousandths_text(footprint.skew)} degrees"
+  "{lanes}\n{size}.\nITS ENDS DON'T MEET: they miss by {miss}.\n"
 }
 
 // A table whose first `text_columns` columns are words, and whose others are numbers.

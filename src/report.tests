@@ -68,3 +68,10 @@ test spread_over {
   101, 5 => [0, 25, 50, 75, 100]
   101, 1 => [100]
 }
+
+test "the summary says whether the ends meet" {
+  expect track_summary(layout.parse("curve left 400 360\ndriver a\ncar x a")).lines()[1]
+    == "The track takes 1.000 m by 1.000 m, and its ends meet."
+  expect track_summary(three_cars()).lines()[2]
+    == "ITS ENDS DON'T MEET: they miss by 0.900 m and 0.000 degrees."
+}

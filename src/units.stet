@@ -28,7 +28,7 @@ pub fn meters_text(distance: Int) -> Text {
 // Formats a time in seconds, to the nearest millisecond.
 pub fn seconds_text(microseconds: Int) -> Text { thousandths_text((microseconds + 500) / 1000) }
 
-fn thousandths_text(thousandths: Int) -> Text {
+pub fn thousandths_text(thousandths: Int) -> Text {
   require thousandths >= 0
 
   "{thousandths / 1000}.{(thousandths % 1000).zero_pad(3)}"
