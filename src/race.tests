@@ -1,3 +1,6 @@
+import ./plain
+import ./samples { random_layout }
+
 fn race_for(seconds: Int, text: Str) -> Outcome {
   run(layout.parse(text), Settings { ticks: seconds * 200, marshal_ticks: 600, seed: 1 })
 }
@@ -172,4 +175,22 @@ test "a driver who looks doesn't ask for a lane with a car alongside" {
   cars = "driver looker lanes=right\ncar a looker speed=1\ncar b straight speed=1"
   race = past_first_switch(cars, [2500, 2450])
   expect race.cars[0].side == :left and race.cars[0].troubles.is_empty()
+}
+
+test "a race agrees with the plain version" (seed: Int, marshal_ticks: u8) {
+  settings = Settings { ticks: 1500, marshal_ticks, seed }
+  expect run(random_layout(seed), settings) == plain.run(random_layout(seed), settings)
+}
+
+test "the races that are compared have laps and every kind of trouble" {
+  var cars = List<CarOutcome>()
+  for seed in 0..30 {
+    settings = Settings { ticks: 2000, marshal_ticks: 40, seed }
+    outcome = run(random_layout(seed), settings)
+    expect outcome == plain.run(random_layout(seed), settings)
+    cars.extend(outcome.cars)
+  }
+
+  expect cars.sum(car => car.laps.size) > 50
+  for kind in Trouble.all { expect cars.any(car => car.troubles.count(kind) > 0) }
 }

@@ -1,4 +1,39 @@
 // Layouts that several modules' tests use.
+import random { Rng }
 import ./layout { Layout }
 
 pub fn with_one_car(pieces: Str) -> Layout { layout.parse("{pieces}\ndriver ann\ncar red ann") }
+
+fn one_of(edit rng: Rng, choices: Str) -> Text {
+  words = choices.words().list()
+  words[rng.below(words.size)]
+}
+
+// A short, crowded and faulty circuit, so that a few seconds on it have every kind of trouble.
+pub fn random_layout(seed: Int) -> Layout {
+  var rng = random.new(seed), text = "straight 1000\n"
+  for _ in 0..rng.between(0, 12) {
+    side = one_of(edit rng, "left right")
+    text.add(match rng.below(8) {
+      0 => "checkpoint\nstraight 1"
+      1 | 2 => "straight {one_of(edit rng, "1 30 350 900 2500")}"
+      3 | 4 => "curve {side} {one_of(edit rng, "100 300 900")} {one_of(edit rng, "1 45 180")}"
+      else => "switch {side}"
+    })
+
+    if rng.below(6) == 0 { text.add(" dead={one_of(edit rng, "left right both")}") }
+    if rng.below(5) == 0 { text.add(" noise={one_of(edit rng, "10 60 100")}") }
+    text.add(if rng.below(6) == 0 { "\ncheckpoint\n" } else { "\n" })
+  }
+
+  for number in 0..rng.between(1, 8) {
+    text.add("driver {number} nerve={one_of(edit rng, "50 90 100 150")}")
+    text.add(" wobble={one_of(edit rng, "0 30 1000")} headway={one_of(edit rng, "0 0 50 5000")}")
+    text.add(" lanes={one_of(edit rng, "keep left right pass weave weave")}\n")
+    text.add("car {number} {number} speed={one_of(edit rng, "1 3.3 5 20")}")
+    for name in ["accel", "brake", "grip"] { text.add(" {name}={one_of(edit rng, "1 8 20 100")}") }
+    text.add("\n")
+  }
+
+  layout.parse(text)
+}

@@ -1,0 +1,378 @@
+// A slow and plain version of the race, for the real one to be compared with. It has no rings and
+// keeps nothing that can be worked out again: every car looks at every other and at the whole
+// track, and hears every packet. It takes only data types from the program, and none of its code.
+import random { Rng }
+import ./laps { Lap }
+import ./layout { CarSpec, Layout, Rails, Shape }
+import ./race { CarOutcome, Outcome, Settings }
+import ./trouble { Tally, Trouble }
+
+// Distances are in nanometers, and a tick is 5 ms.
+const mm = 1_000_000
+const car_length = 150 * mm
+
+// A piece in one lane, or the part of a switch before or after its fork.
+data Zone { piece: Int, shape: Shape, rails: Rails, start: Int, end: Int, is_past_fork: Bool }
+
+type State = racing | off_until(Int) | stalled_until(Int) | pushed
+
+data Car {
+  specs: CarSpec,
+  mistakes: Rng,
+  sparks: Rng,
+  lane: Int,
+  nose: Int,
+  state: State = :racing,
+  speed: Int = 0,
+  throttle: Int = 0,
+  button: Bool = false,
+  early: Int = 0,
+  request: Bool? = none,
+  lap_start: Int? = none,
+  checkpoints: List<Int> = [],  // The pieces of those crossed since the line.
+  laps: List<Lap> = [],
+  troubles: Tally = Tally {},
+}
+
+data Flap { is_thrown: Bool = false, request: Bool = false }
+
+data World {
+  zones: [List<Zone>; 2],
+  cars: List<Car>,
+  flaps: List<Flap>,  // One for each piece, though only a switch's is used.
+  spots: List<[Tally; 2]>,
+  marshal_ticks: Int,
+  stray_sparks: Rng,
+  now: Int = 0,
+}
+
+pub fn run(layout: Layout, settings: Settings) -> Outcome {
+  zones = [zones_of(layout, 0), zones_of(layout, 1)]
+  var world = World {
+    zones,
+    cars: [],
+    flaps: List.filled(layout.pieces.size, Flap {}),
+    spots: List.filled(layout.pieces.size, [Tally {}; 2]),
+    marshal_ticks: settings.marshal_ticks,
+    stray_sparks: random.new(0),
+  }
+
+  for i, specs in layout.cars {
+    world.cars.push(Car {
+      specs,
+      mistakes: random.stream(settings.seed, i),
+      sparks: random.stream(settings.seed, 64 + i),
+      lane: i % 2,
+      nose: world.length(i % 2) - 50 * mm - i / 2 * 250 * mm,
+    })
+
+    if world.zone_under(i).rails.is_dead { world.cars[i].state = :pushed }
+  }
+
+  for _ in 0..settings.ticks { world.tick() }
+  cars = world.cars.map(car => CarOutcome { laps: car.laps, troubles: car.troubles })
+  Outcome { cars, spots: world.spots }
+}
+
+fn radius_of(shape: Shape, lane: Int) -> Int? {
+  :curve(curve) = shape else return none
+  curve.radius + if Int(curve.turn) == lane { -50 * mm } else { 50 * mm }
+}
+
+fn zones_of(layout: Layout, lane: Int) -> List<Zone> {
+  var zones = List<Zone>(), start = 0
+  for piece, each_piece in layout.pieces {
+    shape = each_piece.shape
+    lengths: List<Int> = match shape {
+      :start_line | :checkpoint => [0]
+      :straight(length) => [length]
+      :curve(curve) => [(radius_of(shape, lane) else 0) / 1000 * curve.angle * 355 / 20_340]
+      :switch_to(_) => [200 * mm, 150 * mm]
+    }
+
+    for part, length in lengths {
+      rails = each_piece.rails[lane]
+      zones.push(Zone { piece, shape, rails, start, end: start + length, is_past_fork: part == 1 })
+      start += length
+    }
+  }
+
+  zones
+}
+
+fn World.length(self, lane: Int) -> Int { @zones[lane][@zones[lane].size - 1].end }
+
+// Zones are numbered on past the line, as if the lane were unrolled.
+fn World.zone(self, lane: Int, number: Int) -> Zone {
+  zone = @zones[lane][number % @zones[lane].size]
+  laps = number / @zones[lane].size * @length(lane)
+  Zone { ..zone, start: zone.start + laps, end: zone.end + laps }
+}
+
+fn World.zone_at(self, lane: Int, nose: Int) -> Int {
+  @zones[lane].find_where(zone => zone.start <= nose < zone.end) else panic("it's in the lane")
+}
+
+fn World.zone_under(self, i: Int) -> Zone {
+  @zone(@cars[i].lane, @zone_at(@cars[i].lane, @cars[i].nose))
+}
+
+fn Car.is_in(self, lane: Int) -> Bool { @lane == lane and @state is not :off_until(_) }
+
+// The gap to the next car ahead of a nose, and that car. It's a lap away if it's level.
+fn World.ahead(self, lane: Int, nose: Int) -> (Int, Int)? {
+  var gaps = List<(Int, Int)>()
+  for j, other in @cars {
+    distance = (other.nose - nose - 1).floor_mod(@length(lane)) + 1
+    if other.is_in(lane) { gaps.push((distance - car_length, j)) }
+  }
+
+  gaps.min()
+}
+
+fn World.fits(self, lane: Int, nose: Int, behind: Int, ahead: Int) -> Bool {
+  length = @length(lane)
+  @cars.all(
+    other => not other.is_in(lane)
+      or car_length + ahead <= (other.nose - nose).floor_mod(length) <= length - car_length - behind
+  )
+}
+
+fn World.abreast(self, i: Int) -> Int {
+  car = @cars[i]
+  number = @zone_at(car.lane, car.nose)
+  beside = @zone(1 - car.lane, number)
+  max(beside.end - (@zone(car.lane, number).end - car.nose), beside.start)
+}
+
+fn World.count(edit self, i: Int, zone: Zone, trouble: Trouble) {
+  @cars[i].troubles.counts[Int(trouble)] += 1
+  @spots[zone.piece][@cars[i].lane].counts[Int(trouble)] += 1
+}
+
+fn leaves_lane(zone: Zone, lane: Int) -> Bool { zone.shape is :switch_to(to) and Int(to) != lane }
+
+fn slide_speed(car: Car, zone: Zone) -> Int {
+  radius = radius_of(zone.shape, car.lane) else return Int.max_value()
+  min((car.specs.grip * radius).isqrt(), 100 * mm)
+}
+
+fn World.tick(edit self) {
+  @broadcast(@now % @cars.size)
+  @now += 1
+
+  speeds = List.filled_by(@cars.size, i => @speeds(i))
+  for i, (_, speed) in speeds {
+    @cars[i].speed = speed
+    @cars[i].nose = (@cars[i].nose + speed) % @length(@cars[i].lane)
+  }
+
+  for i, (unblocked, speed) in speeds {
+    if @cars[i].is_in(@cars[i].lane) { @follow_path(i, unblocked - speed) }
+  }
+
+  for i in 0..@cars.size { @marshal(i) }
+  for number in 0..@zones[0].size {
+    zone = @zone(0, number)
+    if zone.shape is not :switch_to(_) or zone.is_past_fork { continue }
+    is_covered = @cars.any(car => {
+      start = @zone(car.lane, number).start
+      car.is_in(car.lane)
+        and car.nose >= start + 100 * mm
+        and car.nose - car_length < start + 150 * mm
+    })
+
+    if not is_covered { @flaps[zone.piece].is_thrown = @flaps[zone.piece].request }
+  }
+}
+
+// The throttle and the button that a driver chooses.
+fn World.drive(self, i: Int) -> (Int, Bool) {
+  car = @cars[i]
+  CarSpec { driver, top_speed, acceleration, braking, .. } = car.specs
+  cycle = @cars.size
+  reach = min(car.speed + acceleration * cycle, top_speed) * cycle + car.speed * car.early / 5000
+  here = @zone_at(car.lane, car.nose)
+  var alone = top_speed * top_speed
+  for number in here..here + @zones[0].size {
+    zone = @zone(car.lane, number)
+    if zone.shape is not :curve(_) { continue }
+    speed = slide_speed(car, zone) * driver.nerve / 100_000
+    room = if number == here { 0 } else { max(zone.start - car.nose - reach, 0) }
+    alone = min(alone, speed * speed + 2 * braking * room)
+  }
+
+  var nearest = @ahead(car.lane, car.nose) else panic("it's in its lane"), square = alone
+  zone = @zone(car.lane, here)
+  if leaves_lane(zone, car.lane) and not zone.is_past_fork and @flaps[zone.piece].is_thrown {
+    if @ahead(1 - car.lane, @abreast(i)) is some(other) and other.0 < nearest.0 { nearest = other }
+  }
+
+  (gap, j) = nearest
+  if j != i {
+    room = gap - car.speed * cycle - car.speed * driver.headway / 5000
+    square = (@cars[j].speed * @cars[j].speed + 2 * braking * room).clamp(0, alone)
+  }
+
+  is_clear = @fits(1 - car.lane, @abreast(i), 300 * mm, 300 * mm)
+  button = match driver.lanes {
+    :keep => false
+    :left => car.lane == 1 and is_clear
+    :right => car.lane == 0 and is_clear
+    :pass => square < alone and is_clear
+    :weave => true
+  }
+
+  (square.isqrt() * 511 / top_speed, button)
+}
+
+fn crc_remainder(bits: Int) -> Int {
+  var rest = bits
+  for bit in reverse 8..24 {
+    if (rest >> bit) & 1 == 1 { rest ^= 0x107 << (bit - 8) }
+  }
+
+  rest
+}
+
+fn garbled(bits: Int, noise: Int, edit rng: Rng) -> Int {
+  if noise == 0 or rng.below(100_000) >= noise { return bits }
+  flips = rng.between(1, 255)
+  bits ^ (flips << rng.between(0, 16))
+}
+
+fn World.broadcast(edit self, to: Int) {
+  (throttle, button) = if @cars[to].is_in(@cars[to].lane) { @drive(to) } else { (0, false) }
+  payload = (to * 1024 + Int(button) * 512 + throttle) * 256
+  sent = payload + (crc_remainder(payload) ^ 0x55)
+  for i in 0..@cars.size {
+    if not @cars[i].is_in(@cars[i].lane) { continue }
+    zone = @zone_under(i)
+    if zone.rails.is_dead {
+      if i == to { @count(i, zone, :missed_packet) }
+      continue
+    }
+
+    heard = if i == to {
+      garbled(sent, zone.rails.noise, edit @cars[i].sparks)
+    } else {
+      garbled(sent, zone.rails.noise, edit @stray_sparks)
+    }
+
+    if i == to and heard != sent { @count(i, zone, :garbled_packet) }
+    if crc_remainder(heard) == 0x55 and heard >> 18 == i {
+      @cars[i].throttle = heard / 256 % 512
+      @cars[i].button = (heard >> 17) % 2 == 1
+    }
+  }
+}
+
+// A car's next speed if nothing were in its way, and its real one.
+fn World.speeds(self, i: Int) -> (Int, Int) {
+  car = @cars[i]
+  if not car.is_in(car.lane) { return (0, 0) }
+  (target, braking) = if not @zone_under(i).rails.is_dead {
+    (car.specs.top_speed * car.throttle / 511, car.specs.braking)
+  } else {
+    (if car.state is :pushed { 2_500_000 } else { 0 }, 50_000)
+  }
+
+  unblocked = target.clamp(car.speed - braking, car.speed + car.specs.acceleration)
+  (gap, _) = @ahead(car.lane, car.nose) else panic("it's in its lane")
+  (unblocked, min(unblocked, gap))
+}
+
+// Deals with everything that a car has just driven over.
+fn World.follow_path(edit self, i: Int, lost_speed: Int) {
+  lane = @cars[i].lane
+  speed = @cars[i].speed
+  from = (@cars[i].nose - speed).floor_mod(@length(lane))
+  first = @zone_at(lane, from)
+  if lost_speed >= 2_500_000 { @count(i, @zone(lane, first), :bumped) }
+
+  var number = first
+  while @zone(lane, number).start <= from + speed {
+    zone = @zone(lane, number)
+    if number > first and not @enter(i, zone, from + speed - zone.start) {
+      return @skid(i, number, from + speed, :swiped)
+    }
+
+    if speed > slide_speed(@cars[i], zone) { return @skid(i, number, from + speed, :slid_off) }
+    number += 1
+  }
+
+  zone = @zone_under(i)
+  if not zone.rails.is_dead {
+    @cars[i].state = :racing
+  } else if speed == 0 and @cars[i].state is :racing {
+    @count(i, zone, :stalled)
+    @cars[i].state = :stalled_until(@now + @marshal_ticks)
+  }
+}
+
+// Returns false if the car is switched into the side of another.
+fn World.enter(edit self, i: Int, zone: Zone, overshoot: Int) -> Bool {
+  lane = @cars[i].lane
+  if leaves_lane(zone, lane) and zone.is_past_fork {
+    is_thrown = @flaps[zone.piece].is_thrown
+    if @cars[i].request == (not is_thrown) { @count(i, zone, :misrouted) }
+    @cars[i].request = none
+    if not is_thrown { return true }
+    nose = @abreast(i)
+    if not @fits(1 - lane, nose, 0, 0) { return false }
+    @cars[i].nose = nose
+    @cars[i].lane = 1 - lane
+    return true
+  }
+
+  edit car = @cars[i]
+  if leaves_lane(zone, lane) {
+    car.request = car.button
+    @flaps[zone.piece].request = car.button
+  } else if zone.shape is :curve(_) {
+    car.early = car.mistakes.between(-car.specs.driver.wobble, car.specs.driver.wobble)
+  } else if zone.shape is :checkpoint {
+    car.checkpoints.push(zone.piece)
+  } else if zone.shape is :start_line {
+    var needed = @zones[0].filter(other => other.shape is :checkpoint).map(other => other.piece)
+    for piece in car.checkpoints {
+      if needed.first() == piece { _ = needed.remove(0) }
+    }
+
+    end = @now * 5000 - overshoot * 5000 / car.speed
+    if needed.is_empty() and car.lap_start is some(start) {
+      car.laps.push(Lap { end, time: end - start })
+    }
+
+    car.lap_start = end
+    car.checkpoints.clear()
+  }
+
+  true
+}
+
+fn World.skid(edit self, i: Int, from_zone: Int, nose: Int, cause: Trouble) {
+  lane = @cars[i].lane
+  @count(i, @zone(lane, from_zone), cause)
+  rest = nose + @cars[i].speed * @cars[i].speed / 500_000
+  var number = from_zone + 1
+  while @zone(lane, number).start <= rest {
+    zone = @zone(lane, number)
+    if zone.start == zone.end { @count(i, zone, :missed_checkpoint) }
+    number += 1
+  }
+
+  @cars[i].nose = rest % @length(lane)
+  @cars[i].request = none
+  @cars[i].state = :off_until(@now + @marshal_ticks)
+}
+
+fn World.marshal(edit self, i: Int) {
+  if @cars[i].state is :stalled_until(due) and @now >= due { @cars[i].state = :pushed }
+  :off_until(due) = @cars[i].state else return
+  clearance = if @now < due + 400 { 1000 * mm } else { 0 }
+  if @now >= due and @fits(@cars[i].lane, @cars[i].nose, clearance, 0) {
+    @cars[i].speed = 0
+    @cars[i].state = if @zone_under(i).rails.is_dead { :pushed } else { :racing }
+  }
+}
