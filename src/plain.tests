@@ -364,7 +364,7 @@ fn World.skid(edit self, i: Int, from_zone: Int, nose: Int, cause: Trouble) {
 
   @cars[i].nose = rest % @length(lane)
   @cars[i].request = none
-  @cars[i].state = :off_until(@now + @marshal_ticks)
+  @cars[i].state = :off_until(@now + @cars[i].speed / 250_000 + @marshal_ticks)
 }
 
 fn World.marshal(edit self, i: Int) {

@@ -284,9 +284,10 @@ fn Race.come_off(edit self, address: Address, cause: Trouble) {
   @record(address, cause)
   @rings[Int(@cars[address].side)].remove(address)
   @cars[address].request = none
-  @call_marshal(address, :off_track(@now + @marshal_ticks))
 
+  // The marshal sets off once the car has stopped, or else a skid would be a shortcut.
   speed = @motions[address].speed
+  @call_marshal(address, :off_track(@now + speed / skid_braking + @marshal_ticks))
   @motions[address].to_go -= speed * speed / (2 * skid_braking)
   while @motions[address].to_go <= 0 {
     @cars[address].stretch = @track.index_after(@cars[address].stretch)

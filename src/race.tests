@@ -1,3 +1,4 @@
+import ./layout { Rails }
 import ./plain
 import ./samples { random_layout }
 
@@ -45,7 +46,7 @@ test "a car that slides off skids past a checkpoint, and its laps don't count" {
   outcome = race_for(60, hairpin("nerve=101 wobble=0"))
   car = outcome.cars[0]
   slides = car.troubles.count(:slid_off)
-  expect slides == 13  // A lap takes 3 s for the marshal, and under 2 s of driving.
+  expect slides == 13  // A lap has 0.2 s of skidding, 3 s for the marshal, and the driving.
   expect car.laps.is_empty()
   expect outcome.spots[2][0].count(:slid_off) == slides
   expect outcome.spots[3][0].count(:missed_checkpoint) == slides
@@ -193,4 +194,96 @@ test "the races that are compared have laps and every kind of trouble" {
 
   expect cars.sum(car => car.laps.size) > 50
   for kind in Trouble.all { expect cars.any(car => car.troubles.count(kind) > 0) }
+}
+
+// The tests below watch for the harm itself, and don't share the plain version's idea of a race.
+
+fn Race.lane_of(self, address: Address) -> Side? {
+  if @cars[address].status is :off_track(_) { none } else { @cars[address].side }
+}
+
+// How far the second car's nose is ahead of the first's.
+fn Race.lead(self, first: Address, second: Address) -> Int {
+  (@nose_of(second) - @nose_of(first)).floor_mod(@rings[Int(@cars[first].side)].length)
+}
+
+// Shows `check` the race before and after each tick.
+fn watch(seed: Int, check: fn(Race, Race)) {
+  var race = Race(random_layout(seed), Settings { ticks: 0, marshal_ticks: 40, seed })
+  for _ in 0..1000 {
+    before = copy race
+    race.tick()
+    check(before, race)
+  }
+}
+
+test "cars never overlap or pass through each other in one lane" (seed: Int) {
+  watch(seed, (before, after) => {
+    for a in 0..after.cars.size {
+      lane = after.lane_of(a) else continue
+      expect after.rings[Int(lane)].slots.has(ring.Slot { car: a, nose: after.nose_of(a) })
+      for b in 0..after.cars.size {
+        if b == a or after.lane_of(b) != lane { continue }
+        expect after.lead(a, b) >= 150 * millimeter
+        if before.lane_of(a) == lane and before.lane_of(b) == lane {
+          expect after.lead(a, b)
+            == before.lead(a, b) + after.motions[b].speed - after.motions[a].speed
+        }
+      }
+    }
+  })
+}
+
+test "a flap never moves beneath a car" (seed: Int) {
+  pieces = random_layout(seed).pieces
+  switch_pieces = List.filled_by(pieces.size, i => i).filter(i => pieces[i].shape is :switch_to(_))
+  watch(seed, (before, after) => {
+    for index, piece in switch_pieces {
+      if before.switches[index].is_thrown == after.switches[index].is_thrown { continue }
+      for car in 0..after.cars.size {
+        lane = after.lane_of(car) else continue
+        nose = after.nose_of(car) - pieces[..piece].sum(earlier => earlier.shape.length(lane))
+        expect nose < 100 * millimeter or nose - 150 * millimeter >= 150 * millimeter
+      }
+    }
+  })
+}
+
+test "a car's command changes only in its turn, on live rails, and to its driver's" (seed: Int) {
+  watch(seed, (before, after) => {
+    for car in 0..after.cars.size {
+      command = after.cars[car].decoder.command
+      if command == before.cars[car].decoder.command { continue }
+      expect car == before.polled and not before.stretch_of(car).rails.is_dead
+      expect command == before.ask_driver(car)
+    }
+  })
+}
+
+// Whether no lap is quicker than the shortest way round at the car's top speed.
+fn has_no_shortcut(seed: Int) -> Bool {
+  plan = random_layout(seed)
+  shortest = plan.pieces.sum(piece => min(piece.shape.length(:left), piece.shape.length(:right)))
+  cars = run(plan, Settings { ticks: 10_000, marshal_ticks: 0, seed }).cars
+  for address, car in cars {
+    // Each end of a lap is rounded to a microsecond.
+    quickest = shortest * tick_microseconds / plan.cars[address].top_speed - 1
+    if car.laps.any(lap => lap.time < quickest) { return false }
+  }
+
+  true
+}
+
+test "no lap is impossibly quick" (seed: Int) { expect has_no_shortcut(seed) }
+test "a skid isn't a shortcut, even if the marshal takes no time" { expect has_no_shortcut(2054) }
+
+test "on sound rails, drivers who keep their lanes and make no mistakes stay on" (seed: Int) {
+  var plan = random_layout(seed)
+  for edit piece in plan.pieces { piece.rails = [Rails {}; 2] }
+  for edit car in plan.cars {
+    car.driver = layout.Habits { ..car.driver, nerve: 100_000, wobble: 0, lanes: :keep }
+  }
+
+  outcome = run(plan, Settings { ticks: 10_000, marshal_ticks: 0, seed })
+  expect outcome.cars.all(car => car.troubles.count(:slid_off) == 0)
 }
