@@ -31,9 +31,9 @@ pub fn Driver.new(car: CarSpec, track: Track, cycle: Int, take rng: Rng) -> Driv
 }
 
 // The speed above which a car slides off a stretch.
-pub fn slide_speed(car: CarSpec, stretch: Stretch) -> Speed {
+pub fn slide_speed(car: CarSpec, stretch: Stretch) -> Int {
   radius = stretch.radius else return max_speed
-  min((car.grip * radius).isqrt(), max_speed)
+  (car.grip * radius).isqrt()
 }
 
 fn plan_lane(car: CarSpec, stretches: [Stretch]) -> List<Pace> {

@@ -42,3 +42,9 @@ test "a driver matches the speed of a car that's one headway ahead" {
     expect ann().wish(:left, 2, cruising(4000), ahead).throttle == expected
   }
 }
+
+test "a timid driver is flat out on a curve that could be taken at twice the top speed" {
+  plan = layout.parse("curve left 99000 9\ndriver ann nerve=50\ncar red ann speed=20 grip=100")
+  timid = Driver(plan.cars[0], Track(plan), 1, random.new(1))
+  expect timid.wish(:left, 1, cruising(9000), none).throttle == 511
+}

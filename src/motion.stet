@@ -15,7 +15,7 @@ pub data Motion {
   target: Speed = 0,  // The speed that the motor is heading for.
   rise: Speed = 0,  // The most speed that it gains in a tick.
   fall: Speed = 0,  // The most speed that it loses in a tick.
-  slide_speed: Speed = max_speed,  // The car slides off above this.
+  slide_speed: Int = max_speed,  // The car slides off above this.
   to_go: Int = 0,  // From the nose to the end of the car's stretch. It's past that if this is 0.
   lost_speed: Speed = 0,  // What the last tick lost against the car ahead.
 }

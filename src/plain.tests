@@ -154,7 +154,7 @@ fn leaves_lane(zone: Zone, lane: Int) -> Bool { zone.shape is :switch_to(to) and
 
 fn slide_speed(car: Car, zone: Zone) -> Int {
   radius = radius_of(zone.shape, car.lane) else return Int.max_value()
-  min((car.specs.grip * radius).isqrt(), 100 * mm)
+  (car.specs.grip * radius).isqrt()
 }
 
 fn World.tick(edit self) {
