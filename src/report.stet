@@ -136,5 +136,14 @@ fn trouble_spots(layout: Layout, outcome: Outcome, max_rows: Int) -> Text {
   }
 
   shown = if max_rows < spots.size { "the worst {max_rows} of {spots.size}" } else { "worst first" }
-  titled_table("Trouble spots ({shown})", rows, 3)
+  "{titled_table("Trouble spots ({shown})", rows, 3)}\n{legend(outcome)}"
+}
+
+fn legend(outcome: Outcome) -> Text {
+  rows = troubles_seen(outcome).map(trouble => {
+    row: List<Text> = ["{trouble.heading}:", trouble.meaning]
+    row
+  })
+
+  unicode.format_table(rows, [])
 }

@@ -45,6 +45,9 @@ test "one call for a marshal is worse than any number of bumps" {
     "line  piece         lane   slid  bumped",
     "1     straight 900  right     1       .",
     "-     start line    left      .       2",
+    "",
+    "slid:    cornered too hard, and came off",
+    "bumped:  ran into the car ahead",
   ]
   expect trouble_spots(three_cars(), outcome, 1).starts_with("Trouble spots (the worst 1 of 2)")
   expect standings(three_cars(), outcome).lines()[3]
