@@ -49,3 +49,14 @@ test "--rows limits the lap chart, and 0 shows all of it" with scenarios {
     expect run_command("oval --rows -1").exit_code == 2
   })
 }
+
+const hall: [u8] = embed "../examples/hall.txt"
+const hall_report: [u8] = embed "../examples/hall.out"
+
+test "the example gives its report every time, and another with another seed" with scenarios {
+  with_tool(() => {
+    scenarios.write_file("hall", hall)
+    expect run_command("hall --rows 5").stdout.bytes == hall_report
+    expect run_command("hall --rows 5 --seed 2").stdout.bytes != hall_report
+  })
+}

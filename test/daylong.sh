@@ -1,0 +1,33 @@
+#!/bin/sh
+# Races for a whole day on the built program, $PROGRAM. It runs in an empty folder.
+set -e
+
+# At 2 m/s a lap of 5 m takes 2.5 s, so a day is just short of 34,560 of them. Any drift in the
+# fixed-point motion would show here.
+printf 'straight 3000\ncheckpoint\nstraight 2000\ndriver a\ncar x a speed=2\n' > steady
+"$PROGRAM" steady --time 24h > out
+grep -q '^1  *x  *a  *34559  *2\.500  *2\.500$' out
+
+# A car for every address, on 110 m of faulty track. It takes about 12 s.
+for section in $(seq 30); do
+  printf 'straight 1400\nswitch left\nstraight 200 dead=left\nstraight 700 noise=5\n'
+  printf 'switch right\ncurve left 400 45\ncurve right 400 45\ncheckpoint\n'
+done > crowded
+for car in $(seq 64); do
+  echo "driver d$car nerve=$((85 + car % 12)) wobble=$((car % 20))"
+  echo "car c$car d$car speed=$((4 + car % 3))"
+done >> crowded
+timeout 120 "$PROGRAM" crowded --time 24h > out
+
+# No car is left stuck. Each lap that's driven either counts, or has a checkpoint that was missed.
+grep -q '^place .* laps  *best  *mean  *slid  *swiped  *stalled  *uncounted' out
+[ "$(awk '$2 ~ /^c[0-9]+$/ && $3 ~ /^d/ && $4 + $10 > 1000' out | wc -l)" = 64 ]
+
+# The largest numbers that a file may give overflow nothing.
+printf 'curve left 100000 360\nstraight 100000\ncurve right 100 1\nswitch left\n' > extreme
+echo 'driver a nerve=150 wobble=1000 headway=5000' >> extreme
+for car in $(seq 64); do
+  echo "car c$car a speed=20 accel=100 brake=$((car % 2 * 99 + 1)) grip=100"
+done >> extreme
+"$PROGRAM" extreme --time 1h > out
+grep -q '^Trouble spots' out
