@@ -6,7 +6,7 @@ the drivers' habits, and it races them and prints the standings, a lap chart and
     tmp/slotcars examples/hall.txt --rows 5
     tmp/slotcars examples/hall.txt --time 24h
 
-The first race prints [examples/hall.out](examples/hall.out). The second takes under 2 seconds, and a
+The first race prints [examples/hall.out](examples/hall.out). The second takes about 2 seconds, and a
 day with 64 cars takes about 12.
 
 | Option | Usually | Meaning |

@@ -23,10 +23,16 @@ spec fn has_in_order(crossed: [Int], count: Int) -> Bool {
   has_in_order(earlier, count) or (last == count - 1 and has_in_order(earlier, count - 1))
 }
 
-pub fn LapCounter.new(checkpoint_count: Size) -> LapCounter { LapCounter { checkpoint_count } }
+pub fn LapCounter.new(checkpoint_count: Size) -> LapCounter {
+  claim result.checkpoint_count == checkpoint_count
+  claim result.laps.is_empty() and result.lap_start is none
+
+  LapCounter { checkpoint_count }
+}
 
 pub fn LapCounter.cross_checkpoint(edit self, checkpoint: Int) {
   require 0 <= checkpoint < @checkpoint_count
+  claim @checkpoint_count == old @checkpoint_count
   claim @crossed == old @crossed + [checkpoint]
   claim @laps == old @laps and @lap_start == old @lap_start
 
@@ -41,6 +47,7 @@ pub fn LapCounter.cross_line(edit self, now: Int) {
     @laps == old @laps
   }
 
+  claim @checkpoint_count == old @checkpoint_count
   claim @crossed.is_empty() and @lap_start == now
 
   if @lap_start is some(start) and @next_checkpoint == @checkpoint_count {
