@@ -1,6 +1,6 @@
 import ./layout { Rails }
 import ./plain
-import ./samples { random_layout }
+import ./samples { club, random_layout }
 
 fn race_for(seconds: Int, text: Str) -> Outcome {
   run(layout.parse(text), Settings { ticks: seconds * 200, marshal_ticks: 600, seed: 1 })
@@ -181,6 +181,19 @@ test "a driver who looks doesn't ask for a lane with a car alongside" {
 test "a race agrees with the plain version" (seed: Int, marshal_ticks: u8) {
   settings = Settings { ticks: 1500, marshal_ticks, seed }
   expect run(random_layout(seed), settings) == plain.run(random_layout(seed), settings)
+}
+
+test "a race of many cars, with traffic jams, agrees with the plain version" (seed: Int) {
+  set_time_limit(120s)
+  settings = Settings { ticks: 1000, marshal_ticks: 100, seed }
+  expect run(random_layout(seed, 32), settings) == plain.run(random_layout(seed, 32), settings)
+}
+
+test "a race on the club circuit agrees with the plain version" {
+  set_time_limit(120s)
+  (cars, ticks) = each((1, 8000), (6, 8000), (20, 5000), (64, 2000))
+  settings = Settings { ticks, marshal_ticks: 600, seed: cars }
+  expect run(club(cars, 1), settings) == plain.run(club(cars, 1), settings)
 }
 
 test "the races that are compared have laps and every kind of trouble" {

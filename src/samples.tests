@@ -10,8 +10,8 @@ fn one_of(edit rng: Rng, choices: Str) -> Text {
 }
 
 // A short, crowded and faulty circuit, so that a few seconds on it have every kind of trouble.
-pub fn random_layout(seed: Int) -> Layout {
-  var rng = random.new(seed), text = "straight 1000\n"
+pub fn random_layout(seed: Int, max_cars: Int = 8) -> Layout {
+  var rng = random.new(seed), text = "straight {max_cars * 125}\n"
   for _ in 0..rng.between(0, 12) {
     side = one_of(edit rng, "left right")
     text.add(match rng.below(8) {
@@ -26,7 +26,7 @@ pub fn random_layout(seed: Int) -> Layout {
     text.add(if rng.below(6) == 0 { "\ncheckpoint\n" } else { "\n" })
   }
 
-  for number in 0..rng.between(1, 8) {
+  for number in 0..rng.between(1, max_cars) {
     text.add("driver {number} nerve={one_of(edit rng, "50 90 100 150")}")
     text.add(" wobble={one_of(edit rng, "0 30 1000")} headway={one_of(edit rng, "0 0 50 5000")}")
     text.add(" lanes={one_of(edit rng, "keep left right pass weave weave")}\n")
@@ -36,4 +36,13 @@ pub fn random_layout(seed: Int) -> Layout {
   }
 
   layout.parse(text)
+}
+
+const club_text: [u8] = embed "../examples/club.txt"
+
+// The club circuit, with some of its cars, chosen by the seed.
+pub fn club(car_count: Size, seed: Int) -> Layout {
+  var plan = layout.parse(club_text.utf8_lossy()), rng = random.new(seed)
+  plan.cars = rng.sample(plan.cars, car_count)
+  plan
 }

@@ -1,0 +1,14 @@
+#!/bin/bash
+# Times daylong races on the club circuit, with three seeds for each size of field.
+# Run it from the project's top, as `slow/time_club.sh tmp/main`.
+set -e
+
+TIMEFORMAT=%R
+for cars in 6 20 64; do
+  field=$(awk -v cars=$cars '{ print } /^car / && ++seen == cars { exit }' examples/club.txt)
+  echo "$cars cars, in seconds:" $(
+    for seed in 1 2 3; do
+      { time "${1:-tmp/main}" - --time 24h --seed $seed <<< "$field" > /dev/null; } 2>&1
+    done
+  )
+done

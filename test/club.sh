@@ -1,0 +1,14 @@
+#!/bin/sh
+# Races for an hour on the club circuit with the built program, $PROGRAM. The checksums are those of
+# the reports that it printed when it still moved every car in every tick.
+set -e
+
+club="$(dirname "$0")/../examples/club.txt"
+checksum_with() {
+  awk -v cars="$1" '{ print } /^car / && ++seen == cars { exit }' "$club" > field
+  "$PROGRAM" field --time 1h --rows 0 | cksum
+}
+
+[ "$(checksum_with 6)" = "4046448959 18704" ]
+[ "$(checksum_with 20)" = "329506888 54091" ]
+[ "$(checksum_with 64)" = "2014931663 83366" ]
