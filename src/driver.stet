@@ -1,59 +1,57 @@
 // Decides what a driver does with the hand controller. Speeds are compared by their squares, since
 // braking over a distance takes the same amount off the square at any speed.
 import random { Rng }
+import ./bends { Bend, sight, within_sight }
 import ./layout { CarSpec, LaneHabit }
-import ./motion { Motion, Speed, max_speed }
-import ./packet { Command, full_throttle }
-import ./track { Stretch, Track }
-import ./units { Side, meter, tick_microseconds }
+import ./packet { Command, address_count, full_throttle }
+import ./track { Stretch }
+import ./units { Side, Speed, max_speed, tick_microseconds }
 
-// Any car can stop within this distance, even after the longest headway.
-const sight = 1000 * meter
+pub type Square = Int where 0 <= it <= max_speed * max_speed
 
-// The squares of the speeds that a driver allows along a stretch, and at its start. The second
-// leaves room to brake for everything that follows.
-data Pace { along: Int, at_start: Int, length: Int }
+// The ticks from one of a car's packets to the next.
+pub type Cycle = Int where 1 <= it <= address_count
+
+// How one car takes one bend.
+pub data Pace {
+  along: Speed,        // What the driver aims for.
+  slide: Speed,        // The car slides off above this.
+  at_tighter: Square,  // What's allowed at the next tighter bend, with room to brake for the rest.
+}
+
+// In microseconds.
+type Earliness = Int where -5_000_000 <= it <= 5_000_000
 
 pub type Driver {
   car: CarSpec,
-  paces: [List<Pace>; 2],
-  cycle: Int,  // The ticks from one of this car's packets to the next.
+  pub readonly paces: List<Pace>,  // One for each of the track's bends.
+  cycle: Cycle,
   rng: Rng,
-  early: Int = 0,  // How many microseconds early the driver will brake for the next curve.
+  early: Earliness = 0,  // How early the driver will brake for the next curve.
 }
 
 // The car ahead, as the driver sees it.
 pub data Traffic { gap: Int, speed: Speed }
 
-pub fn Driver.new(car: CarSpec, track: Track, cycle: Int, take rng: Rng) -> Driver {
-  paces = [plan_lane(car, track.lanes[0]), plan_lane(car, track.lanes[1])]
-  Driver { car, paces, cycle, rng }
+pub fn Driver.new(car: CarSpec, all_bends: [Bend], cycle: Cycle, take rng: Rng) -> Driver {
+  Driver { car, paces: plan_paces(car, all_bends), cycle, rng }
 }
 
-// The speed above which a car slides off a stretch.
-pub fn slide_speed(car: CarSpec, stretch: Stretch) -> Int {
-  radius = stretch.radius else return max_speed
-  (car.grip * radius).isqrt()
-}
-
-fn plan_lane(car: CarSpec, stretches: [Stretch]) -> List<Pace> {
-  var paces = stretches.map(stretch => {
-    speed = if stretch.radius is none {
-      car.top_speed
-    } else {
-      min(slide_speed(car, stretch) * car.driver.nerve / 100_000, car.top_speed)
-    }
-
-    Pace { along: speed * speed, at_start: speed * speed, length: stretch.length }
+fn plan_paces(car: CarSpec, all_bends: [Bend]) -> List<Pace> {
+  at_tighter = car.top_speed * car.top_speed
+  var paces = all_bends.map(bend => {
+    radius = bend.radius else return Pace { along: car.top_speed, slide: max_speed, at_tighter }
+    slide = (car.grip * radius).isqrt()
+    along = min(slide * car.driver.nerve / 100_000, car.top_speed)
+    Pace { along, slide: min(slide, max_speed), at_tighter }
   })
 
   // The second time round carries the first curves' braking back over the line.
-  var at_end = car.top_speed * car.top_speed
   for _ in 0..2 {
-    for index in reverse 0..paces.size {
-      edit pace = paces[index]
-      pace.at_start = min(pace.along, at_end + 2 * car.braking * pace.length)
-      at_end = pace.at_start
+    for index, bend in reverse all_bends {
+      next = paces[bend.tighter]
+      braking_room = 2 * car.braking * all_bends[bend.tighter].to_tighter
+      paces[index].at_tighter = min(next.along * next.along, next.at_tighter + braking_room)
     }
   }
 
@@ -67,10 +65,18 @@ pub fn Driver.enter_curve(edit self) {
 
 // Returns the most throttle that seems safe until the car's next packet, and whether the driver
 // would like the other lane.
-pub fn Driver.wish(self, side: Side, stretch: Int, motion: Motion, ahead: Traffic?) -> Command {
-  alone = @square_for_curves(side, stretch, motion)
+pub fn Driver.wish(
+  self,
+  all_bends: [Bend],
+  side: Side,
+  stretch: Stretch,
+  nose: Int,
+  speed: Speed,
+  ahead: Traffic?,
+) -> Command {
+  alone = @square_for_curves(all_bends, stretch, nose, speed)
   square = if ahead is some(traffic) {
-    min(alone, @square_for_traffic(motion.speed, traffic))
+    min(alone, @square_for_traffic(speed, traffic))
   } else {
     alone
   }
@@ -89,23 +95,30 @@ table wants_other_lane(habit: LaneHabit, side: Side, is_held_up: Bool) -> Bool {
   _      | _      | _    => false
 }
 
-fn Driver.square_for_curves(self, side: Side, stretch: Int, motion: Motion) -> Int {
-  fastest = min(motion.speed + @car.acceleration * @cycle, @car.top_speed)
-  reach = fastest * @cycle + motion.speed * @early / tick_microseconds
-  paces = @paces[Int(side)][..]
+fn Driver.square_for_curves(
+  self,
+  all_bends: [Bend],
+  stretch: Stretch,
+  nose: Int,
+  speed: Speed,
+) -> Int {
+  fastest = min(speed + @car.acceleration * @cycle, @car.top_speed)
+  reach = fastest * @cycle + speed * @early / tick_microseconds
 
-  // Keep to the pace of each stretch within reach, and brake in time for those beyond.
-  var index = stretch, square = paces[stretch].along, beyond_reach = motion.to_go - reach
-  loop {
-    index = if index + 1 == paces.size { 0 } else { index + 1 }
-    pace = paces[index]
-    if beyond_reach > 0 {
-      return min(square, pace.at_start + 2 * @car.braking * beyond_reach)
-    }
-
-    square = min(square, pace.along)
-    beyond_reach += pace.length
+  // Keep to the pace of the tightest bend within reach, and brake in time for those beyond.
+  to_bend = min(stretch.bend_start - nose, sight)
+  var bend = stretch.bend, to_tighter = to_bend + all_bends[bend].to_tighter
+  var room = if to_bend > 0 { max(to_bend - reach, 0) } else { 0 }
+  while to_tighter <= reach {
+    bend = all_bends[bend].tighter
+    to_tighter += all_bends[bend].to_tighter
+    room = 0
   }
+
+  pace = @paces[bend]
+  for_bend = pace.along * pace.along + 2 * @car.braking * room
+  for_tighter = pace.at_tighter + 2 * @car.braking * within_sight(to_tighter - reach)
+  min(min(for_bend, for_tighter), @car.top_speed * @car.top_speed)
 }
 
 fn Driver.square_for_traffic(self, speed: Speed, ahead: Traffic) -> Int {

@@ -1,4 +1,5 @@
 import ./layout
+import ./track { Track }
 import ./units { meter_per_second, millimeter }
 
 // The left lane's curve has a radius of 200 mm, so the car slides off it above 2 m/s. From its top
@@ -12,39 +13,48 @@ const hairpin = """
 
 fn ann() -> Driver {
   plan = layout.parse(hairpin)
-  Driver(plan.cars[0], Track(plan), 2, random.new(1))
+  Driver(plan.cars[0], Track(plan).bends, 2, random.new(1))
 }
 
-// At 2 m/s, which is 10 mm a tick.
-fn cruising(to_go_mm: Int) -> Motion {
-  Motion { speed: 2 * meter_per_second, to_go: to_go_mm * millimeter }
+// The throttle at 2 m/s, which is 10 mm a tick, at some distance from the end of a stretch.
+fn Driver.throttle_at(
+  self,
+  side: Side,
+  index: Int,
+  to_go_mm: Int,
+  ahead: Traffic? = none,
+  text: Str = hairpin,
+) -> Int {
+  track = Track(layout.parse(text))
+  stretch = track.stretch(side, index)
+  nose = stretch.end() - to_go_mm * millimeter
+  @wish(track.bends, side, stretch, nose, 2 * meter_per_second, ahead).throttle
 }
 
 test "a driver is flat out on a straight, and brakes for a curve beyond the line" {
-  expect ann().wish(:left, 2, cruising(1200), none).throttle == 511
-  expect ann().wish(:left, 2, cruising(271), none).throttle == 300  // 3^2 = 2^2 + 2 * 10 * 0.25
-  expect ann().wish(:left, 2, cruising(20), none).throttle == 200
-  expect ann().wish(:left, 1, cruising(1), none).throttle == 200
+  expect ann().throttle_at(:left, 2, 1200) == 511
+  expect ann().throttle_at(:left, 2, 271) == 300  // 3^2 = 2^2 + 2 * 10 * 0.25
+  expect ann().throttle_at(:left, 2, 20) == 200
+  expect ann().throttle_at(:left, 1, 1) == 200
 }
 
-test "the outside lane is faster" {
-  expect ann().wish(:right, 1, cruising(99), none).throttle == 244
-}
+test "the outside lane is faster" { expect ann().throttle_at(:right, 1, 99) == 244 }
 
 test "a driver who is late brakes as if the curve were further off" {
   late = Driver { ..ann(), early: -100_000 }
-  expect late.wish(:left, 2, cruising(71), none).throttle == 300
+  expect late.throttle_at(:left, 2, 71) == 300
 }
 
 test "a driver matches the speed of a car that's one headway ahead" {
   for (gap_mm, expected) in [(220, 100), (370, 200), (0, 0)] {
     ahead = Traffic { gap: gap_mm * millimeter, speed: meter_per_second }
-    expect ann().wish(:left, 2, cruising(4000), ahead).throttle == expected
+    expect ann().throttle_at(:left, 2, 4000, ahead) == expected
   }
 }
 
 test "a timid driver is flat out on a curve that could be taken at twice the top speed" {
-  plan = layout.parse("curve left 99000 9\ndriver ann nerve=50\ncar red ann speed=20 grip=100")
-  timid = Driver(plan.cars[0], Track(plan), 1, random.new(1))
-  expect timid.wish(:left, 1, cruising(9000), none).throttle == 511
+  text = "curve left 99000 9\ndriver ann nerve=50\ncar red ann speed=20 grip=100"
+  plan = layout.parse(text)
+  timid = Driver(plan.cars[0], Track(plan).bends, 1, random.new(1))
+  expect timid.throttle_at(:left, 1, 9000, text: text) == 511
 }

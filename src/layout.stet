@@ -1,8 +1,10 @@
 // Reads a layout file, whose format is in README.md.
-import ./motion { Speed, max_speed }
 import ./packet { address_count }
 import ./switch
-import ./units { Side, lane_spacing, meter_per_second, meter_per_second_squared, millimeter }
+import ./units {
+  Rate, Side, Speed, lane_spacing, max_speed, meter_per_second, meter_per_second_squared,
+  millimeter,
+}
 import ./words { Line, Mistake, Quantity }
 
 // The length of lane that each car takes on the starting grid.
@@ -11,20 +13,25 @@ pub const grid_spacing = 250 * millimeter
 // The first piece is the start line, which isn't in the file. A car's index is its address.
 pub data Layout { pieces: List<Piece>, cars: List<CarSpec> = [] }
 
+pub type TopSpeed = Speed where it >= meter_per_second
+
+// A habit's length of time, in microseconds.
+pub type Delay = Int where 0 <= it <= 5_000_000
+
 pub data CarSpec {
   name: Text,
   driver: Habits,
-  top_speed: Speed,
-  acceleration: Speed,  // Gained in one tick.
-  braking: Speed,  // Lost in one tick.
-  grip: Speed,  // The most sideways speed that the car can gain in one tick without sliding off.
+  top_speed: TopSpeed,
+  acceleration: Rate,
+  braking: Rate,
+  grip: Rate,  // The most sideways speed that the car can gain in one tick without sliding off.
 }
 
 pub data Habits {
   name: Text,
-  nerve: Int,    // The speed aimed for in a curve, in 100,000ths of the speed that slides off.
-  wobble: Int,   // How many microseconds early or late the driver may brake.
-  headway: Int,  // How many microseconds the driver stays behind the car ahead.
+  nerve: Int,      // The speed aimed for in a curve, in 100,000ths of the speed that slides off.
+  wobble: Delay,   // How early or late the driver may brake.
+  headway: Delay,  // How long the driver stays behind the car ahead.
   lanes: LaneHabit,
 }
 
@@ -145,7 +152,7 @@ fn read_car(edit line: Line, drivers: Map<Text, Habits>) -> CarSpec {
   }
 }
 
-fn read_acceleration(edit line: Line, name: Str, usual: Int) -> Speed {
+fn read_acceleration(edit line: Line, name: Str, usual: Int) -> Rate {
   thousandths = line.number_setting(Quantity { name, low: 1, high: 100, unit: "m/s^2" }, usual)
   thousandths * (meter_per_second_squared / 1000)
 }

@@ -1,14 +1,9 @@
 // A car's motion along its lane. This is all that's worked out for every car in every tick, so it
 // has no branches, and anything rarer waits until `needs_attention` says so.
-import ./units { meter_per_second }
-
-// At this speed a car covers 100 mm in a tick, which is less than its own length.
-pub const max_speed = 20 * meter_per_second
+import ./units { Speed, max_speed, meter_per_second }
 
 // A car that loses this much speed against the one ahead has bumped it, and isn't just leaning.
 const bump_speed = meter_per_second / 2
-
-pub type Speed = Int where 0 <= it <= max_speed
 
 pub data Motion {
   speed: Speed = 0,

@@ -12,7 +12,8 @@ import ./switch { Switch }
 import ./track { Stretch, Track }
 import ./trouble { Tally, Trouble }
 import ./units {
-  Side, meter, meter_per_second, meter_per_second_squared, millimeter, tick_microseconds, tick_ms,
+  Side, Speed, max_speed, meter, meter_per_second, meter_per_second_squared, millimeter,
+  tick_microseconds, tick_ms,
 }
 
 // How far the front row's noses are behind the line.
@@ -56,6 +57,11 @@ type Car {
   troubles: Tally = Tally {},
 }
 
+// The speed above which the car slides off a stretch.
+fn Car.slide_speed(self, stretch: Stretch) -> Speed {
+  if stretch.radius is none { max_speed } else { @driver.paces[stretch.bend].slide }
+}
+
 type Race {
   track: Track,
   rings: [Ring; 2],
@@ -88,7 +94,12 @@ fn Race.new(layout: Layout, settings: Settings) -> Race {
     race.motions.push(Motion {})
     race.cars.push(Car {
       specs,
-      driver: Driver(specs, race.track, layout.cars.size, random.stream(settings.seed, address)),
+      driver: Driver(
+        specs,
+        race.track.bends,
+        layout.cars.size,
+        random.stream(settings.seed, address),
+      ),
       decoder: Decoder(address),
       sparks: random.stream(settings.seed, address_count + address),
       counter: LapCounter(race.track.checkpoint_count),
@@ -109,7 +120,7 @@ fn Race.put_down(edit self, address: Address, nose: Int, clearance: Size) -> Boo
   @cars[address].stretch = @track.index_at(side, nose)
   @cars[address].status = if @stretch_of(address).rails.is_dead { :pushed } else { :racing }
   stretch = @stretch_of(address)
-  slide_speed = driver.slide_speed(@cars[address].specs, stretch)
+  slide_speed = @cars[address].slide_speed(stretch)
   @motions[address] = Motion { to_go: stretch.end() - nose, slide_speed }
   @set_motor(address)
   true
@@ -173,7 +184,14 @@ fn Race.send_packet(edit self, address: Address) {
 
 fn Race.ask_driver(self, address: Address) -> Command {
   car = @cars[address]
-  var command = car.driver.wish(car.side, car.stretch, @motions[address], @traffic_ahead(address))
+  var command = car.driver.wish(
+    @track.bends,
+    car.side,
+    @stretch_of(address),
+    @nose_of(address),
+    @motions[address].speed,
+    @traffic_ahead(address),
+  )
   if command.is_changing_lane and car.specs.driver.lanes is not :weave {
     command.is_changing_lane = @is_other_lane_clear(address)
   }
@@ -247,7 +265,7 @@ fn Race.enter_next_stretch(edit self, address: Address) {
   stretch = @track.stretch(car.side, car.stretch)
   overshoot = -motion.to_go
   motion.to_go += stretch.length
-  motion.slide_speed = driver.slide_speed(car.specs, stretch)
+  motion.slide_speed = car.slide_speed(stretch)
   if stretch.radius is not none { car.driver.enter_curve() }
   match stretch.mark {
     :nothing => {}

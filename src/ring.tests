@@ -1,5 +1,4 @@
-import ./motion { Speed, max_speed }
-import ./units { meter, millimeter }
+import ./units { Speed, max_speed, meter, millimeter }
 
 fn ring_with(noses_mm: [Int]) -> Ring {
   var ring = Ring(meter)

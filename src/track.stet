@@ -1,5 +1,6 @@
 // Cuts each lane into stretches. Nothing about the track changes within a stretch, so a car needs
 // attention only as it enters the next. The two lanes' stretches are side by side, index for index.
+import ./bends { Bend, Corner, no_bend, sight }
 import ./layout { Layout, Rails }
 import ./switch { Switch, fork_offset }
 import ./units { Side }
@@ -14,15 +15,21 @@ pub data Stretch {
   rails: Rails,
   mark: Mark = :nothing,
   radius: Int? = none,
+  bend: Size = no_bend,  // The stretch's own curve, or else the next, which may be over the line.
+  bend_start: Int = 0,
 }
 
 pub fn Stretch.end(self) -> Int { @start + @length }
 
-pub data Track { lanes: [List<Stretch>; 2], checkpoint_count: Size }
+pub data Track { lanes: [List<Stretch>; 2], bends: List<Bend>, checkpoint_count: Size }
 
 pub fn Track.new(layout: Layout) -> Track {
+  var lanes = [cut_lane(layout, :left), cut_lane(layout, :right)]
+  var all_bends: List<Bend> = [Bend { radius: none }]
+  for edit stretches in lanes { find_bends(edit stretches, edit all_bends) }
   Track {
-    lanes: [cut_lane(layout, :left), cut_lane(layout, :right)],
+    lanes,
+    bends: all_bends,
     checkpoint_count: layout.pieces.count(piece => piece.shape is :checkpoint),
   }
 }
@@ -58,6 +65,25 @@ fn cut_lane(layout: Layout, side: Side) -> List<Stretch> {
   }
 
   stretches
+}
+
+fn find_bends(edit stretches: [Stretch], edit all_bends: List<Bend>) {
+  length = stretches[stretches.size - 1].end()
+  corners =
+    stretches.filter_map(stretch => Corner { start: stretch.start, radius: try stretch.radius })
+  first = all_bends.size
+  bends.add_lane(edit all_bends, corners, length)
+  if corners.is_empty() {
+    for edit stretch in stretches { stretch.bend_start = length + sight }
+    return
+  }
+
+  var passed = 0
+  for edit stretch in stretches {
+    stretch.bend = first + passed % corners.size
+    stretch.bend_start = corners[passed % corners.size].start + passed / corners.size * length
+    if stretch.radius is not none { passed += 1 }
+  }
 }
 
 // The switches, in order, with their flaps set straight on.

@@ -10,6 +10,14 @@ pub const meter = 1000 * millimeter
 pub const meter_per_second = meter / 1000 * tick_ms
 pub const meter_per_second_squared = meter_per_second / 1000 * tick_ms
 
+// At this speed a car covers 100 mm in a tick, which is less than its own length.
+pub const max_speed = 20 * meter_per_second
+
+pub type Speed = Int where 0 <= it <= max_speed
+
+// The speed that's gained or lost in one tick.
+pub type Rate = Int where 0 < it <= 100 * meter_per_second_squared
+
 pub const car_length = 150 * millimeter
 pub const lane_spacing = 100 * millimeter
 
