@@ -16,7 +16,12 @@ pub const max_speed = 20 * meter_per_second
 pub type Speed = Int where 0 <= it <= max_speed
 
 // The speed that's gained or lost in one tick.
-pub type Rate = Int where 0 < it <= 100 * meter_per_second_squared
+pub const max_rate = 100 * meter_per_second_squared
+pub type Rate = Int where meter_per_second_squared <= it <= max_rate
+
+// A number of ticks. It has room for the longest race and the slowest marshal, at 10,000 hours
+// each.
+pub type Tick = Int where 0 <= it < 1 << 34
 
 pub const car_length = 150 * millimeter
 pub const lane_spacing = 100 * millimeter

@@ -1,0 +1,57 @@
+// A car's motion along its lane. While its motor's setting stays the same and nothing is in its
+// way, its speed changes at a steady rate and then holds. So its place at any tick is a sum that
+// can be worked out exactly, without going through the ticks before.
+import ./units { Rate, Speed, Tick, max_rate, max_speed, meter_per_second_squared }
+
+pub data Motion { nose: Int, speed: Speed }
+
+// The speed that a motor is heading for, and the most that it gains or loses in a tick.
+pub data Motor { target: Speed, rise: Rate, fall: Rate }
+
+// The speed after one more tick. This is the rule that a Glide sums.
+pub fn Motor.speed_after(self, speed: Speed) -> Speed {
+  min(max(@target, speed - @fall), speed + @rise)
+}
+
+type Step = Int where -max_rate <= it <= max_rate
+type Ramp = Int where 0 <= it <= max_speed / meter_per_second_squared
+
+// From the end of tick `since`, the speed changes by `step` in each of `ramp` ticks, and is
+// `target` after that.
+pub type Glide { since: Tick, start: Motion, target: Speed = 0, step: Step = 0, ramp: Ramp = 0 }
+
+pub inline fn Glide.new(since: Tick, start: Motion, motor: Motor) -> Glide {
+  change = motor.target - start.speed
+  step = if change < 0 { -motor.fall } else { motor.rise }
+  Glide { since, start, target: motor.target, step, ramp: change / step }
+}
+
+// A car that goes no further.
+pub fn Glide.halt(since: Tick, start: Motion) -> Glide { Glide { since, start } }
+
+// The motion at the end of a tick.
+pub inline fn Glide.at(self, tick: Tick) -> Motion {
+  require tick >= @since
+
+  elapsed = tick - @since
+  steps = min(elapsed, @ramp)
+  ramped = @start.speed + @step * steps
+  on_ramp = (steps * (@start.speed + @step + ramped)) >> 1
+  Motion {
+    nose: @start.nose + (on_ramp + @target * (elapsed - steps)),
+    speed: if elapsed > steps { @target } else { ramped },
+  }
+}
+
+// The first tick after the glide's start at whose end the nose has reached `place`. It's there by
+// the end of `last`.
+pub fn Glide.tick_reaching(self, place: Int, last: Tick) -> Tick {
+  var short = @since, span = last - @since
+  while span > 1 {
+    half = span >> 1
+    short += if @at(short + half).nose < place { half } else { 0 }
+    span -= half
+  }
+
+  short + 1
+}
