@@ -1,9 +1,9 @@
-import ./samples { with_one_car }
+import ./samples { random_layout, with_one_car }
 import ./units { millimeter }
 
 test "a lane's stretches follow on from each other, with checkpoints numbered in order" {
   track = Track(with_one_car("straight 500\ncheckpoint\ncurve left 300 90\ncheckpoint"))
-  expect track.lanes[0].map(stretch => (stretch.start / millimeter, stretch.mark)) == [
+  expect track.lanes[0].stretches.map(stretch => (stretch.start / millimeter, stretch.mark)) == [
     (0, :start_line),
     (0, :nothing),
     (500, :checkpoint(0)),
@@ -17,4 +17,31 @@ test "a lane's stretches follow on from each other, with checkpoints numbered in
 test "a position on a joint is in the piece after it" {
   track = Track(with_one_car("straight 500\ncheckpoint\nstraight 500"))
   expect [0, 499, 500].map(mm => track.index_at(:left, mm * millimeter)) == [1, 1, 3]
+}
+
+test "both ends of every stretch are found in it" (seed: Int) {
+  for lane in Track(random_layout(seed)).lanes {
+    for index, stretch in lane.stretches {
+      if stretch.length == 0 { continue }
+      expect lane.index_at(stretch.start) == index and lane.index_at(stretch.end() - 1) == index
+    }
+  }
+}
+
+test "a lane's events are its sensors, its forks, the ends of its dead strips and the line" {
+  track = Track(with_one_car("""
+    straight 100
+    straight 100 dead=left
+    checkpoint
+    straight 100 dead=left
+    curve left 300 90 noise=5
+    switch right
+    """))
+  events = track.lanes.map(lane => {
+    lane.stretches
+      .filter(stretch => stretch.length > 0)
+      .map(stretch => stretch.next_event / millimeter)
+  })
+
+  expect events[0] == [100, 300, 300, 692, 892, 1042] and events[1].all(mm => mm == 1199)
 }
