@@ -58,9 +58,11 @@ fn plan_paces(car: CarSpec, all_bends: [Bend]) -> List<Pace> {
   paces
 }
 
-// Draws how well the driver will judge the next curve.
-pub fn Driver.enter_curve(edit self) {
-  @early = @rng.between(-@car.driver.wobble, @car.driver.wobble)
+// On entering each curve, the driver draws how well they'll judge the next.
+pub inline fn Driver.enter_curves(edit self, count: Int) {
+  for _ in 0..count {
+    @early = @rng.between(-@car.driver.wobble, @car.driver.wobble)
+  }
 }
 
 // Returns the most throttle that seems safe until the car's next packet, and whether the driver

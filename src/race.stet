@@ -1,20 +1,29 @@
 // Runs the race on one clock. In each tick the controller sends one packet, every car moves, and
 // then each car that needs attention or a marshal gets it, in the order of their addresses. The
 // switches move last, when every car is in its place.
+//
+// Most cars aren't touched in most ticks, since a car's glide already says where it is. When a car
+// is given a glide, an alarm is set for the first tick in which that could stop being true or
+// another car could be affected, and the car is woken then. A needless alarm changes nothing.
+// They're only set as far ahead as the car's next packet, which starts a new glide.
+import hint
 import random { Rng }
-import ./driver { Driver, Traffic }
+import ./driver { Cycle, Driver, Traffic }
+import ./glide { Glide, Motion, Motor }
 import ./laps { Lap, LapCounter }
 import ./layout { CarSpec, Layout, grid_spacing }
-import ./motion { Motion }
 import ./packet { Address, Command, Decoder, Spark, address_count, full_throttle }
-import ./ring { Ring }
+import ./ring { Glides, Ring, bit }
 import ./switch { Switch }
 import ./track { Stretch, Track }
 import ./trouble { Tally, Trouble }
 import ./units {
-  Side, Speed, max_speed, meter, meter_per_second, meter_per_second_squared, millimeter,
+  Side, Speed, Tick, meter, meter_per_second, meter_per_second_squared, millimeter,
   tick_microseconds, tick_ms,
 }
+
+// A car that loses this much speed against the one ahead has bumped it, and isn't just leaning.
+const bump_speed = meter_per_second / 2
 
 // How far the front row's noses are behind the line.
 const grid_setback = 50 * millimeter
@@ -33,7 +42,7 @@ const push_speed = meter_per_second / 2
 const marshal_clearance = meter
 const marshal_patience = 2000 / tick_ms
 
-pub data Settings { ticks: Int, marshal_ticks: Int, seed: Int }
+pub data Settings { ticks: Tick, marshal_ticks: Tick, seed: Int }
 
 // What happened to each car, by its address, and in each lane of each piece.
 pub data Outcome { cars: List<CarOutcome>, spots: List<[Tally; 2]> }
@@ -43,23 +52,47 @@ pub data CarOutcome { laps: List<Lap>, troubles: Tally }
 // A car that's off the track or stalled has the tick at which a marshal gets to it.
 type Status = racing | off_track(Int) | stalled(Int) | pushed
 
-// The parts of a car that most ticks don't touch. The rest is its Motion.
 type Car {
   specs: CarSpec,
   driver: Driver,
   decoder: Decoder,
+  motor: Motor,
   sparks: Rng,
   counter: LapCounter,
   side: Side,
-  stretch: Int = 0,
   status: Status = :racing,
+  // The curves and checkpoints since the line that have been dealt with. See `catch_up`.
+  curves: Size = 0,
+  checkpoints: Size = 0,
   request: Bool? = none,  // What the sensor read from this car, until it reaches the fork.
   troubles: Tally = Tally {},
 }
 
-// The speed above which the car slides off a stretch.
-fn Car.slide_speed(self, stretch: Stretch) -> Speed {
-  if stretch.radius is none { max_speed } else { @driver.paces[stretch.bend].slide }
+// Entering a curve or crossing a checkpoint affects no other car, so it waits until it's needed.
+inline fn Car.catch_up_on_curves(edit self, stretch: Stretch) {
+  @driver.enter_curves(stretch.curves - @curves)
+  @curves = stretch.curves
+}
+
+inline fn Car.catch_up(edit self, stretch: Stretch) {
+  @catch_up_on_curves(stretch)
+  for number in @checkpoints..stretch.checkpoints { @counter.cross_checkpoint(number) }
+  @checkpoints = stretch.checkpoints
+}
+
+fn Car.slides_off(self, stretch: Stretch, speed: Speed) -> Bool {
+  stretch.radius is not none and speed > @driver.paces[stretch.bend].slide
+}
+
+// The motor follows the decoder, and never the driver.
+inline fn Car.set_motor(edit self, is_on_dead_rails: Bool) {
+  if is_on_dead_rails {
+    @motor.target = if @status is :pushed { push_speed } else { 0 }
+    @motor.fall = coast_braking
+  } else {
+    @motor.target = @specs.top_speed * @decoder.command.throttle / full_throttle
+    @motor.fall = @specs.braking
+  }
 }
 
 type Race {
@@ -67,13 +100,18 @@ type Race {
   rings: [Ring; 2],
   switches: List<Switch>,
   unsettled: List<Int> = [],  // The switches that may have a move to make.
-  marshal_ticks: Int,
+  marshal_ticks: Tick,
   spots: List<[Tally; 2]>,
   cars: List<Car> = [],
-  motions: List<Motion> = [],
-  now: Int = 0,               // The number of ticks that have begun.
-  polled: Address = 0,        // The car whose packet is next.
-  awaiting_marshal: u64 = 0,  // A bit for each car.
+  glides: Glides,
+  cycle: Cycle,
+  now: Tick = 0,        // The number of ticks that have begun.
+  polled: Address = 0,  // The car whose packet is next.
+  // These have a bit for each car. The alarms go round, with one for each tick of the longest
+  // cycle.
+  alarms: [u64; address_count] = [0; address_count],
+  awaiting_marshal: u64 = 0,
+  disturbed: u64 = 0,  // Those that need a new glide or alarm at the end of this tick.
 }
 
 pub fn run(layout: Layout, settings: Settings) -> Outcome {
@@ -84,23 +122,25 @@ pub fn run(layout: Layout, settings: Settings) -> Outcome {
 }
 
 fn Race.new(layout: Layout, settings: Settings) -> Race {
-  rings = [Ring(layout.lane_length(:left)), Ring(layout.lane_length(:right))]
-  spots = List.filled(layout.pieces.size, [Tally {}; 2])
   track = Track(layout)
   switches = track.new_switches()
-  var race = Race { track, rings, switches, marshal_ticks: settings.marshal_ticks, spots }
+  var race = Race {
+    track,
+    rings: [Ring(layout.lane_length(:left)), Ring(layout.lane_length(:right))],
+    switches,
+    marshal_ticks: settings.marshal_ticks,
+    spots: List.filled(layout.pieces.size, [Tally {}; 2]),
+    glides: [Glide.halt(0, Motion { nose: 0, speed: 0 }); address_count],
+    cycle: layout.cars.size,
+  }
+
   for address, specs in layout.cars {
     side = Side.all[address % 2]
-    race.motions.push(Motion {})
     race.cars.push(Car {
       specs,
-      driver: Driver(
-        specs,
-        race.track.bends,
-        layout.cars.size,
-        random.stream(settings.seed, address),
-      ),
+      driver: Driver(specs, race.track.bends, race.cycle, random.stream(settings.seed, address)),
       decoder: Decoder(address),
+      motor: Motor { target: 0, rise: specs.acceleration, fall: specs.braking },
       sparks: random.stream(settings.seed, address_count + address),
       counter: LapCounter(race.track.checkpoint_count),
       side,
@@ -110,44 +150,31 @@ fn Race.new(layout: Layout, settings: Settings) -> Race {
     if not race.put_down(address, nose, 0) { panic("the layout has room for its grid") }
   }
 
+  race.plan_disturbed()
   race
 }
 
-// Puts a car in its lane, at rest, if there's room.
-fn Race.put_down(edit self, address: Address, nose: Int, clearance: Size) -> Bool {
-  side = @cars[address].side
-  if not @rings[Int(side)].insert(address, nose, clearance) { return false }
-  @cars[address].stretch = @track.index_at(side, nose)
-  @cars[address].status = if @stretch_of(address).rails.is_dead { :pushed } else { :racing }
-  stretch = @stretch_of(address)
-  slide_speed = @cars[address].slide_speed(stretch)
-  @motions[address] = Motion { to_go: stretch.end() - nose, slide_speed }
-  @set_motor(address)
-  true
-}
-
-fn Race.stretch_of(self, address: Address) -> read Stretch {
-  @track.stretch(@cars[address].side, @cars[address].stretch)
-}
-
-// A position in the car's lane.
-fn Race.nose_of(self, address: Address) -> Int {
-  @stretch_of(address).end() - @motions[address].to_go
-}
-
-fn Race.tick(edit self) {
+inline fn Race.tick(edit self) {
   @now += 1
   @send_packet(@polled)
-  @polled = if @polled + 1 == @cars.size { 0 } else { @polled + 1 }
-
-  attention = @rings[0].advance(edit @motions) | @rings[1].advance(edit @motions)
-  each_address(attention, address => @attend(address))
-  each_address(copy @awaiting_marshal, address => @marshal(address))
+  @polled = if @polled + 1 == @cycle { 0 } else { @polled + 1 }
+  if @alarms[@now % address_count] != 0 { @wake(replace(edit @alarms[@now % address_count], 0)) }
   if not @unsettled.is_empty() { @settle_switches() }
 }
 
+fn Race.wake(edit self, woken: u64) {
+  hint.no_inline()
+  @disturbed = woken
+  in_lanes = woken & (@rings[0].members | @rings[1].members)
+  each_address(in_lanes, address => @move(address))
+  each_address(in_lanes, address => @attend(address))
+  each_address(woken & @awaiting_marshal, address => @marshal(address))
+  @plan_disturbed()
+}
+
 fn Race.settle_switches(edit self) {
-  for index in @unsettled { @switches[index].settle(@rings) }
+  hint.no_inline()
+  for index in @unsettled { @switches[index].settle(edit @rings, @glides, @now) }
   @unsettled.retain(index => not @switches[index].is_settled())
 }
 
@@ -159,181 +186,289 @@ inline fn each_address(bits: u64, visit: fn(Address)) {
   }
 }
 
-// Counts a trouble against the car, and against the place where it is.
-fn Race.record(edit self, address: Address, trouble: Trouble) {
-  piece = @stretch_of(address).piece
+inline fn Race.stretch_at(self, address: Address, nose: Int) -> read Stretch {
+  side = @cars[address].side
+  @track.stretch(side, @track.index_at(side, nose))
+}
+
+// Counts a trouble against the car, and against the piece where it is.
+fn Race.record(edit self, address: Address, piece: Int, trouble: Trouble) {
   @spots[piece][Int(@cars[address].side)].add(trouble)
   @cars[address].troubles.add(trouble)
 }
 
 // Every car hears a packet, but the others are proved to ignore it, so they aren't shown it.
-fn Race.send_packet(edit self, address: Address) {
-  if @cars[address].status is :off_track(_) { return }
-  rails = @stretch_of(address).rails
-  if rails.is_dead { return @record(address, :missed_packet) }
+inline fn Race.send_packet(edit self, address: Address) {
+  before = @now - 1
+  if @cars[address].status is :off_track(_) { return @plan(address, before, @cycle) }
+  motion = @glides[address].at(before)
+  index = @track.index_at(@cars[address].side, motion.nose)
+  stretch = @track.stretch(@cars[address].side, index)
+  if stretch.rails.is_dead {
+    @record(address, stretch.piece, :missed_packet)
+    return @plan(address, before, @cycle)
+  }
 
-  var heard = packet.encode(address, @ask_driver(address))
+  @cars[address].catch_up_on_curves(stretch)
+  noise = stretch.rails.noise
+  var heard = packet.encode(address, @ask_driver(address, before, index, motion))
   edit car = @cars[address]
-  if rails.noise > 0 and car.sparks.below(100_000) < rails.noise {
+  if noise > 0 and car.sparks.below(100_000) < noise {
     spark = Spark { flips: u8(car.sparks.between(1, 255)), first_bit: car.sparks.between(0, 16) }
     heard = spark.garble(heard)
   }
 
-  if car.decoder.hear(heard) { @set_motor(address) } else { @record(address, :garbled_packet) }
+  if car.decoder.hear(heard) {
+    car.set_motor(false)
+  } else {
+    @record(address, @track.stretch(car.side, index).piece, :garbled_packet)
+  }
+
+  @plan(address, before, @cycle)
 }
 
-fn Race.ask_driver(self, address: Address) -> Command {
-  car = @cars[address]
-  var command = car.driver.wish(
-    @track.bends,
-    car.side,
-    @stretch_of(address),
-    @nose_of(address),
-    @motions[address].speed,
-    @traffic_ahead(address),
-  )
-  if command.is_changing_lane and car.specs.driver.lanes is not :weave {
-    command.is_changing_lane = @is_other_lane_clear(address)
+inline fn Race.ask_driver(
+  edit self,
+  address: Address,
+  tick: Tick,
+  index: Int,
+  motion: Motion,
+) -> Command {
+  side = @cars[address].side
+  ahead = @traffic_ahead(address, tick, index, motion.nose)
+  stretch = @track.stretch(side, index)
+  var command =
+    @cars[address].driver.wish(@track.bends, side, stretch, motion.nose, motion.speed, ahead)
+  if command.is_changing_lane and @cars[address].specs.driver.lanes is not :weave {
+    nose = @abreast_of(side, index, motion.nose)
+    command.is_changing_lane =
+      @rings[Int(side.other())].has_room(@glides, tick, nose, lane_change_clearance)
   }
 
   command
 }
 
-// The position in the other lane that's level with a car's nose. It's exact except on a curve.
-fn Race.abreast_of(self, address: Address) -> Int {
-  beside = @track.stretch(@cars[address].side.other(), @cars[address].stretch)
-  beside.end() - min(@motions[address].to_go, beside.length)
-}
-
-fn Race.is_other_lane_clear(self, address: Address) -> Bool {
-  other_lane = @rings[Int(@cars[address].side.other())]
-  other_lane.has_room(@abreast_of(address), lane_change_clearance, lane_change_clearance)
+// The position in the other lane that's level with a nose. It's exact except on a curve.
+fn Race.abreast_of(self, side: Side, index: Int, nose: Int) -> Int {
+  beside = @track.stretch(side.other(), index)
+  beside.end() - min(@track.stretch(side, index).end() - nose, beside.length)
 }
 
 // A driver who is coming up to a thrown flap watches both lanes. Otherwise a car that had just
 // crossed would seem to have gone, and the one behind would speed up and follow it into its side.
-fn Race.traffic_ahead(self, address: Address) -> Traffic? {
+inline fn Race.traffic_ahead(
+  edit self,
+  address: Address,
+  tick: Tick,
+  index: Int,
+  nose: Int,
+) -> Traffic? {
   side = @cars[address].side
-  var nearest = @rings[Int(side)].ahead_of(@nose_of(address)) else panic("the car is in its lane")
-  if @stretch_of(address).mark is :sensor(index) and @switches[index].is_thrown {
-    across = @rings[Int(side.other())].ahead_of(@abreast_of(address))
-    if across is some(other) and other.gap < nearest.gap { nearest = other }
+  car = @rings[Int(side)].ahead[address]
+  var nearest = ring.Neighbor { car, gap: @rings[Int(side)].gap(nose, @glides[car].at(tick).nose) }
+  if @track.stretch(side, index).mark is :sensor(switch) and @switches[switch].is_thrown {
+    across = @rings[Int(side.other())].around(@glides, tick, @abreast_of(side, index, nose))
+    if across is some(other) and other.ahead.gap < nearest.gap { nearest = other.ahead }
   }
 
   if nearest.car == address { return none }
-  Traffic { gap: nearest.gap, speed: @motions[nearest.car].speed }
+  Traffic { gap: nearest.gap, speed: @glides[nearest.car].at(tick).speed }
 }
 
-// The motor follows the decoder, and never the driver.
-fn Race.set_motor(edit self, address: Address) {
+fn Race.plan_disturbed(edit self) {
+  each_address(replace(edit @disturbed, 0), address => {
+    @plan(address, @now, address - @polled + if address < @polled { @cycle } else { 0 })
+  })
+}
+
+// Starts a new glide at the end of a tick, and sets any alarms for the `span` ticks that follow.
+fn Race.plan(edit self, address: Address, tick: Tick, span: Int) {
+  last = tick + span
   car = @cars[address]
-  is_dead = @stretch_of(address).rails.is_dead
-  edit motion = @motions[address]
-  motion.rise = car.specs.acceleration
-  if is_dead {
-    motion.target = if car.status is :pushed { push_speed } else { 0 }
-    motion.fall = coast_braking
-  } else {
-    motion.target = car.specs.top_speed * car.decoder.command.throttle / full_throttle
-    motion.fall = car.specs.braking
+  if car.status is :off_track(due) | :stalled(due) {
+    if due <= last { @set_alarm(address, max(due, tick + 1), last) }
+    return
+  }
+
+  motion = @glides[address].at(tick)
+  glide = Glide(tick, motion, car.motor)
+  @glides[address] = glide
+
+  // The car ahead can't go backward, so this one is free at least as far as its tail is now.
+  lane = @rings[Int(car.side)]
+  gap = lane.gap(motion.nose, @glides[lane.ahead[address]].at(tick).nose)
+  stretch = @stretch_at(address, motion.nose)
+  end = glide.at(last)
+  var alarm = last + 1
+  place = min(motion.nose + gap + 1, stretch.next_event)
+  if end.nose >= place { alarm = glide.tick_reaching(place, last) }
+  if stretch.rails.is_dead and car.status is :racing and end.speed == 0 {
+    alarm = min(alarm, tick + motion.speed.ceil_div(coast_braking))
+  }
+
+  var bend = stretch.bend, start = stretch.bend_start
+  while start <= end.nose {
+    slide = car.driver.paces[bend].slide
+
+    // Braking over a distance takes at least this much off the square of the speed.
+    braked = 2 * car.motor.fall * max(start - motion.nose, 0)
+    if end.speed > slide or motion.speed * motion.speed - braked > slide * slide {
+      too_fast = tick + max(slide - motion.speed, 0) / car.motor.rise + 1
+      alarm = min(alarm, max(glide.tick_reaching(start, last), too_fast))
+    }
+
+    start += @track.bends[bend].to_tighter
+    bend = @track.bends[bend].tighter
+  }
+
+  @set_alarm(address, alarm, last)
+}
+
+fn Race.set_alarm(edit self, address: Address, tick: Tick, last: Tick) {
+  if tick <= last { @alarms[tick % address_count] |= bit(address) }
+}
+
+// Moves a car for this tick. It's held behind where the car ahead was before the tick, so that it
+// doesn't matter which moves first.
+fn Race.move(edit self, address: Address) {
+  before = @glides[address].at(@now - 1)
+  lane = @rings[Int(@cars[address].side)]
+  ahead = @glides[lane.ahead[address]].at(@now)
+  free_speed = @cars[address].motor.speed_after(before.speed)
+  speed = min(free_speed, lane.gap(before.nose, ahead.nose - ahead.speed))
+  @glides[address] = Glide.halt(@now, Motion { nose: before.nose + speed, speed })
+  if free_speed - speed >= bump_speed {
+    @record(address, @stretch_at(address, before.nose).piece, :bumped)
   }
 }
 
+// Deals with all that a car has met in this tick's move.
 fn Race.attend(edit self, address: Address) {
-  if @motions[address].has_bumped() { @record(address, :bumped) }
-  while not @motions[address].is_sliding() and @motions[address].to_go <= 0 {
-    @enter_next_stretch(address)
+  var motion = @glides[address].at(@now)
+  var index = @track.index_at(@cars[address].side, motion.nose - motion.speed)
+  loop {
+    edit car = @cars[address]
+    stretch = @track.stretch(car.side, index)
+    car.catch_up(stretch)
+    if car.slides_off(stretch, motion.speed) { return @come_off(address, index, :slid_off) }
+    if motion.nose < stretch.end() { break }
+
+    index = @track.index_after(index)
+    match @track.stretch(car.side, index).mark {
+      :nothing | :checkpoint(_) => continue
+      :sensor(switch) => @cross_sensor(address, switch)
+      :fork(switch) => @take_fork(address, index, @switches[switch].is_thrown)
+      :start_line => @cross_line(address)
+    }
+
     if @cars[address].status is :off_track(_) { return }
+    motion = @glides[address].at(@now)
   }
 
-  if @motions[address].is_sliding() { return @come_off(address, :slid_off) }
-
-  if not @stretch_of(address).rails.is_dead {
+  Stretch { piece, rails, .. } = @track.stretch(@cars[address].side, index)
+  if not rails.is_dead {
     @cars[address].status = :racing
-  } else if @motions[address].speed == 0 and @cars[address].status is :racing {
-    @record(address, :stalled)
+  } else if motion.speed == 0 and @cars[address].status is :racing {
+    @record(address, piece, :stalled)
     @call_marshal(address, :stalled(@now + @marshal_ticks))
   }
 
-  @set_motor(address)
+  @cars[address].set_motor(rails.is_dead)
 }
 
-fn Race.enter_next_stretch(edit self, address: Address) {
+fn Race.cross_line(edit self, address: Address) {
   edit car = @cars[address]
-  edit motion = @motions[address]
-  car.stretch = @track.index_after(car.stretch)
-  stretch = @track.stretch(car.side, car.stretch)
-  overshoot = -motion.to_go
-  motion.to_go += stretch.length
-  motion.slide_speed = car.slide_speed(stretch)
-  if stretch.radius is not none { car.driver.enter_curve() }
-  match stretch.mark {
-    :nothing => {}
-    :checkpoint(number) => car.counter.cross_checkpoint(number)
-    :sensor(index) => {
-      car.request = car.decoder.command.is_changing_lane
-      @switches[index].request(car.decoder.command.is_changing_lane)
-      @unsettled.push_unique(index)
-    }
-    :fork(index) => @take_fork(address, @switches[index].is_thrown)
-    // The time is worked back to the moment within the tick, to tell close cars apart.
-    :start_line => car.counter.cross_line(
-      @now * tick_microseconds - overshoot * tick_microseconds / motion.speed
-    )
-  }
+  Motion { nose, speed } = @glides[address].at(@now)
+  overshoot = nose - @rings[Int(car.side)].length
+  @glides[address] = Glide.halt(@now, Motion { nose: overshoot, speed })
+  (car.curves, car.checkpoints) = (0, 0)
+
+  // The time is worked back to the moment within the tick, to tell close cars apart.
+  car.counter.cross_line(@now * tick_microseconds - overshoot * tick_microseconds / speed)
+}
+
+fn Race.cross_sensor(edit self, address: Address, switch: Int) {
+  is_changing_lane = @cars[address].decoder.command.is_changing_lane
+  @cars[address].request = is_changing_lane
+  @switches[switch].request(is_changing_lane)
+  if not @switches[switch].is_settled() { @unsettled.push_unique(switch) }
 }
 
 // A car goes the way that the flap points, whatever it asked for.
-fn Race.take_fork(edit self, address: Address, is_thrown: Bool) {
+fn Race.take_fork(edit self, address: Address, index: Int, is_thrown: Bool) {
+  side = @cars[address].side
   if @cars[address].request.take() is some(request) and request != is_thrown {
-    @record(address, :misrouted)
+    @record(address, @track.stretch(side, index).piece, :misrouted)
   }
 
   if not is_thrown { return }
-  side = @cars[address].side
-  nose = @abreast_of(address)
-  if not @rings[Int(side.other())].insert(address, nose) { return @come_off(address, :swiped) }
+  motion = @glides[address].at(@now)
+  nose = @abreast_of(side, index, motion.nose)
+  if not @join_lane(address, side.other(), nose, 0) { return @come_off(address, index, :swiped) }
   @rings[Int(side)].remove(address)
+  @glides[address] = Glide.halt(@now, Motion { ..motion, nose })
   @cars[address].side = side.other()
 }
 
+// The car that's now behind this one had counted on more room.
+fn Race.join_lane(edit self, address: Address, side: Side, nose: Int, clearance: Size) -> Bool {
+  edit lane = @rings[Int(side)]
+  if not lane.insert(@glides, @now, address, nose, clearance) { return false }
+  @disturbed |= bit(address) | bit(lane.behind[address])
+  true
+}
+
+// Puts a car in its lane, at rest, if there's room.
+fn Race.put_down(edit self, address: Address, nose: Int, clearance: Size) -> Bool {
+  if not @join_lane(address, @cars[address].side, nose, clearance) { return false }
+  @glides[address] = Glide.halt(@now, Motion { nose, speed: 0 })
+  Stretch { rails, curves, checkpoints, .. } = @stretch_at(address, nose)
+  edit car = @cars[address]
+  (car.curves, car.checkpoints) = (curves, checkpoints)
+  car.status = if rails.is_dead { :pushed } else { :racing }
+  car.set_motor(rails.is_dead)
+  true
+}
+
 // Takes a car out of its lane. It skids on beside the slot, where no sensor can see it.
-fn Race.come_off(edit self, address: Address, cause: Trouble) {
-  @record(address, cause)
-  @rings[Int(@cars[address].side)].remove(address)
+fn Race.come_off(edit self, address: Address, from_index: Int, cause: Trouble) {
+  side = @cars[address].side
+  @record(address, @track.stretch(side, from_index).piece, cause)
+  @rings[Int(side)].remove(address)
   @cars[address].request = none
 
   // The marshal sets off once the car has stopped, or else a skid would be a shortcut.
-  speed = @motions[address].speed
+  Motion { nose, speed } = @glides[address].at(@now)
   @call_marshal(address, :off_track(@now + speed / skid_braking + @marshal_ticks))
-  @motions[address].to_go -= speed * speed / (2 * skid_braking)
-  while @motions[address].to_go <= 0 {
-    @cars[address].stretch = @track.index_after(@cars[address].stretch)
-    @motions[address].to_go += @stretch_of(address).length
-    if @stretch_of(address).mark is :start_line | :checkpoint(_) {
-      @record(address, :missed_checkpoint)
-    }
+  var index = from_index, rest = nose + speed * speed / (2 * skid_braking)
+  while rest >= @track.stretch(side, index).end() {
+    index = @track.index_after(index)
+    Stretch { mark, piece, .. } = @track.stretch(side, index)
+    if mark is :start_line { rest -= @rings[Int(side)].length }
+    if mark is :start_line | :checkpoint(_) { @record(address, piece, :missed_checkpoint) }
   }
+
+  @glides[address] = Glide.halt(@now, Motion { nose: rest, speed: 0 })
 }
 
 fn Race.call_marshal(edit self, address: Address, status: Status) {
   @cars[address].status = status
-  @awaiting_marshal |= u64(1) << address
+  @awaiting_marshal |= bit(address)
 }
 
 fn Race.marshal(edit self, address: Address) {
   match @cars[address].status {
     :off_track(due) => {
       clearance = if @now < due + marshal_patience { marshal_clearance } else { 0 }
-      if @now < due or not @put_down(address, @nose_of(address), clearance) { return }
+      if @now < due or not @put_down(address, @glides[address].at(@now).nose, clearance) { return }
     }
     :stalled(due) => {
       if @now < due { return }
       @cars[address].status = :pushed
-      @set_motor(address)
+      @cars[address].set_motor(true)
     }
     :racing | :pushed => panic("only a car in trouble awaits a marshal")
   }
 
-  @awaiting_marshal &= ~(u64(1) << address)
+  @awaiting_marshal &= ~bit(address)
 }

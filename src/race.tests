@@ -6,6 +6,20 @@ fn race_for(seconds: Int, text: Str) -> Outcome {
   run(layout.parse(text), Settings { ticks: seconds * 200, marshal_ticks: 600, seed: 1 })
 }
 
+fn Race.nose_of(self, address: Address) -> Int { @glides[address].at(@now).nose }
+fn Race.speed_of(self, address: Address) -> Int { @glides[address].at(@now).speed }
+
+fn Race.index_of(self, address: Address) -> Int {
+  @track.index_at(@cars[address].side, @nose_of(address))
+}
+
+// Lifts a car, and puts it down at rest somewhere else in its lane.
+fn Race.place(edit self, address: Address, nose_mm: Int) {
+  @rings[Int(@cars[address].side)].remove(address)
+  if not @put_down(address, nose_mm * millimeter, 0) { panic("the test's cars fit") }
+  @plan_disturbed()
+}
+
 test "a car at a steady 2 m/s takes exactly 2.5005 s over 5.001 m" {
   laps =
     race_for(11, "straight 3000\ncheckpoint\nstraight 2001\ndriver a\ncar x a speed=2").cars[0].laps
@@ -22,6 +36,23 @@ test "a fast car is held up by a slow one in its lane, but not by one in the oth
     car stuck a speed=4
     """).cars
   expect cars.map(car => car.laps.size) == [15, 60, 15]
+}
+
+test "a fast car that can't brake stops at the tail of a parked one beyond the line" {
+  plan = layout.parse("""
+    straight 300 noise=100
+    straight 3000
+    straight 500 dead=left
+    driver a headway=0
+    car parked a
+    car other a
+    car fast a speed=20 accel=100 brake=100
+    """)
+  var race = Race(plan, ten_seconds)
+  race.place(0, 200)
+  race.place(2, 400)
+  for _ in 0..100 { race.tick() }
+  expect race.nose_of(2) == 50 * millimeter and race.cars[2].troubles.count(:bumped) > 0
 }
 
 // A tight curve between two straights, with a checkpoint 50 mm into it.
@@ -60,7 +91,7 @@ test "a driver who sometimes brakes late sometimes slides off" {
 test "a marshal waits for clear track, and then for any gap" {
   plan = layout.parse("straight 900\ndriver a\ncar x a\ncar y a\ncar z a speed=1")
   var race = Race(plan, Settings { ticks: 0, marshal_ticks: 10, seed: 1 })
-  race.come_off(0, :slid_off)
+  race.come_off(0, race.index_of(0), :slid_off)
   while race.cars[0].status is not :racing { race.tick() }
 
   // The lane is too short ever to have a clear meter, and a car passes in 60 ticks.
@@ -150,11 +181,7 @@ const ten_seconds = Settings { ticks: 2000, marshal_ticks: 600, seed: 1 }
 fn past_first_switch(cars: Str, noses_mm: [Int]) -> Race {
   drivers = "driver straight lanes=keep headway=0\ndriver weaver lanes=weave headway=0"
   var race = Race(layout.parse(with_switches("{drivers}\n{cars}")), ten_seconds)
-  for address, nose in noses_mm {
-    race.rings[address % 2].remove(address)
-    if not race.put_down(address, nose * millimeter, 0) { panic("the test's cars fit") }
-  }
-
+  for address, nose in noses_mm { race.place(address, nose) }
   for _ in 0..400 { race.tick() }
   race
 }
@@ -234,13 +261,14 @@ test "cars never overlap or pass through each other in one lane" (seed: Int) {
   watch(seed, (before, after) => {
     for a in 0..after.cars.size {
       lane = after.lane_of(a) else continue
-      expect after.rings[Int(lane)].slots.has(ring.Slot { car: a, nose: after.nose_of(a) })
+      expect after.rings[Int(lane)].members & bit(a) != 0
+      next = after.rings[Int(lane)].ahead[a]
+      expect after.lane_of(next) == lane
       for b in 0..after.cars.size {
         if b == a or after.lane_of(b) != lane { continue }
-        expect after.lead(a, b) >= 150 * millimeter
+        expect after.lead(a, b) >= after.lead(a, next) >= 150 * millimeter
         if before.lane_of(a) == lane and before.lane_of(b) == lane {
-          expect after.lead(a, b)
-            == before.lead(a, b) + after.motions[b].speed - after.motions[a].speed
+          expect after.lead(a, b) == before.lead(a, b) + after.speed_of(b) - after.speed_of(a)
         }
       }
     }
@@ -267,8 +295,12 @@ test "a car's command changes only in its turn, on live rails, and to its driver
     for car in 0..after.cars.size {
       command = after.cars[car].decoder.command
       if command == before.cars[car].decoder.command { continue }
-      expect car == before.polled and not before.stretch_of(car).rails.is_dead
-      expect command == before.ask_driver(car)
+      stretch = before.stretch_at(car, before.nose_of(car))
+      expect car == before.polled and not stretch.rails.is_dead
+      var asked = copy before
+      asked.cars[car].catch_up(stretch)
+      motion = before.glides[car].at(before.now)
+      expect command == asked.ask_driver(car, before.now, before.index_of(car), motion)
     }
   })
 }

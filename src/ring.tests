@@ -1,56 +1,76 @@
-import ./units { Speed, max_speed, meter, millimeter }
+import ./glide { Motion }
+import ./units { meter, millimeter }
 
-fn ring_with(noses_mm: [Int]) -> Ring {
-  var ring = Ring(meter)
+// A meter of lane, with cars at rest.
+type Parked { ring: Ring = Ring(meter), glides: Glides = [at_rest(0); address_count] }
+
+fn at_rest(nose: Int) -> Glide { Glide.halt(0, Motion { nose, speed: 0 }) }
+
+fn Parked.insert(edit self, car: Address, nose: Int, clearance: Size = 0) -> Bool {
+  @glides[car] = at_rest(nose)
+  @ring.insert(@glides, 0, car, nose, clearance)
+}
+
+fn parked_at(noses_mm: [Int]) -> Parked {
+  var parked = Parked {}
   for car, nose in noses_mm {
-    if not ring.insert(car, nose * millimeter) { panic("the test's cars fit") }
+    if not parked.insert(car, nose * millimeter) { panic("the test's cars fit") }
   }
 
-  ring
+  parked
 }
 
-fn steady(speed: Speed) -> Motion {
-  Motion { speed, target: speed, rise: max_speed, to_go: 1000 * meter }
+fn fits_by_car_at_50(nose: Int, clear_behind: Size) -> Bool {
+  var parked = parked_at([50])
+  parked.insert(1, nose, clear_behind)
 }
-
-fn Ring.places(self) -> List<(Int, Int)> { @slots.map(slot => (slot.car, slot.nose / millimeter)) }
 
 test "a car fits nose to tail with another, even across the line, but no closer" {
-  ring = ring_with([50])
-  expect ring.has_room(200 * millimeter, 0) and not ring.has_room(200 * millimeter - 1, 0)
-  expect ring.has_room(900 * millimeter, 0) and not ring.has_room(900 * millimeter + 1, 0)
-  expect not ring.has_room(50 * millimeter, 0)
-  expect ring.has_room(210 * millimeter, 10 * millimeter)
-  expect not ring.has_room(210 * millimeter, 10 * millimeter + 1)
-  expect ring.has_room(890 * millimeter, 0, 10 * millimeter)
-  expect not ring.has_room(890 * millimeter, 0, 10 * millimeter + 1)
+  expect fits_by_car_at_50(200 * millimeter, 0) and not fits_by_car_at_50(200 * millimeter - 1, 0)
+  expect fits_by_car_at_50(900 * millimeter, 0) and not fits_by_car_at_50(900 * millimeter + 1, 0)
+  expect not fits_by_car_at_50(50 * millimeter, 0)
+  expect fits_by_car_at_50(210 * millimeter, 10 * millimeter)
+  expect not fits_by_car_at_50(210 * millimeter, 10 * millimeter + 1)
+}
+
+test "a driver who looks wants clear track both ahead and behind" {
+  var parked = parked_at([50])
+  nose = each(210, 890) * millimeter
+  expect parked.ring.has_room(parked.glides, 0, nose, 10 * millimeter)
+  expect not parked.ring.has_room(parked.glides, 0, nose, 10 * millimeter + 1)
 }
 
 test "the car ahead is found round the line" {
-  expect ring_with([100, 800]).ahead_of(800 * millimeter)
+  var parked = parked_at([100, 800]), empty = parked_at([])
+  expect parked.ring.around(parked.glides, 0, 800 * millimeter)?.ahead
     == Neighbor { car: 0, gap: 150 * millimeter }
-  expect ring_with([]).ahead_of(0) is none
+  expect empty.ring.around(empty.glides, 0, 0) is none
 }
 
-test "a fast car stops at the tail of a parked one beyond the line" {
-  var ring = ring_with([200, 880]), motions = [steady(0), steady(max_speed)]
-  expect ring.advance(edit motions) == 0b01
-  expect ring.places() == [(0, 200), (1, 980)]
-  expect ring.advance(edit motions) == 0b11
-  expect ring.places() == [(1, 50), (0, 200)]
-  ring.remove(0)
-  expect ring.places() == [(1, 50)]
-}
+type SomeCar = Int where 0 <= it < 8
+type Place = Int where 0 <= it < 40
 
-test "cars stay in their order at any speeds" (speeds: List<[Speed; 4]>) {
-  var ring = ring_with([0, 150, 500, 850])
-  var traveled = [0, 150 * millimeter, 500 * millimeter, 850 * millimeter]
-  for tick in speeds {
-    var motions = tick.map(speed => steady(speed))
-    _ = ring.advance(edit motions)
-    for car in 0..4 { traveled[car] += motions[car].speed }
-    for car in 0..3 { expect traveled[car] + car_length <= traveled[car + 1] }
-    expect traveled[3] + car_length <= traveled[0] + meter
-    expect ring.slots.size == 4 and ring.slots.all(slot => slot.nose == traveled[slot.car] % meter)
+// Each step takes a car out of the lane if it's in it, and otherwise tries to put it in.
+test "a car joins exactly where it fits, and the ring stays in order" (
+  steps: List<(SomeCar, Place)>,
+) {
+  var parked = Parked {}, model = List<(Int, Int)>()
+  for (car, place) in steps {
+    nose = place * 25 * millimeter
+    if model.any(other => other.1 == car) {
+      parked.ring.remove(car)
+      model.retain(other => other.1 != car)
+    } else {
+      fits = model.all(other => car_length <= (other.0 - nose).abs() <= meter - car_length)
+      expect parked.insert(car, nose) == fits
+      if fits { model.push((nose, car)) }
+    }
+
+    model.sort()
+    expect parked.ring.members == model.sum(other => bit(other.1))
+    for i, (_, behind) in model {
+      ahead = model[(i + 1) % model.size].1
+      expect parked.ring.ahead[behind] == ahead and parked.ring.behind[ahead] == behind
+    }
   }
 }

@@ -6,8 +6,8 @@
 //
 // No car covers more than 100 mm in a tick, so each of those is reached in a different tick, and a
 // car is still over the flap when it takes the fork.
-import ./ring { Ring }
-import ./units { car_length, millimeter }
+import ./ring { Glides, Ring }
+import ./units { Tick, millimeter }
 
 pub const piece_length = 350 * millimeter
 pub const fork_offset = 200 * millimeter
@@ -31,28 +31,14 @@ pub fn Switch.request(edit self, is_changing_lane: Bool) {
 
 pub fn Switch.is_settled(self) -> Bool { @is_thrown == @should_be_thrown }
 
-// Moves the flap as it was asked to, unless that has to wait.
-pub fn Switch.settle(edit self, rings: [Ring; 2]) {
-  claim @is_thrown
-    == if is_beneath_a_car(@starts, rings) { old @is_thrown } else { old @should_be_thrown }
-
-  if not is_covered(rings[0], @starts[0]) and not is_covered(rings[1], @starts[1]) {
-    @is_thrown = @should_be_thrown
+// Moves the flap as it was asked to, at the end of a tick, unless that has to wait.
+pub fn Switch.settle(edit self, edit rings: [Ring; 2], glides: Glides, tick: Tick) {
+  for lane in 0..2 {
+    // The nearest car whose nose is at the flap or beyond covers it, until its tail is past the
+    // end.
+    near = rings[lane].around(glides, tick, @starts[lane] + flap_start - 1) else continue
+    if near.ahead.gap <= flap_end - flap_start { return }
   }
-}
 
-// A nose that's over the flap or a car's length past it is still on this piece, so it can't have
-// crossed the start line.
-fn is_covered(ring: Ring, start: Int) -> Bool {
-  ring.slots.any(slot => flap_start <= slot.nose - start < flap_end + car_length)
-}
-
-// Whether some car in either lane has its nose at the flap or beyond, and its tail short of the
-// end.
-spec fn is_beneath_a_car(starts: [Int; 2], rings: [Ring; 2]) -> Bool {
-  any lane in 0..2 {
-    any slot in rings[lane].slots {
-      slot.nose >= starts[lane] + flap_start and slot.nose - car_length < starts[lane] + flap_end
-    }
-  }
+  @is_thrown = @should_be_thrown
 }

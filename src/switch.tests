@@ -1,11 +1,14 @@
+import ./glide { Glide, Motion }
 import ./units { Side, meter }
+
+fn all_at(nose: Int) -> Glides { [Glide.halt(0, Motion { nose, speed: 0 }); 64] }
 
 // Whether a switch that starts at 1 m in the left lane and 2 m in the right moves, with one car.
 fn moves_with_car_at(side: Side, nose: Int) -> Bool {
   var switch = Switch([meter, 2 * meter]), rings = [Ring(5 * meter), Ring(5 * meter)]
-  _ = rings[Int(side)].insert(0, nose)
+  _ = rings[Int(side)].insert(all_at(nose), 0, 0, nose)
   switch.request(true)
-  switch.settle(rings)
+  switch.settle(edit rings, all_at(nose), 0)
   switch.is_thrown
 }
 
@@ -21,11 +24,12 @@ test moves_with_car_at {
 
 test "a request waits for the flap to be clear" {
   var switch = Switch([0, 0]), rings = [Ring(meter), Ring(meter)]
-  _ = rings[0].insert(7, 200 * millimeter)
+  glides = all_at(200 * millimeter)
+  _ = rings[0].insert(glides, 0, 7, 200 * millimeter)
   switch.request(true)
-  switch.settle(rings)
+  switch.settle(edit rings, glides, 0)
   expect not switch.is_settled()
   rings[0].remove(7)
-  switch.settle(rings)
+  switch.settle(edit rings, glides, 0)
   expect switch.is_settled() and switch.is_thrown
 }
