@@ -29,6 +29,8 @@ pub inline fn Glide.new(since: Tick, start: Motion, motor: Motor) -> Glide {
 // A car that goes no further.
 pub fn Glide.halt(since: Tick, start: Motion) -> Glide { Glide { since, start } }
 
+pub fn Glide.goes_no_further(self, tick: Tick) -> Bool { @target == 0 and tick - @since >= @ramp }
+
 // The motion at the end of a tick.
 pub inline fn Glide.at(self, tick: Tick) -> Motion {
   require tick >= @since

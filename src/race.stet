@@ -13,7 +13,7 @@ import ./glide { Glide, Motion, Motor }
 import ./laps { Lap, LapCounter }
 import ./layout { CarSpec, Layout, grid_spacing }
 import ./packet { Address, Command, Decoder, Spark, address_count, full_throttle }
-import ./ring { Glides, Ring, bit }
+import ./ring { Glides, Obstacle, Ring, bit }
 import ./switch { Switch }
 import ./track { Stretch, Track }
 import ./trouble { Tally, Trouble }
@@ -42,6 +42,9 @@ const push_speed = meter_per_second / 2
 const marshal_clearance = meter
 const marshal_patience = 2000 / tick_ms
 
+// A place or a tick that never comes.
+const not_ever = Int.max_value()
+
 pub data Settings { ticks: Tick, marshal_ticks: Tick, seed: Int }
 
 // What happened to each car, by its address, and in each lane of each piece.
@@ -64,6 +67,10 @@ type Car {
   // The curves and checkpoints since the line that have been dealt with. See `catch_up`.
   curves: Size = 0,
   checkpoints: Size = 0,
+  // Packets before this tick would change nothing, unless the car is disturbed.
+  calm_until: Int = 0,
+  is_waited_for: Bool = false,  // The car behind counts on this one staying still.
+  in_the_way_until: Int = not_ever,  // A flap or a marshal waits for the nose to get here.
   request: Bool? = none,  // What the sensor read from this car, until it reaches the fork.
   troubles: Tally = Tally {},
 }
@@ -84,6 +91,11 @@ fn Car.slides_off(self, stretch: Stretch, speed: Speed) -> Bool {
   stretch.radius is not none and speed > @driver.paces[stretch.bend].slide
 }
 
+// Whether the car can be held still by another from now on, with no bump or stall to record.
+fn Car.can_lean(self, stretch: Stretch, speed: Speed) -> Bool {
+  @motor.speed_after(speed) < bump_speed and not (stretch.rails.is_dead and @status is :racing)
+}
+
 // The motor follows the decoder, and never the driver.
 inline fn Car.set_motor(edit self, is_on_dead_rails: Bool) {
   if is_on_dead_rails {
@@ -99,7 +111,8 @@ type Race {
   track: Track,
   rings: [Ring; 2],
   switches: List<Switch>,
-  unsettled: List<Int> = [],  // The switches that may have a move to make.
+  unsettled: List<Int> = [],   // The switches that may have a move to make.
+  should_retry: Bool = false,  // In this tick, a flap or a marshal may have become free to move.
   marshal_ticks: Tick,
   spots: List<[Tally; 2]>,
   cars: List<Car> = [],
@@ -156,10 +169,9 @@ fn Race.new(layout: Layout, settings: Settings) -> Race {
 
 inline fn Race.tick(edit self) {
   @now += 1
-  @send_packet(@polled)
+  if @now >= @cars[@polled].calm_until { @send_packet(@polled) }
   @polled = if @polled + 1 == @cycle { 0 } else { @polled + 1 }
   if @alarms[@now % address_count] != 0 { @wake(replace(edit @alarms[@now % address_count], 0)) }
-  if not @unsettled.is_empty() { @settle_switches() }
 }
 
 fn Race.wake(edit self, woken: u64) {
@@ -168,14 +180,31 @@ fn Race.wake(edit self, woken: u64) {
   in_lanes = woken & (@rings[0].members | @rings[1].members)
   each_address(in_lanes, address => @move(address))
   each_address(in_lanes, address => @attend(address))
-  each_address(woken & @awaiting_marshal, address => @marshal(address))
+  due = if @should_retry { u64.max_value() } else { woken }
+  each_address(due & @awaiting_marshal, address => @marshal(address))
+  if replace(edit @should_retry, false) { @settle_switches() }
   @plan_disturbed()
 }
 
 fn Race.settle_switches(edit self) {
   hint.no_inline()
-  for index in @unsettled { @switches[index].settle(edit @rings, @glides, @now) }
+  for index in copy @unsettled {
+    if @switches[index].settle(edit @rings, @glides, @now) is some(obstacle) { @wait_for(obstacle) }
+  }
+
   @unsettled.retain(index => not @switches[index].is_settled())
+}
+
+// Has a car woken when it's out of the way, so that whatever waits for it is tried again then.
+fn Race.wait_for(edit self, obstacle: Obstacle) {
+  place = @glides[obstacle.car].at(@now).nose + obstacle.distance
+  if place >= @cars[obstacle.car].in_the_way_until { return }
+  @cars[obstacle.car].in_the_way_until = place
+  @disturbed |= bit(obstacle.car)
+}
+
+fn Race.make_way(edit self, address: Address) {
+  if replace(edit @cars[address].in_the_way_until, not_ever) != not_ever { @should_retry = true }
 }
 
 inline fn each_address(bits: u64, visit: fn(Address)) {
@@ -225,6 +254,19 @@ inline fn Race.send_packet(edit self, address: Address) {
   }
 
   @plan(address, before, @cycle)
+  if motion.speed == 0 and @cars[address].motor.target == 0 { @try_to_park(address, index) }
+}
+
+// A driver who waits behind a car that's at rest goes on waiting until that one moves.
+fn Race.try_to_park(edit self, address: Address, index: Int) {
+  side = @cars[address].side
+  stretch = @track.stretch(side, index)
+  if stretch.rails.noise > 0 or stretch.mark is :sensor(_) { return }
+  ahead = @rings[Int(side)].ahead[address]
+  if @glides[ahead].at(@now - 1).speed == 0 and @glides[ahead].goes_no_further(@now - 1) {
+    @cars[ahead].is_waited_for = true
+    @cars[address].calm_until = not_ever
+  }
 }
 
 inline fn Race.ask_driver(
@@ -284,23 +326,47 @@ fn Race.plan_disturbed(edit self) {
 // Starts a new glide at the end of a tick, and sets any alarms for the `span` ticks that follow.
 fn Race.plan(edit self, address: Address, tick: Tick, span: Int) {
   last = tick + span
-  car = @cars[address]
-  if car.status is :off_track(due) | :stalled(due) {
-    if due <= last { @set_alarm(address, max(due, tick + 1), last) }
+  @cars[address].calm_until = 0
+  if @cars[address].status is :off_track(due) {
+    next_try = if tick < due {
+      due
+    } else if tick < due + marshal_patience {
+      due + marshal_patience
+    } else {
+      not_ever
+    }
+
+    @cars[address].calm_until = next_try - @cycle + 1
+    return @set_alarm(address, next_try, last)
+  }
+
+  if @cars[address].status is :stalled(due) { return @set_alarm(address, due, last) }
+
+  // The car ahead can't go backward, so this one is free at least as far as its tail is now.
+  motion = @glides[address].at(tick)
+  side = Int(@cars[address].side)
+  ahead = @rings[side].ahead[address]
+  gap = @rings[side].gap(motion.nose, @glides[ahead].at(tick).nose)
+  stretch = @stretch_at(address, motion.nose)
+  if gap == 0
+      and @glides[ahead].goes_no_further(tick)
+      and @cars[address].can_lean(stretch, motion.speed) {
+    @glides[address] = Glide.halt(tick, motion)
+    @cars[ahead].is_waited_for = true
     return
   }
 
-  motion = @glides[address].at(tick)
-  glide = Glide(tick, motion, car.motor)
+  glide = Glide(tick, motion, @cars[address].motor)
   @glides[address] = glide
+  if @cars[address].is_waited_for and not glide.goes_no_further(tick) {
+    @cars[address].is_waited_for = false
+    @rouse(@rings[side].behind[address], tick + 2)
+  }
 
-  // The car ahead can't go backward, so this one is free at least as far as its tail is now.
-  lane = @rings[Int(car.side)]
-  gap = lane.gap(motion.nose, @glides[lane.ahead[address]].at(tick).nose)
-  stretch = @stretch_at(address, motion.nose)
+  car = @cars[address]
   end = glide.at(last)
   var alarm = last + 1
-  place = min(motion.nose + gap + 1, stretch.next_event)
+  place = min(min(motion.nose + gap + 1, stretch.next_event), car.in_the_way_until)
   if end.nose >= place { alarm = glide.tick_reaching(place, last) }
   if stretch.rails.is_dead and car.status is :racing and end.speed == 0 {
     alarm = min(alarm, tick + motion.speed.ceil_div(coast_braking))
@@ -324,7 +390,14 @@ fn Race.plan(edit self, address: Address, tick: Tick, span: Int) {
   @set_alarm(address, alarm, last)
 }
 
-fn Race.set_alarm(edit self, address: Address, tick: Tick, last: Tick) {
+// Tells a car that the one that it waited for has started. If it was leaning on that one, it can
+// move in `tick`.
+fn Race.rouse(edit self, address: Address, tick: Tick) {
+  @cars[address].calm_until = 0
+  if @cars[address].motor.target > 0 { @set_alarm(address, tick, tick) }
+}
+
+fn Race.set_alarm(edit self, address: Address, tick: Int, last: Tick) {
   if tick <= last { @alarms[tick % address_count] |= bit(address) }
 }
 
@@ -337,9 +410,15 @@ fn Race.move(edit self, address: Address) {
   free_speed = @cars[address].motor.speed_after(before.speed)
   speed = min(free_speed, lane.gap(before.nose, ahead.nose - ahead.speed))
   @glides[address] = Glide.halt(@now, Motion { nose: before.nose + speed, speed })
+  if speed > 0 { @release_follower(address) }
   if free_speed - speed >= bump_speed {
     @record(address, @stretch_at(address, before.nose).piece, :bumped)
   }
+}
+
+fn Race.release_follower(edit self, address: Address) {
+  if not replace(edit @cars[address].is_waited_for, false) { return }
+  @disturbed |= bit(@rings[Int(@cars[address].side)].behind[address])
 }
 
 // Deals with all that a car has met in this tick's move.
@@ -365,6 +444,7 @@ fn Race.attend(edit self, address: Address) {
     motion = @glides[address].at(@now)
   }
 
+  if motion.nose >= @cars[address].in_the_way_until { @make_way(address) }
   Stretch { piece, rails, .. } = @track.stretch(@cars[address].side, index)
   if not rails.is_dead {
     @cars[address].status = :racing
@@ -377,6 +457,7 @@ fn Race.attend(edit self, address: Address) {
 }
 
 fn Race.cross_line(edit self, address: Address) {
+  @make_way(address)  // Places are counted from the line, so any wait for this car starts again.
   edit car = @cars[address]
   Motion { nose, speed } = @glides[address].at(@now)
   overshoot = nose - @rings[Int(car.side)].length
@@ -391,7 +472,9 @@ fn Race.cross_sensor(edit self, address: Address, switch: Int) {
   is_changing_lane = @cars[address].decoder.command.is_changing_lane
   @cars[address].request = is_changing_lane
   @switches[switch].request(is_changing_lane)
-  if not @switches[switch].is_settled() { @unsettled.push_unique(switch) }
+  if @switches[switch].is_settled() { return }
+  @unsettled.push_unique(switch)
+  @should_retry = true
 }
 
 // A car goes the way that the flap points, whatever it asked for.
@@ -404,23 +487,42 @@ fn Race.take_fork(edit self, address: Address, index: Int, is_thrown: Bool) {
   if not is_thrown { return }
   motion = @glides[address].at(@now)
   nose = @abreast_of(side, index, motion.nose)
-  if not @join_lane(address, side.other(), nose, 0) { return @come_off(address, index, :swiped) }
-  @rings[Int(side)].remove(address)
+  if @join_lane(address, side.other(), nose, 0) is not none {
+    return @come_off(address, index, :swiped)
+  }
+
+  @leave_lane(address)
   @glides[address] = Glide.halt(@now, Motion { ..motion, nose })
   @cars[address].side = side.other()
 }
 
 // The car that's now behind this one had counted on more room.
-fn Race.join_lane(edit self, address: Address, side: Side, nose: Int, clearance: Size) -> Bool {
+fn Race.join_lane(
+  edit self,
+  address: Address,
+  side: Side,
+  nose: Int,
+  clearance: Size,
+) -> Obstacle? {
   edit lane = @rings[Int(side)]
-  if not lane.insert(@glides, @now, address, nose, clearance) { return false }
-  @disturbed |= bit(address) | bit(lane.behind[address])
-  true
+  obstacle = lane.insert(@glides, @now, address, nose, clearance)
+  if obstacle is none { @disturbed |= bit(address) | bit(lane.behind[address]) }
+  obstacle
+}
+
+fn Race.leave_lane(edit self, address: Address) {
+  @release_follower(address)
+  @rings[Int(@cars[address].side)].remove(address)
+  @make_way(address)
 }
 
 // Puts a car in its lane, at rest, if there's room.
 fn Race.put_down(edit self, address: Address, nose: Int, clearance: Size) -> Bool {
-  if not @join_lane(address, @cars[address].side, nose, clearance) { return false }
+  if @join_lane(address, @cars[address].side, nose, clearance) is some(obstacle) {
+    @wait_for(obstacle)
+    return false
+  }
+
   @glides[address] = Glide.halt(@now, Motion { nose, speed: 0 })
   Stretch { rails, curves, checkpoints, .. } = @stretch_at(address, nose)
   edit car = @cars[address]
@@ -434,7 +536,7 @@ fn Race.put_down(edit self, address: Address, nose: Int, clearance: Size) -> Boo
 fn Race.come_off(edit self, address: Address, from_index: Int, cause: Trouble) {
   side = @cars[address].side
   @record(address, @track.stretch(side, from_index).piece, cause)
-  @rings[Int(side)].remove(address)
+  @leave_lane(address)
   @cars[address].request = none
 
   // The marshal sets off once the car has stopped, or else a skid would be a shortcut.

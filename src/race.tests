@@ -15,7 +15,7 @@ fn Race.index_of(self, address: Address) -> Int {
 
 // Lifts a car, and puts it down at rest somewhere else in its lane.
 fn Race.place(edit self, address: Address, nose_mm: Int) {
-  @rings[Int(@cars[address].side)].remove(address)
+  @leave_lane(address)
   if not @put_down(address, nose_mm * millimeter, 0) { panic("the test's cars fit") }
   @plan_disturbed()
 }

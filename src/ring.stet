@@ -80,7 +80,10 @@ pub fn Ring.has_room(edit self, glides: Glides, tick: Tick, nose: Int, clearance
   near.ahead.gap >= clearance and near.behind.gap >= clearance
 }
 
-// Puts a car in the lane, if there's room for it and for `clearance` behind it.
+// A car that's in the way until it has gone this much further, or left its lane.
+pub data Obstacle { car: Address, distance: Int }
+
+// Puts a car in the lane, unless there's no room for it and for `clearance` behind it.
 pub fn Ring.insert(
   edit self,
   glides: Glides,
@@ -88,19 +91,23 @@ pub fn Ring.insert(
   car: Address,
   nose: Int,
   clearance: Size = 0,
-) -> Bool {
+) -> Obstacle? {
   require 0 <= nose < @length
 
-  if @around(glides, tick, nose) is some(near) {
-    if near.ahead.gap < 0 or near.behind.gap < clearance { return false }
-    @link(near.behind.car, car)
-    @link(car, near.ahead.car)
+  if @around(glides, tick, nose) is some(Neighbors { behind, ahead }) {
+    if behind.gap < clearance {
+      return Obstacle { car: behind.car, distance: behind.gap + 2 * car_length }
+    }
+
+    if ahead.gap < 0 { return Obstacle { car: ahead.car, distance: -ahead.gap } }
+    @link(behind.car, car)
+    @link(car, ahead.car)
   } else {
     @link(car, car)
   }
 
   @members |= bit(car)
-  true
+  none
 }
 
 pub fn Ring.remove(edit self, car: Address) {

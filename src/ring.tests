@@ -8,7 +8,7 @@ fn at_rest(nose: Int) -> Glide { Glide.halt(0, Motion { nose, speed: 0 }) }
 
 fn Parked.insert(edit self, car: Address, nose: Int, clearance: Size = 0) -> Bool {
   @glides[car] = at_rest(nose)
-  @ring.insert(@glides, 0, car, nose, clearance)
+  @ring.insert(@glides, 0, car, nose, clearance) is none
 }
 
 fn parked_at(noses_mm: [Int]) -> Parked {

@@ -6,7 +6,7 @@
 //
 // No car covers more than 100 mm in a tick, so each of those is reached in a different tick, and a
 // car is still over the flap when it takes the fork.
-import ./ring { Glides, Ring }
+import ./ring { Glides, Obstacle, Ring }
 import ./units { Tick, millimeter }
 
 pub const piece_length = 350 * millimeter
@@ -31,14 +31,15 @@ pub fn Switch.request(edit self, is_changing_lane: Bool) {
 
 pub fn Switch.is_settled(self) -> Bool { @is_thrown == @should_be_thrown }
 
-// Moves the flap as it was asked to, at the end of a tick, unless that has to wait.
-pub fn Switch.settle(edit self, edit rings: [Ring; 2], glides: Glides, tick: Tick) {
+// Moves the flap as it was asked to, at the end of a tick, unless a car is over it.
+pub fn Switch.settle(edit self, edit rings: [Ring; 2], glides: Glides, tick: Tick) -> Obstacle? {
   for lane in 0..2 {
-    // The nearest car whose nose is at the flap or beyond covers it, until its tail is past the
-    // end.
+    // The first car whose nose is at the flap or beyond covers it, until its tail is past the end.
     near = rings[lane].around(glides, tick, @starts[lane] + flap_start - 1) else continue
-    if near.ahead.gap <= flap_end - flap_start { return }
+    distance = flap_end - flap_start + 1 - near.ahead.gap
+    if distance > 0 { return Obstacle { car: near.ahead.car, distance } }
   }
 
   @is_thrown = @should_be_thrown
+  none
 }

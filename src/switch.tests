@@ -8,7 +8,7 @@ fn moves_with_car_at(side: Side, nose: Int) -> Bool {
   var switch = Switch([meter, 2 * meter]), rings = [Ring(5 * meter), Ring(5 * meter)]
   _ = rings[Int(side)].insert(all_at(nose), 0, 0, nose)
   switch.request(true)
-  switch.settle(edit rings, all_at(nose), 0)
+  _ = switch.settle(edit rings, all_at(nose), 0)
   switch.is_thrown
 }
 
@@ -27,9 +27,9 @@ test "a request waits for the flap to be clear" {
   glides = all_at(200 * millimeter)
   _ = rings[0].insert(glides, 0, 7, 200 * millimeter)
   switch.request(true)
-  switch.settle(edit rings, glides, 0)
+  expect switch.settle(edit rings, glides, 0) == Obstacle { car: 7, distance: 100 * millimeter }
   expect not switch.is_settled()
   rings[0].remove(7)
-  switch.settle(edit rings, glides, 0)
+  expect switch.settle(edit rings, glides, 0) is none
   expect switch.is_settled() and switch.is_thrown
 }
