@@ -25,7 +25,7 @@ type Earliness = Int where -5_000_000 <= it <= 5_000_000
 pub type Driver {
   car: CarSpec,
   pub readonly paces: List<Pace>,  // One for each of the track's bends.
-  cycle: Cycle,
+  pub readonly cycle: Cycle,
   rng: Rng,
   early: Earliness = 0,  // How early the driver will brake for the next curve.
 }
@@ -65,9 +65,14 @@ pub inline fn Driver.enter_curves(edit self, count: Int) {
   }
 }
 
+// The most that the car can be doing before its next packet.
+pub inline fn Driver.fastest(self, speed: Speed) -> Speed {
+  min(speed + @car.acceleration * @cycle, @car.top_speed)
+}
+
 // Returns the most throttle that seems safe until the car's next packet, and whether the driver
 // would like the other lane.
-pub fn Driver.wish(
+pub inline fn Driver.wish(
   self,
   all_bends: [Bend],
   side: Side,
@@ -97,15 +102,14 @@ table wants_other_lane(habit: LaneHabit, side: Side, is_held_up: Bool) -> Bool {
   _      | _      | _    => false
 }
 
-fn Driver.square_for_curves(
+inline fn Driver.square_for_curves(
   self,
   all_bends: [Bend],
   stretch: Stretch,
   nose: Int,
   speed: Speed,
 ) -> Int {
-  fastest = min(speed + @car.acceleration * @cycle, @car.top_speed)
-  reach = fastest * @cycle + speed * @early / tick_microseconds
+  reach = @fastest(speed) * @cycle + speed * @early / tick_microseconds
 
   // Keep to the pace of the tightest bend within reach, and brake in time for those beyond.
   to_bend = min(stretch.bend_start - nose, sight)
@@ -123,7 +127,7 @@ fn Driver.square_for_curves(
   min(min(for_bend, for_tighter), @car.top_speed * @car.top_speed)
 }
 
-fn Driver.square_for_traffic(self, speed: Speed, ahead: Traffic) -> Int {
+inline fn Driver.square_for_traffic(self, speed: Speed, ahead: Traffic) -> Int {
   kept_clear = speed * @cycle + speed * @car.driver.headway / tick_microseconds
   max(ahead.speed * ahead.speed + 2 * @car.braking * (min(ahead.gap, sight) - kept_clear), 0)
 }

@@ -64,6 +64,14 @@ pub fn Decoder.hear(edit self, packet: Packet) -> Bool {
   true
 }
 
+// Hears a packet that was sent to this car on clean rails, without going through its bits.
+pub fn Decoder.hear_clearly(edit self, command: Command) {
+  claim @address == old @address
+  claim @command == command_after(old self, encode(@address, command))
+
+  @command = command
+}
+
 // What a decoder's command is after it has heard a packet.
 fn command_after(decoder: Decoder, packet: Packet) -> Command {
   var after = decoder

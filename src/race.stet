@@ -8,11 +8,12 @@
 // They're only set as far ahead as the car's next packet, which starts a new glide.
 import hint
 import random { Rng }
+import ./bends { sight }
 import ./driver { Cycle, Driver, Traffic }
 import ./glide { Glide, Motion, Motor }
 import ./laps { Lap, LapCounter }
 import ./layout { CarSpec, Layout, grid_spacing }
-import ./packet { Address, Command, Decoder, Spark, address_count, full_throttle }
+import ./packet { Address, Command, Decoder, Spark, Throttle, address_count, full_throttle }
 import ./ring { Glides, Obstacle, Ring, bit }
 import ./switch { Switch }
 import ./track { Stretch, Track }
@@ -91,6 +92,25 @@ fn Car.slides_off(self, stretch: Stretch, speed: Speed) -> Bool {
   stretch.radius is not none and speed > @driver.paces[stretch.bend].slide
 }
 
+fn Car.speed_for(self, throttle: Throttle) -> Speed { @specs.top_speed * throttle / full_throttle }
+
+// How far the nose can get before the next packet, if the car obeys this one.
+inline fn Car.furthest(self, motion: Motion, throttle: Throttle) -> Int {
+  motion.nose + @fastest(motion.speed, throttle) * @driver.cycle
+}
+
+inline fn Car.fastest(self, speed: Speed, throttle: Throttle) -> Speed {
+  max(speed, min(@speed_for(throttle), @driver.fastest(speed)))
+}
+
+// Short of this place, the car meets no sensor and can't slide off or lose a packet.
+inline fn Car.safe_until(self, track: Track, stretch: Stretch, fastest: Speed) -> Int {
+  is_slow_enough = fastest <= @driver.paces[stretch.bend].slide
+  first_risk = stretch.bend_start
+    + if is_slow_enough { track.bends[stretch.bend].to_tighter } else { 0 }
+  min(first_risk, stretch.next_hazard)
+}
+
 // Whether the car can be held still by another from now on, with no bump or stall to record.
 fn Car.can_lean(self, stretch: Stretch, speed: Speed) -> Bool {
   @motor.speed_after(speed) < bump_speed and not (stretch.rails.is_dead and @status is :racing)
@@ -102,7 +122,7 @@ inline fn Car.set_motor(edit self, is_on_dead_rails: Bool) {
     @motor.target = if @status is :pushed { push_speed } else { 0 }
     @motor.fall = coast_braking
   } else {
-    @motor.target = @specs.top_speed * @decoder.command.throttle / full_throttle
+    @motor.target = @speed_for(@decoder.command.throttle)
     @motor.fall = @specs.braking
   }
 }
@@ -226,8 +246,39 @@ fn Race.record(edit self, address: Address, piece: Int, trouble: Trouble) {
   @cars[address].troubles.add(trouble)
 }
 
-// Every car hears a packet, but the others are proved to ignore it, so they aren't shown it.
+// Sends the usual packet, which is on clean rails and has no need of the lane change button.
 inline fn Race.send_packet(edit self, address: Address) {
+  edit car = @cars[address]
+  if car.status is not :racing { return @send_any_packet(address) }
+  before = @now - 1
+  motion = @glides[address].at(before)
+  Motion { nose, speed } = motion
+  stretch = @track.stretch(car.side, @track.index_at(car.side, nose))
+  if nose >= stretch.next_hazard { return @send_any_packet(address) }
+
+  car.catch_up_on_curves(stretch)
+  lane = @rings[Int(car.side)]
+  leader = lane.ahead[address]
+  ahead = @glides[leader].at(before)
+  gap = lane.gap(nose, ahead.nose)
+  traffic = Traffic { gap: if leader == address { sight } else { gap }, speed: ahead.speed }
+  command = car.driver.wish(@track.bends, car.side, stretch, nose, speed, traffic)
+  fastest = car.fastest(speed, command.throttle)
+  furthest = car.furthest(motion, command.throttle)
+  safe_until = car.safe_until(@track, stretch, fastest)
+  if command.is_changing_lane & (furthest >= safe_until) { return @send_any_packet(address) }
+
+  car.decoder.hear_clearly(Command { throttle: command.throttle })
+  car.set_motor(false)
+  @glides[address] = Glide(before, motion, car.motor)
+  limit = min(min(nose + gap + 1, safe_until), min(stretch.next_event, car.in_the_way_until))
+  if furthest >= limit or car.is_waited_for { @plan(address, before, @cycle) }
+  if fastest == 0 { @try_to_park(address) }
+}
+
+// Every car hears a packet, but the others are proved to ignore it, so they aren't shown it.
+fn Race.send_any_packet(edit self, address: Address) {
+  hint.no_inline()
   before = @now - 1
   if @cars[address].status is :off_track(_) { return @plan(address, before, @cycle) }
   motion = @glides[address].at(before)
@@ -254,14 +305,11 @@ inline fn Race.send_packet(edit self, address: Address) {
   }
 
   @plan(address, before, @cycle)
-  if motion.speed == 0 and @cars[address].motor.target == 0 { @try_to_park(address, index) }
 }
 
 // A driver who waits behind a car that's at rest goes on waiting until that one moves.
-fn Race.try_to_park(edit self, address: Address, index: Int) {
+fn Race.try_to_park(edit self, address: Address) {
   side = @cars[address].side
-  stretch = @track.stretch(side, index)
-  if stretch.rails.noise > 0 or stretch.mark is :sensor(_) { return }
   ahead = @rings[Int(side)].ahead[address]
   if @glides[ahead].at(@now - 1).speed == 0 and @glides[ahead].goes_no_further(@now - 1) {
     @cars[ahead].is_waited_for = true
@@ -281,6 +329,11 @@ inline fn Race.ask_driver(
   stretch = @track.stretch(side, index)
   var command =
     @cars[address].driver.wish(@track.bends, side, stretch, motion.nose, motion.speed, ahead)
+
+  // Only a sensor reads the button, so it doesn't matter if the car will hear another packet first.
+  car = @cars[address]
+  safe_until = car.safe_until(@track, stretch, car.fastest(motion.speed, command.throttle))
+  if car.furthest(motion, command.throttle) < safe_until { command.is_changing_lane = false }
   if command.is_changing_lane and @cars[address].specs.driver.lanes is not :weave {
     nose = @abreast_of(side, index, motion.nose)
     command.is_changing_lane =
@@ -325,6 +378,7 @@ fn Race.plan_disturbed(edit self) {
 
 // Starts a new glide at the end of a tick, and sets any alarms for the `span` ticks that follow.
 fn Race.plan(edit self, address: Address, tick: Tick, span: Int) {
+  hint.no_inline()
   last = tick + span
   @cars[address].calm_until = 0
   if @cars[address].status is :off_track(due) {

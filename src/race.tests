@@ -175,6 +175,14 @@ test "a driver heads for a favorite lane and stays there" {
   expect sides == [:left, :right]
 }
 
+// It may be put back and reach a sensor, or slide off again, without hearing another packet.
+test "a car that slides off far from any sensor has been told of the lane change button" {
+  plan = layout.parse("straight 3000\ncurve left 250 90\ndriver a nerve=150 lanes=weave\ncar x a")
+  var race = Race(plan, ten_seconds)
+  while race.cars[0].status is :racing { race.tick() }
+  expect race.cars[0].decoder.command.is_changing_lane
+}
+
 const ten_seconds = Settings { ticks: 2000, marshal_ticks: 600, seed: 1 }
 
 // Races cars from a standing start at the given millimeters, until they're past the first switch.

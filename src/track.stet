@@ -22,6 +22,8 @@ pub data Stretch {
   // The start of the next stretch that has to be met in the right tick: the line, a sensor, a fork,
   // or either end of a dead strip.
   next_event: Int = 0,
+  // The start of the first stretch from this one on that has a sensor, or dead or noisy rails.
+  next_hazard: Int = 0,
   curves: Size = 0,  // How many there are from the line, up to and including this stretch.
   checkpoints: Size = 0,
 }
@@ -75,6 +77,7 @@ fn survey_lane(layout: Layout, side: Side, edit all_bends: List<Bend>) -> Lane {
   var stretches = cut_lane(layout, side)
   find_bends(edit stretches, edit all_bends)
   find_events(edit stretches)
+  find_hazards(edit stretches)
   Lane(stretches)
 }
 
@@ -139,6 +142,17 @@ fn find_events(edit stretches: [Stretch]) {
     is_next_dead = stretch.rails.is_dead
   }
 }
+
+fn find_hazards(edit stretches: [Stretch]) {
+  length = stretches[stretches.size - 1].end()
+  var next_hazard = length + (stretches.first_where(Stretch.is_hazard)?.start else sight)
+  for edit stretch in reverse stretches {
+    if stretch.is_hazard() { next_hazard = stretch.start }
+    stretch.next_hazard = next_hazard
+  }
+}
+
+fn Stretch.is_hazard(self) -> Bool { @rails != Rails {} or @mark is :sensor(_) }
 
 // The switches, in order, with their flaps set straight on.
 pub fn Track.new_switches(self) -> List<Switch> {
