@@ -44,10 +44,8 @@ fn Race.plan(edit self, address: Address, tick: Tick, span: Int) {
   side = Int(@cars[address].side)
   ahead = @rings[side].ahead[address]
   gap = @rings[side].gap(motion.nose, @glides[ahead].at(tick).nose)
-  stretch = @stretch_at(address, motion.nose)
-  if gap == 0
-      and @glides[ahead].goes_no_further(tick)
-      and @cars[address].can_lean(stretch, motion.speed) {
+  @cars[address].catch_up(@track, motion.nose)
+  if gap == 0 and @glides[ahead].goes_no_further(tick) and @cars[address].can_lean(motion.speed) {
     @glides[address] = Glide.halt(tick, motion)
     @cars[ahead].is_waited_for = true
     return
@@ -61,6 +59,7 @@ fn Race.plan(edit self, address: Address, tick: Tick, span: Int) {
   }
 
   car = @cars[address]
+  stretch = @stretch_of(address)
   end = glide.at(last)
   var alarm = last + 1
   place = min(min(motion.nose + gap + 1, stretch.next_event), car.in_the_way_until)

@@ -11,6 +11,20 @@ const push_speed = meter_per_second / 2
 // A car that's off the track or stalled has the tick at which a marshal gets to it.
 type Status = racing | off_track(Int) | stalled(Int) | pushed
 
+// What each packet needs to know of a car's stretch.
+type Ground {
+  end: Int = 0,
+  is_plain: Bool = false,  // The car is on it, and it has no sensor and no dead or noisy rails.
+  is_dead: Bool = false,
+  slide_here: Speed = max_speed,  // The car slides off above this.
+  slide_next: Speed = max_speed,  // The same for this bend, or else the next.
+  // Short of these places the car can't slide off, lose a packet or meet a sensor: the first at any
+  // speed, and the second at up to `slide_next`.
+  safe_if_fast: Int = 0,
+  safe_if_slow: Int = 0,
+  next_event: Int = 0,
+}
+
 type Car {
   specs: CarSpec,
   driver: Driver,
@@ -20,9 +34,8 @@ type Car {
   counter: LapCounter,
   side: Side,
   status: Status = :racing,
-  // The curves and checkpoints since the line that have been dealt with. See `catch_up`.
-  curves: Size = 0,
-  checkpoints: Size = 0,
+  stretch: Int = 0,  // The nose may have gone on from here. See `catch_up`.
+  ground: Ground = Ground {},
   // Packets before this tick would change nothing, unless the car is disturbed.
   calm_until: Int = 0,
   is_waited_for: Bool = false,  // The car behind counts on this one staying still.
@@ -32,52 +45,71 @@ type Car {
 }
 
 // Entering a curve or crossing a checkpoint affects no other car, so it waits until it's needed.
-inline fn Car.catch_up_on_curves(edit self, stretch: Stretch) {
-  @driver.enter_curves(stretch.curves - @curves)
-  @curves = stretch.curves
+inline fn Car.catch_up(edit self, track: Track, nose: Int) {
+  if nose >= @ground.end { @walk_to(track, nose) }
 }
 
-inline fn Car.catch_up(edit self, stretch: Stretch) {
-  @catch_up_on_curves(stretch)
-  for number in @checkpoints..stretch.checkpoints { @counter.cross_checkpoint(number) }
-  @checkpoints = stretch.checkpoints
+fn Car.walk_to(edit self, track: Track, nose: Int) {
+  hint.no_inline()
+  lane = track.lanes[Int(@side)][..]
+  loop {
+    @stretch += 1
+    @enter(lane[@stretch])
+    if nose < lane[@stretch].end() { break }
+  }
+
+  @look_around(track)
 }
 
-fn Car.slides_off(self, stretch: Stretch, speed: Speed) -> Bool {
-  stretch.radius is not none and speed > @driver.paces[stretch.bend].slide
+inline fn Car.enter(edit self, stretch: Stretch) {
+  if stretch.radius is not none { @driver.enter_curve() }
+  if stretch.mark is :checkpoint(number) { @counter.cross_checkpoint(number) }
+}
+
+// Has to follow any change of stretch or lane.
+inline fn Car.look_around(edit self, track: Track) {
+  stretch = track.stretch(@side, @stretch)
+  @driver.look_from(stretch, track.bends)
+  slide = @driver.paces[stretch.bend].slide
+  @ground = Ground {
+    end: stretch.end(),
+    is_plain: stretch.next_hazard > stretch.start,
+    is_dead: stretch.rails.is_dead,
+    slide_here: if stretch.radius is none { max_speed } else { slide },
+    slide_next: slide,
+    safe_if_fast: min(stretch.bend_start, stretch.next_hazard),
+    safe_if_slow: min(
+      stretch.bend_start + track.bends[stretch.bend].to_tighter,
+      stretch.next_hazard,
+    ),
+    next_event: stretch.next_event,
+  }
 }
 
 fn Car.speed_for(self, throttle: Throttle) -> Speed { @specs.top_speed * throttle / full_throttle }
 
-// How far the nose can get before the next packet, if the car obeys this one.
-inline fn Car.furthest(self, motion: Motion, throttle: Throttle) -> Int {
-  motion.nose + @fastest(motion.speed, throttle) * @driver.cycle
-}
-
+// The most that the car can be doing before its next packet, if it obeys this one.
 inline fn Car.fastest(self, speed: Speed, throttle: Throttle) -> Speed {
   max(speed, min(@speed_for(throttle), @driver.fastest(speed)))
 }
 
-// Short of this place, the car meets no sensor and can't slide off or lose a packet.
-inline fn Car.safe_until(self, track: Track, stretch: Stretch, fastest: Speed) -> Int {
-  is_slow_enough = fastest <= @driver.paces[stretch.bend].slide
-  first_risk = stretch.bend_start
-    + if is_slow_enough { track.bends[stretch.bend].to_tighter } else { 0 }
-  min(first_risk, stretch.next_hazard)
+inline fn Car.safe_until(self, fastest: Speed) -> Int {
+  if fastest <= @ground.slide_next { @ground.safe_if_slow } else { @ground.safe_if_fast }
 }
 
 // Whether the car can be held still by another from now on, with no bump or stall to record.
-fn Car.can_lean(self, stretch: Stretch, speed: Speed) -> Bool {
-  @motor.speed_after(speed) < bump_speed and not (stretch.rails.is_dead and @status is :racing)
+fn Car.can_lean(self, speed: Speed) -> Bool {
+  @motor.speed_after(speed) < bump_speed and not (@ground.is_dead and @status is :racing)
 }
 
-// The motor follows the decoder, and never the driver.
-inline fn Car.set_motor(edit self, is_on_dead_rails: Bool) {
-  if is_on_dead_rails {
-    @motor.target = if @status is :pushed { push_speed } else { 0 }
-    @motor.fall = coast_braking
-  } else {
-    @motor.target = @speed_for(@decoder.command.throttle)
-    @motor.fall = @specs.braking
-  }
+inline fn Car.set_motor(edit self) {
+  if not @ground.is_dead { return @follow_decoder() }
+  @motor.target = if @status is :pushed { push_speed } else { 0 }
+  @motor.fall = coast_braking
+}
+
+// On live rails the motor follows the decoder, and never the driver.
+inline fn Car.follow_decoder(edit self) {
+  @motor.target = @speed_for(@decoder.command.throttle)
+  @motor.fall = @specs.braking
 }

@@ -4,65 +4,68 @@ part of race
 // The clear track that a driver wants in the other lane, both ahead and behind.
 const lane_change_clearance = 300 * millimeter
 
-// Sends the usual packet, which is on clean rails and has no need of the lane change button.
+// Sends the usual packet, which is on clean rails, and needs no lane change button and no alarm.
+// Every car hears a packet, but the others are proved to ignore it, so they aren't shown it.
 inline fn Race.send_packet(edit self, address: Address) {
-  edit car = @cars[address]
-  if car.status is not :racing { return @send_any_packet(address) }
   before = @now - 1
   motion = @glides[address].at(before)
   Motion { nose, speed } = motion
-  stretch = @track.stretch(car.side, @track.index_at(car.side, nose))
-  if nose >= stretch.next_hazard { return @send_any_packet(address) }
+  edit car = @cars[address]
+  car.catch_up(@track, nose)
+  if not car.ground.is_plain { return @send_at_hazard(address) }
 
-  car.catch_up_on_curves(stretch)
   lane = @rings[Int(car.side)]
   leader = lane.ahead[address]
   ahead = @glides[leader].at(before)
   gap = lane.gap(nose, ahead.nose)
   traffic = Traffic { gap: if leader == address { sight } else { gap }, speed: ahead.speed }
-  command = car.driver.wish(@track.bends, car.side, stretch, nose, speed, traffic)
-  fastest = car.fastest(speed, command.throttle)
-  furthest = car.furthest(motion, command.throttle)
-  safe_until = car.safe_until(@track, stretch, fastest)
-  if command.is_changing_lane & (furthest >= safe_until) { return @send_any_packet(address) }
+  wish = car.driver.wish(@track.bends, car.ground.end - nose, speed, traffic)
 
-  car.decoder.hear_clearly(Command { throttle: command.throttle })
-  car.set_motor(false)
+  fastest = car.fastest(speed, wish.throttle)
+  reach = fastest * @cycle
+  limit = min(car.safe_until(fastest), min(car.ground.next_event, car.in_the_way_until))
+  if reach > gap or nose + reach >= limit or (car.is_waited_for & (fastest > 0)) {
+    return @send_with_care(address, wish)
+  }
+
+  car.decoder.hear_clearly(Command { throttle: wish.throttle })
+  car.follow_decoder()
   @glides[address] = Glide(before, motion, car.motor)
-  limit = min(min(nose + gap + 1, safe_until), min(stretch.next_event, car.in_the_way_until))
-  if furthest >= limit or car.is_waited_for { @plan(address, before, @cycle) }
   if fastest == 0 { @try_to_park(address) }
 }
 
-// Every car hears a packet, but the others are proved to ignore it, so they aren't shown it.
-fn Race.send_any_packet(edit self, address: Address) {
+fn Race.send_at_hazard(edit self, address: Address) {
   hint.no_inline()
-  before = @now - 1
-  if @cars[address].status is :off_track(_) { return @plan(address, before, @cycle) }
-  motion = @glides[address].at(before)
-  index = @track.index_at(@cars[address].side, motion.nose)
-  stretch = @track.stretch(@cars[address].side, index)
-  if stretch.rails.is_dead {
-    @record(address, stretch.piece, :missed_packet)
-    return @plan(address, before, @cycle)
+  if @cars[address].status is not :off_track(_) {
+    if not @cars[address].ground.is_dead {
+      return @send_with_care(address, @ask_driver(address, @now - 1))
+    }
+
+    @record(address, :missed_packet)
   }
 
-  @cars[address].catch_up_on_curves(stretch)
-  noise = stretch.rails.noise
-  var heard = packet.encode(address, @ask_driver(address, before, index, motion))
+  @plan(address, @now - 1, @cycle)
+}
+
+fn Race.send_with_care(edit self, address: Address, wish: Wish) {
+  hint.no_inline()
+  command = Command {
+    throttle: wish.throttle,
+    is_changing_lane: @presses_button(address, @now - 1, wish),
+  }
+
+  noise = @stretch_of(address).rails.noise
   edit car = @cars[address]
   if noise > 0 and car.sparks.below(100_000) < noise {
     spark = Spark { flips: u8(car.sparks.between(1, 255)), first_bit: car.sparks.between(0, 16) }
-    heard = spark.garble(heard)
-  }
-
-  if car.decoder.hear(heard) {
-    car.set_motor(false)
+    is_obeyed = car.decoder.hear(spark.garble(packet.encode(address, command)))
+    if not is_obeyed { @record(address, :garbled_packet) }
   } else {
-    @record(address, @track.stretch(car.side, index).piece, :garbled_packet)
+    car.decoder.hear_clearly(command)
   }
 
-  @plan(address, before, @cycle)
+  @cars[address].follow_decoder()
+  @plan(address, @now - 1, @cycle)
 }
 
 // A driver who waits behind a car that's at rest goes on waiting until that one moves.
@@ -75,55 +78,43 @@ fn Race.try_to_park(edit self, address: Address) {
   }
 }
 
-inline fn Race.ask_driver(
-  edit self,
-  address: Address,
-  tick: Tick,
-  index: Int,
-  motion: Motion,
-) -> Command {
-  side = @cars[address].side
-  ahead = @traffic_ahead(address, tick, index, motion.nose)
-  stretch = @track.stretch(side, index)
-  var command =
-    @cars[address].driver.wish(@track.bends, side, stretch, motion.nose, motion.speed, ahead)
-
-  // Only a sensor reads the button, so it doesn't matter if the car will hear another packet first.
+inline fn Race.ask_driver(edit self, address: Address, tick: Tick) -> Wish {
+  Motion { nose, speed } = @glides[address].at(tick)
+  ahead = @traffic_ahead(address, tick, nose)
   car = @cars[address]
-  safe_until = car.safe_until(@track, stretch, car.fastest(motion.speed, command.throttle))
-  if car.furthest(motion, command.throttle) < safe_until { command.is_changing_lane = false }
-  if command.is_changing_lane and @cars[address].specs.driver.lanes is not :weave {
-    nose = @abreast_of(side, index, motion.nose)
-    command.is_changing_lane =
-      @rings[Int(side.other())].has_room(@glides, tick, nose, lane_change_clearance)
-  }
-
-  command
+  car.driver.wish(@track.bends, car.ground.end - nose, speed, ahead)
 }
 
-// The position in the other lane that's level with a nose. It's exact except on a curve.
-fn Race.abreast_of(self, side: Side, index: Int, nose: Int) -> Int {
-  beside = @track.stretch(side.other(), index)
-  beside.end() - min(@track.stretch(side, index).end() - nose, beside.length)
+inline fn Race.presses_button(edit self, address: Address, tick: Tick, wish: Wish) -> Bool {
+  car = @cars[address]
+  if not car.driver.wants_other_lane(car.side, wish) { return false }
+
+  // Only a sensor reads the button, so it doesn't matter if the car will hear another packet first.
+  Motion { nose, speed } = @glides[address].at(tick)
+  fastest = car.fastest(speed, wish.throttle)
+  if nose + fastest * @cycle < car.safe_until(fastest) { return false }
+  if car.specs.driver.lanes is :weave { return true }
+  other_lane = Int(car.side.other())
+  @rings[other_lane].has_room(@glides, tick, @abreast_of(address, nose), lane_change_clearance)
+}
+
+// The position in the other lane that's level with a car's nose. It's exact except on a curve.
+fn Race.abreast_of(self, address: Address, nose: Int) -> Int {
+  beside = @track.stretch(@cars[address].side.other(), @cars[address].stretch)
+  beside.end() - min(@stretch_of(address).end() - nose, beside.length)
 }
 
 // A driver who is coming up to a thrown flap watches both lanes. Otherwise a car that had just
 // crossed would seem to have gone, and the one behind would speed up and follow it into its side.
-inline fn Race.traffic_ahead(
-  edit self,
-  address: Address,
-  tick: Tick,
-  index: Int,
-  nose: Int,
-) -> Traffic? {
+inline fn Race.traffic_ahead(edit self, address: Address, tick: Tick, nose: Int) -> Traffic {
   side = @cars[address].side
   car = @rings[Int(side)].ahead[address]
   var nearest = ring.Neighbor { car, gap: @rings[Int(side)].gap(nose, @glides[car].at(tick).nose) }
-  if @track.stretch(side, index).mark is :sensor(switch) and @switches[switch].is_thrown {
-    across = @rings[Int(side.other())].around(@glides, tick, @abreast_of(side, index, nose))
+  if @stretch_of(address).mark is :sensor(switch) and @switches[switch].is_thrown {
+    across = @rings[Int(side.other())].around(@glides, tick, @abreast_of(address, nose))
     if across is some(other) and other.ahead.gap < nearest.gap { nearest = other.ahead }
   }
 
-  if nearest.car == address { return none }
+  if nearest.car == address { return no_traffic }
   Traffic { gap: nearest.gap, speed: @glides[nearest.car].at(tick).speed }
 }

@@ -1,10 +1,10 @@
 // Decides what a driver does with the hand controller. Speeds are compared by their squares, since
 // braking over a distance takes the same amount off the square at any speed.
 import random { Rng }
-import ./bends { Bend, sight, within_sight }
-import ./layout { CarSpec, LaneHabit }
-import ./packet { Command, address_count, full_throttle }
-import ./track { Stretch }
+import ./bends { Bend, Distance, no_bend, sight, within_sight }
+import ./layout { CarSpec, LaneHabit, max_wobble }
+import ./packet { Throttle, address_count, full_throttle }
+import ./track { Length, Stretch }
 import ./units { Side, Speed, max_speed, tick_microseconds }
 
 pub type Square = Int where 0 <= it <= max_speed * max_speed
@@ -20,18 +20,35 @@ pub data Pace {
 }
 
 // In microseconds.
-type Earliness = Int where -5_000_000 <= it <= 5_000_000
+type Earliness = Int where -max_wobble <= it <= max_wobble
+
+type Offset = Int where -sight <= it <= sight
+
+// What a driver makes of the bends from one stretch. The distances are from its end.
+data Outlook {
+  bend: Size = no_bend,
+  to_bend: Offset = sight,
+  to_tighter: Distance = sight,
+  along: Square = 0,
+  at_tighter: Square = 0,
+}
 
 pub type Driver {
   car: CarSpec,
   pub readonly paces: List<Pace>,  // One for each of the track's bends.
   pub readonly cycle: Cycle,
   rng: Rng,
+  outlook: Outlook = Outlook {},
   early: Earliness = 0,  // How early the driver will brake for the next curve.
 }
 
 // The car ahead, as the driver sees it.
 pub data Traffic { gap: Int, speed: Speed }
+
+pub const no_traffic = Traffic { gap: sight, speed: 0 }
+
+// The most throttle that seems safe until the car's next packet, and whether traffic lowered it.
+pub data Wish { throttle: Throttle, is_held_up: Bool }
 
 pub fn Driver.new(car: CarSpec, all_bends: [Bend], cycle: Cycle, take rng: Rng) -> Driver {
   Driver { car, paces: plan_paces(car, all_bends), cycle, rng }
@@ -58,10 +75,21 @@ fn plan_paces(car: CarSpec, all_bends: [Bend]) -> List<Pace> {
   paces
 }
 
-// On entering each curve, the driver draws how well they'll judge the next.
-pub inline fn Driver.enter_curves(edit self, count: Int) {
-  for _ in 0..count {
-    @early = @rng.between(-@car.driver.wobble, @car.driver.wobble)
+// Draws how well the driver will judge the next curve.
+pub inline fn Driver.enter_curve(edit self) {
+  @early = @rng.between(-@car.driver.wobble, @car.driver.wobble)
+}
+
+// Tells the driver which stretch the car is on.
+pub inline fn Driver.look_from(edit self, stretch: Stretch, all_bends: [Bend]) {
+  pace = @paces[stretch.bend]
+  to_bend = min(stretch.bend_start - stretch.end(), sight)
+  @outlook = Outlook {
+    bend: stretch.bend,
+    to_bend: if stretch.radius is none { to_bend } else { -sight },  // Always within reach.
+    to_tighter: within_sight(to_bend + all_bends[stretch.bend].to_tighter),
+    along: pace.along * pace.along,
+    at_tighter: pace.at_tighter,
   }
 }
 
@@ -70,28 +98,21 @@ pub inline fn Driver.fastest(self, speed: Speed) -> Speed {
   min(speed + @car.acceleration * @cycle, @car.top_speed)
 }
 
-// Returns the most throttle that seems safe until the car's next packet, and whether the driver
-// would like the other lane.
+// `to_go` is from the nose to the end of the stretch.
 pub inline fn Driver.wish(
   self,
   all_bends: [Bend],
-  side: Side,
-  stretch: Stretch,
-  nose: Int,
+  to_go: Length,
   speed: Speed,
-  ahead: Traffic?,
-) -> Command {
-  alone = @square_for_curves(all_bends, stretch, nose, speed)
-  square = if ahead is some(traffic) {
-    min(alone, @square_for_traffic(speed, traffic))
-  } else {
-    alone
-  }
+  ahead: Traffic,
+) -> Wish {
+  alone = @square_for_curves(all_bends, to_go, speed)
+  square = min(alone, @square_for_traffic(speed, ahead))
+  Wish { throttle: square.isqrt() * full_throttle / @car.top_speed, is_held_up: square < alone }
+}
 
-  Command {
-    throttle: square.isqrt() * full_throttle / @car.top_speed,
-    is_changing_lane: wants_other_lane(@car.driver.lanes, side, square < alone),
-  }
+pub fn Driver.wants_other_lane(self, side: Side, wish: Wish) -> Bool {
+  wants_other_lane(@car.driver.lanes, side, wish.is_held_up)
 }
 
 table wants_other_lane(habit: LaneHabit, side: Side, is_held_up: Bool) -> Bool {
@@ -102,29 +123,26 @@ table wants_other_lane(habit: LaneHabit, side: Side, is_held_up: Bool) -> Bool {
   _      | _      | _    => false
 }
 
-inline fn Driver.square_for_curves(
-  self,
-  all_bends: [Bend],
-  stretch: Stretch,
-  nose: Int,
-  speed: Speed,
-) -> Int {
+// Keeps to the pace of the tightest bend within reach, and brakes in time for those beyond.
+inline fn Driver.square_for_curves(self, all_bends: [Bend], to_go: Length, speed: Speed) -> Int {
   reach = @fastest(speed) * @cycle + speed * @early / tick_microseconds
+  to_end = to_go - reach
+  if to_end + @outlook.to_tighter <= 0 { return @square_with_tighter_in_reach(all_bends, to_end) }
 
-  // Keep to the pace of the tightest bend within reach, and brake in time for those beyond.
-  to_bend = min(stretch.bend_start - nose, sight)
-  var bend = stretch.bend, to_tighter = to_bend + all_bends[bend].to_tighter
-  var room = if to_bend > 0 { max(to_bend - reach, 0) } else { 0 }
-  while to_tighter <= reach {
+  for_bend = @outlook.along + 2 * @car.braking * max(to_end + @outlook.to_bend, 0)
+  for_tighter = @outlook.at_tighter + 2 * @car.braking * (to_end + @outlook.to_tighter)
+  min(min(for_bend, for_tighter), @car.top_speed * @car.top_speed)
+}
+
+inline fn Driver.square_with_tighter_in_reach(self, all_bends: [Bend], to_end: Int) -> Int {
+  var bend = @outlook.bend, room = to_end + @outlook.to_tighter
+  while room <= 0 {
     bend = all_bends[bend].tighter
-    to_tighter += all_bends[bend].to_tighter
-    room = 0
+    room += all_bends[bend].to_tighter
   }
 
   pace = @paces[bend]
-  for_bend = pace.along * pace.along + 2 * @car.braking * room
-  for_tighter = pace.at_tighter + 2 * @car.braking * within_sight(to_tighter - reach)
-  min(min(for_bend, for_tighter), @car.top_speed * @car.top_speed)
+  min(pace.along * pace.along, pace.at_tighter + 2 * @car.braking * room)
 }
 
 inline fn Driver.square_for_traffic(self, speed: Speed, ahead: Traffic) -> Int {

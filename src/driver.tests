@@ -22,13 +22,13 @@ fn Driver.throttle_at(
   side: Side,
   index: Int,
   to_go_mm: Int,
-  ahead: Traffic? = none,
+  ahead: Traffic = no_traffic,
   text: Str = hairpin,
 ) -> Int {
   track = Track(layout.parse(text))
-  stretch = track.stretch(side, index)
-  nose = stretch.end() - to_go_mm * millimeter
-  @wish(track.bends, side, stretch, nose, 2 * meter_per_second, ahead).throttle
+  var driver = copy self
+  driver.look_from(track.stretch(side, index), track.bends)
+  driver.wish(track.bends, to_go_mm * millimeter, 2 * meter_per_second, ahead).throttle
 }
 
 test "a driver is flat out on a straight, and brakes for a curve beyond the line" {

@@ -9,53 +9,63 @@ const marshal_clearance = meter
 const marshal_patience = 2000 / tick_ms
 
 // Moves a car for this tick. It's held behind where the car ahead was before the tick, so that it
-// doesn't matter which moves first.
-fn Race.move(edit self, address: Address) {
+// doesn't matter which moves first. Returns whether it needs attention.
+inline fn Race.move(edit self, address: Address) -> Bool {
   before = @glides[address].at(@now - 1)
-  lane = @rings[Int(@cars[address].side)]
+  @cars[address].catch_up(@track, before.nose)
+  side = @cars[address].side
+  lane = @rings[Int(side)]
   ahead = @glides[lane.ahead[address]].at(@now)
   free_speed = @cars[address].motor.speed_after(before.speed)
   speed = min(free_speed, lane.gap(before.nose, ahead.nose - ahead.speed))
-  @glides[address] = Glide.halt(@now, Motion { nose: before.nose + speed, speed })
-  if speed > 0 { @release_follower(address) }
+  nose = before.nose + speed
+  @glides[address] = Glide.halt(@now, Motion { nose, speed })
+  if @cars[address].is_waited_for & (speed > 0) { @release_follower(address) }
   if free_speed - speed >= bump_speed {
-    @record(address, @stretch_at(address, before.nose).piece, :bumped)
+    @record_at(address, @track.piece_at(side, before.nose), :bumped)
   }
+
+  car = @cars[address]
+  (nose >= min(car.ground.end, car.in_the_way_until))
+    | (speed > car.ground.slide_here)
+    | (car.ground.is_dead & (speed == 0))
 }
 
 // Deals with all that a car has met in this tick's move.
 fn Race.attend(edit self, address: Address) {
+  hint.no_inline()
   var motion = @glides[address].at(@now)
-  var index = @track.index_at(@cars[address].side, motion.nose - motion.speed)
   loop {
-    edit car = @cars[address]
-    stretch = @track.stretch(car.side, index)
-    car.catch_up(stretch)
-    if car.slides_off(stretch, motion.speed) { return @come_off(address, index, :slid_off) }
-    if motion.nose < stretch.end() { break }
-
-    index = @track.index_after(index)
-    match @track.stretch(car.side, index).mark {
-      :nothing | :checkpoint(_) => continue
-      :sensor(switch) => @cross_sensor(address, switch)
-      :fork(switch) => @take_fork(address, index, @switches[switch].is_thrown)
-      :start_line => @cross_line(address)
-    }
-
+    if motion.speed > @cars[address].ground.slide_here { return @come_off(address, :slid_off) }
+    if motion.nose < @cars[address].ground.end { break }
+    @enter_next_stretch(address)
     if @cars[address].status is :off_track(_) { return }
+    @cars[address].look_around(@track)
     motion = @glides[address].at(@now)
   }
 
   if motion.nose >= @cars[address].in_the_way_until { @make_way(address) }
-  Stretch { piece, rails, .. } = @track.stretch(@cars[address].side, index)
-  if not rails.is_dead {
+  if not @cars[address].ground.is_dead {
     @cars[address].status = :racing
   } else if motion.speed == 0 and @cars[address].status is :racing {
-    @record(address, piece, :stalled)
+    @record(address, :stalled)
     @call_marshal(address, :stalled(@now + @marshal_ticks))
   }
 
-  @cars[address].set_motor(rails.is_dead)
+  @cars[address].set_motor()
+}
+
+inline fn Race.enter_next_stretch(edit self, address: Address) {
+  edit car = @cars[address]
+  car.stretch = @track.index_after(car.stretch)
+  stretch = @track.stretch(car.side, car.stretch)
+  car.enter(stretch)
+  match stretch.mark {
+    :nothing | :checkpoint(_) => {}
+    :sensor(switch) => @cross_sensor(address, switch)
+    :fork(switch) => @take_fork(address, @switches[switch].is_thrown)
+    :start_line => @cross_line(address)
+  }
 }
 
 fn Race.cross_line(edit self, address: Address) {
@@ -64,7 +74,6 @@ fn Race.cross_line(edit self, address: Address) {
   Motion { nose, speed } = @glides[address].at(@now)
   overshoot = nose - @rings[Int(car.side)].length
   @glides[address] = Glide.halt(@now, Motion { nose: overshoot, speed })
-  (car.curves, car.checkpoints) = (0, 0)
 
   // The time is worked back to the moment within the tick, to tell close cars apart.
   car.counter.cross_line(@now * tick_microseconds - overshoot * tick_microseconds / speed)
@@ -80,18 +89,16 @@ fn Race.cross_sensor(edit self, address: Address, switch: Int) {
 }
 
 // A car goes the way that the flap points, whatever it asked for.
-fn Race.take_fork(edit self, address: Address, index: Int, is_thrown: Bool) {
+fn Race.take_fork(edit self, address: Address, is_thrown: Bool) {
   side = @cars[address].side
   if @cars[address].request.take() is some(request) and request != is_thrown {
-    @record(address, @track.stretch(side, index).piece, :misrouted)
+    @record(address, :misrouted)
   }
 
   if not is_thrown { return }
   motion = @glides[address].at(@now)
-  nose = @abreast_of(side, index, motion.nose)
-  if @join_lane(address, side.other(), nose, 0) is not none {
-    return @come_off(address, index, :swiped)
-  }
+  nose = @abreast_of(address, motion.nose)
+  if @join_lane(address, side.other(), nose, 0) is not none { return @come_off(address, :swiped) }
 
   @leave_lane(address)
   @glides[address] = Glide.halt(@now, Motion { ..motion, nose })
@@ -126,30 +133,31 @@ fn Race.put_down(edit self, address: Address, nose: Int, clearance: Size) -> Boo
   }
 
   @glides[address] = Glide.halt(@now, Motion { nose, speed: 0 })
-  Stretch { rails, curves, checkpoints, .. } = @stretch_at(address, nose)
   edit car = @cars[address]
-  (car.curves, car.checkpoints) = (curves, checkpoints)
-  car.status = if rails.is_dead { :pushed } else { :racing }
-  car.set_motor(rails.is_dead)
+  car.stretch = @track.index_at(car.side, nose)
+  car.look_around(@track)
+  car.status = if car.ground.is_dead { :pushed } else { :racing }
+  car.set_motor()
   true
 }
 
 // Takes a car out of its lane. It skids on beside the slot, where no sensor can see it.
-fn Race.come_off(edit self, address: Address, from_index: Int, cause: Trouble) {
+fn Race.come_off(edit self, address: Address, cause: Trouble) {
   side = @cars[address].side
-  @record(address, @track.stretch(side, from_index).piece, cause)
+  @record(address, cause)
   @leave_lane(address)
   @cars[address].request = none
+  @cars[address].ground = Ground { end: not_ever }
 
   // The marshal sets off once the car has stopped, or else a skid would be a shortcut.
   Motion { nose, speed } = @glides[address].at(@now)
   @call_marshal(address, :off_track(@now + speed / skid_braking + @marshal_ticks))
-  var index = from_index, rest = nose + speed * speed / (2 * skid_braking)
+  var index = @cars[address].stretch, rest = nose + speed * speed / (2 * skid_braking)
   while rest >= @track.stretch(side, index).end() {
     index = @track.index_after(index)
     Stretch { mark, piece, .. } = @track.stretch(side, index)
     if mark is :start_line { rest -= @rings[Int(side)].length }
-    if mark is :start_line | :checkpoint(_) { @record(address, piece, :missed_checkpoint) }
+    if mark is :start_line | :checkpoint(_) { @record_at(address, piece, :missed_checkpoint) }
   }
 
   @glides[address] = Glide.halt(@now, Motion { nose: rest, speed: 0 })
@@ -169,7 +177,7 @@ fn Race.marshal(edit self, address: Address) {
     :stalled(due) => {
       if @now < due { return }
       @cars[address].status = :pushed
-      @cars[address].set_motor(true)
+      @cars[address].set_motor()
     }
     :racing | :pushed => panic("only a car in trouble awaits a marshal")
   }

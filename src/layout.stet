@@ -15,8 +15,10 @@ pub data Layout { pieces: List<Piece>, cars: List<CarSpec> = [] }
 
 pub type TopSpeed = Speed where it >= meter_per_second
 
-// A habit's length of time, in microseconds.
-pub type Delay = Int where 0 <= it <= 5_000_000
+// These are in microseconds.
+pub const max_wobble = 1_000_000
+pub type Wobble = Int where 0 <= it <= max_wobble
+pub type Headway = Int where 0 <= it <= 5_000_000
 
 pub data CarSpec {
   name: Text,
@@ -29,9 +31,9 @@ pub data CarSpec {
 
 pub data Habits {
   name: Text,
-  nerve: Int,      // The speed aimed for in a curve, in 100,000ths of the speed that slides off.
-  wobble: Delay,   // How early or late the driver may brake.
-  headway: Delay,  // How long the driver stays behind the car ahead.
+  nerve: Int,        // The speed aimed for in a curve, in 100,000ths of the speed that slides off.
+  wobble: Wobble,    // How early or late the driver may brake.
+  headway: Headway,  // How long the driver stays behind the car ahead.
   lanes: LaneHabit,
 }
 

@@ -11,7 +11,7 @@ part alarms, car, controller, incidents
 import hint
 import random { Rng }
 import ./bends { sight }
-import ./driver { Cycle, Driver, Traffic }
+import ./driver { Cycle, Driver, Traffic, Wish, no_traffic }
 import ./glide { Glide, Motion, Motor }
 import ./laps { Lap, LapCounter }
 import ./layout { CarSpec, Layout, grid_spacing }
@@ -21,7 +21,7 @@ import ./switch { Switch }
 import ./track { Stretch, Track }
 import ./trouble { Tally, Trouble }
 import ./units {
-  Side, Speed, Tick, meter, meter_per_second, meter_per_second_squared, millimeter,
+  Side, Speed, Tick, max_speed, meter, meter_per_second, meter_per_second_squared, millimeter,
   tick_microseconds, tick_ms,
 }
 
@@ -109,8 +109,9 @@ fn Race.wake(edit self, woken: u64) {
   hint.no_inline()
   @disturbed = woken
   in_lanes = woken & (@rings[0].members | @rings[1].members)
-  each_address(in_lanes, address => @move(address))
-  each_address(in_lanes, address => @attend(address))
+  var attention = u64(0)
+  each_address(in_lanes, address => { attention |= u64(Int(@move(address))) << address })
+  each_address(attention, address => @attend(address))
   due = if @should_retry { u64.max_value() } else { woken }
   each_address(due & @awaiting_marshal, address => @marshal(address))
   if replace(edit @should_retry, false) { @settle_switches() }
@@ -134,13 +135,16 @@ inline fn each_address(bits: u64, visit: fn(Address)) {
   }
 }
 
-inline fn Race.stretch_at(self, address: Address, nose: Int) -> read Stretch {
-  side = @cars[address].side
-  @track.stretch(side, @track.index_at(side, nose))
+fn Race.stretch_of(self, address: Address) -> read Stretch {
+  @track.stretch(@cars[address].side, @cars[address].stretch)
 }
 
 // Counts a trouble against the car, and against the piece where it is.
-fn Race.record(edit self, address: Address, piece: Int, trouble: Trouble) {
+fn Race.record(edit self, address: Address, trouble: Trouble) {
+  @record_at(address, @stretch_of(address).piece, trouble)
+}
+
+fn Race.record_at(edit self, address: Address, piece: Int, trouble: Trouble) {
   @spots[piece][Int(@cars[address].side)].add(trouble)
   @cars[address].troubles.add(trouble)
 }

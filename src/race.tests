@@ -9,10 +9,6 @@ fn race_for(seconds: Int, text: Str) -> Outcome {
 fn Race.nose_of(self, address: Address) -> Int { @glides[address].at(@now).nose }
 fn Race.speed_of(self, address: Address) -> Int { @glides[address].at(@now).speed }
 
-fn Race.index_of(self, address: Address) -> Int {
-  @track.index_at(@cars[address].side, @nose_of(address))
-}
-
 // Lifts a car, and puts it down at rest somewhere else in its lane.
 fn Race.place(edit self, address: Address, nose_mm: Int) {
   @leave_lane(address)
@@ -91,7 +87,7 @@ test "a driver who sometimes brakes late sometimes slides off" {
 test "a marshal waits for clear track, and then for any gap" {
   plan = layout.parse("straight 900\ndriver a\ncar x a\ncar y a\ncar z a speed=1")
   var race = Race(plan, Settings { ticks: 0, marshal_ticks: 10, seed: 1 })
-  race.come_off(0, race.index_of(0), :slid_off)
+  race.come_off(0, :slid_off)
   while race.cars[0].status is not :racing { race.tick() }
 
   // The lane is too short ever to have a clear meter, and a car passes in 60 ticks.
@@ -303,12 +299,12 @@ test "a car's command changes only in its turn, on live rails, and to its driver
     for car in 0..after.cars.size {
       command = after.cars[car].decoder.command
       if command == before.cars[car].decoder.command { continue }
-      stretch = before.stretch_at(car, before.nose_of(car))
-      expect car == before.polled and not stretch.rails.is_dead
       var asked = copy before
-      asked.cars[car].catch_up(stretch)
-      motion = before.glides[car].at(before.now)
-      expect command == asked.ask_driver(car, before.now, before.index_of(car), motion)
+      asked.cars[car].catch_up(before.track, before.nose_of(car))
+      expect car == before.polled and not asked.stretch_of(car).rails.is_dead
+      wish = asked.ask_driver(car, before.now)
+      expect command.throttle == wish.throttle
+      expect command.is_changing_lane == asked.presses_button(car, before.now, wish)
     }
   })
 }

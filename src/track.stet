@@ -1,19 +1,22 @@
-// Cuts each lane into stretches, within which nothing about the track changes. Each says what's
-// been passed and what lies ahead, so that a car needn't be followed through all of them. The two
-// lanes' stretches are side by side, index for index.
-import hint
+// Cuts each lane into stretches, within which nothing about the track changes. Each says what lies
+// ahead, so that a car needn't look through those that follow. The two lanes' stretches are side by
+// side, index for index.
 import ./bends { Bend, Corner, no_bend, sight }
-import ./layout { Layout, Rails }
+import ./layout { Layout, Piece, Rails }
 import ./switch { Switch, fork_offset }
-import ./units { Side }
+import ./units { Side, meter }
 
 // What a car's nose meets as it enters a stretch. A sensor and a fork have their switch's index.
 pub type Mark = nothing | start_line | checkpoint(Int) | sensor(Int) | fork(Int)
 
+// No piece is longer than a full circle of the largest radius, and a run of straights is cut there.
+const max_length = 630 * meter
+pub type Length = Int where 0 <= it <= max_length
+
 pub data Stretch {
-  piece: Int,  // An index into the layout's pieces.
+  piece: Int,  // An index into the layout's pieces. A run of plain straights has its first one's.
   start: Int,
-  length: Int,  // A checkpoint or the line has none.
+  length: Length,  // A checkpoint or the line has none.
   rails: Rails,
   mark: Mark = :nothing,
   radius: Int? = none,
@@ -24,43 +27,16 @@ pub data Stretch {
   next_event: Int = 0,
   // The start of the first stretch from this one on that has a sensor, or dead or noisy rails.
   next_hazard: Int = 0,
-  curves: Size = 0,  // How many there are from the line, up to and including this stretch.
-  checkpoints: Size = 0,
 }
 
 pub fn Stretch.end(self) -> Int { @start + @length }
 
-// To find a position quickly, the lane is also cut into equal cells, of 2^`cell_shift` each. A cell
-// has the index of the stretch that it starts in.
-pub type Lane { pub readonly stretches: List<Stretch>, cells: List<Size>, cell_shift: Shift }
-
-type Shift = Int where 0 <= it < 64
-
-const max_cells_per_stretch = 4
-
-fn Lane.new(take stretches: List<Stretch>) -> Lane {
-  length = stretches[stretches.size - 1].end()
-  cell_shift: Shift = (length / (max_cells_per_stretch * stretches.size)).bit_width()
-  cells = List<Size>.filled_by((length >> cell_shift) + 1, cell => {
-    search(stretches, cell << cell_shift)
-  })
-
-  Lane { stretches, cells, cell_shift }
+pub data Track {
+  lanes: [List<Stretch>; 2],
+  piece_ends: [List<Int>; 2],
+  bends: List<Bend>,
+  checkpoint_count: Size,
 }
-
-fn search(stretches: [Stretch], position: Int) -> Size {
-  hint.no_inline()
-  stretches.partition_point(stretch => stretch.end() <= position)
-}
-
-// The index of the stretch that a position is in.
-pub inline fn Lane.index_at(self, position: Int) -> Size {
-  first = @cells[position >> @cell_shift]
-  index = first + Int(position >= @stretches[first].end())
-  if position < @stretches[index].end() { index } else { search(@stretches, position) }
-}
-
-pub data Track { lanes: [Lane; 2], bends: List<Bend>, checkpoint_count: Size }
 
 pub fn Track.new(layout: Layout) -> Track {
   var all_bends: List<Bend> = [Bend { radius: none }]
@@ -68,30 +44,31 @@ pub fn Track.new(layout: Layout) -> Track {
   right = survey_lane(layout, :right, edit all_bends)
   Track {
     lanes: [left, right],
+    piece_ends: [piece_ends(layout, :left), piece_ends(layout, :right)],
     bends: all_bends,
     checkpoint_count: layout.pieces.count(piece => piece.shape is :checkpoint),
   }
 }
 
-fn survey_lane(layout: Layout, side: Side, edit all_bends: List<Bend>) -> Lane {
+fn survey_lane(layout: Layout, side: Side, edit all_bends: List<Bend>) -> List<Stretch> {
   var stretches = cut_lane(layout, side)
   find_bends(edit stretches, edit all_bends)
   find_events(edit stretches)
   find_hazards(edit stretches)
-  Lane(stretches)
+  stretches
 }
 
 fn cut_lane(layout: Layout, side: Side) -> List<Stretch> {
-  var stretches = List<Stretch>(), start = 0, curves = 0, checkpoints = 0, switches = 0
+  var stretches = List<Stretch>(), start = 0, checkpoints = 0, switches = 0
   for index, piece in layout.pieces {
     length = piece.shape.length(side)
-    curves += Int(piece.shape is :curve(_))
-    checkpoints += Int(piece.shape is :checkpoint)
-    rails = piece.rails[Int(side)]
-    whole = Stretch { piece: index, start, length, rails, curves, checkpoints }
+    whole = Stretch { piece: index, start, length, rails: piece.rails[Int(side)] }
     match piece.shape {
       :start_line => stretches.push(Stretch { ..whole, mark: :start_line })
-      :checkpoint => stretches.push(Stretch { ..whole, mark: :checkpoint(checkpoints - 1) })
+      :checkpoint => {
+        stretches.push(Stretch { ..whole, mark: :checkpoint(checkpoints) })
+        checkpoints += 1
+      }
       :switch_to(to) => {
         approach = Stretch { ..whole, length: fork_offset }
         exit = Stretch { ..whole, start: approach.end(), length: length - fork_offset }
@@ -104,7 +81,15 @@ fn cut_lane(layout: Layout, side: Side) -> List<Stretch> {
 
         switches += 1
       }
-      :straight(_) => stretches.push(whole)
+      :straight(_) => {
+        edit last = stretches[stretches.size - 1]
+        is_in_run = is_plain_straight(piece) and is_plain_straight(layout.pieces[index - 1])
+        if is_in_run and last.length + length <= max_length {
+          last.length += length
+        } else {
+          stretches.push(whole)
+        }
+      }
       :curve(curve) => stretches.push(Stretch { ..whole, radius: curve.lane_radius(side) })
     }
 
@@ -112,6 +97,18 @@ fn cut_lane(layout: Layout, side: Side) -> List<Stretch> {
   }
 
   stretches
+}
+
+fn is_plain_straight(piece: Piece) -> Bool {
+  piece.shape is :straight(_) and piece.rails == [Rails {}; 2]
+}
+
+fn piece_ends(layout: Layout, side: Side) -> List<Int> {
+  var end = 0
+  layout.pieces.map(piece => {
+    end += piece.shape.length(side)
+    end
+  })
 }
 
 fn find_bends(edit stretches: [Stretch], edit all_bends: List<Bend>) {
@@ -125,10 +122,11 @@ fn find_bends(edit stretches: [Stretch], edit all_bends: List<Bend>) {
     return
   }
 
+  var passed = 0
   for edit stretch in stretches {
-    passed = stretch.curves - Int(stretch.radius is not none)
     stretch.bend = first + passed % corners.size
     stretch.bend_start = corners[passed % corners.size].start + passed / corners.size * length
+    if stretch.radius is not none { passed += 1 }
   }
 }
 
@@ -157,7 +155,7 @@ fn Stretch.is_hazard(self) -> Bool { @rails != Rails {} or @mark is :sensor(_) }
 // The switches, in order, with their flaps set straight on.
 pub fn Track.new_switches(self) -> List<Switch> {
   var switches = List<Switch>()
-  for index in 0..@lanes[0].stretches.size {
+  for index in 0..@lanes[0].size {
     if Side.all.any(side => @stretch(side, index).mark is :sensor(_)) {
       switches.push(Switch([@stretch(:left, index).start, @stretch(:right, index).start]))
     }
@@ -166,14 +164,17 @@ pub fn Track.new_switches(self) -> List<Switch> {
   switches
 }
 
-pub fn Track.stretch(self, side: Side, index: Int) -> read Stretch {
-  @lanes[Int(side)].stretches[index]
-}
+pub fn Track.stretch(self, side: Side, index: Int) -> read Stretch { @lanes[Int(side)][index] }
 
 pub fn Track.index_after(self, index: Int) -> Int {
-  if index + 1 == @lanes[0].stretches.size { 0 } else { index + 1 }
+  if index + 1 == @lanes[0].size { 0 } else { index + 1 }
 }
 
-pub inline fn Track.index_at(self, side: Side, position: Int) -> Size {
-  @lanes[Int(side)].index_at(position)
+// The index of the stretch that a position is in.
+pub fn Track.index_at(self, side: Side, position: Int) -> Int {
+  @lanes[Int(side)].partition_point(stretch => stretch.end() <= position)
+}
+
+pub fn Track.piece_at(self, side: Side, position: Int) -> Int {
+  @piece_ends[Int(side)].partition_point(end => end <= position)
 }

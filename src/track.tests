@@ -3,7 +3,7 @@ import ./units { millimeter }
 
 test "a lane's stretches follow on from each other, with checkpoints numbered in order" {
   track = Track(with_one_car("straight 500\ncheckpoint\ncurve left 300 90\ncheckpoint"))
-  expect track.lanes[0].stretches.map(stretch => (stretch.start / millimeter, stretch.mark)) == [
+  expect track.lanes[0].map(stretch => (stretch.start / millimeter, stretch.mark)) == [
     (0, :start_line),
     (0, :nothing),
     (500, :checkpoint(0)),
@@ -20,12 +20,20 @@ test "a position on a joint is in the piece after it" {
 }
 
 test "both ends of every stretch are found in it" (seed: Int) {
-  for lane in Track(random_layout(seed)).lanes {
-    for index, stretch in lane.stretches {
+  track = Track(random_layout(seed))
+  for side in Side.all {
+    for index, stretch in track.lanes[Int(side)] {
       if stretch.length == 0 { continue }
-      expect lane.index_at(stretch.start) == index and lane.index_at(stretch.end() - 1) == index
+      expect track.index_at(side, stretch.start) == index
+      expect track.index_at(side, stretch.end() - 1) == index
     }
   }
+}
+
+test "plain straights are run together, but their pieces can still be told apart" {
+  track = Track(with_one_car("straight 100000\n".repeat(7) + "straight 9 noise=1\nstraight 5"))
+  expect track.lanes[0].map(stretch => stretch.length / millimeter) == [0, 600_000, 100_000, 9, 5]
+  expect [0, 100 * meter - 1, 100 * meter].map(nose => track.piece_at(:left, nose)) == [1, 1, 2]
 }
 
 test "a lane's events are its sensors, its forks, the ends of its dead strips and the line" {
@@ -38,9 +46,7 @@ test "a lane's events are its sensors, its forks, the ends of its dead strips an
     switch right
     """))
   events = track.lanes.map(lane => {
-    lane.stretches
-      .filter(stretch => stretch.length > 0)
-      .map(stretch => stretch.next_event / millimeter)
+    lane.filter(stretch => stretch.length > 0).map(stretch => stretch.next_event / millimeter)
   })
 
   expect events[0] == [100, 300, 300, 692, 892, 1042] and events[1].all(mm => mm == 1199)
