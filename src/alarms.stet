@@ -13,9 +13,10 @@ fn Race.make_way(edit self, address: Address) {
   if replace(edit @cars[address].in_the_way_until, not_ever) != not_ever { @should_retry = true }
 }
 
-fn Race.plan_disturbed(edit self) {
+// `next` is the address whose packet is next, or else the number of cars.
+inline fn Race.plan_disturbed(edit self, next: Int) {
   each_address(replace(edit @disturbed, 0), address => {
-    @plan(address, @now, address - @polled + if address < @polled { @cycle } else { 0 })
+    @plan(address, @now, address - next + if address < next { @cycle } else { 0 })
   })
 }
 
@@ -63,7 +64,7 @@ fn Race.plan(edit self, address: Address, tick: Tick, span: Int) {
   end = glide.at(last)
   var alarm = last + 1
   place = min(min(motion.nose + gap + 1, stretch.next_event), car.in_the_way_until)
-  if end.nose >= place { alarm = glide.tick_reaching(place, last) }
+  if end.nose >= place { alarm = glide.tick_reaching(place) }
   if stretch.rails.is_dead and car.status is :racing and end.speed == 0 {
     alarm = min(alarm, tick + motion.speed.ceil_div(coast_braking))
   }
@@ -76,7 +77,7 @@ fn Race.plan(edit self, address: Address, tick: Tick, span: Int) {
     braked = 2 * car.motor.fall * max(start - motion.nose, 0)
     if end.speed > slide or motion.speed * motion.speed - braked > slide * slide {
       too_fast = tick + max(slide - motion.speed, 0) / car.motor.rise + 1
-      alarm = min(alarm, max(glide.tick_reaching(start, last), too_fast))
+      alarm = min(alarm, max(glide.tick_reaching(start), too_fast))
     }
 
     start += @track.bends[bend].to_tighter

@@ -1,8 +1,9 @@
 // Decides what a driver does with the hand controller. Speeds are compared by their squares, since
 // braking over a distance takes the same amount off the square at any speed.
+import hint
 import random { Rng }
 import ./bends { Bend, Distance, no_bend, sight, within_sight }
-import ./layout { CarSpec, LaneHabit, max_wobble }
+import ./layout { CarSpec, LaneHabit, TopSpeed, max_wobble }
 import ./packet { Throttle, address_count, full_throttle }
 import ./track { Length, Stretch }
 import ./units { Side, Speed, max_speed, tick_microseconds }
@@ -37,6 +38,7 @@ pub type Driver {
   car: CarSpec,
   pub readonly paces: List<Pace>,  // One for each of the track's bends.
   pub readonly cycle: Cycle,
+  throttle_per_speed: F64,  // A hair too high.
   rng: Rng,
   outlook: Outlook = Outlook {},
   early: Earliness = 0,  // How early the driver will brake for the next curve.
@@ -51,7 +53,8 @@ pub const no_traffic = Traffic { gap: sight, speed: 0 }
 pub data Wish { throttle: Throttle, is_held_up: Bool }
 
 pub fn Driver.new(car: CarSpec, all_bends: [Bend], cycle: Cycle, take rng: Rng) -> Driver {
-  Driver { car, paces: plan_paces(car, all_bends), cycle, rng }
+  throttle_per_speed = 1.000_000_001 * F64(full_throttle) / F64(car.top_speed)
+  Driver { car, paces: plan_paces(car, all_bends), cycle, throttle_per_speed, rng }
 }
 
 fn plan_paces(car: CarSpec, all_bends: [Bend]) -> List<Pace> {
@@ -108,7 +111,20 @@ pub inline fn Driver.wish(
 ) -> Wish {
   alone = @square_for_curves(all_bends, to_go, speed)
   square = min(alone, @square_for_traffic(speed, ahead))
-  Wish { throttle: square.isqrt() * full_throttle / @car.top_speed, is_held_up: square < alone }
+  Wish { throttle: @throttle_for(square), is_held_up: square < alone }
+}
+
+fn exact_throttle(square: Square, top_speed: TopSpeed) -> Throttle {
+  hint.no_inline()
+  square.isqrt() * full_throttle / top_speed
+}
+
+// The estimate is never too low, and is too high about once in 100,000 times.
+inline fn Driver.throttle_for(self, square: Square) -> Throttle {
+  estimate = (F64(square).sqrt() * @throttle_per_speed).to_int(0, full_throttle)
+    else panic("it's no more than the top speed")
+  needed = (estimate * @car.top_speed + (full_throttle - 1)) / full_throttle
+  if needed * needed <= square { estimate } else { exact_throttle(square, @car.top_speed) }
 }
 
 pub fn Driver.wants_other_lane(self, side: Side, wish: Wish) -> Bool {

@@ -58,3 +58,13 @@ test "a timid driver is flat out on a curve that could be taken at twice the top
   timid = Driver(plan.cars[0], Track(plan).bends, 1, random.new(1))
   expect timid.throttle_at(:left, 1, 9000, text: text) == 511
 }
+
+test "the throttle is exact on both sides of each of its steps" (top_speed: TopSpeed) {
+  plan = layout.parse(hairpin)
+  driver = Driver(CarSpec { ..plan.cars[0], top_speed }, Track(plan).bends, 2, random.new(1))
+  for step in 0..=full_throttle {
+    speed = (step * top_speed).ceil_div(full_throttle)
+    expect driver.throttle_for(speed * speed) == step
+    if step > 0 { expect driver.throttle_for(speed * speed - 1) == step - 1 }
+  }
+}

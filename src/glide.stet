@@ -13,6 +13,9 @@ pub fn Motor.speed_after(self, speed: Speed) -> Speed {
   min(max(@target, speed - @fall), speed + @rise)
 }
 
+pub const max_leg = 1000 * max_speed
+type Leg = Int where 0 <= it <= max_leg
+
 type Step = Int where -max_rate <= it <= max_rate
 type Ramp = Int where 0 <= it <= max_speed / meter_per_second_squared
 
@@ -23,7 +26,8 @@ pub type Glide { since: Tick, start: Motion, target: Speed = 0, step: Step = 0, 
 pub inline fn Glide.new(since: Tick, start: Motion, motor: Motor) -> Glide {
   change = motor.target - start.speed
   step = if change < 0 { -motor.fall } else { motor.rise }
-  Glide { since, start, target: motor.target, step, ramp: change / step }
+  ramp = u32(change.abs()) / u32(step.abs())  // A division is quickest on 32 bits.
+  Glide { since, start, target: motor.target, step, ramp }
 }
 
 // A car that goes no further.
@@ -39,21 +43,22 @@ pub inline fn Glide.at(self, tick: Tick) -> Motion {
   steps = min(elapsed, @ramp)
   ramped = @start.speed + @step * steps
   on_ramp = (steps * (@start.speed + @step + ramped)) >> 1
-  Motion {
-    nose: @start.nose + (on_ramp + @target * (elapsed - steps)),
-    speed: if elapsed > steps { @target } else { ramped },
-  }
+  speed = if elapsed > steps { @target } else { ramped }
+  Motion { nose: @start.nose + (on_ramp + @target * (elapsed - steps)), speed }
 }
 
-// The first tick after the glide's start at whose end the nose has reached `place`. It's there by
-// the end of `last`.
-pub fn Glide.tick_reaching(self, place: Int, last: Tick) -> Tick {
-  var short = @since, span = last - @since
-  while span > 1 {
-    half = span >> 1
-    short += if @at(short + half).nose < place { half } else { 0 }
-    span -= half
+// The first tick after the glide's start at whose end the nose has reached `place`, or rarely the
+// tick before that. It has to get there within `max_leg`.
+pub inline fn Glide.tick_reaching(self, place: Int) -> Tick {
+  distance: Leg = max(place - @start.nose, 0)
+  if distance <= @at(@since + 1).nose - @start.nose { return @since + 1 }
+  on_ramp = @at(@since + @ramp).nose - @start.nose
+  if distance > on_ramp {
+    return @since + @ramp + (distance - on_ramp).ceil_div(@target)
   }
 
-  short + 1
+  // Twice the distance after n ticks is step * n^2 + linear * n. Rounding the root up errs early.
+  linear = 2 * @start.speed + @step
+  root = (linear * linear + 8 * @step * distance).isqrt() + 1
+  @since + (4 * distance).ceil_div(linear + root)
 }

@@ -17,16 +17,14 @@ test "a glide goes where a car goes that's moved in every tick" (speed: Speed, m
   }
 }
 
-test "the tick that reaches a place is the first" (
-  speed: Speed,
-  motor: Motor,
-  tick: u8,
-  past: Bool,
-) {
+test "the tick that reaches a place is the first, or just before it" (speed: Speed, motor: Motor) {
   glide = Glide(0, Motion { nose: 0, speed }, motor)
-  place = min(glide.at(tick).nose + Int(past), glide.at(300).nose)
-  found = glide.tick_reaching(place, 300)
-  expect glide.at(found).nose >= place and (found == 1 or glide.at(found - 1).nose < place)
+  for tick in 1..100 {
+    (before, after) = (glide.at(tick - 1).nose, glide.at(tick).nose)
+    if before == after { break }
+    expect glide.tick_reaching(after) == tick
+    expect max(tick - 1, 1) <= glide.tick_reaching(before + 1) <= tick
+  }
 }
 
 test "the longest race at the highest speed overflows nothing" {

@@ -49,8 +49,7 @@ type Race {
   cars: List<Car> = [],
   glides: Glides,
   cycle: Cycle,
-  now: Tick = 0,        // The number of ticks that have begun.
-  polled: Address = 0,  // The car whose packet is next.
+  now: Tick = 0,  // The number of ticks that have begun.
   // These have a bit for each car. The alarms go round, with one for each tick of the longest
   // cycle.
   alarms: [u64; address_count] = [0; address_count],
@@ -60,7 +59,7 @@ type Race {
 
 pub fn run(layout: Layout, settings: Settings) -> Outcome {
   var race = Race(layout, settings)
-  for _ in 0..settings.ticks { race.tick() }
+  race.run_until(settings.ticks)
   cars = race.cars.map(car => CarOutcome { laps: car.counter.laps, troubles: car.troubles })
   Outcome { cars, spots: race.spots }
 }
@@ -94,19 +93,26 @@ fn Race.new(layout: Layout, settings: Settings) -> Race {
     if not race.put_down(address, nose, 0) { panic("the layout has room for its grid") }
   }
 
-  race.plan_disturbed()
+  race.plan_disturbed(0)
   race
 }
 
-inline fn Race.tick(edit self) {
-  @now += 1
-  if @now >= @cars[@polled].calm_until { @send_packet(@polled) }
-  @polled = if @polled + 1 == @cycle { 0 } else { @polled + 1 }
-  if @alarms[@now % address_count] != 0 { @wake(replace(edit @alarms[@now % address_count], 0)) }
+fn Race.run_until(edit self, last: Tick) {
+  var now = @now
+  while now < last {
+    first = now % @cycle
+    for polled in first..min(@cycle, first + last - now) {
+      now += 1
+      @now = now
+      if now >= @cars[polled].calm_until { @send_packet(polled) }
+      if @alarms[now % address_count] != 0 { @wake(polled) }
+    }
+  }
 }
 
-fn Race.wake(edit self, woken: u64) {
+fn Race.wake(edit self, polled: Address) {
   hint.no_inline()
+  woken = replace(edit @alarms[@now % address_count], 0)
   @disturbed = woken
   in_lanes = woken & (@rings[0].members | @rings[1].members)
   var attention = u64(0)
@@ -115,7 +121,7 @@ fn Race.wake(edit self, woken: u64) {
   due = if @should_retry { u64.max_value() } else { woken }
   each_address(due & @awaiting_marshal, address => @marshal(address))
   if replace(edit @should_retry, false) { @settle_switches() }
-  @plan_disturbed()
+  @plan_disturbed(polled + 1)
 }
 
 fn Race.settle_switches(edit self) {

@@ -6,6 +6,8 @@ fn race_for(seconds: Int, text: Str) -> Outcome {
   run(layout.parse(text), Settings { ticks: seconds * 200, marshal_ticks: 600, seed: 1 })
 }
 
+fn Race.tick(edit self) { @run_until(@now + 1) }
+fn Race.polled(self) -> Int { @now % @cycle }
 fn Race.nose_of(self, address: Address) -> Int { @glides[address].at(@now).nose }
 fn Race.speed_of(self, address: Address) -> Int { @glides[address].at(@now).speed }
 
@@ -13,7 +15,7 @@ fn Race.speed_of(self, address: Address) -> Int { @glides[address].at(@now).spee
 fn Race.place(edit self, address: Address, nose_mm: Int) {
   @leave_lane(address)
   if not @put_down(address, nose_mm * millimeter, 0) { panic("the test's cars fit") }
-  @plan_disturbed()
+  @plan_disturbed(@polled())
 }
 
 test "a car at a steady 2 m/s takes exactly 2.5005 s over 5.001 m" {
@@ -301,7 +303,7 @@ test "a car's command changes only in its turn, on live rails, and to its driver
       if command == before.cars[car].decoder.command { continue }
       var asked = copy before
       asked.cars[car].catch_up(before.track, before.nose_of(car))
-      expect car == before.polled and not asked.stretch_of(car).rails.is_dead
+      expect car == before.polled() and not asked.stretch_of(car).rails.is_dead
       wish = asked.ask_driver(car, before.now)
       expect command.throttle == wish.throttle
       expect command.is_changing_lane == asked.presses_button(car, before.now, wish)

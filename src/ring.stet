@@ -31,7 +31,8 @@ pub fn bit(car: Address) -> u64 { u64(1) << car }
 // that's level is a lap ahead, so one that's alone follows its own tail.
 pub inline fn Ring.gap(self, nose: Int, nose_ahead: Int) -> Int {
   lead = nose_ahead - nose
-  (if lead > 0 { lead } else { lead + @length }) - car_length
+  lap = if lead > 0 { 0 } else { @length }
+  lead + lap - car_length
 }
 
 pub data Neighbor { car: Address, gap: Int }
