@@ -14,6 +14,7 @@ type Status = racing | off_track(Int) | stalled(Int) | pushed
 // What each packet needs to know of a car's stretch.
 type Ground {
   end: Int = 0,
+  run_end: Int = 0,
   is_plain: Bool = false,  // The car is on it, and it has no sensor and no dead or noisy rails.
   is_dead: Bool = false,
   slide_here: Speed = max_speed,  // The car slides off above this.
@@ -73,6 +74,7 @@ inline fn Car.look_around(edit self, track: Track) {
   slide = @driver.paces[stretch.bend].slide
   @ground = Ground {
     end: stretch.end(),
+    run_end: stretch.run_end,
     is_plain: stretch.next_hazard > stretch.start,
     is_dead: stretch.rails.is_dead,
     slide_here: if stretch.radius is none { max_speed } else { slide },
@@ -95,6 +97,18 @@ inline fn Car.fastest(self, speed: Speed, throttle: Throttle) -> Speed {
 
 inline fn Car.safe_until(self, fastest: Speed) -> Int {
   if fastest <= @ground.slide_next { @ground.safe_if_slow } else { @ground.safe_if_fast }
+}
+
+// Short of this place the car needs no alarm, unless it meets the car ahead.
+inline fn Car.uneventful_until(self, fastest: Speed) -> Int {
+  min(@safe_until(fastest), min(@ground.next_event, @in_the_way_until))
+}
+
+// For how many ticks after a steady command each packet would only repeat it, and set no alarm.
+inline fn Car.calm_ticks(self, motion: Motion, gap: Int) -> Int {
+  fastest = max(motion.speed, @motor.target)
+  last_place = min(@uneventful_until(fastest) - fastest * @driver.cycle, @ground.run_end) - 1
+  @driver.steady_ticks(@ground.end - motion.nose, fastest, gap, last_place - motion.nose)
 }
 
 // Whether the car can be held still by another from now on, with no bump or stall to record.

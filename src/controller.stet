@@ -23,15 +23,17 @@ inline fn Race.send_packet(edit self, address: Address) {
 
   fastest = car.fastest(speed, wish.throttle)
   reach = fastest * @cycle
-  limit = min(car.safe_until(fastest), min(car.ground.next_event, car.in_the_way_until))
-  if reach > gap or nose + reach >= limit or (car.is_waited_for & (fastest > 0)) {
+  if reach > gap
+      or nose + reach >= car.uneventful_until(fastest)
+      or (car.is_waited_for & (fastest > 0)) {
     return @send_with_care(address, wish)
   }
 
   car.decoder.hear_clearly(Command { throttle: wish.throttle })
   car.follow_decoder()
   @glides[address] = Glide(before, motion, car.motor)
-  if fastest == 0 { @try_to_park(address) }
+  if fastest == 0 { return @try_to_park(address) }
+  if wish.is_steady { car.calm_until = @now + 1 + car.calm_ticks(motion, gap) }
 }
 
 fn Race.send_at_hazard(edit self, address: Address) {

@@ -32,6 +32,7 @@ data Outlook {
   to_tighter: Distance = sight,
   along: Square = 0,
   at_tighter: Square = 0,
+  steady: Square = 0,  // What the driver aims for here when there's nothing to brake for.
 }
 
 pub type Driver {
@@ -50,7 +51,7 @@ pub data Traffic { gap: Int, speed: Speed }
 pub const no_traffic = Traffic { gap: sight, speed: 0 }
 
 // The most throttle that seems safe until the car's next packet, and whether traffic lowered it.
-pub data Wish { throttle: Throttle, is_held_up: Bool }
+pub data Wish { throttle: Throttle, is_held_up: Bool, is_steady: Bool }
 
 pub fn Driver.new(car: CarSpec, all_bends: [Bend], cycle: Cycle, take rng: Rng) -> Driver {
   throttle_per_speed = 1.000_000_001 * F64(full_throttle) / F64(car.top_speed)
@@ -93,6 +94,11 @@ pub inline fn Driver.look_from(edit self, stretch: Stretch, all_bends: [Bend]) {
     to_tighter: within_sight(to_bend + all_bends[stretch.bend].to_tighter),
     along: pace.along * pace.along,
     at_tighter: pace.at_tighter,
+    steady: if stretch.radius is none {
+      @car.top_speed * @car.top_speed
+    } else {
+      pace.along * pace.along
+    },
   }
 }
 
@@ -111,7 +117,28 @@ pub inline fn Driver.wish(
 ) -> Wish {
   alone = @square_for_curves(all_bends, to_go, speed)
   square = min(alone, @square_for_traffic(speed, ahead))
-  Wish { throttle: @throttle_for(square), is_held_up: square < alone }
+  Wish {
+    throttle: @throttle_for(square),
+    is_held_up: square < alone,
+    is_steady: square == @outlook.steady,
+  }
+}
+
+// For how many ticks a steady wish is sure to stay as it is, even if the car ahead stops dead. The
+// car goes no faster than `speed`, and the answer is cut short to keep it within `room`.
+pub inline fn Driver.steady_ticks(self, to_go: Length, speed: Speed, gap: Int, room: Int) -> Int {
+  longest_reach = @fastest(speed) * @cycle + speed * @car.driver.wobble / tick_microseconds
+  to_end = to_go - longest_reach
+  per_distance = 2 * @car.braking
+  for_bend = @outlook.along + per_distance * (to_end + @outlook.to_bend)
+  for_tighter = @outlook.at_tighter + per_distance * (to_end + @outlook.to_tighter)
+  is_on_bend = @outlook.to_bend < 0
+  for_curves = min(for_tighter, if is_on_bend { for_tighter } else { for_bend })
+  lowest = min(for_curves, @square_for_traffic(speed, Traffic { gap, speed: 0 }))
+
+  // Each of those squares falls by `per_distance` for each step forward.
+  spare = min(lowest - @outlook.steady, per_distance * min(room, sight))
+  max(spare, 0) / (per_distance * speed)
 }
 
 fn exact_throttle(square: Square, top_speed: TopSpeed) -> Throttle {
@@ -147,7 +174,7 @@ inline fn Driver.square_for_curves(self, all_bends: [Bend], to_go: Length, speed
 
   for_bend = @outlook.along + 2 * @car.braking * max(to_end + @outlook.to_bend, 0)
   for_tighter = @outlook.at_tighter + 2 * @car.braking * (to_end + @outlook.to_tighter)
-  min(min(for_bend, for_tighter), @car.top_speed * @car.top_speed)
+  min(min(for_bend, for_tighter), @outlook.steady)
 }
 
 inline fn Driver.square_with_tighter_in_reach(self, all_bends: [Bend], to_end: Int) -> Int {

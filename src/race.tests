@@ -311,6 +311,27 @@ test "a car's command changes only in its turn, on live rails, and to its driver
   })
 }
 
+test "a packet that's skipped would have changed nothing" (seed: Int) {
+  set_time_limit(120s)
+  var race = Race(club(1 + seed.floor_mod(8), seed), Settings { ticks: 0, marshal_ticks: 40, seed })
+  var skipped = 0
+  for _ in 0..4000 {
+    address = race.polled()
+    if race.now + 1 < race.cars[address].calm_until and race.lane_of(address) is not none {
+      skipped += 1
+      nose = race.nose_of(address)
+      race.cars[address].catch_up(race.track, nose)
+      wish = race.ask_driver(address, race.now)
+      expect wish.throttle == race.cars[address].decoder.command.throttle
+      expect race.stretch_of(address).rails == Rails {}
+    }
+
+    race.tick()
+  }
+
+  expect skipped > 100
+}
+
 // Whether no lap is quicker than the shortest way round at the car's top speed.
 fn has_no_shortcut(seed: Int) -> Bool {
   plan = random_layout(seed)

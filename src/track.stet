@@ -22,6 +22,7 @@ pub data Stretch {
   radius: Int? = none,
   bend: Size = no_bend,  // The stretch's own curve, or else the next, which may be over the line.
   bend_start: Int = 0,
+  run_end: Int = 0,  // Where the radius next changes.
   // The start of the next stretch that has to be met in the right tick: the line, a sensor, a fork,
   // or either end of a dead strip.
   next_event: Int = 0,
@@ -53,6 +54,7 @@ pub fn Track.new(layout: Layout) -> Track {
 fn survey_lane(layout: Layout, side: Side, edit all_bends: List<Bend>) -> List<Stretch> {
   var stretches = cut_lane(layout, side)
   find_bends(edit stretches, edit all_bends)
+  find_runs(edit stretches)
   find_events(edit stretches)
   find_hazards(edit stretches)
   stretches
@@ -127,6 +129,15 @@ fn find_bends(edit stretches: [Stretch], edit all_bends: List<Bend>) {
     stretch.bend = first + passed % corners.size
     stretch.bend_start = corners[passed % corners.size].start + passed / corners.size * length
     if stretch.radius is not none { passed += 1 }
+  }
+}
+
+fn find_runs(edit stretches: [Stretch]) {
+  var run_end = stretches[stretches.size - 1].end(), run_radius: Int? = none
+  for edit stretch in reverse stretches {
+    if stretch.length == 0 { continue }
+    if stretch.radius != run_radius { (run_end, run_radius) = (stretch.end(), stretch.radius) }
+    stretch.run_end = run_end
   }
 }
 
