@@ -15,76 +15,117 @@ fn Race.make_way(edit self, address: Address) {
 
 // `next` is the address whose packet is next, or else the number of cars.
 inline fn Race.plan_disturbed(edit self, next: Int) {
-  each_address(replace(edit @disturbed, 0), address => {
-    @plan(address, @now, address - next + if address < next { @cycle } else { 0 })
-  })
+  each_address(replace(edit @disturbed, 0), address => @plan(address, @now, @span(address, next)))
 }
 
-// Starts a new glide at the end of a tick, and sets any alarms for the `span` ticks that follow.
-fn Race.plan(edit self, address: Address, tick: Tick, span: Int) {
-  hint.no_inline()
-  last = tick + span
-  @cars[address].calm_until = 0
-  if @cars[address].status is :off_track(due) {
-    next_try = if tick < due {
-      due
-    } else if tick < due + marshal_patience {
-      due + marshal_patience
-    } else {
-      not_ever
-    }
+// The ticks that are left before a car's next packet.
+type Span = Int where 0 <= it <= address_count
 
-    @cars[address].calm_until = next_try - @cycle + 1
-    return @set_alarm(address, next_try, last)
+inline fn Race.span(self, address: Address, next: Int) -> Span {
+  whole_turn = if address < next { @cycle } else { 0 }
+  address - next + whole_turn
+}
+
+// Starts a new glide at the end of a tick, and sets any alarm for the `span` ticks that follow.
+fn Race.plan(edit self, address: Address, tick: Tick, span: Span) {
+  hint.no_inline()
+  edit car = @cars[address]
+  car.calm_until = 0
+  match car.status {
+    :off_track(due) => @await_marshal(address, due, tick, span)
+    :stalled(due) => @set_alarm(address, due, tick + span)
+    :racing | :pushed => {
+      motion = @glides[address].at(tick)
+      car.catch_up(@track, motion.nose)
+      lane = @rings[Int(car.side)]
+      gap = lane.gap(motion.nose, @glides[lane.ahead[address]].at(tick).nose)
+      @steer(address, tick, span, motion, gap)
+    }
+  }
+}
+
+// A marshal tries when due, and again when out of patience. Any tries between are `wait_for`'s.
+fn Race.await_marshal(edit self, address: Address, due: Int, tick: Tick, span: Span) {
+  out_of_patience = due + marshal_patience
+  next_try = if tick < due {
+    due
+  } else if tick < out_of_patience {
+    out_of_patience
+  } else {
+    not_ever
   }
 
-  if @cars[address].status is :stalled(due) { return @set_alarm(address, due, last) }
+  @cars[address].calm_until = next_try - @cycle + 1
+  @set_alarm(address, next_try, tick + span)
+}
 
-  // The car ahead can't go backward, so this one is free at least as far as its tail is now.
-  motion = @glides[address].at(tick)
-  side = Int(@cars[address].side)
-  ahead = @rings[side].ahead[address]
-  gap = @rings[side].gap(motion.nose, @glides[ahead].at(tick).nose)
-  @cars[address].catch_up(@track, motion.nose)
-  if gap == 0 and @glides[ahead].goes_no_further(tick) and @cars[address].can_lean(motion.speed) {
+// Does `plan`'s work for a car that can move, given its motion and the gap to the car ahead.
+inline fn Race.steer(
+  edit self,
+  address: Address,
+  tick: Tick,
+  span: Span,
+  motion: Motion,
+  gap: Int,
+) {
+  edit car = @cars[address]
+  if gap < car.motor.speed_after(motion.speed) {
+    // The next move is blocked, so it's made by an alarm, unless there's no move to make.
     @glides[address] = Glide.halt(tick, motion)
-    @cars[ahead].is_waited_for = true
+    leader = @rings[Int(car.side)].ahead[address]
+    if gap == 0 and @glides[leader].goes_no_further(tick) and car.can_lean(motion.speed) {
+      @cars[leader].is_waited_for = true
+    } else {
+      @set_alarm(address, tick + 1, tick + span)
+    }
+
     return
   }
 
-  glide = Glide(tick, motion, @cars[address].motor)
+  glide = Glide(tick, motion, car.motor)
   @glides[address] = glide
+  @set_alarm(address, car.next_alarm(@track, glide, tick + span, gap), tick + span)
   if @cars[address].is_waited_for and not glide.goes_no_further(tick) {
     @cars[address].is_waited_for = false
-    @rouse(@rings[side].behind[address], tick + 2)
+    @rouse(@rings[Int(@cars[address].side)].behind[address], tick + 2)
   }
+}
 
-  car = @cars[address]
-  stretch = @stretch_of(address)
+// The first tick in which a car on a new glide may need to be woken, if that's no later than
+// `last`. The car ahead can't go backward, so this one is free at least as far as its tail is now.
+inline fn Car.next_alarm(self, track: Track, glide: Glide, last: Tick, gap: Int) -> Int {
+  Motion { nose, speed } = glide.start
   end = glide.at(last)
-  var alarm = last + 1
-  place = min(min(motion.nose + gap + 1, stretch.next_event), car.in_the_way_until)
-  if end.nose >= place { alarm = glide.tick_reaching(place) }
-  if stretch.rails.is_dead and car.status is :racing and end.speed == 0 {
-    alarm = min(alarm, tick + motion.speed.ceil_div(coast_braking))
+  place = min(nose + gap + 1, min(@ground.next_event, @in_the_way_until))
+  var alarm = if end.nose >= place { glide.tick_reaching(place) } else { not_ever }
+  if @ground.is_dead and @status is :racing and end.speed == 0 {
+    alarm = min(alarm, glide.since + speed.ceil_div(coast_braking))
   }
 
-  var bend = stretch.bend, start = stretch.bend_start
+  if end.nose < @safe_until(max(speed, end.speed)) { return alarm }
+  min(alarm, @earliest_slide(track, glide, end))
+}
+
+inline fn Car.earliest_slide(self, track: Track, glide: Glide, end: Motion) -> Int {
+  Motion { nose, speed } = glide.start
+  stretch = track.stretch(@side, @stretch)
+  var earliest = not_ever, bend = stretch.bend, start = stretch.bend_start
   while start <= end.nose {
-    slide = car.driver.paces[bend].slide
+    slide = @driver.paces[bend].slide
 
     // Braking over a distance takes at least this much off the square of the speed.
-    braked = 2 * car.motor.fall * max(start - motion.nose, 0)
-    if end.speed > slide or motion.speed * motion.speed - braked > slide * slide {
-      too_fast = tick + max(slide - motion.speed, 0) / car.motor.rise + 1
-      alarm = min(alarm, max(glide.tick_reaching(start), too_fast))
+    braked = 2 * @motor.fall * max(start - nose, 0)
+    if end.speed > slide or speed * speed - braked > slide * slide {
+      too_fast = glide.since + max(slide - speed, 0) / @motor.rise + 1
+      on_bend = if start > nose { glide.tick_reaching(start) } else { 0 }
+      earliest = min(earliest, max(on_bend, too_fast))
     }
 
-    start += @track.bends[bend].to_tighter
-    bend = @track.bends[bend].tighter
+    start += track.bends[bend].to_tighter
+    bend = track.bends[bend].tighter
   }
 
-  @set_alarm(address, alarm, last)
+  earliest
 }
 
 // Tells a car that the one that it waited for has started. If it was leaning on that one, it can
@@ -94,7 +135,7 @@ fn Race.rouse(edit self, address: Address, tick: Tick) {
   if @cars[address].motor.target > 0 { @set_alarm(address, tick, tick) }
 }
 
-fn Race.set_alarm(edit self, address: Address, tick: Int, last: Tick) {
+inline fn Race.set_alarm(edit self, address: Address, tick: Int, last: Tick) {
   if tick <= last { @alarms[tick % address_count] |= bit(address) }
 }
 

@@ -111,6 +111,13 @@ inline fn Car.calm_ticks(self, motion: Motion, gap: Int) -> Int {
   @driver.steady_ticks(@ground.end - motion.nose, fastest, gap, last_place - motion.nose)
 }
 
+inline fn Car.has_met_something(self, motion: Motion) -> Bool {
+  Motion { nose, speed } = motion
+  (nose >= min(@ground.end, @in_the_way_until))
+    | (speed > @ground.slide_here)
+    | (@ground.is_dead & (speed == 0))
+}
+
 // Whether the car can be held still by another from now on, with no bump or stall to record.
 fn Car.can_lean(self, speed: Speed) -> Bool {
   @motor.speed_after(speed) < bump_speed and not (@ground.is_dead and @status is :racing)

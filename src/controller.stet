@@ -26,7 +26,7 @@ inline fn Race.send_packet(edit self, address: Address) {
   if reach > gap
       or nose + reach >= car.uneventful_until(fastest)
       or (car.is_waited_for & (fastest > 0)) {
-    return @send_with_care(address, wish)
+    return @send_with_care(address, wish, motion, gap)
   }
 
   car.decoder.hear_clearly(Command { throttle: wish.throttle })
@@ -38,25 +38,24 @@ inline fn Race.send_packet(edit self, address: Address) {
 
 fn Race.send_at_hazard(edit self, address: Address) {
   hint.no_inline()
-  if @cars[address].status is not :off_track(_) {
-    if not @cars[address].ground.is_dead {
-      return @send_with_care(address, @ask_driver(address, @now - 1))
-    }
-
+  before = @now - 1
+  if @cars[address].status is :off_track(_) { return @plan(address, before, @cycle) }
+  if @cars[address].ground.is_dead {
     @record(address, :missed_packet)
+    return @plan(address, before, @cycle)
   }
 
-  @plan(address, @now - 1, @cycle)
+  motion = @glides[address].at(before)
+  lane = @rings[Int(@cars[address].side)]
+  gap = lane.gap(motion.nose, @glides[lane.ahead[address]].at(before).nose)
+  @send_with_care(address, @ask_driver(address, before), motion, gap)
 }
 
-fn Race.send_with_care(edit self, address: Address, wish: Wish) {
+fn Race.send_with_care(edit self, address: Address, wish: Wish, motion: Motion, gap: Int) {
   hint.no_inline()
-  command = Command {
-    throttle: wish.throttle,
-    is_changing_lane: @presses_button(address, @now - 1, wish),
-  }
-
-  noise = @stretch_of(address).rails.noise
+  is_changing_lane = @presses_button(address, @now - 1, wish, motion)
+  command = Command { throttle: wish.throttle, is_changing_lane }
+  noise = if @cars[address].ground.is_plain { 0 } else { @stretch_of(address).rails.noise }
   edit car = @cars[address]
   if noise > 0 and car.sparks.below(100_000) < noise {
     spark = Spark { flips: u8(car.sparks.between(1, 255)), first_bit: car.sparks.between(0, 16) }
@@ -67,7 +66,7 @@ fn Race.send_with_care(edit self, address: Address, wish: Wish) {
   }
 
   @cars[address].follow_decoder()
-  @plan(address, @now - 1, @cycle)
+  @steer(address, @now - 1, @cycle, motion, gap)
 }
 
 // A driver who waits behind a car that's at rest goes on waiting until that one moves.
@@ -87,12 +86,18 @@ inline fn Race.ask_driver(edit self, address: Address, tick: Tick) -> Wish {
   car.driver.wish(@track.bends, car.ground.end - nose, speed, ahead)
 }
 
-inline fn Race.presses_button(edit self, address: Address, tick: Tick, wish: Wish) -> Bool {
+inline fn Race.presses_button(
+  edit self,
+  address: Address,
+  tick: Tick,
+  wish: Wish,
+  motion: Motion,
+) -> Bool {
   car = @cars[address]
   if not car.driver.wants_other_lane(car.side, wish) { return false }
 
   // Only a sensor reads the button, so it doesn't matter if the car will hear another packet first.
-  Motion { nose, speed } = @glides[address].at(tick)
+  Motion { nose, speed } = motion
   fastest = car.fastest(speed, wish.throttle)
   if nose + fastest * @cycle < car.safe_until(fastest) { return false }
   if car.specs.driver.lanes is :weave { return true }

@@ -14,14 +14,21 @@ pub fn Motor.speed_after(self, speed: Speed) -> Speed {
 }
 
 pub const max_leg = 1000 * max_speed
-type Leg = Int where 0 <= it <= max_leg
+type Leg = Int where 0 < it <= max_leg
 
 type Step = Int where -max_rate <= it <= max_rate
-type Ramp = Int where 0 <= it <= max_speed / meter_per_second_squared
+const max_ramp = max_speed / meter_per_second_squared
+type Ramp = Int where 0 <= it <= max_ramp
 
 // From the end of tick `since`, the speed changes by `step` in each of `ramp` ticks, and is
 // `target` after that.
-pub type Glide { since: Tick, start: Motion, target: Speed = 0, step: Step = 0, ramp: Ramp = 0 }
+pub type Glide {
+  pub readonly since: Tick,
+  pub readonly start: Motion,
+  target: Speed = 0,
+  step: Step = 0,
+  ramp: Ramp = 0,
+}
 
 pub inline fn Glide.new(since: Tick, start: Motion, motor: Motor) -> Glide {
   change = motor.target - start.speed
@@ -48,17 +55,18 @@ pub inline fn Glide.at(self, tick: Tick) -> Motion {
 }
 
 // The first tick after the glide's start at whose end the nose has reached `place`, or rarely the
-// tick before that. It has to get there within `max_leg`.
+// tick before that. The place has to be on its way, and no more than `max_leg` ahead.
 pub inline fn Glide.tick_reaching(self, place: Int) -> Tick {
-  distance: Leg = max(place - @start.nose, 0)
-  if distance <= @at(@since + 1).nose - @start.nose { return @since + 1 }
-  on_ramp = @at(@since + @ramp).nose - @start.nose
+  distance: Leg = place - @start.nose
+  last_speed = @start.speed + @step * @ramp
+  on_ramp = (@ramp * (@start.speed + @step + last_speed)) >> 1
   if distance > on_ramp {
-    return @since + @ramp + (distance - on_ramp).ceil_div(@target)
+    return @since + @ramp + (distance - on_ramp - 1) / @target + 1
   }
 
-  // Twice the distance after n ticks is step * n^2 + linear * n. Rounding the root up errs early.
+  // Twice the distance after n ticks is step * n^2 + linear * n. The rounding errs early.
   linear = 2 * @start.speed + @step
-  root = (linear * linear + 8 * @step * distance).isqrt() + 1
-  @since + (4 * distance).ceil_div(linear + root)
+  root = F64(linear * linear + 8 * @step * distance).sqrt()
+  ticks = 3.999_999_999_99 * F64(distance) / (F64(linear) + root)
+  @since + (ticks.to_int(0, max_ramp) else panic("it gets there on the ramp")) + 1
 }

@@ -9,26 +9,34 @@ const marshal_clearance = meter
 const marshal_patience = 2000 / tick_ms
 
 // Moves a car for this tick. It's held behind where the car ahead was before the tick, so that it
-// doesn't matter which moves first. Returns whether it needs attention.
-inline fn Race.move(edit self, address: Address) -> Bool {
+// doesn't matter which moves first. Returns whether it needs attention, and otherwise sends it on.
+inline fn Race.move(edit self, address: Address, unmoved: u64, next: Int) -> Bool {
   before = @glides[address].at(@now - 1)
-  @cars[address].catch_up(@track, before.nose)
-  side = @cars[address].side
-  lane = @rings[Int(side)]
-  ahead = @glides[lane.ahead[address]].at(@now)
-  free_speed = @cars[address].motor.speed_after(before.speed)
-  speed = min(free_speed, lane.gap(before.nose, ahead.nose - ahead.speed))
-  nose = before.nose + speed
-  @glides[address] = Glide.halt(@now, Motion { nose, speed })
-  if @cars[address].is_waited_for & (speed > 0) { @release_follower(address) }
+  edit car = @cars[address]
+  car.catch_up(@track, before.nose)
+  lane = @rings[Int(car.side)]
+  leader = lane.ahead[address]
+  ahead = @glides[leader].at(@now)
+  gap = lane.gap(before.nose, ahead.nose - ahead.speed)
+  free_speed = car.motor.speed_after(before.speed)
+  speed = min(free_speed, gap)
+  motion = Motion { nose: before.nose + speed, speed }
+  @glides[address] = Glide.halt(@now, motion)
+  car.calm_until = 0
+  has_met_something = car.has_met_something(motion)
+  if car.is_waited_for & (speed > 0) { @release_follower(address) }
   if free_speed - speed >= bump_speed {
-    @record_at(address, @track.piece_at(side, before.nose), :bumped)
+    @record_at(address, @track.piece_at(@cars[address].side, before.nose), :bumped)
   }
 
-  car = @cars[address]
-  (nose >= min(car.ground.end, car.in_the_way_until))
-    | (speed > car.ground.slide_here)
-    | (car.ground.is_dead & (speed == 0))
+  if has_met_something { return true }
+  if unmoved & bit(leader) != 0 or leader == address {
+    @disturbed |= bit(address)
+  } else {
+    @steer(address, @now, @span(address, next), motion, gap - speed + ahead.speed)
+  }
+
+  false
 }
 
 // Deals with all that a car has met in this tick's move.

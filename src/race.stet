@@ -113,10 +113,20 @@ fn Race.run_until(edit self, last: Tick) {
 fn Race.wake(edit self, polled: Address) {
   hint.no_inline()
   woken = replace(edit @alarms[@now % address_count], 0)
-  @disturbed = woken
   in_lanes = woken & (@rings[0].members | @rings[1].members)
-  var attention = u64(0)
-  each_address(in_lanes, address => { attention |= u64(Int(@move(address))) << address })
+  @disturbed = woken & ~in_lanes
+  var attention = u64(0), unmoved = in_lanes
+  each_address(in_lanes, address => {
+    unmoved &= ~bit(address)
+    if @move(address, unmoved, polled + 1) { attention |= bit(address) }
+  })
+
+  @disturbed |= attention
+  if @disturbed != 0 { @attend_to_all(woken, attention, polled) }
+}
+
+fn Race.attend_to_all(edit self, woken: u64, attention: u64, polled: Address) {
+  hint.no_inline()
   each_address(attention, address => @attend(address))
   due = if @should_retry { u64.max_value() } else { woken }
   each_address(due & @awaiting_marshal, address => @marshal(address))

@@ -306,7 +306,8 @@ test "a car's command changes only in its turn, on live rails, and to its driver
       expect car == before.polled() and not asked.stretch_of(car).rails.is_dead
       wish = asked.ask_driver(car, before.now)
       expect command.throttle == wish.throttle
-      expect command.is_changing_lane == asked.presses_button(car, before.now, wish)
+      motion = before.glides[car].at(before.now)
+      expect command.is_changing_lane == asked.presses_button(car, before.now, wish, motion)
     }
   })
 }
