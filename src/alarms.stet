@@ -109,9 +109,9 @@ inline fn Car.next_alarm(self, track: Track, glide: Glide, last: Tick, gap: Int)
 inline fn Car.earliest_slide(self, track: Track, glide: Glide, end: Motion) -> Int {
   Motion { nose, speed } = glide.start
   stretch = track.stretch(@side, @stretch)
-  var earliest = not_ever, bend = stretch.bend, start = stretch.bend_start
+  var earliest = not_ever, bend = @ground.bend, start = stretch.bend_start
   while start <= end.nose {
-    slide = @driver.paces[bend].slide
+    slide = Int(@driver.paces[bend].slide)
 
     // Braking over a distance takes at least this much off the square of the speed.
     braked = 2 * @motor.fall * max(start - nose, 0)

@@ -11,37 +11,22 @@ const push_speed = meter_per_second / 2
 // A car that's off the track or stalled has the tick at which a marshal gets to it.
 type Status = racing | off_track(Int) | stalled(Int) | pushed
 
-// What each packet needs to know of a car's stretch.
-type Ground {
-  end: Int = 0,
-  run_end: Int = 0,
-  is_plain: Bool = false,  // The car is on it, and it has no sensor and no dead or noisy rails.
-  is_dead: Bool = false,
-  slide_here: Speed = max_speed,  // The car slides off above this.
-  slide_next: Speed = max_speed,  // The same for this bend, or else the next.
-  // Short of these places the car can't slide off, lose a packet or meet a sensor: the first at any
-  // speed, and the second at up to `slide_next`.
-  safe_if_fast: Int = 0,
-  safe_if_slow: Int = 0,
-  next_event: Int = 0,
-}
-
 type Car {
-  specs: CarSpec,
-  driver: Driver,
-  decoder: Decoder,
-  motor: Motor,
-  sparks: Rng,
-  counter: LapCounter,
-  side: Side,
-  status: Status = :racing,
-  stretch: Int = 0,  // The nose may have gone on from here. See `catch_up`.
-  ground: Ground = Ground {},
   // Packets before this tick would change nothing, unless the car is disturbed.
   calm_until: Int = 0,
-  is_waited_for: Bool = false,  // The car behind counts on this one staying still.
+  ground: Ground = Ground {},
   in_the_way_until: Int = not_ever,  // A flap or a marshal waits for the nose to get here.
-  request: Bool? = none,  // What the sensor read from this car, until it reaches the fork.
+  motor: Motor,
+  braking: Rate,
+  decoder: Decoder,
+  driver: Driver,
+  side: Side,
+  status: Status = :racing,
+  stretch: Int = 0,             // The nose may have gone on from here. See `catch_up`.
+  is_waited_for: Bool = false,  // The car behind counts on this one staying still.
+  request: Bool? = none,        // What the sensor read from this car, until it reaches the fork.
+  sparks: Rng,
+  counter: LapCounter,
   troubles: Tally = Tally {},
 }
 
@@ -53,42 +38,37 @@ inline fn Car.catch_up(edit self, track: Track, nose: Int) {
 fn Car.walk_to(edit self, track: Track, nose: Int) {
   hint.no_inline()
   lane = track.lanes[Int(@side)][..]
+  var index = @stretch
   loop {
-    @stretch += 1
-    @enter(lane[@stretch])
-    if nose < lane[@stretch].end() { break }
+    index += 1
+    stretch = lane[index]
+    @enter(stretch)
+    if nose < stretch.ground.end {
+      @stretch = index
+      return @stand_on(stretch.ground)
+    }
   }
-
-  @look_around(track)
 }
 
 inline fn Car.enter(edit self, stretch: Stretch) {
-  if stretch.radius is not none { @driver.enter_curve() }
-  if stretch.mark is :checkpoint(number) { @counter.cross_checkpoint(number) }
+  if stretch.ground.is_curve {
+    @driver.enter_curve()
+  } else if stretch.mark is :checkpoint(number) {
+    @counter.cross_checkpoint(number)
+  }
 }
 
 // Has to follow any change of stretch or lane.
 inline fn Car.look_around(edit self, track: Track) {
-  stretch = track.stretch(@side, @stretch)
-  @driver.look_from(stretch, track.bends)
-  slide = @driver.paces[stretch.bend].slide
-  @ground = Ground {
-    end: stretch.end(),
-    run_end: stretch.run_end,
-    is_plain: stretch.next_hazard > stretch.start,
-    is_dead: stretch.rails.is_dead,
-    slide_here: if stretch.radius is none { max_speed } else { slide },
-    slide_next: slide,
-    safe_if_fast: min(stretch.bend_start, stretch.next_hazard),
-    safe_if_slow: min(
-      stretch.bend_start + track.bends[stretch.bend].to_tighter,
-      stretch.next_hazard,
-    ),
-    next_event: stretch.next_event,
-  }
+  @stand_on(track.stretch(@side, @stretch).ground)
 }
 
-fn Car.speed_for(self, throttle: Throttle) -> Speed { @specs.top_speed * throttle / full_throttle }
+inline fn Car.stand_on(edit self, ground: Ground) {
+  @ground = ground
+  @driver.look_from(ground)
+}
+
+fn Car.speed_for(self, throttle: Throttle) -> Speed { @driver.top_speed * throttle / full_throttle }
 
 // The most that the car can be doing before its next packet, if it obeys this one.
 inline fn Car.fastest(self, speed: Speed, throttle: Throttle) -> Speed {
@@ -96,7 +76,7 @@ inline fn Car.fastest(self, speed: Speed, throttle: Throttle) -> Speed {
 }
 
 inline fn Car.safe_until(self, fastest: Speed) -> Int {
-  if fastest <= @ground.slide_next { @ground.safe_if_slow } else { @ground.safe_if_fast }
+  if fastest <= @driver.outlook.slide_next { @ground.safe_if_slow } else { @ground.safe_if_fast }
 }
 
 // Short of this place the car needs no alarm, unless it meets the car ahead.
@@ -108,13 +88,13 @@ inline fn Car.uneventful_until(self, fastest: Speed) -> Int {
 inline fn Car.calm_ticks(self, motion: Motion, gap: Int) -> Int {
   fastest = max(motion.speed, @motor.target)
   last_place = min(@uneventful_until(fastest) - fastest * @driver.cycle, @ground.run_end) - 1
-  @driver.steady_ticks(@ground.end - motion.nose, fastest, gap, last_place - motion.nose)
+  @driver.steady_ticks(@ground, motion.nose, fastest, gap, last_place - motion.nose)
 }
 
 inline fn Car.has_met_something(self, motion: Motion) -> Bool {
   Motion { nose, speed } = motion
   (nose >= min(@ground.end, @in_the_way_until))
-    | (speed > @ground.slide_here)
+    | (speed > @driver.outlook.slide_here)
     | (@ground.is_dead & (speed == 0))
 }
 
@@ -132,5 +112,5 @@ inline fn Car.set_motor(edit self) {
 // On live rails the motor follows the decoder, and never the driver.
 inline fn Car.follow_decoder(edit self) {
   @motor.target = @speed_for(@decoder.command.throttle)
-  @motor.fall = @specs.braking
+  @motor.fall = @braking
 }

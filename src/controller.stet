@@ -4,10 +4,12 @@ part of race
 // The clear track that a driver wants in the other lane, both ahead and behind.
 const lane_change_clearance = 300 * millimeter
 
+// With more cars than this, a steady command lasts for too few packets to be worth looking ahead.
+const max_calm_cycle = 16
+
 // Sends the usual packet, which is on clean rails, and needs no lane change button and no alarm.
 // Every car hears a packet, but the others are proved to ignore it, so they aren't shown it.
-inline fn Race.send_packet(edit self, address: Address) {
-  before = @now - 1
+inline fn Race.send_packet(edit self, address: Address, before: Tick) {
   motion = @glides[address].at(before)
   Motion { nose, speed } = motion
   edit car = @cars[address]
@@ -19,21 +21,22 @@ inline fn Race.send_packet(edit self, address: Address) {
   ahead = @glides[leader].at(before)
   gap = lane.gap(nose, ahead.nose)
   traffic = Traffic { gap: if leader == address { sight } else { gap }, speed: ahead.speed }
-  wish = car.driver.wish(@track.bends, car.ground.end - nose, speed, traffic)
+  wish = car.driver.wish(@track.bends, car.ground, motion, traffic)
+  if wish.square + speed == 0 { return @keep_still(address, nose, ahead.speed == 0) }
 
-  fastest = car.fastest(speed, wish.throttle)
-  reach = fastest * @cycle
-  if reach > gap
-      or nose + reach >= car.uneventful_until(fastest)
-      or (car.is_waited_for & (fastest > 0)) {
-    return @send_with_care(address, wish, motion, gap)
+  throttle = car.driver.throttle_for(wish.square)
+  fastest = car.fastest(speed, throttle)
+  reach = fastest * car.driver.cycle
+  if reach > gap or nose + reach >= car.uneventful_until(fastest) or car.is_waited_for {
+    return @send_with_care(address, wish, throttle, motion, gap)
   }
 
-  car.decoder.hear_clearly(Command { throttle: wish.throttle })
+  car.decoder.hear_clearly(Command { throttle })
   car.follow_decoder()
   @glides[address] = Glide(before, motion, car.motor)
-  if fastest == 0 { return @try_to_park(address) }
-  if wish.is_steady { car.calm_until = @now + 1 + car.calm_ticks(motion, gap) }
+  if car.driver.cycle <= max_calm_cycle and car.driver.is_steady(wish) {
+    car.calm_until = @now + 1 + car.calm_ticks(motion, gap)
+  }
 }
 
 fn Race.send_at_hazard(edit self, address: Address) {
@@ -48,13 +51,21 @@ fn Race.send_at_hazard(edit self, address: Address) {
   motion = @glides[address].at(before)
   lane = @rings[Int(@cars[address].side)]
   gap = lane.gap(motion.nose, @glides[lane.ahead[address]].at(before).nose)
-  @send_with_care(address, @ask_driver(address, before), motion, gap)
+  wish = @ask_driver(address, before, motion)
+  @send_with_care(address, wish, @cars[address].driver.throttle_for(wish.square), motion, gap)
 }
 
-fn Race.send_with_care(edit self, address: Address, wish: Wish, motion: Motion, gap: Int) {
+fn Race.send_with_care(
+  edit self,
+  address: Address,
+  wish: Wish,
+  throttle: Throttle,
+  motion: Motion,
+  gap: Int,
+) {
   hint.no_inline()
-  is_changing_lane = @presses_button(address, @now - 1, wish, motion)
-  command = Command { throttle: wish.throttle, is_changing_lane }
+  is_changing_lane = @presses_button(address, @now - 1, wish, throttle, motion)
+  command = Command { throttle, is_changing_lane }
   noise = if @cars[address].ground.is_plain { 0 } else { @stretch_of(address).rails.noise }
   edit car = @cars[address]
   if noise > 0 and car.sparks.below(100_000) < noise {
@@ -70,20 +81,22 @@ fn Race.send_with_care(edit self, address: Address, wish: Wish, motion: Motion, 
 }
 
 // A driver who waits behind a car that's at rest goes on waiting until that one moves.
-fn Race.try_to_park(edit self, address: Address) {
-  side = @cars[address].side
-  ahead = @rings[Int(side)].ahead[address]
-  if @glides[ahead].at(@now - 1).speed == 0 and @glides[ahead].goes_no_further(@now - 1) {
-    @cars[ahead].is_waited_for = true
-    @cars[address].calm_until = not_ever
+inline fn Race.keep_still(edit self, address: Address, nose: Int, is_leader_still: Bool) {
+  edit car = @cars[address]
+  car.decoder.hear_clearly(Command {})
+  car.follow_decoder()
+  @glides[address] = Glide.halt(@now - 1, Motion { nose, speed: 0 })
+  leader = @rings[Int(car.side)].ahead[address]
+  if is_leader_still and @glides[leader].goes_no_further(@now - 1) {
+    car.calm_until = not_ever
+    @cars[leader].is_waited_for = true
   }
 }
 
-inline fn Race.ask_driver(edit self, address: Address, tick: Tick) -> Wish {
-  Motion { nose, speed } = @glides[address].at(tick)
-  ahead = @traffic_ahead(address, tick, nose)
+inline fn Race.ask_driver(edit self, address: Address, tick: Tick, motion: Motion) -> Wish {
+  ahead = @traffic_ahead(address, tick, motion.nose)
   car = @cars[address]
-  car.driver.wish(@track.bends, car.ground.end - nose, speed, ahead)
+  car.driver.wish(@track.bends, car.ground, motion, ahead)
 }
 
 inline fn Race.presses_button(
@@ -91,16 +104,17 @@ inline fn Race.presses_button(
   address: Address,
   tick: Tick,
   wish: Wish,
+  throttle: Throttle,
   motion: Motion,
 ) -> Bool {
   car = @cars[address]
-  if not car.driver.wants_other_lane(car.side, wish) { return false }
 
   // Only a sensor reads the button, so it doesn't matter if the car will hear another packet first.
   Motion { nose, speed } = motion
-  fastest = car.fastest(speed, wish.throttle)
-  if nose + fastest * @cycle < car.safe_until(fastest) { return false }
-  if car.specs.driver.lanes is :weave { return true }
+  fastest = car.fastest(speed, throttle)
+  could_matter = nose + fastest * @cycle >= car.safe_until(fastest)
+  if not (could_matter & car.driver.wants_other_lane(car.side, wish)) { return false }
+  if not car.driver.looks_first { return true }
   other_lane = Int(car.side.other())
   @rings[other_lane].has_room(@glides, tick, @abreast_of(address, nose), lane_change_clearance)
 }

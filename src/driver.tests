@@ -27,8 +27,10 @@ fn Driver.throttle_at(
 ) -> Int {
   track = Track(layout.parse(text))
   var driver = copy self
-  driver.look_from(track.stretch(side, index), track.bends)
-  driver.wish(track.bends, to_go_mm * millimeter, 2 * meter_per_second, ahead).throttle
+  ground = track.stretch(side, index).ground
+  driver.look_from(ground)
+  motion = Motion { nose: ground.end - to_go_mm * millimeter, speed: 2 * meter_per_second }
+  driver.throttle_for(driver.wish(track.bends, ground, motion, ahead).square)
 }
 
 test "a driver is flat out on a straight, and brakes for a curve beyond the line" {

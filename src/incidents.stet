@@ -44,7 +44,10 @@ fn Race.attend(edit self, address: Address) {
   hint.no_inline()
   var motion = @glides[address].at(@now)
   loop {
-    if motion.speed > @cars[address].ground.slide_here { return @come_off(address, :slid_off) }
+    if motion.speed > @cars[address].driver.outlook.slide_here {
+      return @come_off(address, :slid_off)
+    }
+
     if motion.nose < @cars[address].ground.end { break }
     @enter_next_stretch(address)
     if @cars[address].status is :off_track(_) { return }

@@ -18,7 +18,8 @@ pub type TopSpeed = Speed where it >= meter_per_second
 // These are in microseconds.
 pub const max_wobble = 1_000_000
 pub type Wobble = Int where 0 <= it <= max_wobble
-pub type Headway = Int where 0 <= it <= 5_000_000
+pub const max_headway = 5_000_000
+pub type Headway = Int where 0 <= it <= max_headway
 
 pub data CarSpec {
   name: Text,

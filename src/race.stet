@@ -14,14 +14,14 @@ import ./bends { sight }
 import ./driver { Cycle, Driver, Traffic, Wish, no_traffic }
 import ./glide { Glide, Motion, Motor }
 import ./laps { Lap, LapCounter }
-import ./layout { CarSpec, Layout, grid_spacing }
+import ./layout { Layout, grid_spacing }
 import ./packet { Address, Command, Decoder, Spark, Throttle, address_count, full_throttle }
 import ./ring { Glides, Obstacle, Ring, bit }
 import ./switch { Switch }
-import ./track { Stretch, Track }
+import ./track { Ground, Stretch, Track }
 import ./trouble { Tally, Trouble }
 import ./units {
-  Side, Speed, Tick, max_speed, meter, meter_per_second, meter_per_second_squared, millimeter,
+  Rate, Side, Speed, Tick, max_speed, meter, meter_per_second, meter_per_second_squared, millimeter,
   tick_microseconds, tick_ms,
 }
 
@@ -80,7 +80,7 @@ fn Race.new(layout: Layout, settings: Settings) -> Race {
   for address, specs in layout.cars {
     side = Side.all[address % 2]
     race.cars.push(Car {
-      specs,
+      braking: specs.braking,
       driver: Driver(specs, race.track.bends, race.cycle, random.stream(settings.seed, address)),
       decoder: Decoder(address),
       motor: Motor { target: 0, rise: specs.acceleration, fall: specs.braking },
@@ -98,15 +98,12 @@ fn Race.new(layout: Layout, settings: Settings) -> Race {
 }
 
 fn Race.run_until(edit self, last: Tick) {
-  var now = @now
-  while now < last {
-    first = now % @cycle
-    for polled in first..min(@cycle, first + last - now) {
-      now += 1
-      @now = now
-      if now >= @cars[polled].calm_until { @send_packet(polled) }
-      if @alarms[now % address_count] != 0 { @wake(polled) }
-    }
+  var polled: Address = @now % @cycle
+  for before in @now..last {
+    @now = before + 1
+    if before + 1 >= @cars[polled].calm_until { @send_packet(polled, before) }
+    if @alarms[(before + 1) % address_count] != 0 { @wake(polled) }
+    polled = if polled + 1 < @cycle { polled + 1 } else { 0 }
   }
 }
 

@@ -304,10 +304,11 @@ test "a car's command changes only in its turn, on live rails, and to its driver
       var asked = copy before
       asked.cars[car].catch_up(before.track, before.nose_of(car))
       expect car == before.polled() and not asked.stretch_of(car).rails.is_dead
-      wish = asked.ask_driver(car, before.now)
-      expect command.throttle == wish.throttle
       motion = before.glides[car].at(before.now)
-      expect command.is_changing_lane == asked.presses_button(car, before.now, wish, motion)
+      wish = asked.ask_driver(car, before.now, motion)
+      throttle = asked.cars[car].driver.throttle_for(wish.square)
+      is_changing_lane = asked.presses_button(car, before.now, wish, throttle, motion)
+      expect command == Command { throttle, is_changing_lane }
     }
   })
 }
@@ -322,8 +323,9 @@ test "a packet that's skipped would have changed nothing" (seed: Int) {
       skipped += 1
       nose = race.nose_of(address)
       race.cars[address].catch_up(race.track, nose)
-      wish = race.ask_driver(address, race.now)
-      expect wish.throttle == race.cars[address].decoder.command.throttle
+      wish = race.ask_driver(address, race.now, race.glides[address].at(race.now))
+      car = race.cars[address]
+      expect car.driver.throttle_for(wish.square) == car.decoder.command.throttle
       expect race.stretch_of(address).rails == Rails {}
     }
 

@@ -1,7 +1,7 @@
 // Cuts each lane into stretches, within which nothing about the track changes. Each says what lies
 // ahead, so that a car needn't look through those that follow. The two lanes' stretches are side by
 // side, index for index.
-import ./bends { Bend, Corner, no_bend, sight }
+import ./bends { Bend, Corner, Distance, no_bend, sight, within_sight }
 import ./layout { Layout, Piece, Rails }
 import ./switch { Switch, fork_offset }
 import ./units { Side, meter }
@@ -20,14 +20,29 @@ pub data Stretch {
   rails: Rails,
   mark: Mark = :nothing,
   radius: Int? = none,
-  bend: Size = no_bend,  // The stretch's own curve, or else the next, which may be over the line.
-  bend_start: Int = 0,
+  bend_start: Int = 0,  // That of the stretch's own curve, or else the next.
+  ground: Ground = Ground {},
+}
+
+type Offset = Int where -sight <= it <= sight
+
+// What each packet needs to know of a stretch, so that a car can take a copy as it enters.
+pub data Ground {
+  end: Int = 0,
   run_end: Int = 0,  // Where the radius next changes.
   // The start of the next stretch that has to be met in the right tick: the line, a sensor, a fork,
   // or either end of a dead strip.
   next_event: Int = 0,
-  // The start of the first stretch from this one on that has a sensor, or dead or noisy rails.
-  next_hazard: Int = 0,
+  // Short of these places a car can't slide off, lose a packet or meet a sensor: the first at any
+  // speed, and the second if it's slow enough for `bend`.
+  safe_if_fast: Int = 0,
+  safe_if_slow: Int = 0,
+  bend: Size = no_bend,  // The stretch's own curve, or else the next, which may be over the line.
+  to_bend: Offset = sight,  // From `end`. A car that's on the curve always has it within reach.
+  to_tighter: Distance = sight,  // From `end` to the next bend that's tighter.
+  is_curve: Bool = false,
+  is_plain: Bool = false,  // It has no sensor, and no dead or noisy rails.
+  is_dead: Bool = false,
 }
 
 pub fn Stretch.end(self) -> Int { @start + @length }
@@ -56,7 +71,7 @@ fn survey_lane(layout: Layout, side: Side, edit all_bends: List<Bend>) -> List<S
   find_bends(edit stretches, edit all_bends)
   find_runs(edit stretches)
   find_events(edit stretches)
-  find_hazards(edit stretches)
+  find_risks(edit stretches, all_bends)
   stretches
 }
 
@@ -126,7 +141,7 @@ fn find_bends(edit stretches: [Stretch], edit all_bends: List<Bend>) {
 
   var passed = 0
   for edit stretch in stretches {
-    stretch.bend = first + passed % corners.size
+    stretch.ground.bend = first + passed % corners.size
     stretch.bend_start = corners[passed % corners.size].start + passed / corners.size * length
     if stretch.radius is not none { passed += 1 }
   }
@@ -137,7 +152,7 @@ fn find_runs(edit stretches: [Stretch]) {
   for edit stretch in reverse stretches {
     if stretch.length == 0 { continue }
     if stretch.radius != run_radius { (run_end, run_radius) = (stretch.end(), stretch.radius) }
-    stretch.run_end = run_end
+    stretch.ground.run_end = run_end
   }
 }
 
@@ -146,18 +161,31 @@ fn find_events(edit stretches: [Stretch]) {
   for edit stretch in reverse stretches {
     if stretch.length == 0 { continue }
     if stretch.rails.is_dead != is_next_dead { next_event = stretch.end() }
-    stretch.next_event = next_event
+    stretch.ground.next_event = next_event
     if stretch.mark is :sensor(_) | :fork(_) { next_event = stretch.start }
     is_next_dead = stretch.rails.is_dead
   }
 }
 
-fn find_hazards(edit stretches: [Stretch]) {
+fn find_risks(edit stretches: [Stretch], all_bends: [Bend]) {
   length = stretches[stretches.size - 1].end()
   var next_hazard = length + (stretches.first_where(Stretch.is_hazard)?.start else sight)
   for edit stretch in reverse stretches {
     if stretch.is_hazard() { next_hazard = stretch.start }
-    stretch.next_hazard = next_hazard
+    end = stretch.end()
+    is_curve = stretch.radius is not none
+    tighter_start = stretch.bend_start + all_bends[stretch.ground.bend].to_tighter
+    stretch.ground = Ground {
+      ..stretch.ground,
+      end,
+      safe_if_fast: min(stretch.bend_start, next_hazard),
+      safe_if_slow: min(tighter_start, next_hazard),
+      to_bend: if is_curve { -sight } else { within_sight(stretch.bend_start - end) },
+      to_tighter: within_sight(tighter_start - end),
+      is_curve,
+      is_plain: not stretch.is_hazard(),
+      is_dead: stretch.rails.is_dead,
+    }
   }
 }
 

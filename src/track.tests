@@ -46,7 +46,9 @@ test "a lane's events are its sensors, its forks, the ends of its dead strips an
     switch right
     """))
   events = track.lanes.map(lane => {
-    lane.filter(stretch => stretch.length > 0).map(stretch => stretch.next_event / millimeter)
+    lane
+      .filter(stretch => stretch.length > 0)
+      .map(stretch => stretch.ground.next_event / millimeter)
   })
 
   expect events[0] == [100, 300, 300, 692, 892, 1042] and events[1].all(mm => mm == 1199)
