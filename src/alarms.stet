@@ -84,19 +84,45 @@ inline fn Race.steer(
 
   glide = Glide(tick, motion, car.motor)
   @glides[address] = glide
-  @set_alarm(address, car.next_alarm(@track, glide, tick + span, gap), tick + span)
+  end = glide.at(tick + span)
+  var event = car.ground.next_event
+  if end.nose >= event { event = @event_that_matters(address, motion.nose + gap) }
+  @set_alarm(address, @cars[address].next_alarm(@track, glide, end, event, gap), tick + span)
   if @cars[address].is_waited_for and not glide.goes_no_further(tick) {
     @cars[address].is_waited_for = false
     @rouse(@rings[Int(@cars[address].side)].behind[address], tick + 2)
   }
 }
 
-// The first tick in which a car on a new glide may need to be woken, if that's no later than
-// `last`. The car ahead can't go backward, so this one is free at least as far as its tail is now.
-inline fn Car.next_alarm(self, track: Track, glide: Glide, last: Tick, gap: Int) -> Int {
+// A car that goes straight on over an idle switch changes nothing, and needn't be woken for it. No
+// other can ask for the flap first if the one ahead is past the sensor, and this car is over the
+// flap by the time that the one behind gets there.
+inline fn Race.event_that_matters(self, address: Address, tail_ahead: Int) -> Int {
+  car = @cars[address]
+  stretch = @stretch_of(address)
+  event = car.ground.next_event
+  ahead = stretch.switch_ahead else return event
+  goes_straight_on = if stretch.mark is :sensor(_) {
+    car.request != true
+  } else {
+    not car.decoder.command.is_changing_lane and tail_ahead >= event
+  }
+
+  if goes_straight_on and @switches[ahead.switch].is_idle() { ahead.event_after } else { event }
+}
+
+// The first tick in which a car on a new glide may need to be woken, if that's before it gets to
+// `end`. The car ahead can't go backward, so this one is free at least as far as its tail is now.
+inline fn Car.next_alarm(
+  self,
+  track: Track,
+  glide: Glide,
+  end: Motion,
+  event: Int,
+  gap: Int,
+) -> Int {
   Motion { nose, speed } = glide.start
-  end = glide.at(last)
-  place = min(nose + gap + 1, min(@ground.next_event, @in_the_way_until))
+  place = min(nose + gap + 1, min(event, @in_the_way_until))
   var alarm = if end.nose >= place { glide.tick_reaching(place) } else { not_ever }
   if @ground.is_dead and @status is :racing and end.speed == 0 {
     alarm = min(alarm, glide.since + speed.ceil_div(coast_braking))

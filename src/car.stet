@@ -30,7 +30,8 @@ type Car {
   troubles: Tally = Tally {},
 }
 
-// Entering a curve or crossing a checkpoint affects no other car, so it waits until it's needed.
+// Entering a curve, crossing a checkpoint or going over an idle switch affects no other car, so it
+// waits until it's needed.
 inline fn Car.catch_up(edit self, track: Track, nose: Int) {
   if nose >= @ground.end { @walk_to(track, nose) }
 }

@@ -31,6 +31,8 @@ pub fn Switch.request(edit self, is_changing_lane: Bool) {
 
 pub fn Switch.is_settled(self) -> Bool { @is_thrown == @should_be_thrown }
 
+pub fn Switch.is_idle(self) -> Bool { not (@is_thrown | @should_be_thrown) }
+
 // Moves the flap as it was asked to, at the end of a tick, unless a car is over it.
 pub fn Switch.settle(edit self, edit rings: [Ring; 2], glides: Glides, tick: Tick) -> Obstacle? {
   for lane in 0..2 {

@@ -22,7 +22,12 @@ pub data Stretch {
   radius: Int? = none,
   bend_start: Int = 0,  // That of the stretch's own curve, or else the next.
   ground: Ground = Ground {},
+  switch_ahead: SwitchAhead? = none,
 }
+
+// Says that a stretch's next event is only a switch's sensor or fork, and which event follows
+// those.
+pub data SwitchAhead { switch: Int, event_after: Int }
 
 type Offset = Int where -sight <= it <= sight
 
@@ -158,10 +163,16 @@ fn find_runs(edit stretches: [Stretch]) {
 
 fn find_events(edit stretches: [Stretch]) {
   var next_event = stretches[stretches.size - 1].end(), is_next_dead = false
+  var switch_ahead: SwitchAhead? = none
   for edit stretch in reverse stretches {
     if stretch.length == 0 { continue }
-    if stretch.rails.is_dead != is_next_dead { next_event = stretch.end() }
+    if stretch.rails.is_dead != is_next_dead { (next_event, switch_ahead) = (stretch.end(), none) }
     stretch.ground.next_event = next_event
+    stretch.switch_ahead = switch_ahead
+    if stretch.mark is :fork(switch) {
+      switch_ahead = SwitchAhead { switch, event_after: next_event }
+    }
+
     if stretch.mark is :sensor(_) | :fork(_) { next_event = stretch.start }
     is_next_dead = stretch.rails.is_dead
   }
