@@ -87,7 +87,8 @@ fn Race.cross_line(edit self, address: Address) {
   @glides[address] = Glide.halt(@now, Motion { nose: overshoot, speed })
 
   // The time is worked back to the moment within the tick, to tell close cars apart.
-  car.counter.cross_line(@now * tick_microseconds - overshoot * tick_microseconds / speed)
+  time = @now * tick_microseconds - overshoot * tick_microseconds / speed
+  if car.counter.cross_line(time) is some(lap) { car.laps.push(lap) }
 }
 
 fn Race.cross_sensor(edit self, address: Address, switch: Int) {

@@ -4,7 +4,6 @@
 pub data Lap { end: Int, time: Int }
 
 pub type LapCounter {
-  pub readonly laps: List<Lap> = [],
   checkpoint_count: Size,
   next_checkpoint: Size = 0,
   lap_start: Int? = none,  // Cars start behind the line, so the first crossing only starts a lap.
@@ -25,7 +24,7 @@ spec fn has_in_order(crossed: [Int], count: Int) -> Bool {
 
 pub fn LapCounter.new(checkpoint_count: Size) -> LapCounter {
   claim result.checkpoint_count == checkpoint_count
-  claim result.laps.is_empty() and result.lap_start is none
+  claim result.lap_start is none
 
   LapCounter { checkpoint_count }
 }
@@ -34,27 +33,30 @@ pub fn LapCounter.cross_checkpoint(edit self, checkpoint: Int) {
   require 0 <= checkpoint < @checkpoint_count
   claim @checkpoint_count == old @checkpoint_count
   claim @crossed == old @crossed + [checkpoint]
-  claim @laps == old @laps and @lap_start == old @lap_start
+  claim @lap_start == old @lap_start
 
   @crossed = proof_only(@crossed + [checkpoint])
   if checkpoint == @next_checkpoint { @next_checkpoint += 1 }
 }
 
-pub fn LapCounter.cross_line(edit self, now: Int) {
+// Returns the lap that this finishes, if it counts.
+pub fn LapCounter.cross_line(edit self, now: Int) -> Lap? {
   claim if old @lap_start is some(start) and has_in_order(old @crossed, @checkpoint_count) {
-    @laps == old @laps + [Lap { end: now, time: now - start }]
+    result == Lap { end: now, time: now - start }
   } else {
-    @laps == old @laps
+    result is none
   }
 
   claim @checkpoint_count == old @checkpoint_count
   claim @crossed.is_empty() and @lap_start == now
 
-  if @lap_start is some(start) and @next_checkpoint == @checkpoint_count {
-    @laps.push(Lap { end: now, time: now - start })
-  }
-
-  @lap_start = now
+  is_complete = @next_checkpoint == @checkpoint_count
+  last_crossing = replace(edit @lap_start, now)
   @next_checkpoint = 0
   @crossed = proof_only([])
+  if is_complete and last_crossing is some(start) {
+    Lap { end: now, time: now - start }
+  } else {
+    none
+  }
 }

@@ -1,11 +1,15 @@
 // Crosses a sensor each microsecond, on a track with two checkpoints. L is the line.
 fn lap_times(sensors: Str) -> List<Int> {
-  var counter = LapCounter(2)
+  var counter = LapCounter(2), times = List<Int>()
   for now, sensor in sensors.bytes {
-    if sensor == 'L' { counter.cross_line(now) } else { counter.cross_checkpoint(sensor - '0') }
+    if sensor != 'L' {
+      counter.cross_checkpoint(sensor - '0')
+    } else if counter.cross_line(now) is some(lap) {
+      times.push(lap.time)
+    }
   }
 
-  counter.laps.map(lap => lap.time)
+  times
 }
 
 test lap_times {

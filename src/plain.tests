@@ -4,8 +4,11 @@
 import random { Rng }
 import ./laps { Lap }
 import ./layout { CarSpec, Layout, Rails, Shape }
-import ./race { CarOutcome, Outcome, Settings }
+import ./race { Settings }
 import ./trouble { Tally, Trouble }
+
+pub data Outcome { cars: List<CarOutcome>, spots: List<[Tally; 2]> }
+pub data CarOutcome { laps: List<Lap>, troubles: Tally }
 
 // Distances are in nanometers, and a tick is 5 ms.
 const mm = 1_000_000

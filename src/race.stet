@@ -13,7 +13,8 @@ import random { Rng }
 import ./bends { sight }
 import ./driver { Cycle, Driver, Traffic, Wish, no_traffic }
 import ./glide { Glide, Motion, Motor }
-import ./laps { Lap, LapCounter }
+import ./lap_log { LapLog }
+import ./laps { LapCounter }
 import ./layout { Layout, grid_spacing }
 import ./packet { Address, Command, Decoder, Spark, Throttle, address_count, full_throttle }
 import ./ring { Glides, Obstacle, Ring, bit }
@@ -36,7 +37,7 @@ pub data Settings { ticks: Tick, marshal_ticks: Tick, seed: Int }
 // What happened to each car, by its address, and in each lane of each piece.
 pub data Outcome { cars: List<CarOutcome>, spots: List<[Tally; 2]> }
 
-pub data CarOutcome { laps: List<Lap>, troubles: Tally }
+pub data CarOutcome { laps: LapLog, troubles: Tally }
 
 type Race {
   track: Track,
@@ -60,8 +61,12 @@ type Race {
 pub fn run(layout: Layout, settings: Settings) -> Outcome {
   var race = Race(layout, settings)
   race.run_until(settings.ticks)
-  cars = race.cars.map(car => CarOutcome { laps: car.counter.laps, troubles: car.troubles })
-  Outcome { cars, spots: race.spots }
+  var cars = List<CarOutcome>()
+  for car in take race.cars {
+    cars.push(CarOutcome { laps: take car.laps, troubles: car.troubles })
+  }
+
+  Outcome { cars, spots: take race.spots }
 }
 
 fn Race.new(layout: Layout, settings: Settings) -> Race {

@@ -2,8 +2,19 @@ import ./layout { Rails }
 import ./plain
 import ./samples { club, random_layout }
 
-fn race_for(seconds: Int, text: Str) -> Outcome {
-  run(layout.parse(text), Settings { ticks: seconds * 200, marshal_ticks: 600, seed: 1 })
+// The real race, with its laps in lists, as the plain version has them.
+fn run_unpacked(plan: layout.Layout, settings: Settings) -> plain.Outcome {
+  outcome = run(plan, settings)
+  cars = outcome.cars.map(car => {
+    laps = car.laps.pick(List.filled_by(car.laps.size, index => index))
+    plain.CarOutcome { laps, troubles: car.troubles }
+  })
+
+  plain.Outcome { cars, spots: outcome.spots }
+}
+
+fn race_for(seconds: Int, text: Str) -> plain.Outcome {
+  run_unpacked(layout.parse(text), Settings { ticks: seconds * 200, marshal_ticks: 600, seed: 1 })
 }
 
 fn Race.tick(edit self) { @run_until(@now + 1) }
@@ -213,27 +224,28 @@ test "a driver who looks doesn't ask for a lane with a car alongside" {
 
 test "a race agrees with the plain version" (seed: Int, marshal_ticks: u8) {
   settings = Settings { ticks: 1500, marshal_ticks, seed }
-  expect run(random_layout(seed), settings) == plain.run(random_layout(seed), settings)
+  expect run_unpacked(random_layout(seed), settings) == plain.run(random_layout(seed), settings)
 }
 
 test "a race of many cars, with traffic jams, agrees with the plain version" (seed: Int) {
   set_time_limit(120s)
   settings = Settings { ticks: 1000, marshal_ticks: 100, seed }
-  expect run(random_layout(seed, 32), settings) == plain.run(random_layout(seed, 32), settings)
+  expect run_unpacked(random_layout(seed, 32), settings)
+    == plain.run(random_layout(seed, 32), settings)
 }
 
 test "a race on the club circuit agrees with the plain version" {
   set_time_limit(120s)
   (cars, ticks) = each((1, 8000), (6, 8000), (20, 5000), (64, 2000))
   settings = Settings { ticks, marshal_ticks: 600, seed: cars }
-  expect run(club(cars, 1), settings) == plain.run(club(cars, 1), settings)
+  expect run_unpacked(club(cars, 1), settings) == plain.run(club(cars, 1), settings)
 }
 
 test "the races that are compared have laps and every kind of trouble" {
-  var cars = List<CarOutcome>()
+  var cars = List<plain.CarOutcome>()
   for seed in 0..30 {
     settings = Settings { ticks: 2000, marshal_ticks: 40, seed }
-    outcome = run(random_layout(seed), settings)
+    outcome = run_unpacked(random_layout(seed), settings)
     expect outcome == plain.run(random_layout(seed), settings)
     cars.extend(outcome.cars)
   }
@@ -339,7 +351,7 @@ test "a packet that's skipped would have changed nothing" (seed: Int) {
 fn has_no_shortcut(seed: Int) -> Bool {
   plan = random_layout(seed)
   shortest = plan.pieces.sum(piece => min(piece.shape.length(:left), piece.shape.length(:right)))
-  cars = run(plan, Settings { ticks: 10_000, marshal_ticks: 0, seed }).cars
+  cars = run_unpacked(plan, Settings { ticks: 10_000, marshal_ticks: 0, seed }).cars
   for address, car in cars {
     // Each end of a lap is rounded to a microsecond.
     quickest = shortest * tick_microseconds / plan.cars[address].top_speed - 1
@@ -359,6 +371,6 @@ test "on sound rails, drivers who keep their lanes and make no mistakes stay on"
     car.driver = layout.Habits { ..car.driver, nerve: 100_000, wobble: 0, lanes: :keep }
   }
 
-  outcome = run(plan, Settings { ticks: 10_000, marshal_ticks: 0, seed })
+  outcome = run_unpacked(plan, Settings { ticks: 10_000, marshal_ticks: 0, seed })
   expect outcome.cars.all(car => car.troubles.count(:slid_off) == 0)
 }

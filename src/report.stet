@@ -1,6 +1,7 @@
 // Writes what the command prints.
 import unicode { Align }
 import ./floor
+import ./laps { Lap }
 import ./layout { Layout }
 import ./race { CarOutcome, Outcome }
 import ./trouble { Tally, Trouble }
@@ -40,7 +41,7 @@ fn titled_table(title: Str, rows: [List<Text>], text_columns: Int) -> Text {
 fn finishing_order(cars: [CarOutcome]) -> List<Int> {
   List
     .filled_by(cars.size, address => address)
-    .sorted_by(address => (-cars[address].laps.size, cars[address].laps.last()?.end else 0))
+    .sorted_by(address => (-cars[address].laps.size, cars[address].laps.last.end))
 }
 
 fn standings(layout: Layout, outcome: Outcome) -> Text {
@@ -49,10 +50,10 @@ fn standings(layout: Layout, outcome: Outcome) -> Text {
   ]
   for index, address in finishing_order(outcome.cars) {
     specs = layout.cars[address]
-    times = outcome.cars[address].laps.map(lap => lap.time)
-    var row: List<Text> = ["{index + 1}", specs.name, specs.driver.name, "{times.size}"]
-    if times.min() is some(best) {
-      row.extend([seconds_text(best), seconds_text(times.sum() / times.size)])
+    laps = outcome.cars[address].laps
+    var row: List<Text> = ["{index + 1}", specs.name, specs.driver.name, "{laps.size}"]
+    if laps.best_time is some(best) {
+      row.extend([seconds_text(best), seconds_text(laps.total_time / laps.size)])
     } else {
       row.extend(["-", "-"])
     }
@@ -72,9 +73,11 @@ fn lap_chart(layout: Layout, outcome: Outcome, max_rows: Int) -> Text {
 
   var rows: List<List<Text>> = [["lap"]]
   for address in order { rows[0].push(layout.cars[address].name) }
-  for lap in spread_over(lap_count, max_rows) {
+  shown_laps = spread_over(lap_count, max_rows)
+  columns = outcome.cars.map(car => car.laps.pick(shown_laps))
+  for index, lap in shown_laps {
     var row: List<Text> = ["{lap + 1}"]
-    for address in order { row.push(lap_cell(outcome.cars, address, lap)) }
+    for address in order { row.push(lap_cell(columns, address, index)) }
     rows.push(row)
   }
 
@@ -91,10 +94,11 @@ fn spread_over(count: Int, max_rows: Int) -> List<Int> {
   List.filled_by(rows, row => row * (count - 1) / (rows - 1))
 }
 
-fn lap_cell(cars: [CarOutcome], address: Int, lap: Int) -> Text {
-  own = cars[address].laps.get(lap) else return "-"
-  ahead = cars.count(car => car.laps.get(lap) is some(other) and other.end < own.end)
-  "{seconds_text(own.time)} P{(ahead + 1).zero_pad("{cars.size}".size)}"
+// `columns` has each car's laps, of those that are shown.
+fn lap_cell(columns: [List<Lap>], address: Int, row: Int) -> Text {
+  own = columns[address].get(row) else return "-"
+  ahead = columns.count(laps => laps.get(row) is some(other) and other.end < own.end)
+  "{seconds_text(own.time)} P{(ahead + 1).zero_pad("{columns.size}".size)}"
 }
 
 // A kind of trouble only gets a column if it happened.

@@ -1,7 +1,7 @@
-import ./laps { Lap }
+import ./lap_log { LapLog }
 
 fn car_with(lap_ends_ms: [Int]) -> CarOutcome {
-  var laps = List<Lap>(), start = 0
+  var laps = LapLog(), start = 0
   for end in lap_ends_ms {
     laps.push(Lap { end: end * 1000, time: (end - start) * 1000 })
     start = end
