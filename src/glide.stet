@@ -70,3 +70,19 @@ pub inline fn Glide.tick_reaching(self, place: Int) -> Tick {
   ticks = 3.999_999_999_99 * F64(distance) / (F64(linear) + root)
   @since + (ticks.to_int(0, max_ramp) else panic("it gets there on the ramp")) + 1
 }
+
+// A glide puts a car exactly where it would be if it were moved in every tick.
+pub proof fn glides_as_it_would_roll(
+  since: Tick,
+  start: Motion,
+  motor: Motor,
+  tick: Tick,
+  next: Tick,
+) {
+  require since <= tick, next == tick + 1
+  claim Glide(since, start, motor).at(since) == start
+  claim Glide(since, start, motor).at(next).speed
+    == motor.speed_after(Glide(since, start, motor).at(tick).speed)
+  claim Glide(since, start, motor).at(next).nose
+    == Glide(since, start, motor).at(tick).nose + Glide(since, start, motor).at(next).speed
+}
