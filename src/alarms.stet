@@ -28,7 +28,6 @@ inline fn Race.span(self, address: Address, next: Int) -> Span {
 
 // Starts a new glide at the end of a tick, and sets any alarm for the `span` ticks that follow.
 fn Race.plan(edit self, address: Address, tick: Tick, span: Span) {
-  hint.no_inline()
   edit car = @cars[address]
   car.calm_until = 0
   match car.status {

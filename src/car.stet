@@ -38,7 +38,6 @@ inline fn Car.catch_up(edit self, track: Track, nose: Int) {
 }
 
 fn Car.walk_to(edit self, track: Track, nose: Int) {
-  hint.no_inline()
   lane = track.lanes[Int(@side)][..]
   var index = @stretch
   loop {

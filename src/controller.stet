@@ -40,7 +40,6 @@ inline fn Race.send_packet(edit self, address: Address, before: Tick) {
 }
 
 fn Race.send_at_hazard(edit self, address: Address) {
-  hint.no_inline()
   before = @now - 1
   if @cars[address].status is :off_track(_) { return @plan(address, before, @cycle) }
   if @cars[address].ground.is_dead {
@@ -63,7 +62,6 @@ fn Race.send_with_care(
   motion: Motion,
   gap: Int,
 ) {
-  hint.no_inline()
   is_changing_lane = @presses_button(address, @now - 1, wish, throttle, motion)
   command = Command { throttle, is_changing_lane }
   noise = if @cars[address].ground.is_plain { 0 } else { @stretch_of(address).rails.noise }

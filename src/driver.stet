@@ -1,6 +1,5 @@
 // Decides what a driver does with the hand controller. Speeds are compared by their squares, since
 // braking over a distance takes the same amount off the square at any speed.
-import hint
 import random { Rng }
 import ./bends { Bend, sight }
 import ./glide { Motion }
@@ -162,7 +161,6 @@ pub inline fn Driver.steady_ticks(
 }
 
 fn exact_throttle(square: Square, top_speed: TopSpeed) -> Throttle {
-  hint.no_inline()
   square.isqrt() * full_throttle / top_speed
 }
 

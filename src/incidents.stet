@@ -41,7 +41,6 @@ inline fn Race.move(edit self, address: Address, unmoved: u64, next: Int) -> Boo
 
 // Deals with all that a car has met in this tick's move.
 fn Race.attend(edit self, address: Address) {
-  hint.no_inline()
   var motion = @glides[address].at(@now)
   loop {
     if motion.speed > @cars[address].driver.outlook.slide_here {

@@ -8,7 +8,6 @@
 // They're only set as far ahead as the car's next packet, which starts a new glide.
 part alarms, car, controller, incidents
 
-import hint
 import random { Rng }
 import ./bends { sight }
 import ./driver { Cycle, Driver, Traffic, Wish, no_traffic }
@@ -113,7 +112,6 @@ fn Race.run_until(edit self, last: Tick) {
 }
 
 fn Race.wake(edit self, polled: Address) {
-  hint.no_inline()
   woken = replace(edit @alarms[@now % address_count], 0)
   in_lanes = woken & (@rings[0].members | @rings[1].members)
   @disturbed = woken & ~in_lanes
@@ -128,7 +126,6 @@ fn Race.wake(edit self, polled: Address) {
 }
 
 fn Race.attend_to_all(edit self, woken: u64, attention: u64, polled: Address) {
-  hint.no_inline()
   each_address(attention, address => @attend(address))
   due = if @should_retry { u64.max_value() } else { woken }
   each_address(due & @awaiting_marshal, address => @marshal(address))
@@ -137,7 +134,6 @@ fn Race.attend_to_all(edit self, woken: u64, attention: u64, polled: Address) {
 }
 
 fn Race.settle_switches(edit self) {
-  hint.no_inline()
   for index in copy @unsettled {
     if @switches[index].settle(edit @rings, @glides, @now) is some(obstacle) { @wait_for(obstacle) }
   }
