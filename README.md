@@ -6,8 +6,9 @@ the drivers' habits, and it races them and prints the standings, a lap chart and
     tmp/slotcars examples/hall.txt --rows 5
     tmp/slotcars examples/hall.txt --time 24h
 
-The first race prints [examples/hall.out](examples/hall.out). The second takes about 2 seconds, and a
-day with 64 cars takes about 12.
+The first race prints [examples/hall.out](examples/hall.out). The second takes about half a second.
+On the 70 m circuit in examples/club.txt, a day takes about 0.4 s with 6 cars, 0.8 s with 20 and 1.5 s
+with 64, in under 1.5 MB. `slow/time_club.sh tmp/slotcars` times those.
 
 | Option | Usually | Meaning |
 |-|-|-|
@@ -52,20 +53,27 @@ The clock ticks every 5 ms. In each tick the controller sends one 24-bit packet,
 cars in turn, and every car moves by a whole number of nanometers. Each lane's cars are in an ordered
 ring, so a car is only compared with the one ahead. NOTES.md has the finer rules of the race.
 
+The program gets that race's exact result without visiting each car in each tick. Between packets a
+car's place is one sum, its *glide*. The car is woken only for a tick in which it may meet the car
+ahead, a switch, a dead strip or the line, or slide off. Packets that could only repeat a car's
+command are skipped, and only those that noise garbles are turned into bits.
+
 ## What's proved
-- **Lanes.** No two cars in a lane's ring overlap, and moving them keeps their order. A car joins a
-  ring only where it fits.
-- **Switches.** Given the rings, a switch leaves its flap alone if a car in either lane is over it,
-  and otherwise sets it as it was last asked.
+- **Motion.** A glide gives the place and speed that a car with nothing in its way would have if it
+  were moved in every tick.
 - **Packets.** A decoder obeys each intact packet that's addressed to it, and nothing else changes its
   command. Noise, which flips bits within a run of 8, never makes a packet that any car obeys.
+  Handing a decoder its command does the same as sending it the intact packet.
 - **Laps.** Crossing the line counts a lap exactly when the car has crossed it before, and has crossed
   every checkpoint in order since.
 
 ## What's only tested
-How the race joins those parts is only tested: that a car's place in its ring is its place on the
-track, that switches and sensors are where their pieces are, and that the motor follows the decoder.
-So are the physics, the drivers, the marshals, the file reader and the report. Random races are
-compared with a plain version that has no rings, and are watched tick by tick for cars that overlap,
-flaps that move beneath a car and commands that weren't sent. Overflow and indexes are checked at run
-time where they aren't proved.
+Two of the four rules are only tested: **that cars never pass through each other in one lane, and that
+a switch never moves beneath a car.** Both depend on each car being woken in time.
+
+How the race uses the proved parts is only tested too: which packets can be skipped, that sensors are
+where their pieces are, that the motor follows the decoder, and that a lap that counts is kept. So
+are the drivers, the marshals, the file reader and the report. Random races and the club circuit are
+compared with a plain version that has no rings and moves every car in every tick. Random races are
+also watched tick by tick for cars that overlap, flaps that move beneath a car and commands that
+weren't sent. Overflow and indexes are checked at run time where they aren't proved.

@@ -39,6 +39,7 @@ inline fn Race.send_packet(edit self, address: Address, before: Tick) {
   }
 }
 
+// For a car that's off the track, at a sensor, or on dead or noisy rails.
 fn Race.send_at_hazard(edit self, address: Address) {
   before = @now - 1
   if @cars[address].status is :off_track(_) { return @plan(address, before, @cycle) }
@@ -54,6 +55,7 @@ fn Race.send_at_hazard(edit self, address: Address) {
   @send_with_care(address, wish, @cars[address].driver.throttle_for(wish.square), motion, gap)
 }
 
+// Sends a packet that may be garbled, or may need the button or an alarm.
 fn Race.send_with_care(
   edit self,
   address: Address,

@@ -13,7 +13,8 @@ pub fn Motor.speed_after(self, speed: Speed) -> Speed {
   min(max(@target, speed - @fall), speed + @rise)
 }
 
-pub const max_leg = 1000 * max_speed
+// Further than any car goes between two of its packets.
+const max_leg = 1000 * max_speed
 type Leg = Int where 0 < it <= max_leg
 
 type Step = Int where -max_rate <= it <= max_rate

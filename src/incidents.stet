@@ -10,6 +10,7 @@ const marshal_patience = 2000 / tick_ms
 
 // Moves a car for this tick. It's held behind where the car ahead was before the tick, so that it
 // doesn't matter which moves first. Returns whether it needs attention, and otherwise sends it on.
+// That has to wait if the car ahead is among the `unmoved`, whose places aren't yet final.
 inline fn Race.move(edit self, address: Address, unmoved: u64, next: Int) -> Bool {
   before = @glides[address].at(@now - 1)
   edit car = @cars[address]

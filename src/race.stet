@@ -5,7 +5,8 @@
 // Most cars aren't touched in most ticks, since a car's glide already says where it is. When a car
 // is given a glide, an alarm is set for the first tick in which that could stop being true or
 // another car could be affected, and the car is woken then. A needless alarm changes nothing.
-// They're only set as far ahead as the car's next packet, which starts a new glide.
+// They're only set as far ahead as the car's next packet, which starts a new glide. A car whose
+// packets could only repeat its command is calm, and they're skipped.
 part alarms, car, controller, incidents
 
 import random { Rng }
@@ -111,6 +112,8 @@ fn Race.run_until(edit self, last: Tick) {
   }
 }
 
+// Makes this tick's move for each car whose alarm has rung. `polled` is the car that had the
+// packet.
 fn Race.wake(edit self, polled: Address) {
   woken = replace(edit @alarms[@now % address_count], 0)
   in_lanes = woken & (@rings[0].members | @rings[1].members)

@@ -8,7 +8,7 @@ printf 'straight 3000\ncheckpoint\nstraight 2000\ndriver a\ncar x a speed=2\n' >
 "$PROGRAM" steady --time 24h > out
 grep -q '^1  *x  *a  *34559  *2\.500  *2\.500$' out
 
-# A car for every address, on 110 m of faulty track. It takes about 12 s.
+# A car for every address, on 110 m of faulty track. It takes about 2 s.
 for section in $(seq 30); do
   printf 'straight 1400\nswitch left\nstraight 200 dead=left\nstraight 700 noise=5\n'
   printf 'switch right\ncurve left 400 45\ncurve right 400 45\ncheckpoint\n'
