@@ -6,7 +6,7 @@ the drivers' habits, and it races them and prints the standings, a lap chart and
     tmp/slotcars examples/hall.txt --rows 5
     tmp/slotcars examples/hall.txt --time 24h
 
-The first race prints [examples/hall.out](examples/hall.out). The second takes about half a second.
+The first race prints [examples/hall.out](examples/hall.out). The second takes under a second.
 On the 70 m circuit in examples/club.txt, a day takes about 0.4 s with 6 cars, 0.8 s with 20 and 1.5 s
 with 64, in under 1.5 MB. `slow/time_club.sh tmp/slotcars` times those.
 
