@@ -7,8 +7,8 @@ the drivers' habits, and it races them and prints the standings, a lap chart and
     tmp/slotcars examples/hall.txt --time 24h
 
 The first race prints [examples/hall.out](examples/hall.out). The second takes under a second.
-On the 70 m circuit in examples/club.txt, a day takes about 0.4 s with 6 cars, 0.8 s with 20 and 1.5 s
-with 64, in under 1.5 MB. `slow/time_club.sh tmp/slotcars` times those.
+On the 70 m circuit in examples/club.txt, a day takes about 0.5 s with 6 cars, 0.9 s with 20 and
+1.6 s with 64, in under 1.5 MB. `slow/time_club.sh tmp/slotcars` times those.
 
 | Option | Usually | Meaning |
 |-|-|-|
@@ -61,9 +61,9 @@ command are skipped, and only those that noise garbles are turned into bits.
 ## What's proved
 - **Motion.** A glide gives the place and speed that a car with nothing in its way would have if it
   were moved in every tick.
-- **Packets.** A decoder obeys each intact packet that's addressed to it, and nothing else changes its
-  command. Noise, which flips bits within a run of 8, never makes a packet that any car obeys.
-  Handing a decoder its command does the same as sending it the intact packet.
+- **Packets.** A decoder obeys each intact packet that's addressed to it, and no other packet changes
+  its command. Noise, which flips bits within a run of 8, never makes a packet that any car obeys.
+  Handing a decoder a command directly does the same as sending it that command's intact packet.
 - **Laps.** Crossing the line counts a lap exactly when the car has crossed it before, and has crossed
   every checkpoint in order since.
 
@@ -71,9 +71,10 @@ command are skipped, and only those that noise garbles are turned into bits.
 Two of the four rules are only tested: **that cars never pass through each other in one lane, and that
 a switch never moves beneath a car.** Both depend on each car being woken in time.
 
-How the race uses the proved parts is only tested too: which packets can be skipped, that sensors are
-where their pieces are, that the motor follows the decoder, and that a lap that counts is kept. So
-are the drivers, the marshals, the file reader and the report. Random races and the club circuit are
-compared with a plain version that has no rings and moves every car in every tick. Random races are
-also watched tick by tick for cars that overlap, flaps that move beneath a car and commands that
-weren't sent. Overflow and indexes are checked at run time where they aren't proved.
+How the race uses the proved parts is only tested too: which packets can be skipped, that a command
+is handed over only when its packet would have arrived intact, that sensors are where their pieces
+are, that the motor follows the decoder, and that a lap that counts is kept. So are the drivers, the
+marshals, the file reader and the report. Random races and the club circuit are compared with a plain
+version that has no rings and moves every car in every tick. Random races are also watched tick by
+tick for cars that overlap, flaps that move beneath a car and commands that weren't sent. Overflow
+and indexes are checked at run time where they aren't proved.
