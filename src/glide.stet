@@ -30,8 +30,33 @@ pub type Glide {
   step: Step = 0,
   ramp: Ramp = 0,
 }
+  // The ramp doesn't overshoot the target.
+  claim min(@start.speed, @target) <= @start.speed + @step * @ramp <= max(@start.speed, @target)
+
+// `at` for claims, where nothing overflows.
+pub spec fn Glide.speed_at(self, tick: Int) -> Int {
+  opaque
+
+  claim 0 <= result <= max_speed
+  claim if tick <= @since { result == @start.speed }
+
+  elapsed = max(tick - @since, 0)
+  if elapsed > @ramp { @target } else { @start.speed + @step * elapsed }
+}
+
+pub spec fn Glide.nose_at(self, tick: Int) -> Int {
+  opaque
+
+  decreases tick - @since
+  claim result >= @start.nose
+  claim if tick <= @since { result == @start.nose }
+
+  if tick <= @since { @start.nose } else { @nose_at(tick - 1) + @speed_at(tick) }
+}
 
 pub inline fn Glide.new(since: Tick, start: Motion, motor: Motor) -> Glide {
+  claim result.since == since and result.start == start
+
   change = motor.target - start.speed
   step = if change < 0 { -motor.fall } else { motor.rise }
   ramp = u32(change.abs()) / u32(step.abs())  // A division is quickest on 32 bits.
@@ -39,14 +64,21 @@ pub inline fn Glide.new(since: Tick, start: Motion, motor: Motor) -> Glide {
 }
 
 // A car that goes no further.
-pub fn Glide.halt(since: Tick, start: Motion) -> Glide { Glide { since, start } }
+pub fn Glide.halt(since: Tick, start: Motion) -> Glide {
+  claim result.since == since and result.start == start
+  claim every tick: Int { result.nose_at(tick) == start.nose }
+
+  Glide { since, start }
+}
 
 pub fn Glide.goes_no_further(self, tick: Tick) -> Bool { @target == 0 and tick - @since >= @ramp }
 
 // The motion at the end of a tick.
 pub inline fn Glide.at(self, tick: Tick) -> Motion {
   require tick >= @since
+  claim result.nose == @nose_at(tick) and result.speed == @speed_at(tick)
 
+  proof sums_its_speeds(self, tick - @since)
   elapsed = tick - @since
   steps = min(elapsed, @ramp)
   ramped = @start.speed + @step * steps
@@ -55,21 +87,51 @@ pub inline fn Glide.at(self, tick: Tick) -> Motion {
   Motion { nose: @start.nose + (on_ramp + @target * (elapsed - steps)), speed }
 }
 
-// The first tick after the glide's start at whose end the nose has reached `place`, or rarely the
-// tick before that. The place has to be on its way, and no more than `max_leg` ahead.
+// The first tick after the glide's start at whose end the nose has reached `place`, or rarely an
+// earlier one. The place has to be on its way, and no more than `max_leg` ahead.
 pub inline fn Glide.tick_reaching(self, place: Int) -> Tick {
+  // It's never late.
+  claim result > @since and @nose_at(result - 1) < place
+
   distance: Leg = place - @start.nose
   last_speed = @start.speed + @step * @ramp
   on_ramp = (@ramp * (@start.speed + @step + last_speed)) >> 1
   if distance > on_ramp {
-    return @since + @ramp + (distance - on_ramp - 1) / @target + 1
+    held = (distance - on_ramp - 1) / @target
+    proof sums_its_speeds(self, @ramp + held)
+    return @since + @ramp + held + 1
   }
 
   // Twice the distance after n ticks is step * n^2 + linear * n. The rounding errs early.
   linear = 2 * @start.speed + @step
   root = F64(linear * linear + 8 * @step * distance).sqrt()
-  ticks = 3.999_999_999_99 * F64(distance) / (F64(linear) + root)
-  @since + (ticks.to_int(0, max_ramp) else panic("it gets there on the ramp")) + 1
+  estimate = 3.999_999_999_99 * F64(distance) / (F64(linear) + root)
+  ticks = estimate.to_int(0, max_ramp) else panic("it gets there on the ramp")
+
+  // The float only proposes. If it were ever late, the very next tick would be a safe answer.
+  is_short = ticks <= @ramp and ticks * (linear + @step * ticks) < 2 * distance
+  proof sums_its_speeds(self, ticks)
+  if is_short { @since + ticks + 1 } else { @since + 1 }
+}
+
+proof fn sums_its_speeds(glide: Glide, elapsed: Int) {
+  require elapsed >= 0
+  decreases elapsed
+
+  spec steps = min(elapsed, glide.ramp)
+  claim 2 * (glide.nose_at(glide.since + elapsed) - glide.start.nose)
+    == steps * (2 * glide.start.speed + glide.step + glide.step * steps)
+      + 2 * glide.target * (elapsed - steps)
+
+  if elapsed > 0 { sums_its_speeds(glide, elapsed - 1) }
+}
+
+pub proof fn never_goes_backward(glide: Glide, earlier: Int, later: Int) {
+  require earlier <= later
+  decreases later - earlier
+  claim glide.nose_at(earlier) <= glide.nose_at(later)
+
+  if earlier < later { never_goes_backward(glide, earlier, later - 1) }
 }
 
 // A glide puts a car exactly where it would be if it were moved in every tick.
