@@ -6,7 +6,7 @@ fn Race.wait_for(edit self, obstacle: Obstacle) {
   place = @glides[obstacle.car].at(@now).nose + obstacle.distance
   if place >= @cars[obstacle.car].in_the_way_until { return }
   @cars[obstacle.car].in_the_way_until = place
-  @disturbed |= bit(obstacle.car)
+  @disturbed.add(obstacle.car)
 }
 
 fn Race.make_way(edit self, address: Address) {
@@ -15,7 +15,10 @@ fn Race.make_way(edit self, address: Address) {
 
 // `next` is the address whose packet is next, or else the number of cars.
 inline fn Race.plan_disturbed(edit self, next: Int) {
-  each_address(replace(edit @disturbed, 0), address => @plan(address, @now, @span(address, next)))
+  while not @disturbed.is_empty() {
+    address = @disturbed.take_first()
+    @plan(address, @now, @span(address, next))
+  }
 }
 
 // The ticks that are left before a car's next packet.
@@ -161,10 +164,10 @@ fn Race.rouse(edit self, address: Address, tick: Tick) {
 }
 
 inline fn Race.set_alarm(edit self, address: Address, tick: Int, last: Tick) {
-  if tick <= last { @alarms[tick % address_count] |= bit(address) }
+  if tick <= last { @alarms[tick % address_count].add(address) }
 }
 
 fn Race.release_follower(edit self, address: Address) {
   if not replace(edit @cars[address].is_waited_for, false) { return }
-  @disturbed |= bit(@rings[Int(@cars[address].side)].behind[address])
+  @disturbed.add(@rings[Int(@cars[address].side)].behind[address])
 }

@@ -11,7 +11,7 @@ const marshal_patience = 2000 / tick_ms
 // Moves a car for this tick. It's held behind where the car ahead was before the tick, so that it
 // doesn't matter which moves first. Returns whether it needs attention, and otherwise sends it on.
 // That has to wait if the car ahead is among the `unmoved`, whose places aren't yet final.
-inline fn Race.move(edit self, address: Address, unmoved: u64, next: Int) -> Bool {
+inline fn Race.move(edit self, address: Address, unmoved: CarSet, next: Int) -> Bool {
   before = @glides[address].at(@now - 1)
   edit car = @cars[address]
   car.catch_up(@track, before.nose)
@@ -31,8 +31,8 @@ inline fn Race.move(edit self, address: Address, unmoved: u64, next: Int) -> Boo
   }
 
   if has_met_something { return true }
-  if unmoved & bit(leader) != 0 or leader == address {
-    @disturbed |= bit(address)
+  if unmoved.includes(leader) or leader == address {
+    @disturbed.add(address)
   } else {
     @steer(address, @now, @span(address, next), motion, gap - speed + ahead.speed)
   }
@@ -127,7 +127,11 @@ fn Race.join_lane(
 ) -> Obstacle? {
   edit lane = @rings[Int(side)]
   obstacle = lane.insert(@glides, @now, address, nose, clearance)
-  if obstacle is none { @disturbed |= bit(address) | bit(lane.behind[address]) }
+  if obstacle is none {
+    @disturbed.add(address)
+    @disturbed.add(lane.behind[address])
+  }
+
   obstacle
 }
 
@@ -177,7 +181,7 @@ fn Race.come_off(edit self, address: Address, cause: Trouble) {
 
 fn Race.call_marshal(edit self, address: Address, status: Status) {
   @cars[address].status = status
-  @awaiting_marshal |= bit(address)
+  @awaiting_marshal.add(address)
 }
 
 fn Race.marshal(edit self, address: Address) {
@@ -194,5 +198,5 @@ fn Race.marshal(edit self, address: Address) {
     :racing | :pushed => panic("only a car in trouble awaits a marshal")
   }
 
-  @awaiting_marshal &= ~bit(address)
+  @awaiting_marshal.remove(address)
 }

@@ -11,13 +11,14 @@ part alarms, car, controller, incidents
 
 import random { Rng }
 import ./bends { sight }
+import ./car_set { CarSet }
 import ./driver { Cycle, Driver, Traffic, Wish, no_traffic }
 import ./glide { Glide, Motion, Motor }
 import ./lap_log { LapLog }
 import ./laps { LapCounter }
 import ./layout { Layout, grid_spacing }
 import ./packet { Address, Command, Decoder, Spark, Throttle, address_count, full_throttle }
-import ./ring { Glides, Obstacle, Ring, bit }
+import ./ring { Glides, Obstacle, Ring }
 import ./switch { Switch }
 import ./track { Ground, Stretch, Track }
 import ./trouble { Tally, Trouble }
@@ -51,11 +52,10 @@ type Race {
   glides: Glides,
   cycle: Cycle,
   now: Tick = 0,  // The number of ticks that have begun.
-  // These have a bit for each car. The alarms go round, with one for each tick of the longest
-  // cycle.
-  alarms: [u64; address_count] = [0; address_count],
-  awaiting_marshal: u64 = 0,
-  disturbed: u64 = 0,  // Those that need a new glide or alarm at the end of this tick.
+  // The alarms go round, with a set of cars for each tick of the longest cycle.
+  alarms: [CarSet; address_count] = [CarSet(); address_count],
+  awaiting_marshal: CarSet = CarSet(),
+  disturbed: CarSet = CarSet(),  // Those that need a new glide or alarm at the end of this tick.
 }
 
 pub fn run(layout: Layout, settings: Settings) -> Outcome {
@@ -107,7 +107,7 @@ fn Race.run_until(edit self, last: Tick) {
   for before in @now..last {
     @now = before + 1
     if before + 1 >= @cars[polled].calm_until { @send_packet(polled, before) }
-    if @alarms[(before + 1) % address_count] != 0 { @wake(polled) }
+    if not @alarms[(before + 1) % address_count].is_empty() { @wake(polled) }
     polled = if polled + 1 < @cycle { polled + 1 } else { 0 }
   }
 }
@@ -115,23 +115,25 @@ fn Race.run_until(edit self, last: Tick) {
 // Makes this tick's move for each car whose alarm has rung. `polled` is the car that had the
 // packet.
 fn Race.wake(edit self, polled: Address) {
-  woken = replace(edit @alarms[@now % address_count], 0)
-  in_lanes = woken & (@rings[0].members | @rings[1].members)
-  @disturbed = woken & ~in_lanes
-  var attention = u64(0), unmoved = in_lanes
-  each_address(in_lanes, address => {
-    unmoved &= ~bit(address)
-    if @move(address, unmoved, polled + 1) { attention |= bit(address) }
-  })
+  woken = replace(edit @alarms[@now % address_count], CarSet())
+  var attention = CarSet(), unmoved = woken.intersection(@rings[0].members.union(@rings[1].members))
+  @disturbed = woken.difference(unmoved)
+  while not unmoved.is_empty() {
+    address = unmoved.take_first()
+    if @move(address, unmoved, polled + 1) { attention.add(address) }
+  }
 
-  @disturbed |= attention
-  if @disturbed != 0 { @attend_to_all(woken, attention, polled) }
+  @disturbed = @disturbed.union(attention)
+  if not @disturbed.is_empty() { @attend_to_all(woken, attention, polled) }
 }
 
-fn Race.attend_to_all(edit self, woken: u64, attention: u64, polled: Address) {
-  each_address(attention, address => @attend(address))
-  due = if @should_retry { u64.max_value() } else { woken }
-  each_address(due & @awaiting_marshal, address => @marshal(address))
+fn Race.attend_to_all(edit self, woken: CarSet, attention: CarSet, polled: Address) {
+  var unattended = attention
+  while not unattended.is_empty() { @attend(unattended.take_first()) }
+
+  var due = copy @awaiting_marshal
+  if not @should_retry { due = due.intersection(woken) }
+  while not due.is_empty() { @marshal(due.take_first()) }
   if replace(edit @should_retry, false) { @settle_switches() }
   @plan_disturbed(polled + 1)
 }
@@ -142,14 +144,6 @@ fn Race.settle_switches(edit self) {
   }
 
   @unsettled.retain(index => not @switches[index].is_settled())
-}
-
-inline fn each_address(bits: u64, visit: fn(Address)) {
-  var rest = bits
-  while rest != 0 {
-    visit(rest.trailing_zeros())
-    rest &= rest - 1
-  }
 }
 
 fn Race.stretch_of(self, address: Address) -> read Stretch {

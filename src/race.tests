@@ -279,7 +279,7 @@ test "cars never overlap or pass through each other in one lane" (seed: Int) {
   watch(seed, (before, after) => {
     for a in 0..after.cars.size {
       lane = after.lane_of(a) else continue
-      expect after.rings[Int(lane)].members & bit(a) != 0
+      expect after.rings[Int(lane)].members.includes(a)
       next = after.rings[Int(lane)].ahead[a]
       expect after.lane_of(next) == lane
       for b in 0..after.cars.size {

@@ -1,5 +1,6 @@
 // The cars in one lane, in their order around it. A car can only meet the next one in the ring, so
 // that's the only one that it's compared with. The ring has the order, and the glides the places.
+import ./car_set { CarSet }
 import ./glide { Glide }
 import ./packet { Address, address_count }
 import ./units { Tick, car_length }
@@ -11,7 +12,7 @@ const part_count = 64
 
 pub type Ring {
   pub readonly length: Int,
-  pub readonly members: u64 = 0,  // A bit for each car.
+  pub readonly members: CarSet = CarSet(),
   pub readonly ahead: [Address; address_count] = [0; address_count],
   pub readonly behind: [Address; address_count] = [0; address_count],
   // For each part of the lane, the car that was last found there, as a place to start looking.
@@ -24,8 +25,6 @@ pub fn Ring.new(length: Int) -> Ring {
 
   Ring { length, part_shift: (length / part_count).bit_width() }
 }
-
-pub fn bit(car: Address) -> u64 { u64(1) << car }
 
 // The clear track from a nose to the tail of a car ahead, which is negative if they overlap. A car
 // that's level is a lap ahead, so one that's alone follows its own tail.
@@ -46,13 +45,9 @@ inline fn Ring.neighbor(self, glides: Glides, tick: Tick, nose: Int, car: Addres
 
 // The cars on each side of a nose at the end of a tick, or none if the lane is empty.
 pub fn Ring.around(edit self, glides: Glides, tick: Tick, nose: Int) -> Neighbors? {
-  if @members == 0 { return none }
+  if @members.is_empty() { return none }
   part = nose >> @part_shift
-  first = if @members & bit(@last_found[part]) != 0 {
-    @last_found[part]
-  } else {
-    @members.trailing_zeros()
-  }
+  first = if @members.includes(@last_found[part]) { @last_found[part] } else { @members.first() }
 
   // Both gaps are measured forward from the nose, so the car behind has the largest of all.
   var ahead = @neighbor(glides, tick, nose, first), behind = ahead
@@ -107,15 +102,15 @@ pub fn Ring.insert(
     @link(car, car)
   }
 
-  @members |= bit(car)
+  @members.add(car)
   none
 }
 
 pub fn Ring.remove(edit self, car: Address) {
-  require @members & bit(car) != 0
+  require @members.includes(car)
 
   @link(@behind[car], @ahead[car])
-  @members &= ~bit(car)
+  @members.remove(car)
 }
 
 fn Ring.link(edit self, behind: Address, ahead: Address) {

@@ -67,7 +67,10 @@ test "a car joins exactly where it fits, and the ring stays in order" (
     }
 
     model.sort()
-    expect parked.ring.members == model.sum(other => bit(other.1))
+    for other in 0..address_count {
+      expect parked.ring.members.includes(other) == model.any(each_car => each_car.1 == other)
+    }
+
     for i, (_, behind) in model {
       ahead = model[(i + 1) % model.size].1
       expect parked.ring.ahead[behind] == ahead and parked.ring.behind[ahead] == behind
