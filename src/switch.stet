@@ -6,8 +6,9 @@
 //
 // No car covers more than 100 mm in a tick, so each of those is reached in a different tick, and a
 // car is still over the flap when it takes the fork.
+import ./packet { Address }
 import ./ring { Glides, Obstacle, Ring }
-import ./units { Tick, millimeter }
+import ./units { Tick, car_length, millimeter }
 
 pub const piece_length = 350 * millimeter
 pub const fork_offset = 200 * millimeter
@@ -16,7 +17,7 @@ const flap_end = 150 * millimeter
 
 pub type Switch {
   pub readonly is_thrown: Bool = false,
-  starts: [Int; 2],  // Where the piece starts in each lane.
+  pub readonly starts: [Int; 2],  // Where the piece starts in each lane.
   should_be_thrown: Bool = false,
 }
 
@@ -35,9 +36,45 @@ pub fn Switch.is_idle(self) -> Bool { not (@is_thrown | @should_be_thrown) }
 
 // Moves the flap as it was asked to, at the end of a tick, unless a car is over it.
 pub fn Switch.settle(edit self, edit rings: [Ring; 2], glides: Glides, tick: Tick) -> Obstacle? {
+  require @fits(rings[0], 0), @fits(rings[1], 1)
+  spec are_in_order = every lane in 0..2 { (old rings)[lane].is_in_order(glides, tick) }
+  claim every lane in 0..2 { rings[lane].is_same_as((old rings)[lane]) }
+  claim @starts == old @starts and @should_be_thrown == old @should_be_thrown
+  claim @is_thrown == if result is none { @should_be_thrown } else { old @is_thrown }
+
+  // It stays still if a car is over it, and only then.
+  claim if are_in_order {
+    (result is not none) == @is_beneath_a_car(old rings, glides, tick)
+  }
+
+  // What it waits for is a car that's over it, and only until that one is clear.
+  claim if are_in_order and result is some(Obstacle { car, distance }) {
+    any lane in 0..2 {
+      place = rings[lane].place(glides, tick, car)
+      rings[lane].members.has(car)
+        and @is_beneath(lane, place)
+        and place + distance == @clear_place(lane)
+    }
+  }
+
   for lane in 0..2 {
+    invariant every each_lane in 0..2 { rings[each_lane].is_same_as((old rings)[each_lane]) }
+    invariant if are_in_order {
+      every earlier in 0..lane {
+        not @is_beneath_a_car_in(earlier, (old rings)[earlier], glides, tick)
+      }
+    }
+
+    proof if are_in_order {
+      ring.stays_in_order((old rings)[lane], glides, tick, rings[lane], glides)
+    }
+
     // The first car whose nose is at the flap or beyond covers it, until its tail is past the end.
     near = rings[lane].around(glides, tick, @starts[lane] + flap_start - 1) else continue
+    proof if are_in_order {
+      ring.is_on_lane((old rings)[lane], glides, tick, near.ahead.car)
+    }
+
     distance = flap_end - flap_start + 1 - near.ahead.gap
     if distance > 0 { return Obstacle { car: near.ahead.car, distance } }
   }
@@ -45,3 +82,34 @@ pub fn Switch.settle(edit self, edit rings: [Ring; 2], glides: Glides, tick: Tic
   @is_thrown = @should_be_thrown
   none
 }
+
+fn Switch.fits(self, ring: Ring, lane: Lane) -> Bool {
+  0 <= @starts[lane] <= ring.length - piece_length
+}
+
+type Lane = Int where 0 <= it < 2
+
+// Whether some car in either lane is over the flap at the end of a tick.
+pub spec fn Switch.is_beneath_a_car(self, rings: [Ring; 2], glides: Glides, tick: Int) -> Bool {
+  @is_beneath_a_car_in(0, rings[0], glides, tick) or @is_beneath_a_car_in(1, rings[1], glides, tick)
+}
+
+spec fn Switch.is_beneath_a_car_in(
+  self,
+  lane: Lane,
+  ring: Ring,
+  glides: Glides,
+  tick: Int,
+) -> Bool {
+  any car: Address {
+    ring.members.has(car) and @is_beneath(lane, ring.place(glides, tick, car))
+  }
+}
+
+// Whether a car has its nose at the flap or beyond, and its tail short of the end.
+pub spec fn Switch.is_beneath(self, lane: Lane, nose: Int) -> Bool {
+  @starts[lane] + flap_start <= nose < @clear_place(lane)
+}
+
+// Where a car's nose is as its tail leaves the flap.
+pub spec fn Switch.clear_place(self, lane: Lane) -> Int { @starts[lane] + flap_end + car_length }
