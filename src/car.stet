@@ -27,7 +27,6 @@ type Car {
   request: Bool? = none,        // What the sensor read from this car, until it reaches the fork.
   sparks: Rng,
   counter: LapCounter,
-  laps: LapLog = LapLog(),
   troubles: Tally = Tally {},
 }
 

@@ -88,7 +88,7 @@ fn Race.cross_line(edit self, address: Address) {
 
   // The time is worked back to the moment within the tick, to tell close cars apart.
   time = @now * tick_microseconds - overshoot * tick_microseconds / speed
-  if car.counter.cross_line(time) is some(lap) { car.laps.push(lap) }
+  car.counter.cross_line(time)
 }
 
 fn Race.cross_sensor(edit self, address: Address, switch: Int) {

@@ -1,12 +1,12 @@
 // Counts one car's laps. It knows only which sensors the car has crossed, and when.
-
-// Times are in microseconds, and `end` is from the start of the race.
-pub data Lap { end: Int, time: Int }
+import ./lap_log { Lap, LapLog, Microseconds }
 
 pub type LapCounter {
+  pub readonly laps: LapLog = LapLog(),  // Those that counted.
   checkpoint_count: Size,
   next_checkpoint: Size = 0,
-  lap_start: Int? = none,  // Cars start behind the line, so the first crossing only starts a lap.
+  // Cars start behind the line, so the first crossing only starts a lap.
+  lap_start: Microseconds? = none,
   crossed: ProofOnly<List<Int>> = proof_only([]),  // Every checkpoint crossed since the line.
 }
   claim @next_checkpoint <= @checkpoint_count
@@ -24,7 +24,7 @@ spec fn has_in_order(crossed: [Int], count: Int) -> Bool {
 
 pub fn LapCounter.new(checkpoint_count: Size) -> LapCounter {
   claim result.checkpoint_count == checkpoint_count
-  claim result.lap_start is none
+  claim result.laps.all.is_empty() and result.crossed.is_empty() and result.lap_start is none
 
   LapCounter { checkpoint_count }
 }
@@ -33,30 +33,35 @@ pub fn LapCounter.cross_checkpoint(edit self, checkpoint: Int) {
   require 0 <= checkpoint < @checkpoint_count
   claim @checkpoint_count == old @checkpoint_count
   claim @crossed == old @crossed + [checkpoint]
-  claim @lap_start == old @lap_start
+  claim @laps.all == old @laps.all and @lap_start == old @lap_start
 
   @crossed = proof_only(@crossed + [checkpoint])
   if checkpoint == @next_checkpoint { @next_checkpoint += 1 }
 }
 
-// Returns the lap that this finishes, if it counts.
-pub fn LapCounter.cross_line(edit self, now: Int) -> Lap? {
+// Keeps the lap that this finishes, if it counts.
+pub fn LapCounter.cross_line(edit self, now: Microseconds) {
+  require now >= (@lap_start else 0)
   claim if old @lap_start is some(start) and has_in_order(old @crossed, @checkpoint_count) {
-    result == Lap { end: now, time: now - start }
+    @laps.all == old @laps.all + [Lap { end: now, time: now - start }]
   } else {
-    result is none
+    @laps.all == old @laps.all
   }
 
   claim @checkpoint_count == old @checkpoint_count
   claim @crossed.is_empty() and @lap_start == now
 
-  is_complete = @next_checkpoint == @checkpoint_count
-  last_crossing = replace(edit @lap_start, now)
+  if @lap_start is some(start) and @next_checkpoint == @checkpoint_count {
+    @laps.push(Lap { end: now, time: now - start })
+  }
+
+  @lap_start = now
   @next_checkpoint = 0
   @crossed = proof_only([])
-  if is_complete and last_crossing is some(start) {
-    Lap { end: now, time: now - start }
-  } else {
-    none
-  }
+}
+
+pub fn LapCounter.into_laps(take self) -> LapLog {
+  claim result.all == @laps.all
+
+  take @laps
 }

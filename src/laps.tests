@@ -1,15 +1,11 @@
 // Crosses a sensor each microsecond, on a track with two checkpoints. L is the line.
 fn lap_times(sensors: Str) -> List<Int> {
-  var counter = LapCounter(2), times = List<Int>()
+  var counter = LapCounter(2)
   for now, sensor in sensors.bytes {
-    if sensor != 'L' {
-      counter.cross_checkpoint(sensor - '0')
-    } else if counter.cross_line(now) is some(lap) {
-      times.push(lap.time)
-    }
+    if sensor == 'L' { counter.cross_line(now) } else { counter.cross_checkpoint(sensor - '0') }
   }
 
-  times
+  counter.laps.pick(List.filled_by(sensors.size, index => index)).map(lap => lap.time)
 }
 
 test lap_times {

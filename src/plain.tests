@@ -2,7 +2,7 @@
 // keeps nothing that can be worked out again: every car looks at every other and at the whole
 // track, and hears every packet. It takes only data types from the program, and none of its code.
 import random { Rng }
-import ./laps { Lap }
+import ./lap_log { Lap }
 import ./layout { CarSpec, Layout, Rails, Shape }
 import ./race { Settings }
 import ./trouble { Tally, Trouble }

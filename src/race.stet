@@ -63,7 +63,7 @@ pub fn run(layout: Layout, settings: Settings) -> Outcome {
   race.run_until(settings.ticks)
   var cars = List<CarOutcome>()
   for car in take race.cars {
-    cars.push(CarOutcome { laps: take car.laps, troubles: car.troubles })
+    cars.push(CarOutcome { laps: car.counter.into_laps(), troubles: car.troubles })
   }
 
   Outcome { cars, spots: take race.spots }

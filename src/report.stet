@@ -1,7 +1,7 @@
 // Writes what the command prints.
 import unicode { Align }
 import ./floor
-import ./laps { Lap }
+import ./lap_log { Lap }
 import ./layout { Layout }
 import ./race { CarOutcome, Outcome }
 import ./trouble { Tally, Trouble }
