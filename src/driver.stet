@@ -45,7 +45,7 @@ pub type Driver {
   pub readonly outlook: Outlook = Outlook {},
   pub readonly cycle: Cycle,
   pub readonly top_speed: TopSpeed,
-  gain: Gain,  // The most speed that the car can gain in a cycle.
+  pub readonly gain: Gain,  // The most speed that the car can gain in a cycle.
   slope: Slope,
   lead: Lead,  // The microseconds that are kept clear behind another car: a cycle and the headway.
   throttle_per_speed: F64,  // A hair too high.
@@ -56,6 +56,7 @@ pub type Driver {
   lane_wishes: [[Bool; 2]; 2],     // The table below, by lane and by whether the car is held up.
   pub readonly looks_first: Bool,
 }
+  claim @lead >= @cycle * tick_microseconds
 
 // The car ahead, as the driver sees it.
 pub data Traffic { gap: Int, speed: Speed }
@@ -149,6 +150,9 @@ pub inline fn Driver.steady_ticks(
   gap: Int,
   room: Int,
 ) -> Int {
+  claim result >= 0
+  claim if result > 0 { speed * result <= room and speed * (result + @cycle) <= gap }
+
   to_end = ground.end - nose - @fastest(speed) * @cycle - speed * @wobble / tick_microseconds
   for_bend = @outlook.along + @slope * (to_end + ground.to_bend)
   for_tighter = @outlook.at_tighter + @slope * (to_end + ground.to_tighter)

@@ -55,12 +55,20 @@ pub spec fn Glide.nose_at(self, tick: Int) -> Int {
 }
 
 pub inline fn Glide.new(since: Tick, start: Motion, motor: Motor) -> Glide {
-  claim result.since == since and result.start == start
+  claim result.since == since and result.start == start and result.is_driven_by(motor)
 
   change = motor.target - start.speed
   step = if change < 0 { -motor.fall } else { motor.rise }
   ramp = u32(change.abs()) / u32(step.abs())  // A division is quickest on 32 bits.
   Glide { since, start, target: motor.target, step, ramp }
+}
+
+pub spec fn Glide.is_driven_by(self, motor: Motor) -> Bool {
+  opaque
+
+  @target == motor.target
+    and @step == if @target < @start.speed { -motor.fall } else { motor.rise }
+    and @ramp == (@target - @start.speed).abs() / @step.abs()
 }
 
 // A car that goes no further.
@@ -124,6 +132,36 @@ proof fn sums_its_speeds(glide: Glide, elapsed: Int) {
       + 2 * glide.target * (elapsed - steps)
 
   if elapsed > 0 { sums_its_speeds(glide, elapsed - 1) }
+}
+
+pub proof fn moves_by_its_speed(glide: Glide, tick: Int) {
+  require tick > glide.since
+  claim glide.nose_at(tick) == glide.nose_at(tick - 1) + glide.speed_at(tick)
+}
+
+// `fastest` is at least the speed that the motor can get to in that many ticks.
+pub proof fn stays_within_reach(glide: Glide, motor: Motor, ticks: Int, fastest: Int) {
+  require glide.is_driven_by(motor), ticks >= 0
+  require fastest
+    >= max(glide.start.speed, min(motor.target, glide.start.speed + motor.rise * ticks))
+  decreases ticks
+  claim glide.nose_at(glide.since + ticks) <= glide.start.nose + fastest * ticks
+
+  if ticks > 0 {
+    stays_within_reach(glide, motor, ticks - 1, fastest)
+    prove glide.speed_at(glide.since + ticks) <= fastest
+  }
+}
+
+// A car that's at rest both at the start of a glide and later hasn't moved in between.
+pub proof fn stays_at_rest(glide: Glide, motor: Motor, tick: Int) {
+  require glide.is_driven_by(motor), glide.start.speed == 0, glide.speed_at(tick) == 0
+  claim glide.nose_at(tick) == glide.start.nose
+
+  if tick > glide.since {
+    prove motor.target == 0
+    stays_within_reach(glide, motor, tick - glide.since, 0)
+  }
 }
 
 pub proof fn never_goes_backward(glide: Glide, earlier: Int, later: Int) {

@@ -52,11 +52,73 @@ pub data Ground {
 
 pub fn Stretch.end(self) -> Int { @start + @length }
 
-pub data Track {
-  lanes: [List<Stretch>; 2],
+pub type Track {
+  pub readonly lanes: [List<Stretch>; 2],
   piece_ends: [List<Int>; 2],
-  bends: List<Bend>,
-  checkpoint_count: Size,
+  pub readonly bends: List<Bend>,
+  pub readonly checkpoint_count: Size,
+}
+  claim every lane in 0..2 { is_well_cut(@lanes[lane]) }
+
+spec fn is_well_cut(lane: [Stretch]) -> Bool {
+  opaque
+
+  claim if result { lane.size > 0 }
+
+  lane.size > 0 and every index in 0..lane.size { fits_in(lane, index) }
+}
+
+// What the race's proofs need of each stretch.
+pub spec fn fits_in(lane: [Stretch], index: Int) -> Bool {
+  require 0 <= index < lane.size
+
+  Stretch { start, length, rails, mark, ground, switch_ahead, .. } = lane[index]
+  line = lane[lane.size - 1].ground.end
+  start == (if index == 0 { 0 } else { lane[index - 1].ground.end })
+    and (mark is :start_line) == (index == 0)
+    and start >= 0
+    and start + length == ground.end
+    and ground.end <= line
+    and ground.next_event <= line
+    and (switch_ahead?.event_after else 0) <= line
+    and ground.is_dead == rails.is_dead
+    and if ground.is_plain { rails == Rails {} }
+}
+
+// The survey isn't proved, so it's checked, once.
+fn check_cut(lane: [Stretch]) {
+  claim is_well_cut(lane)
+
+  line = lane[lane.size - 1].ground.end
+  for index, stretch in lane {
+    invariant every earlier in 0..index { fits_in(lane, earlier) }
+
+    Stretch { start, rails, mark, ground, switch_ahead, .. } = stretch
+    joint = if index == 0 { 0 } else { lane[index - 1].ground.end }
+    furthest = max(ground.end, max(ground.next_event, switch_ahead?.event_after else 0))
+    is_in_place = 0 <= start == joint and stretch.end() == ground.end and furthest <= line
+    has_its_rails = ground.is_dead == rails.is_dead and (rails == Rails {} or not ground.is_plain)
+    if not (is_in_place and has_its_rails and (mark is :start_line) == (index == 0)) {
+      panic("the survey agrees with itself")
+    }
+
+    prove fits_in(lane, index)
+  }
+}
+
+pub proof fn follows_on(track: Track, side: Side, index: Int) {
+  spec lane = track.lanes[Int(side)]
+
+  require 0 <= index < lane.size
+
+  claim fits_in(lane, index)
+
+  prove is_well_cut(lane)
+  unfold is_well_cut(lane)
+}
+
+pub fn Track.length(self, side: Side) -> Int {
+  @lanes[Int(side)][@lanes[Int(side)].size - 1].ground.end
 }
 
 pub fn Track.new(layout: Layout) -> Track {
@@ -72,11 +134,14 @@ pub fn Track.new(layout: Layout) -> Track {
 }
 
 fn survey_lane(layout: Layout, side: Side, edit all_bends: List<Bend>) -> List<Stretch> {
+  claim is_well_cut(result)
+
   var stretches = cut_lane(layout, side)
   find_bends(edit stretches, edit all_bends)
   find_runs(edit stretches)
   find_events(edit stretches)
   find_risks(edit stretches, all_bends)
+  check_cut(stretches)
   stretches
 }
 
@@ -222,7 +287,16 @@ pub fn Track.index_after(self, index: Int) -> Int {
 
 // The index of the stretch that a position is in.
 pub fn Track.index_at(self, side: Side, position: Int) -> Int {
-  @lanes[Int(side)].partition_point(stretch => stretch.end() <= position)
+  spec lane = @lanes[Int(side)]
+  claim if 0 <= position < @length(side) {
+    0 <= result < lane.size and lane[result].start <= position < lane[result].ground.end
+  }
+
+  index = @lanes[Int(side)].partition_point(stretch => stretch.ground.end <= position)
+  prove if index < lane.size { position < lane[index].ground.end }
+  prove if index > 0 { lane[index - 1].ground.end <= position }
+  proof if index < lane.size { follows_on(self, side, index) }
+  index
 }
 
 pub fn Track.piece_at(self, side: Side, position: Int) -> Int {
