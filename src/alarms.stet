@@ -164,7 +164,7 @@ fn Race.rouse(edit self, address: Address, tick: Tick) {
 }
 
 inline fn Race.set_alarm(edit self, address: Address, tick: Int, last: Tick) {
-  if tick <= last { @alarms[tick % address_count].add(address) }
+  if tick <= last { @alarms.set(address, tick) }
 }
 
 fn Race.release_follower(edit self, address: Address) {

@@ -10,6 +10,7 @@
 part alarms, car, controller, incidents
 
 import random { Rng }
+import ./alarm_clock { AlarmClock }
 import ./bends { sight }
 import ./car_set { CarSet }
 import ./driver { Cycle, Driver, Traffic, Wish, no_traffic }
@@ -24,14 +25,11 @@ import ./track { Ground, Stretch, Track }
 import ./trouble { Tally, Trouble }
 import ./units {
   Rate, Side, Speed, Tick, max_speed, meter, meter_per_second, meter_per_second_squared, millimeter,
-  tick_microseconds, tick_ms,
+  not_ever, tick_microseconds, tick_ms,
 }
 
 // How far the front row's noses are behind the line.
 const grid_setback = 50 * millimeter
-
-// A place or a tick that never comes.
-const not_ever = Int.max_value()
 
 pub data Settings { ticks: Tick, marshal_ticks: Tick, seed: Int }
 
@@ -52,8 +50,7 @@ type Race {
   glides: Glides,
   cycle: Cycle,
   now: Tick = 0,  // The number of ticks that have begun.
-  // The alarms go round, with a set of cars for each tick of the longest cycle.
-  alarms: [CarSet; address_count] = [CarSet(); address_count],
+  alarms: AlarmClock = AlarmClock(),
   awaiting_marshal: CarSet = CarSet(),
   disturbed: CarSet = CarSet(),  // Those that need a new glide or alarm at the end of this tick.
 }
@@ -107,7 +104,7 @@ fn Race.run_until(edit self, last: Tick) {
   for before in @now..last {
     @now = before + 1
     if before + 1 >= @cars[polled].calm_until { @send_packet(polled, before) }
-    if not @alarms[(before + 1) % address_count].is_empty() { @wake(polled) }
+    if not @alarms.is_silent(before + 1) { @wake(polled) }
     polled = if polled + 1 < @cycle { polled + 1 } else { 0 }
   }
 }
@@ -115,7 +112,7 @@ fn Race.run_until(edit self, last: Tick) {
 // Makes this tick's move for each car whose alarm has rung. `polled` is the car that had the
 // packet.
 fn Race.wake(edit self, polled: Address) {
-  woken = replace(edit @alarms[@now % address_count], CarSet())
+  woken = @alarms.ring(@now)
   var attention = CarSet(), unmoved = woken.intersection(@rings[0].members.union(@rings[1].members))
   @disturbed = woken.difference(unmoved)
   while not unmoved.is_empty() {

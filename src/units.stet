@@ -23,6 +23,9 @@ pub type Rate = Int where meter_per_second_squared <= it <= max_rate
 // each.
 pub type Tick = Int where 0 <= it < 1 << 34
 
+// A place or a tick that never comes.
+pub const not_ever = Int.max_value()
+
 pub const car_length = 150 * millimeter
 pub const lane_spacing = 100 * millimeter
 
