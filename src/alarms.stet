@@ -3,6 +3,13 @@ part of race
 
 // Has a car woken when it's out of the way, so that whatever waits for it is tried again then.
 fn Race.wait_for(edit self, obstacle: Obstacle) {
+  spec car = obstacle.car
+  proved require obstacle.distance > 0 and (@is_in(0, car) or @is_in(1, car))
+  claim @has_same_field(old self)
+    and identical(@rings, old @rings)
+    and identical(@glides, old @glides)
+  claim @follows(old self, nobody)
+
   place = @glides[obstacle.car].at(@now).nose + obstacle.distance
   if place >= @cars[obstacle.car].in_the_way_until { return }
   @cars[obstacle.car].in_the_way_until = place
@@ -15,10 +22,21 @@ fn Race.make_way(edit self, address: Address) {
 
 // `next` is the address whose packet is next, or else the number of cars.
 inline fn Race.plan_disturbed(edit self, next: Int) {
+  proved require 0 <= next <= @cycle and @is_resolving(CarSet(), next)
+  claim @has_same_field(old self) and @is_ready(@now, next) and @stays_put(old self)
+
   while not @disturbed.is_empty() {
+    invariant @is_resolving(CarSet(), next) and @has_same_field(old self) and @stays_put(old self)
+
+    spec earlier = self
     address = @disturbed.take_first()
+    spec taken = self
+    proof can_replan(earlier, address, next)
     @plan(address, @now, @span(address, next))
+    proof replans_one(earlier, taken, self, address, next)
   }
+
+  proof ends_tick(self, CarSet(), next)
 }
 
 // The ticks that are left before a car's next packet.
@@ -31,11 +49,19 @@ inline fn Race.span(self, address: Address, next: Int) -> Span {
 
 // Starts a new glide at the end of a tick, and sets any alarm for the `span` ticks that follow.
 fn Race.plan(edit self, address: Address, tick: Tick, span: Span) {
+  proved require @can_plan(address, tick)
+  claim @is_replanned(old self, address, tick)
+    and @cars[address].decoder == old @cars[address].decoder
+  claim if @is_slotted(address) { @is_timely(address, tick, tick + span + 1) }
+
   edit car = @cars[address]
   car.calm_until = 0
   match car.status {
     :off_track(due) => @await_marshal(address, due, tick, span)
-    :stalled(due) => @set_alarm(address, due, tick + span)
+    :stalled(due) => {
+      @glides[address] = Glide.halt(tick, @glides[address].at(tick))
+      @set_alarm(address, due, tick + span)
+    }
     :racing | :pushed => {
       motion = @glides[address].at(tick)
       car.catch_up(@track, motion.nose)
@@ -70,6 +96,18 @@ inline fn Race.steer(
   motion: Motion,
   gap: Int,
 ) {
+  spec turn = tick + span + 1
+  proved require @is_slotted(address) and @is_sound_car(address, tick) and @is_clear(address, tick)
+  proved require @rings[@lane(address)].length == @track.line(@lane(address))
+  proved require motion.nose == @nose(address, tick)
+    and motion.speed == @glides[address].speed_at(tick)
+  proved require gap >= 0 and @cars[address].calm_until <= turn
+  claim @is_replanned(old self, address, tick)
+    and @cars[address].decoder == old @cars[address].decoder
+  claim @furthest(address, tick, turn) <= motion.nose + gap
+  claim @furthest(address, tick, turn) < @appointment(address)
+
+  proof follows_on(@track, @cars[address].side, @cars[address].stretch)
   edit car = @cars[address]
   if gap < car.motor.speed_after(motion.speed) {
     // The next move is blocked, so it's made by an alarm, unless there's no move to make.
@@ -87,13 +125,19 @@ inline fn Race.steer(
   glide = Glide(tick, motion, car.motor)
   @glides[address] = glide
   end = glide.at(tick + span)
+  proof if motion.speed == 0 and end.speed == 0 { stays_at_rest(glide, car.motor, tick + span) }
   var event = car.ground.next_event
   if end.nose >= event { event = @event_that_matters(address, motion.nose + gap) }
-  @set_alarm(address, @cars[address].next_alarm(@track, glide, end, event, gap), tick + span)
+  alarm = @cars[address].next_alarm(@track, glide, end, event, gap)
+  @set_alarm(address, alarm, tick + span)
   if @cars[address].is_waited_for and not glide.goes_no_further(tick) {
     @cars[address].is_waited_for = false
     @rouse(@rings[Int(@cars[address].side)].behind[address], tick + 2)
   }
+
+  spec last_unwoken = min(@alarms.next_ring(address, tick) - 1, tick + span)
+  proof never_goes_backward(glide, last_unwoken, tick + span)
+  proof if last_unwoken < alarm { never_goes_backward(glide, last_unwoken, alarm - 1) }
 }
 
 // A car that goes straight on over an idle switch changes nothing, and needn't be woken for it. No
@@ -123,18 +167,31 @@ inline fn Car.next_alarm(
   event: Int,
   gap: Int,
 ) -> Int {
+  spec limit = min(glide.start.nose + gap + 1, min(event, @in_the_way_until))
+  proved require if end.speed == 0 and glide.start.speed == 0 { end.nose == glide.start.nose }
+
+  // It's never late for the car ahead, the event or a place that's waited for.
+  claim if end.nose >= limit { result > glide.since and glide.nose_at(result - 1) < limit }
+
   Motion { nose, speed } = glide.start
   place = min(nose + gap + 1, min(event, @in_the_way_until))
   var alarm = if end.nose >= place { glide.tick_reaching(place) } else { not_ever }
+  spec reaching = alarm
   if @ground.is_dead and @status is :racing and end.speed == 0 {
     alarm = min(alarm, glide.since + speed.ceil_div(coast_braking))
   }
 
-  if end.nose < @safe_until(max(speed, end.speed)) { return alarm }
-  min(alarm, @earliest_slide(track, glide, end))
+  if end.nose >= @safe_until(max(speed, end.speed)) {
+    alarm = min(alarm, @earliest_slide(track, glide, end))
+  }
+
+  proof never_goes_backward(glide, alarm - 1, reaching - 1)
+  alarm
 }
 
 inline fn Car.earliest_slide(self, track: Track, glide: Glide, end: Motion) -> Int {
+  claim result > glide.since
+
   Motion { nose, speed } = glide.start
   stretch = track.stretch(@side, @stretch)
   var earliest = not_ever, bend = @ground.bend, start = stretch.bend_start

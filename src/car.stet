@@ -11,37 +11,69 @@ const push_speed = meter_per_second / 2
 // A car that's off the track or stalled has the tick at which a marshal gets to it.
 type Status = racing | off_track(Int) | stalled(Int) | pushed
 
+// What a car has while it's off the track.
+const no_ground = Ground { end: not_ever }
+
 type Car {
   // Packets before this tick would change nothing, unless the car is disturbed.
   calm_until: Int = 0,
-  ground: Ground = Ground {},
+  ground: Ground = no_ground,
   in_the_way_until: Int = not_ever,  // A flap or a marshal waits for the nose to get here.
   motor: Motor,
   braking: Rate,
   decoder: Decoder,
   driver: Driver,
   side: Side,
-  status: Status = :racing,
+  status: Status = :off_track(0),
   stretch: Int = 0,             // The nose may have gone on from here. See `catch_up`.
   is_waited_for: Bool = false,  // The car behind counts on this one staying still.
   request: Bool? = none,        // What the sensor read from this car, until it reaches the fork.
   sparks: Rng,
   counter: LapCounter,
   troubles: Tally = Tally {},
+  // The last tick in which it changed lanes or came off.
+  left_lane_at: ProofOnly<Int> = proof_only(-1),
 }
+  claim @driver.gain == @motor.rise * @driver.cycle
 
 // Entering a curve, crossing a checkpoint or going over an idle switch affects no other car, so it
 // waits until it's needed.
 inline fn Car.catch_up(edit self, track: Track, nose: Int) {
+  claim identical(self, old self) or (old self).walks_to(self, track, nose)
+  claim nose < @ground.end
+
   if nose >= @ground.end { @walk_to(track, nose) }
 }
 
+spec fn Car.walks_to(self, after: Car, track: Track, nose: Int) -> Bool {
+  stretches = track.lanes[Int(@side)]
+  after.is_same_entry(self)
+    and after.decoder == @decoder
+    and after.calm_until == @calm_until
+    and after.in_the_way_until == @in_the_way_until
+    and after.knows_its_ground(track)
+    and @ground.end <= nose < after.ground.end
+    and if @knows_its_ground(track) { stretches[after.stretch].start <= nose }
+}
+
 fn Car.walk_to(edit self, track: Track, nose: Int) {
+  require nose >= @ground.end
+  claim (old self).walks_to(self, track, nose)
+
   lane = track.lanes[Int(@side)][..]
   var index = @stretch
   loop {
+    invariant @is_same_entry(old self)
+      and @decoder == old @decoder
+      and @calm_until == old @calm_until
+      and @in_the_way_until == old @in_the_way_until
+    invariant if (old self).knows_its_ground(track) {
+      0 <= index < lane.size and lane[index].ground.end <= nose
+    }
+
     index += 1
     stretch = lane[index]
+    proof follows_on(track, @side, index)
     @enter(stretch)
     if nose < stretch.ground.end {
       @stretch = index
@@ -86,6 +118,12 @@ inline fn Car.uneventful_until(self, fastest: Speed) -> Int {
 
 // For how many ticks after a steady command each packet would only repeat it, and set no alarm.
 inline fn Car.calm_ticks(self, motion: Motion, gap: Int) -> Int {
+  spec furthest = motion.nose + max(motion.speed, @motor.target) * (result + @driver.cycle)
+  claim result >= 0
+  claim if result > 0 {
+    furthest <= motion.nose + gap and furthest < min(@ground.next_event, @in_the_way_until)
+  }
+
   fastest = max(motion.speed, @motor.target)
   last_place = min(@uneventful_until(fastest) - fastest * @driver.cycle, @ground.run_end) - 1
   @driver.steady_ticks(@ground, motion.nose, fastest, gap, last_place - motion.nose)

@@ -10,10 +10,15 @@ const max_calm_cycle = 16
 // Sends the usual packet, which is on clean rails, and needs no lane change button and no alarm.
 // Every car hears a packet, but the others are proved to ignore it, so they aren't shown it.
 inline fn Race.send_packet(edit self, address: Address, before: Tick) {
+  proved require before == @now - 1
+  proved require @can_plan(address, @now - 1) and @cars[address].calm_until <= @now
+  claim @has_had_its_turn(old self, address)
+
   motion = @glides[address].at(before)
   Motion { nose, speed } = motion
   edit car = @cars[address]
   car.catch_up(@track, nose)
+  proof if car.status is not :off_track(_) { follows_on(@track, car.side, car.stretch) }
   if not car.ground.is_plain { return @send_at_hazard(address) }
 
   lane = @rings[Int(car.side)]
@@ -34,13 +39,27 @@ inline fn Race.send_packet(edit self, address: Address, before: Tick) {
   car.decoder.hear_clearly(Command { throttle })
   car.follow_decoder()
   @glides[address] = Glide(before, motion, car.motor)
+  spec glide = @glides[address]
+  prove fastest >= max(speed, min(car.motor.target, speed + car.motor.rise * @cycle))
+  proof stays_within_reach(glide, car.motor, @cycle, fastest)
+  spec var last_unheard = before + @cycle
   if car.driver.cycle <= max_calm_cycle and car.driver.is_steady(wish) {
-    car.calm_until = @now + 1 + car.calm_ticks(motion, gap)
+    calm = car.calm_ticks(motion, gap)
+    car.calm_until = @now + 1 + calm
+    proof stays_within_reach(glide, car.motor, calm + @cycle, max(speed, car.motor.target))
+    spec last_unheard += calm
   }
+
+  prove glide.nose_at(last_unheard) <= nose + gap
+    and glide.nose_at(last_unheard) < @appointment(address)
+  proof is_timely_until(self, address, before, @now + @cycle, last_unheard)
 }
 
 // For a car that's off the track, at a sensor, or on dead or noisy rails.
 fn Race.send_at_hazard(edit self, address: Address) {
+  proved require @can_plan(address, @now - 1) and @cars[address].calm_until <= @now
+  claim @has_had_its_turn(old self, address)
+
   before = @now - 1
   if @cars[address].status is :off_track(_) { return @plan(address, before, @cycle) }
   if @cars[address].ground.is_dead {
@@ -64,6 +83,12 @@ fn Race.send_with_care(
   motion: Motion,
   gap: Int,
 ) {
+  proved require @is_slotted(address) and gap == @room(address, @now - 1)
+  proved require motion.nose == @nose(address, @now - 1)
+    and motion.speed == @glides[address].speed_at(@now - 1)
+  proved require @can_plan(address, @now - 1) and @cars[address].calm_until <= @now
+  claim @has_had_its_turn(old self, address)
+
   is_changing_lane = @presses_button(address, @now - 1, wish, throttle, motion)
   command = Command { throttle, is_changing_lane }
   noise = if @cars[address].ground.is_plain { 0 } else { @stretch_of(address).rails.noise }
@@ -82,6 +107,11 @@ fn Race.send_with_care(
 
 // A driver who waits behind a car that's at rest goes on waiting until that one moves.
 inline fn Race.keep_still(edit self, address: Address, nose: Int, is_leader_still: Bool) {
+  proved require @is_slotted(address)
+  proved require nose == @nose(address, @now - 1) and @glides[address].speed_at(@now - 1) == 0
+  proved require @can_plan(address, @now - 1) and @cars[address].calm_until <= @now
+  claim @has_had_its_turn(old self, address)
+
   edit car = @cars[address]
   car.decoder.hear_clearly(Command {})
   car.follow_decoder()
@@ -94,6 +124,8 @@ inline fn Race.keep_still(edit self, address: Address, nose: Int, is_leader_stil
 }
 
 inline fn Race.ask_driver(edit self, address: Address, tick: Tick, motion: Motion) -> Wish {
+  claim @has_only_looked(old self)
+
   ahead = @traffic_ahead(address, tick, motion.nose)
   car = @cars[address]
   car.driver.wish(@track.bends, car.ground, motion, ahead)
@@ -107,6 +139,8 @@ inline fn Race.presses_button(
   throttle: Throttle,
   motion: Motion,
 ) -> Bool {
+  claim @has_only_looked(old self)
+
   car = @cars[address]
 
   // Only a sensor reads the button, so it doesn't matter if the car will hear another packet first.
@@ -128,6 +162,8 @@ fn Race.abreast_of(self, address: Address, nose: Int) -> Int {
 // A driver who is coming up to a thrown flap watches both lanes. Otherwise a car that had just
 // crossed would seem to have gone, and the one behind would speed up and follow it into its side.
 inline fn Race.traffic_ahead(edit self, address: Address, tick: Tick, nose: Int) -> Traffic {
+  claim @has_only_looked(old self)
+
   side = @cars[address].side
   car = @rings[Int(side)].ahead[address]
   var nearest = ring.Neighbor { car, gap: @rings[Int(side)].gap(nose, @glides[car].at(tick).nose) }

@@ -12,9 +12,14 @@ const marshal_patience = 2000 / tick_ms
 // doesn't matter which moves first. Returns whether it needs attention, and otherwise sends it on.
 // That has to wait if the car ahead is among the `unmoved`, whose places aren't yet final.
 inline fn Race.move(edit self, address: Address, unmoved: CarSet, next: Int) -> Bool {
+  proved require @can_move(address)
+  claim @has_made_move(old self, address, unmoved, next, result)
+
+  proof follows_on(@track, @cars[address].side, @cars[address].stretch)
   before = @glides[address].at(@now - 1)
   edit car = @cars[address]
   car.catch_up(@track, before.nose)
+  proof follows_on(@track, car.side, car.stretch)
   lane = @rings[Int(car.side)]
   leader = lane.ahead[address]
   ahead = @glides[leader].at(@now)
@@ -42,8 +47,16 @@ inline fn Race.move(edit self, address: Address, unmoved: CarSet, next: Int) -> 
 
 // Deals with all that a car has met in this tick's move.
 fn Race.attend(edit self, address: Address) {
+  proved require @can_attend(address) and @cars[address].knows_its_ground(@track)
+  claim @has_resolved(old self, address)
+
   var motion = @glides[address].at(@now)
   loop {
+    invariant @can_attend(address)
+      and @cars[address].knows_its_ground(@track)
+      and @follows(old self, address)
+    invariant motion.nose == @nose(address, @now)
+
     if motion.speed > @cars[address].driver.outlook.slide_here {
       return @come_off(address, :slid_off)
     }
@@ -55,6 +68,7 @@ fn Race.attend(edit self, address: Address) {
     motion = @glides[address].at(@now)
   }
 
+  proof follows_on(@track, @cars[address].side, @cars[address].stretch)
   if motion.nose >= @cars[address].in_the_way_until { @make_way(address) }
   if not @cars[address].ground.is_dead {
     @cars[address].status = :racing
@@ -67,9 +81,15 @@ fn Race.attend(edit self, address: Address) {
 }
 
 inline fn Race.enter_next_stretch(edit self, address: Address) {
+  proved require @can_attend(address) and @cars[address].knows_its_ground(@track)
+  proved require @nose(address, @now) >= @cars[address].ground.end
+  claim @has_gone_on(old self, address)
+
   edit car = @cars[address]
   car.stretch = @track.index_after(car.stretch)
   stretch = @track.stretch(car.side, car.stretch)
+  proof follows_on(@track, car.side, car.stretch)
+  proof ring.is_on_lane(@rings[Int(car.side)], @glides, @now, address)
   car.enter(stretch)
   match stretch.mark {
     :nothing | :checkpoint(_) => {}
@@ -80,6 +100,12 @@ inline fn Race.enter_next_stretch(edit self, address: Address) {
 }
 
 fn Race.cross_line(edit self, address: Address) {
+  proved require @can_attend(address) and @cars[address].stretch == 0
+  proved require @nose(address, @now) >= @rings[@lane(address)].length
+  claim @has_gone_on(old self, address)
+
+  proof follows_on(@track, @cars[address].side, 0)
+  proof ring.is_on_lane(@rings[@lane(address)], @glides, @now, address)
   @make_way(address)  // Places are counted from the line, so any wait for this car starts again.
   edit car = @cars[address]
   Motion { nose, speed } = @glides[address].at(@now)
@@ -89,9 +115,13 @@ fn Race.cross_line(edit self, address: Address) {
   // The time is worked back to the moment within the tick, to tell close cars apart.
   time = @now * tick_microseconds - overshoot * tick_microseconds / speed
   car.counter.cross_line(time)
+  proof keeps_lanes(old self, self, @now)
 }
 
 fn Race.cross_sensor(edit self, address: Address, switch: Int) {
+  proved require @can_attend(address)
+  claim @has_gone_on(old self, address)
+
   is_changing_lane = @cars[address].decoder.command.is_changing_lane
   @cars[address].request = is_changing_lane
   @switches[switch].request(is_changing_lane)
@@ -102,6 +132,9 @@ fn Race.cross_sensor(edit self, address: Address, switch: Int) {
 
 // A car goes the way that the flap points, whatever it asked for.
 fn Race.take_fork(edit self, address: Address, is_thrown: Bool) {
+  proved require @can_attend(address)
+  claim @has_gone_on(old self, address)
+
   side = @cars[address].side
   if @cars[address].request.take() is some(request) and request != is_thrown {
     @record(address, :misrouted)
@@ -110,10 +143,12 @@ fn Race.take_fork(edit self, address: Address, is_thrown: Bool) {
   if not is_thrown { return }
   motion = @glides[address].at(@now)
   nose = @abreast_of(address, motion.nose)
-  if @join_lane(address, side.other(), nose, 0) is not none { return @come_off(address, :swiped) }
-
+  proof follows_on(@track, side.other(), @cars[address].stretch)
   @leave_lane(address)
-  @glides[address] = Glide.halt(@now, Motion { ..motion, nose })
+  if @join_lane(address, side.other(), Motion { ..motion, nose }, 0) is not none {
+    return @skid(address, :swiped)
+  }
+
   @cars[address].side = side.other()
 }
 
@@ -122,33 +157,63 @@ fn Race.join_lane(
   edit self,
   address: Address,
   side: Side,
-  nose: Int,
+  motion: Motion,
   clearance: Size,
 ) -> Obstacle? {
-  edit lane = @rings[Int(side)]
-  obstacle = lane.insert(@glides, @now, address, nose, clearance)
-  if obstacle is none {
-    @disturbed.add(address)
-    @disturbed.add(lane.behind[address])
+  proved require @is_lifted(address)
+  claim @has_sound_lanes(@now) and @follows(old self, address) and identical(@cars, old @cars)
+  claim if result is some(obstacle) {
+    @is_lifted(address)
+      and @is_in(Int(side), obstacle.car)
+      and obstacle.distance > 0
+      and identical(@glides, old @glides)
+  } else {
+    @disturbed.has(address)
+      and @glides[address].since == @now
+      and @nose(address, @now) == motion.nose
+      and 0 <= motion.nose < @rings[Int(side)].length
+      and every lane in 0..2 { @is_in(lane, address) == (lane == Int(side)) }
   }
 
-  obstacle
+  edit lane = @rings[Int(side)]
+  if lane.insert(@glides, @now, address, motion.nose, clearance) is some(obstacle) {
+    proof keeps_lanes(old self, self, @now)
+    return obstacle
+  }
+
+  @glides[address] = Glide.halt(@now, motion)
+  @disturbed.add(address)
+  @disturbed.add(lane.behind[address])
+  proof joins(old self, self, address, Int(side))
+  none
 }
 
 fn Race.leave_lane(edit self, address: Address) {
+  proved require @has_sound_lanes(@now) and @is_listed(address) and @is_entered(address)
+  claim @is_lifted(address) and @follows(old self, address) and identical(@glides, old @glides)
+  claim @cars[address].side == old @cars[address].side
+    and @cars[address].status == old @cars[address].status
+  claim @cars[address].stretch == old @cars[address].stretch and @cars[address].left_lane_at == @now
+
   @release_follower(address)
   @rings[Int(@cars[address].side)].remove(address)
+  @cars[address].left_lane_at = proof_only(@now)
   @make_way(address)
+  proof ring.closes_up((old @rings)[@lane(address)], @glides, @now, address, @rings[@lane(address)])
 }
 
 // Puts a car in its lane, at rest, if there's room.
 fn Race.put_down(edit self, address: Address, nose: Int, clearance: Size) -> Bool {
-  if @join_lane(address, @cars[address].side, nose, clearance) is some(obstacle) {
+  proved require @has_sound_lanes(@now) and @is_sound_car(address, @now)
+  proved require address < @cars.size and not @is_slotted(address)
+  claim @has_resolved(old self, address)
+
+  at_rest = Motion { nose, speed: 0 }
+  if @join_lane(address, @cars[address].side, at_rest, clearance) is some(obstacle) {
     @wait_for(obstacle)
     return false
   }
 
-  @glides[address] = Glide.halt(@now, Motion { nose, speed: 0 })
   edit car = @cars[address]
   car.stretch = @track.index_at(car.side, nose)
   car.look_around(@track)
@@ -157,26 +222,47 @@ fn Race.put_down(edit self, address: Address, nose: Int, clearance: Size) -> Boo
   true
 }
 
-// Takes a car out of its lane. It skids on beside the slot, where no sensor can see it.
 fn Race.come_off(edit self, address: Address, cause: Trouble) {
-  side = @cars[address].side
-  @record(address, cause)
+  proved require @can_attend(address)
+  claim @has_resolved(old self, address)
+
   @leave_lane(address)
+  @skid(address, cause)
+}
+
+// A car that has left its lane skids on beside the slot, where no sensor can see it.
+fn Race.skid(edit self, address: Address, cause: Trouble) {
+  proved require @is_lifted(address) and @cars[address].left_lane_at == @now
+  claim @has_resolved(old self, address) and not @is_slotted(address)
+
+  @record(address, cause)
   @cars[address].request = none
-  @cars[address].ground = Ground { end: not_ever }
+  @cars[address].ground = no_ground
 
   // The marshal sets off once the car has stopped, or else a skid would be a shortcut.
   Motion { nose, speed } = @glides[address].at(@now)
   @call_marshal(address, :off_track(@now + speed / skid_braking + @marshal_ticks))
-  var index = @cars[address].stretch, rest = nose + speed * speed / (2 * skid_braking)
+  rest = @miss_sensors(address, nose + speed * speed / (2 * skid_braking))
+  @glides[address] = Glide.halt(@now, Motion { nose: rest, speed: 0 })
+  proof keeps_lanes(old self, self, @now)
+}
+
+// Records what a skid as far as `end` passes, and returns that place as counted from the line.
+fn Race.miss_sensors(edit self, address: Address, end: Int) -> Int {
+  claim @has_only_counted(old self)
+
+  side = @cars[address].side
+  var index = @cars[address].stretch, rest = end
   while rest >= @track.stretch(side, index).end() {
+    invariant @has_only_counted(old self)
+
     index = @track.index_after(index)
     Stretch { mark, piece, .. } = @track.stretch(side, index)
     if mark is :start_line { rest -= @rings[Int(side)].length }
     if mark is :start_line | :checkpoint(_) { @record_at(address, piece, :missed_checkpoint) }
   }
 
-  @glides[address] = Glide.halt(@now, Motion { nose: rest, speed: 0 })
+  rest
 }
 
 fn Race.call_marshal(edit self, address: Address, status: Status) {
@@ -185,6 +271,10 @@ fn Race.call_marshal(edit self, address: Address, status: Status) {
 }
 
 fn Race.marshal(edit self, address: Address) {
+  proved require @has_sound_lanes(@now) and @is_sound_car(address, @now)
+  proved require if @is_slotted(address) { @is_clear(address, @now) }
+  claim @has_resolved(old self, address)
+
   match @cars[address].status {
     :off_track(due) => {
       clearance = if @now < due + marshal_patience { marshal_clearance } else { 0 }

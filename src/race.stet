@@ -7,25 +7,27 @@
 // another car could be affected, and the car is woken then. A needless alarm changes nothing.
 // They're only set as far ahead as the car's next packet, which starts a new glide. A car whose
 // packets could only repeat its command is calm, and they're skipped.
-part alarms, car, controller, incidents
+part alarms, bookkeeping, car, controller, incidents, lemmas, rules
 
 import random { Rng }
 import ./alarm_clock { AlarmClock }
 import ./bends { sight }
 import ./car_set { CarSet }
 import ./driver { Cycle, Driver, Traffic, Wish, no_traffic }
-import ./glide { Glide, Motion, Motor }
+import ./glide {
+  Glide, Motion, Motor, moves_by_its_speed, never_goes_backward, stays_at_rest, stays_within_reach,
+}
 import ./lap_log { LapLog }
 import ./laps { LapCounter }
 import ./layout { Layout, grid_spacing }
 import ./packet { Address, Command, Decoder, Spark, Throttle, address_count, full_throttle }
 import ./ring { Glides, Obstacle, Ring }
 import ./switch { Switch }
-import ./track { Ground, Stretch, Track }
+import ./track { Ground, Stretch, Track, fits_in, follows_on }
 import ./trouble { Tally, Trouble }
 import ./units {
-  Rate, Side, Speed, Tick, max_speed, meter, meter_per_second, meter_per_second_squared, millimeter,
-  not_ever, tick_microseconds, tick_ms,
+  Lane, Rate, Side, Speed, Tick, car_length, max_speed, meter, meter_per_second,
+  meter_per_second_squared, millimeter, not_ever, tick_microseconds, tick_ms,
 }
 
 // How far the front row's noses are behind the line.
@@ -67,11 +69,14 @@ pub fn run(layout: Layout, settings: Settings) -> Outcome {
 }
 
 fn Race.new(layout: Layout, settings: Settings) -> Race {
+  claim result.is_ready(0, 0) and result.now == 0
+
   track = Track(layout)
   switches = track.new_switches()
+  rings = [Ring(track.line(0)), Ring(track.line(1))]
   var race = Race {
     track,
-    rings: [Ring(layout.lane_length(:left)), Ring(layout.lane_length(:right))],
+    rings,
     switches,
     marshal_ticks: settings.marshal_ticks,
     spots: List.filled(layout.pieces.size, [Tally {}; 2]),
@@ -79,7 +84,12 @@ fn Race.new(layout: Layout, settings: Settings) -> Race {
     cycle: layout.cars.size,
   }
 
+  proof starts_empty(race)
   for address, specs in layout.cars {
+    invariant race.is_resolving(CarSet(), 0) and race.cars.size == address and race.now == 0
+    invariant race.cycle == layout.cars.size
+
+    spec without_it = race
     side = Side.all[address % 2]
     race.cars.push(Car {
       braking: specs.braking,
@@ -91,8 +101,11 @@ fn Race.new(layout: Layout, settings: Settings) -> Race {
       side,
     })
 
+    proof enters(without_it, race, address)
+    spec entered = race
     nose = layout.lane_length(side) - grid_setback - address / 2 * grid_spacing
     if not race.put_down(address, nose, 0) { panic("the layout has room for its grid") }
+    proof resolves(entered, race, address, CarSet(), CarSet(), 0)
   }
 
   race.plan_disturbed(0)
@@ -100,47 +113,149 @@ fn Race.new(layout: Layout, settings: Settings) -> Race {
 }
 
 fn Race.run_until(edit self, last: Tick) {
+  proved require @is_ready(@now, @now % @cycle)
+
   var polled: Address = @now % @cycle
   for before in @now..last {
-    @now = before + 1
-    if before + 1 >= @cars[polled].calm_until { @send_packet(polled, before) }
-    if not @alarms.is_silent(before + 1) { @wake(polled) }
+    invariant @now == before and polled < @cycle and @is_ready(before, polled)
+
+    @tick(before, polled)
+    spec next = polled + 1
     polled = if polled + 1 < @cycle { polled + 1 } else { 0 }
+    proof comes_round(self, next, polled)
   }
 }
 
-// Makes this tick's move for each car whose alarm has rung. `polled` is the car that had the
-// packet.
-fn Race.wake(edit self, polled: Address) {
+// Runs the tick that follows `before`, whose packet is for the `polled` car.
+inline fn Race.tick(edit self, before: Tick, polled: Address) {
+  proved require @now == before and polled < @cycle and @is_ready(before, polled)
+  claim @now == before + 1 and @cycle == old @cycle and @is_ready(@now, polled + 1)
+
+  // Cars never pass through each other in one lane.
+  claim @has_no_overlap() by { are_apart(self, polled + 1) }
+  claim @has_no_passing(old self) by { nobody_passes(old self, self, polled) }
+
+  @now = before + 1
+  spec begun = self
+  proof begins(old self, self, polled)
+  if before + 1 >= @cars[polled].calm_until { @send_packet(polled, before) }
+  spec sent = self
+  proof has_sent(old self, begun, self, polled)
+  proof is_ready_at(self, polled, before, polled + 1)
+
+  if @alarms.is_silent(before + 1) {
+    proof starts_moving(sent, self, CarSet(), polled + 1)
+    proof finishes_moving(sent, self, self, CarSet(), CarSet(), polled + 1)
+    proof ends_tick(self, CarSet(), polled + 1)
+    proof moves_on(sent, self, self)
+  } else {
+    @wake(polled + 1)
+  }
+
+  proof moved_on_from(old self, begun, sent, self, polled)
+}
+
+// Makes this tick's move for each car whose alarm has rung. `next` is the address whose packet is
+// next, or else the number of cars.
+fn Race.wake(edit self, next: Int) {
+  proved require 0 <= next <= @cycle and @is_ready(@now - 1, next)
+  claim @has_same_field(old self) and @is_ready(@now, next)
+  claim @has_moved_on(old self)
+
   woken = @alarms.ring(@now)
   var attention = CarSet(), unmoved = woken.intersection(@rings[0].members.union(@rings[1].members))
   @disturbed = woken.difference(unmoved)
+  proof starts_moving(old self, self, unmoved, next)
   while not unmoved.is_empty() {
+    invariant @is_moving(old self, unmoved, attention, next)
+
+    spec (earlier, was_unmoved, had_attention) = (self, unmoved, attention)
     address = unmoved.take_first()
-    if @move(address, unmoved, polled + 1) { attention.add(address) }
+    proof can_move(old self, self, was_unmoved, attention, next, address)
+    needs_attention = @move(address, unmoved, next)
+    if needs_attention { attention.add(address) }
+    proof moves_one(
+      old self,
+      earlier,
+      self,
+      was_unmoved,
+      unmoved,
+      had_attention,
+      attention,
+      next,
+      address,
+      needs_attention,
+    )
   }
 
+  spec unmarked = self
   @disturbed = @disturbed.union(attention)
-  if not @disturbed.is_empty() { @attend_to_all(woken, attention, polled) }
+  spec moved = self
+  proof finishes_moving(old self, unmarked, self, unmoved, attention, next)
+  if @disturbed.is_empty() {
+    proof ends_tick(self, attention, next)
+  } else {
+    @attend_to_all(woken, attention, next)
+  }
+
+  proof is_ready_at(old self, 0, @now - 1, next)
+  proof moves_on(old self, moved, self)
 }
 
-fn Race.attend_to_all(edit self, woken: CarSet, attention: CarSet, polled: Address) {
-  var unattended = attention
-  while not unattended.is_empty() { @attend(unattended.take_first()) }
+fn Race.attend_to_all(edit self, woken: CarSet, attention: CarSet, next: Int) {
+  proved require 0 <= next <= @cycle and @is_resolving(attention, next)
+  claim @has_same_field(old self) and @is_ready(@now, next) and @stays_put(old self)
+
+  var unattended = copy attention
+  while not unattended.is_empty() {
+    invariant @is_resolving(unattended, next) and @has_same_field(old self) and @stays_put(old self)
+
+    spec (earlier, was_unattended) = (self, unattended)
+    address = unattended.take_first()
+    proof can_resolve(self, was_unattended, next, address)
+    @attend(address)
+    proof resolves(earlier, self, address, was_unattended, unattended, next)
+  }
 
   var due = copy @awaiting_marshal
   if not @should_retry { due = due.intersection(woken) }
-  while not due.is_empty() { @marshal(due.take_first()) }
+  while not due.is_empty() {
+    invariant @is_resolving(unattended, next) and @has_same_field(old self) and @stays_put(old self)
+
+    spec earlier = self
+    address = due.take_first()
+    proof can_resolve(self, unattended, next, address)
+    @marshal(address)
+    proof resolves(earlier, self, address, unattended, unattended, next)
+  }
+
+  spec marshaled = self
+  proof can_resolve(self, unattended, next, 0)
   if replace(edit @should_retry, false) { @settle_switches() }
-  @plan_disturbed(polled + 1)
+  proof resolves(marshaled, self, nobody, unattended, CarSet(), next)
+  @plan_disturbed(next)
 }
 
 fn Race.settle_switches(edit self) {
+  proved require @has_sound_lanes(@now)
+  claim @has_sound_lanes(@now) and @follows(old self, nobody)
+
   for index in copy @unsettled {
-    if @switches[index].settle(edit @rings, @glides, @now) is some(obstacle) { @wait_for(obstacle) }
+    invariant @has_sound_lanes(@now) and @follows(old self, nobody)
+
+    @settle(index)
   }
 
   @unsettled.retain(index => not @switches[index].is_settled())
+}
+
+inline fn Race.settle(edit self, index: Int) {
+  proved require @has_sound_lanes(@now)
+  claim @has_sound_lanes(@now) and @follows(old self, nobody)
+
+  found = @switches[index].settle(edit @rings, @glides, @now)
+  proof keeps_lanes(old self, self, @now)
+  if found is some(obstacle) { @wait_for(obstacle) }
 }
 
 fn Race.stretch_of(self, address: Address) -> read Stretch {
@@ -153,6 +268,8 @@ fn Race.record(edit self, address: Address, trouble: Trouble) {
 }
 
 fn Race.record_at(edit self, address: Address, piece: Int, trouble: Trouble) {
+  claim @has_only_counted(old self)
+
   @spots[piece][Int(@cars[address].side)].add(trouble)
   @cars[address].troubles.add(trouble)
 }

@@ -17,7 +17,7 @@ fn race_for(seconds: Int, text: Str) -> plain.Outcome {
   run_unpacked(layout.parse(text), Settings { ticks: seconds * 200, marshal_ticks: 600, seed: 1 })
 }
 
-fn Race.tick(edit self) { @run_until(@now + 1) }
+fn Race.step(edit self) { @run_until(@now + 1) }
 fn Race.polled(self) -> Int { @now % @cycle }
 fn Race.nose_of(self, address: Address) -> Int { @glides[address].at(@now).nose }
 fn Race.speed_of(self, address: Address) -> Int { @glides[address].at(@now).speed }
@@ -60,7 +60,7 @@ test "a fast car that can't brake stops at the tail of a parked one beyond the l
   var race = Race(plan, ten_seconds)
   race.place(0, 200)
   race.place(2, 400)
-  for _ in 0..100 { race.tick() }
+  for _ in 0..100 { race.step() }
   expect race.nose_of(2) == 50 * millimeter and race.cars[2].troubles.count(:bumped) > 0
 }
 
@@ -101,7 +101,7 @@ test "a marshal waits for clear track, and then for any gap" {
   plan = layout.parse("straight 900\ndriver a\ncar x a\ncar y a\ncar z a speed=1")
   var race = Race(plan, Settings { ticks: 0, marshal_ticks: 10, seed: 1 })
   race.come_off(0, :slid_off)
-  while race.cars[0].status is not :racing { race.tick() }
+  while race.cars[0].status is not :racing { race.step() }
 
   // The lane is too short ever to have a clear meter, and a car passes in 60 ticks.
   expect 410 <= race.now <= 470
@@ -142,7 +142,7 @@ test "a slow car stalls on a long dead strip, and is pushed to its end past a ch
 test "a car that never gets an intact packet never moves" {
   plan = layout.parse("straight 900 noise=100\ndriver a\ncar x a\ncar y a")
   var race = Race(plan, Settings { ticks: 0, marshal_ticks: 0, seed: 1 })
-  for _ in 0..20_000 { race.tick() }
+  for _ in 0..20_000 { race.step() }
   for address in 0..2 {
     expect race.nose_of(address) == 850 * millimeter
     expect race.cars[address].troubles.count(:garbled_packet) == 10_000
@@ -176,7 +176,7 @@ test "a driver heads for a favorite lane and stays there" {
   var race = Race(layout.parse(with_switches("driver a lanes=right\ncar x a")), ten_seconds)
   var sides = List<Side>()
   for _ in 0..ten_seconds.ticks {
-    race.tick()
+    race.step()
     sides.push(race.cars[0].side)
   }
 
@@ -188,7 +188,7 @@ test "a driver heads for a favorite lane and stays there" {
 test "a car that slides off far from any sensor has been told of the lane change button" {
   plan = layout.parse("straight 3000\ncurve left 250 90\ndriver a nerve=150 lanes=weave\ncar x a")
   var race = Race(plan, ten_seconds)
-  while race.cars[0].status is :racing { race.tick() }
+  while race.cars[0].status is :racing { race.step() }
   expect race.cars[0].decoder.command.is_changing_lane
 }
 
@@ -199,7 +199,7 @@ fn past_first_switch(cars: Str, noses_mm: [Int]) -> Race {
   drivers = "driver straight lanes=keep headway=0\ndriver weaver lanes=weave headway=0"
   var race = Race(layout.parse(with_switches("{drivers}\n{cars}")), ten_seconds)
   for address, nose in noses_mm { race.place(address, nose) }
-  for _ in 0..400 { race.tick() }
+  for _ in 0..400 { race.step() }
   race
 }
 
@@ -261,7 +261,7 @@ fn Race.lane_of(self, address: Address) -> Side? {
 }
 
 // How far the second car's nose is ahead of the first's.
-fn Race.lead(self, first: Address, second: Address) -> Int {
+fn Race.lead_of(self, first: Address, second: Address) -> Int {
   (@nose_of(second) - @nose_of(first)).floor_mod(@rings[Int(@cars[first].side)].length)
 }
 
@@ -270,7 +270,7 @@ fn watch(seed: Int, check: fn(Race, Race)) {
   var race = Race(random_layout(seed), Settings { ticks: 0, marshal_ticks: 40, seed })
   for _ in 0..1000 {
     before = copy race
-    race.tick()
+    race.step()
     check(before, race)
   }
 }
@@ -284,9 +284,9 @@ test "cars never overlap or pass through each other in one lane" (seed: Int) {
       expect after.lane_of(next) == lane
       for b in 0..after.cars.size {
         if b == a or after.lane_of(b) != lane { continue }
-        expect after.lead(a, b) >= after.lead(a, next) >= 150 * millimeter
+        expect after.lead_of(a, b) >= after.lead_of(a, next) >= 150 * millimeter
         if before.lane_of(a) == lane and before.lane_of(b) == lane {
-          expect after.lead(a, b) == before.lead(a, b) + after.speed_of(b) - after.speed_of(a)
+          expect after.lead_of(a, b) == before.lead_of(a, b) + after.speed_of(b) - after.speed_of(a)
         }
       }
     }
@@ -341,7 +341,7 @@ test "a packet that's skipped would have changed nothing" (seed: Int) {
       expect race.stretch_of(address).rails == Rails {}
     }
 
-    race.tick()
+    race.step()
   }
 
   expect skipped > 100

@@ -401,3 +401,15 @@ proof fn keeps_pair(
   has_neighbors(ring, other)
   has_neighbors(ring, ring.ahead[car])
 }
+
+pub proof fn are_clear(ring: Ring, glides: Glides, tick: Int, car: Address, other: Address) {
+  spec (place, other_place) = (ring.place(glides, tick, car), ring.place(glides, tick, other))
+
+  require ring.is_in_order(glides, tick),
+    ring.members.has(car),
+    ring.members.has(other),
+    car != other
+
+  claim ring.are_apart(place, other_place)
+  claim ring.room(glides, tick, car) <= ring.lead(place, other_place) - car_length
+}

@@ -8,7 +8,7 @@
 // car is still over the flap when it takes the fork.
 import ./packet { Address }
 import ./ring { Glides, Obstacle, Ring }
-import ./units { Tick, car_length, millimeter }
+import ./units { Lane, Tick, car_length, millimeter }
 
 pub const piece_length = 350 * millimeter
 pub const fork_offset = 200 * millimeter
@@ -86,8 +86,6 @@ pub fn Switch.settle(edit self, edit rings: [Ring; 2], glides: Glides, tick: Tic
 fn Switch.fits(self, ring: Ring, lane: Lane) -> Bool {
   0 <= @starts[lane] <= ring.length - piece_length
 }
-
-type Lane = Int where 0 <= it < 2
 
 // Whether some car in either lane is over the flap at the end of a tick.
 pub spec fn Switch.is_beneath_a_car(self, rings: [Ring; 2], glides: Glides, tick: Int) -> Bool {

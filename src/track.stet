@@ -4,7 +4,7 @@
 import ./bends { Bend, Corner, Distance, no_bend, sight, within_sight }
 import ./layout { Layout, Piece, Rails }
 import ./switch { Switch, fork_offset }
-import ./units { Side, meter }
+import ./units { Lane, Side, meter }
 
 // What a car's nose meets as it enters a stretch. A sensor and a fork have their switch's index.
 pub type Mark = nothing | start_line | checkpoint(Int) | sensor(Int) | fork(Int)
@@ -58,7 +58,9 @@ pub type Track {
   pub readonly bends: List<Bend>,
   pub readonly checkpoint_count: Size,
 }
-  claim every lane in 0..2 { is_well_cut(@lanes[lane]) }
+  claim every lane in 0..2 {
+    is_well_cut(@lanes[lane]) and @lanes[lane].size == @lanes[0].size
+  }
 
 spec fn is_well_cut(lane: [Stretch]) -> Bool {
   opaque
@@ -117,14 +119,14 @@ pub proof fn follows_on(track: Track, side: Side, index: Int) {
   unfold is_well_cut(lane)
 }
 
-pub fn Track.length(self, side: Side) -> Int {
-  @lanes[Int(side)][@lanes[Int(side)].size - 1].ground.end
-}
+// Where a lane ends.
+pub fn Track.line(self, lane: Lane) -> Int { @lanes[lane][@lanes[lane].size - 1].ground.end }
 
 pub fn Track.new(layout: Layout) -> Track {
   var all_bends: List<Bend> = [Bend { radius: none }]
   left = survey_lane(layout, :left, edit all_bends)
   right = survey_lane(layout, :right, edit all_bends)
+  if left.size != right.size { panic("the lanes are cut side by side") }
   Track {
     lanes: [left, right],
     piece_ends: [piece_ends(layout, :left), piece_ends(layout, :right)],
@@ -288,7 +290,7 @@ pub fn Track.index_after(self, index: Int) -> Int {
 // The index of the stretch that a position is in.
 pub fn Track.index_at(self, side: Side, position: Int) -> Int {
   spec lane = @lanes[Int(side)]
-  claim if 0 <= position < @length(side) {
+  claim if 0 <= position < @line(Int(side)) {
     0 <= result < lane.size and lane[result].start <= position < lane[result].ground.end
   }
 

@@ -32,6 +32,9 @@ pub const lane_spacing = 100 * millimeter
 // A lane, as a driver sees it who is going the way of the race.
 pub type Side = left | right
 
+// A side's number, which indexes whatever there's one of for each lane.
+pub type Lane = Int where 0 <= it < 2
+
 pub fn Side.other(self) -> Side {
   if self is :left { :right } else { :left }
 }

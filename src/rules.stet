@@ -1,0 +1,46 @@
+// The spec's rules, as they apply to one tick of the race. `Race.tick` claims each of them.
+part of race
+
+spec fn Race.share_a_lane(self, first: Address, second: Address) -> Bool {
+  first != second and @is_slotted(first) and @is_slotted(second) and @lane(first) == @lane(second)
+}
+
+// How far the second car's nose is ahead of the first's, round the first one's lane.
+spec fn Race.lead(self, first: Address, second: Address) -> Int {
+  lead = @nose(second, @now) - @nose(first, @now)
+  if lead < 0 { lead + @track.line(@lane(first)) } else { lead }
+}
+
+// Each car's nose is within its lane, and at least a car's length from any other in that lane.
+spec fn Race.has_no_overlap(self) -> Bool {
+  opaque
+
+  every first: Address {
+    if @is_slotted(first) {
+      0 <= @nose(first, @now) < @track.line(@lane(first)) and every second: Address {
+        if @share_a_lane(first, second) { @lead(first, second) >= car_length }
+      }
+    }
+  }
+}
+
+// Of any two cars that stay in a lane, neither goes further than the other's tail was, and the lead
+// changes by just the difference in their speeds, so neither has passed the other.
+spec fn Race.has_no_passing(self, before: Race) -> Bool {
+  opaque
+
+  every first: Address {
+    every second: Address { @keeps_behind(before, first, second) }
+  }
+}
+
+spec fn Race.keeps_behind(self, before: Race, first: Address, second: Address) -> Bool {
+  if before.share_a_lane(first, second)
+      and not @has_left_lane(first)
+      and not @has_left_lane(second) {
+    @share_a_lane(first, second)
+      and @lane(first) == before.lane(first)
+      and @speed(first) <= before.lead(first, second) - car_length
+      and @lead(first, second) == before.lead(first, second) + @speed(second) - @speed(first)
+  }
+}
