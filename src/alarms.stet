@@ -8,7 +8,8 @@ fn Race.wait_for(edit self, obstacle: Obstacle) {
   claim @has_same_field(old self)
     and identical(@rings, old @rings)
     and identical(@glides, old @glides)
-  claim @follows(old self, nobody)
+  claim @follows(old self, nobody) and @keeps_flaps(old self)
+  claim car < @cars.size and @cars[car].in_the_way_until <= @nose(car, @now) + obstacle.distance
 
   place = @glides[obstacle.car].at(@now).nose + obstacle.distance
   if place >= @cars[obstacle.car].in_the_way_until { return }
@@ -24,9 +25,11 @@ fn Race.make_way(edit self, address: Address) {
 inline fn Race.plan_disturbed(edit self, next: Int) {
   proved require 0 <= next <= @cycle and @is_resolving(CarSet(), next)
   claim @has_same_field(old self) and @is_ready(@now, next) and @stays_put(old self)
+  claim @has_same_lineup(old self) and @has_same_noses(old self)
 
   while not @disturbed.is_empty() {
     invariant @is_resolving(CarSet(), next) and @has_same_field(old self) and @stays_put(old self)
+    invariant @has_same_lineup(old self) and @has_same_noses(old self)
 
     spec earlier = self
     address = @disturbed.take_first()

@@ -392,6 +392,7 @@ spec fn Race.follows(self, before: Race, subject: Int) -> Bool {
   @has_same_field(before)
     and identical(@alarms, before.alarms)
     and @stays_put(before)
+    and (subject == nobody or @keeps_flaps(before))
     and (every address: Address {
       (if before.disturbed.has(address) { @disturbed.has(address) })
         and if address != subject { @leaves_alone(before, address) }
@@ -463,4 +464,80 @@ spec fn Race.has_moved_on(self, before: Race) -> Bool {
       }
     }
   }
+}
+
+// The switches.
+
+// A car has reached the flap, and will be woken by the time that it's clear of it.
+spec fn Race.holds(self, switch: Switch, lane: Lane, address: Address, tick: Int) -> Bool {
+  @is_in(lane, address)
+    and address < @cars.size
+    and @nose(address, tick) >= switch.flap_place(lane)
+    and @cars[address].in_the_way_until <= switch.clear_place(lane) < not_ever
+}
+
+spec fn Race.is_held(self, switch: Switch, tick: Int) -> Bool {
+  opaque
+
+  any address: Address {
+    @holds(switch, 0, address, tick) or @holds(switch, 1, address, tick)
+  }
+}
+
+// Each flap that has a move to make is held, or is about to be tried again.
+spec fn Race.minds_flaps(self, tick: Int) -> Bool {
+  opaque
+
+  every index in 0..@switches.size { @minds_flap(index, tick) }
+}
+
+spec fn Race.minds_flap(self, index: Int, tick: Int) -> Bool {
+  require 0 <= index < @switches.size
+
+  @switches[index].is_settled()
+    or (@unsettled.has(index) and (@should_retry or @is_held(@switches[index], tick)))
+}
+
+// Each car that's waited for is no further back in its lane, and is waited for no longer.
+spec fn Race.keeps_waits(self, before: Race, from: Int, to: Int) -> Bool {
+  @cars.size == before.cars.size and every lane in 0..2 {
+    every address: Address {
+      if before.is_in(lane, address)
+          and address < @cars.size
+          and before.cars[address].in_the_way_until != not_ever {
+        @is_in(lane, address)
+          and @nose(address, to) >= before.nose(address, from)
+          and @cars[address].in_the_way_until <= before.cars[address].in_the_way_until
+      }
+    }
+  }
+}
+
+// No flap has moved. If one has been asked to, or may have been freed, they're to be tried again.
+spec fn Race.keeps_flaps(self, before: Race) -> Bool {
+  @switches.size == before.switches.size
+    and (@should_retry or (not before.should_retry and @keeps_waits(before, @now, @now)))
+    and every index in 0..@switches.size {
+      (switch, was) = (@switches[index], before.switches[index])
+      switch.is_thrown == was.is_thrown
+        and switch.starts == was.starts
+        and (if before.unsettled.has(index) { @unsettled.has(index) })
+        and if was.is_settled() and not switch.is_settled() {
+          @should_retry and @unsettled.has(index)
+        }
+    }
+}
+
+// Every car in a lane is short of the line.
+spec fn Race.is_within_lap(self) -> Bool {
+  every lane in 0..2 {
+    every address: Address {
+      if @is_in(lane, address) { @nose(address, @now) < @rings[lane].length }
+    }
+  }
+}
+
+spec fn Race.has_same_noses(self, before: Race) -> Bool {
+  @has_same_rings(before)
+    and every address: Address { @nose(address, @now) == before.nose(address, @now) }
 }

@@ -544,7 +544,111 @@ proof fn moved_on_from(before: Race, begun: Race, sent: Race, after: Race, polle
   unfold after.has_moved_on(before)
 }
 
+// The switches.
+
+proof fn stays_held(before: Race, from: Int, after: Race, to: Int, was: Switch, switch: Switch) {
+  require before.is_held(was, from),
+    after.keeps_waits(before, from, to),
+    switch.starts == was.starts
+  claim after.is_held(switch, to)
+
+  unfold before.is_held(was, from)
+  unfold after.is_held(switch, to)
+  prove every address: Address {
+    every lane in 0..2 {
+      if before.holds(was, lane, address, from) { after.holds(switch, lane, address, to) }
+    }
+  }
+}
+
+proof fn covers_the_same(before: Race, after: Race, switch: Switch) {
+  require after.has_same_noses(before), after.now == before.now
+  claim after.is_covered(switch) == before.is_covered(switch)
+
+  unfold before.is_covered(switch)
+  unfold after.is_covered(switch)
+}
+
+proof fn minds_flap_at(race: Race, index: Int, tick: Int) {
+  require race.minds_flaps(tick), 0 <= index < race.switches.size
+  claim race.minds_flap(index, tick)
+
+  unfold race.minds_flaps(tick)
+}
+
+proof fn flaps_wait_on(before: Race, from: Int, after: Race, to: Int) {
+  require before.minds_flaps(from),
+    after.keeps_waits(before, from, to),
+    after.should_retry == before.should_retry
+  require identical(after.switches, before.switches), identical(after.unsettled, before.unsettled)
+  claim after.minds_flaps(to)
+
+  prove every index in 0..after.switches.size { after.minds_flap(index, to) } by {
+    spec switch = before.switches[index]
+    minds_flap_at(before, index, from)
+    if before.is_held(switch, from) { stays_held(before, from, after, to, switch, switch) }
+  }
+}
+
+proof fn flaps_wait_for_move(start: Race, moved: Race) {
+  require start.is_sound(start.now - 1), start.minds_flaps(start.now - 1), moved.has_moved(start)
+  claim moved.minds_flaps(start.now) and moved.has_same_lineup(start)
+
+  unfold moved.has_moved(start)
+  unfold start.is_sound(start.now - 1)
+  flaps_wait_on(start, start.now - 1, moved, start.now)
+}
+
+proof fn flaps_are_minded(before: Race, after: Race, unattended: CarSet, next: Int) {
+  spec now = before.now
+
+  require before.minds_flaps(now), after.keeps_flaps(before), after.now == now
+  require after.is_resolving(unattended, next),
+    every address: Address { not unattended.has(address) }
+
+  claim after.minds_flaps(now) and after.is_within_lap()
+  claim every index in 0..after.switches.size {
+    after.switches[index].is_settled() or after.unsettled.has(index)
+  }
+
+  prove every index in 0..after.switches.size { after.minds_flap(index, now) } by {
+    minds_flap_at(before, index, now)
+    if before.is_held(before.switches[index], now) and not after.should_retry {
+      stays_held(before, now, after, now, before.switches[index], after.switches[index])
+    }
+  }
+
+  prove every lane in 0..2 {
+    every address: Address {
+      if after.is_in(lane, address) { after.nose(address, now) < after.rings[lane].length }
+    }
+  } by {
+    can_resolve(after, unattended, next, address)
+  }
+}
+
 // The rules.
+
+proof fn only_covered_flaps_wait(race: Race, next: Int) {
+  require race.is_ready(race.now, next), race.minds_flaps(race.now), not race.should_retry
+  claim race.moves_every_clear_flap()
+
+  prove every index in 0..race.switches.size {
+    race.switches[index].is_settled() or race.is_covered(race.switches[index])
+  } by {
+    spec switch = race.switches[index]
+    minds_flap_at(race, index, race.now)
+    unfold race.is_held(switch, race.now)
+    prove every address: Address {
+      if race.holds(switch, 0, address, race.now) or race.holds(switch, 1, address, race.now) {
+        race.is_covered(switch)
+      }
+    } by {
+      is_ready_at(race, address, race.now, next)
+      unfold race.is_covered(switch)
+    }
+  }
+}
 
 proof fn pair_is_apart(race: Race, next: Int, first: Address, second: Address) {
   require race.is_ready(race.now, next), race.is_slotted(first)

@@ -70,6 +70,7 @@ pub fn run(layout: Layout, settings: Settings) -> Outcome {
 
 fn Race.new(layout: Layout, settings: Settings) -> Race {
   claim result.is_ready(0, 0) and result.now == 0
+  claim result.minds_flaps(0) and not result.should_retry
 
   track = Track(layout)
   switches = track.new_switches()
@@ -87,7 +88,8 @@ fn Race.new(layout: Layout, settings: Settings) -> Race {
   proof starts_empty(race)
   for address, specs in layout.cars {
     invariant race.is_resolving(CarSet(), 0) and race.cars.size == address and race.now == 0
-    invariant race.cycle == layout.cars.size
+    invariant race.cycle == layout.cars.size and not race.should_retry
+    invariant every switch in race.switches { switch.is_settled() }
 
     spec without_it = race
     side = Side.all[address % 2]
@@ -113,11 +115,12 @@ fn Race.new(layout: Layout, settings: Settings) -> Race {
 }
 
 fn Race.run_until(edit self, last: Tick) {
-  proved require @is_ready(@now, @now % @cycle)
+  proved require @is_ready(@now, @now % @cycle) and @minds_flaps(@now) and not @should_retry
 
   var polled: Address = @now % @cycle
   for before in @now..last {
     invariant @now == before and polled < @cycle and @is_ready(before, polled)
+    invariant @minds_flaps(before) and not @should_retry
 
     @tick(before, polled)
     spec next = polled + 1
@@ -129,11 +132,17 @@ fn Race.run_until(edit self, last: Tick) {
 // Runs the tick that follows `before`, whose packet is for the `polled` car.
 inline fn Race.tick(edit self, before: Tick, polled: Address) {
   proved require @now == before and polled < @cycle and @is_ready(before, polled)
+  proved require @minds_flaps(before) and not @should_retry
   claim @now == before + 1 and @cycle == old @cycle and @is_ready(@now, polled + 1)
+  claim @minds_flaps(@now) and not @should_retry
 
   // Cars never pass through each other in one lane.
   claim @has_no_overlap() by { are_apart(self, polled + 1) }
   claim @has_no_passing(old self) by { nobody_passes(old self, self, polled) }
+
+  // A switch never moves beneath a car, and it does move once it's clear.
+  claim @moves_only_clear_flaps(old self)
+  claim @moves_every_clear_flap() by { only_covered_flaps_wait(self, polled + 1) }
 
   @now = before + 1
   spec begun = self
@@ -142,12 +151,14 @@ inline fn Race.tick(edit self, before: Tick, polled: Address) {
   spec sent = self
   proof has_sent(old self, begun, self, polled)
   proof is_ready_at(self, polled, before, polled + 1)
+  proof flaps_wait_on(old self, before, sent, before)
 
   if @alarms.is_silent(before + 1) {
     proof starts_moving(sent, self, CarSet(), polled + 1)
     proof finishes_moving(sent, self, self, CarSet(), CarSet(), polled + 1)
     proof ends_tick(self, CarSet(), polled + 1)
     proof moves_on(sent, self, self)
+    proof flaps_wait_for_move(sent, self)
   } else {
     @wake(polled + 1)
   }
@@ -159,8 +170,10 @@ inline fn Race.tick(edit self, before: Tick, polled: Address) {
 // next, or else the number of cars.
 fn Race.wake(edit self, next: Int) {
   proved require 0 <= next <= @cycle and @is_ready(@now - 1, next)
+  proved require @minds_flaps(@now - 1) and not @should_retry
   claim @has_same_field(old self) and @is_ready(@now, next)
   claim @has_moved_on(old self)
+  claim @minds_flaps(@now) and not @should_retry and @moves_only_clear_flaps(old self)
 
   woken = @alarms.ring(@now)
   var attention = CarSet(), unmoved = woken.intersection(@rings[0].members.union(@rings[1].members))
@@ -192,23 +205,26 @@ fn Race.wake(edit self, next: Int) {
   @disturbed = @disturbed.union(attention)
   spec moved = self
   proof finishes_moving(old self, unmarked, self, unmoved, attention, next)
+  proof is_ready_at(old self, 0, @now - 1, next)
+  proof flaps_wait_for_move(old self, self)
   if @disturbed.is_empty() {
     proof ends_tick(self, attention, next)
   } else {
     @attend_to_all(woken, attention, next)
   }
 
-  proof is_ready_at(old self, 0, @now - 1, next)
   proof moves_on(old self, moved, self)
 }
 
 fn Race.attend_to_all(edit self, woken: CarSet, attention: CarSet, next: Int) {
-  proved require 0 <= next <= @cycle and @is_resolving(attention, next)
+  proved require 0 <= next <= @cycle and @is_resolving(attention, next) and @minds_flaps(@now)
   claim @has_same_field(old self) and @is_ready(@now, next) and @stays_put(old self)
+  claim @minds_flaps(@now) and not @should_retry and @moves_only_clear_flaps(old self)
 
   var unattended = copy attention
   while not unattended.is_empty() {
     invariant @is_resolving(unattended, next) and @has_same_field(old self) and @stays_put(old self)
+    invariant @keeps_flaps(old self)
 
     spec (earlier, was_unattended) = (self, unattended)
     address = unattended.take_first()
@@ -221,6 +237,7 @@ fn Race.attend_to_all(edit self, woken: CarSet, attention: CarSet, next: Int) {
   if not @should_retry { due = due.intersection(woken) }
   while not due.is_empty() {
     invariant @is_resolving(unattended, next) and @has_same_field(old self) and @stays_put(old self)
+    invariant @keeps_flaps(old self)
 
     spec earlier = self
     address = due.take_first()
@@ -231,31 +248,91 @@ fn Race.attend_to_all(edit self, woken: CarSet, attention: CarSet, next: Int) {
 
   spec marshaled = self
   proof can_resolve(self, unattended, next, 0)
-  if replace(edit @should_retry, false) { @settle_switches() }
+  proof flaps_are_minded(old self, self, unattended, next)
+  if @should_retry { @settle_switches() }
   proof resolves(marshaled, self, nobody, unattended, CarSet(), next)
+
+  spec settled = self
+  prove @moves_only_clear_flaps(old self)
   @plan_disturbed(next)
+  proof flaps_wait_on(settled, @now, self, @now)
+  prove every switch in @switches { @is_covered(switch) == settled.is_covered(switch) } by {
+    covers_the_same(settled, self, switch)
+  }
 }
 
 fn Race.settle_switches(edit self) {
-  proved require @has_sound_lanes(@now)
-  claim @has_sound_lanes(@now) and @follows(old self, nobody)
-
-  for index in copy @unsettled {
-    invariant @has_sound_lanes(@now) and @follows(old self, nobody)
-
-    @settle(index)
+  proved require @has_sound_lanes(@now) and @is_within_lap()
+  proved require every index in 0..@switches.size {
+    @switches[index].is_settled() or @unsettled.has(index)
   }
 
+  claim @has_sound_lanes(@now) and @follows(old self, nobody)
+  claim @minds_flaps(@now) and not @should_retry and @moves_only_clear_flaps(old self)
+
+  for done, index in copy @unsettled {
+    invariant @has_sound_lanes(@now) and @follows(old self, nobody) and @has_same_noses(old self)
+    invariant identical(@unsettled, old @unsettled) and @moves_only_clear_flaps(old self)
+    invariant every other in 0..@switches.size {
+      @switches[other].is_settled()
+        or (not (old @switches)[other].is_settled()
+          and if @unsettled[..done].has(other) { @is_held(@switches[other], @now) })
+    }
+
+    spec earlier = self
+    @settle(index)
+    prove every switch in earlier.switches {
+      @is_covered(switch) == earlier.is_covered(switch)
+    } by {
+      covers_the_same(earlier, self, switch)
+    }
+
+    prove every switch in earlier.switches {
+      if earlier.is_held(switch, @now) { @is_held(switch, @now) }
+    } by {
+      if earlier.is_held(switch, @now) { stays_held(earlier, @now, self, @now, switch, switch) }
+    }
+  }
+
+  spec tried = self
   @unsettled.retain(index => not @switches[index].is_settled())
+  @should_retry = false
+  prove every switch in @switches { @is_covered(switch) == tried.is_covered(switch) } by {
+    covers_the_same(tried, self, switch)
+  }
+
+  prove every index in 0..@switches.size { @minds_flap(index, @now) } by {
+    if not @switches[index].is_settled() {
+      stays_held(tried, @now, self, @now, @switches[index], @switches[index])
+    }
+  }
 }
 
 inline fn Race.settle(edit self, index: Int) {
-  proved require @has_sound_lanes(@now)
-  claim @has_sound_lanes(@now) and @follows(old self, nobody)
+  proved require @has_sound_lanes(@now) and @is_within_lap()
+  claim @has_sound_lanes(@now) and @follows(old self, nobody) and @has_same_noses(old self)
+  claim identical(@unsettled, old @unsettled) and @keeps_waits(old self, @now, @now)
+  claim 0 <= index < @switches.size == old @switches.size
+    and @switches[index].starts == old @switches[index].starts
+  claim every other in 0..@switches.size {
+    other == index or @switches[other] == (old @switches)[other]
+  }
+
+  claim if @switches[index] != old @switches[index] {
+    @switches[index].is_settled() and not @is_covered(@switches[index])
+  }
+
+  claim @switches[index].is_settled() or @is_held(@switches[index], @now)
 
   found = @switches[index].settle(edit @rings, @glides, @now)
   proof keeps_lanes(old self, self, @now)
-  if found is some(obstacle) { @wait_for(obstacle) }
+  if found is some(obstacle) {
+    @wait_for(obstacle)
+    prove @holds(@switches[index], 0, obstacle.car, @now)
+      or @holds(@switches[index], 1, obstacle.car, @now)
+  }
+
+  proof covers_the_same(old self, self, @switches[index])
 }
 
 fn Race.stretch_of(self, address: Address) -> read Stretch {

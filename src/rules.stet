@@ -44,3 +44,22 @@ spec fn Race.keeps_behind(self, before: Race, first: Address, second: Address) -
       and @lead(first, second) == before.lead(first, second) + @speed(second) - @speed(first)
   }
 }
+
+spec fn Race.is_covered(self, switch: Switch) -> Bool {
+  opaque
+
+  switch.is_beneath_a_car(@rings, @glides, @now)
+}
+
+// A flap that has moved has no car over it.
+spec fn Race.moves_only_clear_flaps(self, before: Race) -> Bool {
+  @switches.size == before.switches.size and every index in 0..@switches.size {
+    (switch, was) = (@switches[index], before.switches[index])
+    switch.starts == was.starts and if switch.is_thrown != was.is_thrown { not @is_covered(switch) }
+  }
+}
+
+// A flap that has no car over it is where it was last asked to be.
+spec fn Race.moves_every_clear_flap(self) -> Bool {
+  every switch in @switches { switch.is_settled() or @is_covered(switch) }
+}

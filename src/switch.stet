@@ -39,6 +39,7 @@ pub fn Switch.settle(edit self, edit rings: [Ring; 2], glides: Glides, tick: Tic
   require @fits(rings[0], 0), @fits(rings[1], 1)
   spec are_in_order = every lane in 0..2 { (old rings)[lane].is_in_order(glides, tick) }
   claim every lane in 0..2 { rings[lane].is_same_as((old rings)[lane]) }
+  claim every lane in 0..2 { @clear_place(lane) < rings[lane].length }
   claim @starts == old @starts and @should_be_thrown == old @should_be_thrown
   claim @is_thrown == if result is none { @should_be_thrown } else { old @is_thrown }
 
@@ -106,8 +107,10 @@ spec fn Switch.is_beneath_a_car_in(
 
 // Whether a car has its nose at the flap or beyond, and its tail short of the end.
 pub spec fn Switch.is_beneath(self, lane: Lane, nose: Int) -> Bool {
-  @starts[lane] + flap_start <= nose < @clear_place(lane)
+  @flap_place(lane) <= nose < @clear_place(lane)
 }
+
+pub spec fn Switch.flap_place(self, lane: Lane) -> Int { @starts[lane] + flap_start }
 
 // Where a car's nose is as its tail leaves the flap.
 pub spec fn Switch.clear_place(self, lane: Lane) -> Int { @starts[lane] + flap_end + car_length }

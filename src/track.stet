@@ -271,6 +271,8 @@ fn Stretch.is_hazard(self) -> Bool { @rails != Rails {} or @mark is :sensor(_) }
 
 // The switches, in order, with their flaps set straight on.
 pub fn Track.new_switches(self) -> List<Switch> {
+  claim every switch in result { switch.is_settled() }
+
   var switches = List<Switch>()
   for index in 0..@lanes[0].size {
     if Side.all.any(side => @stretch(side, index).mark is :sensor(_)) {
