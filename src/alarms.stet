@@ -107,6 +107,7 @@ inline fn Race.steer(
   proved require gap >= 0 and @cars[address].calm_until <= turn
   claim @is_replanned(old self, address, tick)
     and @cars[address].decoder == old @cars[address].decoder
+  claim @cars[address].stretch == old @cars[address].stretch
   claim @furthest(address, tick, turn) <= motion.nose + gap
   claim @furthest(address, tick, turn) < @appointment(address)
 

@@ -194,6 +194,9 @@ spec fn Race.is_replanned(self, before: Race, address: Address, tick: Int) -> Bo
 
 spec fn Race.has_had_its_turn(self, before: Race, address: Address) -> Bool {
   @is_replanned(before, address, @now - 1)
+    and address < @cars.size
+    and (@cars[address].decoder == before.cars[address].decoder
+      or before.hears_in(address, @cars[address].stretch, @now - 1))
     and if @is_slotted(address) { @is_timely(address, @now - 1, @now + @cycle) }
 }
 
@@ -260,6 +263,11 @@ spec fn Race.has_made_move(
             and @is_sent_on(address, next, from + gap + before.speed(leader))
         }
     }
+}
+
+spec fn Race.has_same_decoders(self, before: Race) -> Bool {
+  @cars.size == before.cars.size
+    and every address in 0..@cars.size { @cars[address].decoder == before.cars[address].decoder }
 }
 
 // Only glides and alarms have changed, and how far along its stretches each car is known to be.

@@ -49,6 +49,7 @@ spec fn Car.walks_to(self, after: Car, track: Track, nose: Int) -> Bool {
   stretches = track.lanes[Int(@side)]
   after.is_same_entry(self)
     and after.decoder == @decoder
+    and identical(after.sparks, @sparks)
     and after.calm_until == @calm_until
     and after.in_the_way_until == @in_the_way_until
     and after.knows_its_ground(track)
@@ -65,6 +66,7 @@ fn Car.walk_to(edit self, track: Track, nose: Int) {
   loop {
     invariant @is_same_entry(old self)
       and @decoder == old @decoder
+      and identical(@sparks, old @sparks)
       and @calm_until == old @calm_until
       and @in_the_way_until == old @in_the_way_until
     invariant if (old self).knows_its_ground(track) {

@@ -58,6 +58,7 @@ inline fn Race.send_packet(edit self, address: Address, before: Tick) {
 // For a car that's off the track, at a sensor, or on dead or noisy rails.
 fn Race.send_at_hazard(edit self, address: Address) {
   proved require @can_plan(address, @now - 1) and @cars[address].calm_until <= @now
+  proved require @nose(address, @now - 1) < @cars[address].ground.end
   claim @has_had_its_turn(old self, address)
 
   before = @now - 1
@@ -87,14 +88,16 @@ fn Race.send_with_care(
   proved require motion.nose == @nose(address, @now - 1)
     and motion.speed == @glides[address].speed_at(@now - 1)
   proved require @can_plan(address, @now - 1) and @cars[address].calm_until <= @now
+  proved require motion.nose < @cars[address].ground.end and not @cars[address].ground.is_dead
   claim @has_had_its_turn(old self, address)
 
+  proof follows_on(@track, @cars[address].side, @cars[address].stretch)
   is_changing_lane = @presses_button(address, @now - 1, wish, throttle, motion)
   command = Command { throttle, is_changing_lane }
   noise = if @cars[address].ground.is_plain { 0 } else { @stretch_of(address).rails.noise }
   edit car = @cars[address]
-  if noise > 0 and car.sparks.below(100_000) < noise {
-    spark = Spark { flips: u8(car.sparks.between(1, 255)), first_bit: car.sparks.between(0, 16) }
+  if draw_spark(edit car.sparks, noise) is some(spark) {
+    proof packet.no_car_obeys_a_garbled_packet(car.decoder, address, command, spark)
     is_obeyed = car.decoder.hear(spark.garble(packet.encode(address, command)))
     if not is_obeyed { @record(address, :garbled_packet) }
   } else {
@@ -105,13 +108,21 @@ fn Race.send_with_care(
   @steer(address, @now - 1, @cycle, motion, gap)
 }
 
+// The spark that garbles a car's next packet, if there is one. `noise` is the chance in 100,000.
+inline fn draw_spark(edit sparks: Rng, noise: Int) -> Spark? {
+  if noise <= 0 or sparks.below(100_000) >= noise { return none }
+  Spark { flips: u8(sparks.between(1, 255)), first_bit: sparks.between(0, 16) }
+}
+
 // A driver who waits behind a car that's at rest goes on waiting until that one moves.
 inline fn Race.keep_still(edit self, address: Address, nose: Int, is_leader_still: Bool) {
   proved require @is_slotted(address)
   proved require nose == @nose(address, @now - 1) and @glides[address].speed_at(@now - 1) == 0
   proved require @can_plan(address, @now - 1) and @cars[address].calm_until <= @now
+  proved require nose < @cars[address].ground.end and @cars[address].ground.is_plain
   claim @has_had_its_turn(old self, address)
 
+  proof follows_on(@track, @cars[address].side, @cars[address].stretch)
   edit car = @cars[address]
   car.decoder.hear_clearly(Command {})
   car.follow_decoder()

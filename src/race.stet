@@ -144,6 +144,9 @@ inline fn Race.tick(edit self, before: Tick, polled: Address) {
   claim @moves_only_clear_flaps(old self)
   claim @moves_every_clear_flap() by { only_covered_flaps_wait(self, polled + 1) }
 
+  // A car obeys only intact packets that are addressed to it.
+  claim @obeys_only_intact_packets(old self, polled)
+
   @now = before + 1
   spec begun = self
   proof begins(old self, self, polled)
@@ -152,6 +155,9 @@ inline fn Race.tick(edit self, before: Tick, polled: Address) {
   proof has_sent(old self, begun, self, polled)
   proof is_ready_at(self, polled, before, polled + 1)
   proof flaps_wait_on(old self, before, sent, before)
+  prove if @cars[polled].decoder != (old @cars)[polled].decoder {
+    (old self).hears_in(polled, @cars[polled].stretch, before)
+  }
 
   if @alarms.is_silent(before + 1) {
     proof starts_moving(sent, self, CarSet(), polled + 1)
@@ -172,7 +178,7 @@ fn Race.wake(edit self, next: Int) {
   proved require 0 <= next <= @cycle and @is_ready(@now - 1, next)
   proved require @minds_flaps(@now - 1) and not @should_retry
   claim @has_same_field(old self) and @is_ready(@now, next)
-  claim @has_moved_on(old self)
+  claim @has_moved_on(old self) and @has_same_decoders(old self)
   claim @minds_flaps(@now) and not @should_retry and @moves_only_clear_flaps(old self)
 
   woken = @alarms.ring(@now)

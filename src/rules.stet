@@ -63,3 +63,30 @@ spec fn Race.moves_only_clear_flaps(self, before: Race) -> Bool {
 spec fn Race.moves_every_clear_flap(self) -> Bool {
   every switch in @switches { switch.is_settled() or @is_covered(switch) }
 }
+
+// Whether the next packet for a car will be garbled.
+fn is_garbled(sparks: Rng, noise: Int) -> Bool {
+  var next = copy sparks
+  draw_spark(edit next, noise) is not none
+}
+
+// Whether a car's next packet reaches it intact: it's in its slot, with its nose on this stretch,
+// whose rails are live, and there's no spark.
+spec fn Race.hears_in(self, address: Address, index: Int, tick: Int) -> Bool {
+  if not @is_slotted(address) { return false }
+  stretch = @track.lanes[@lane(address)].get(index) else return false
+  stretch.start <= @nose(address, tick) < stretch.start + stretch.length
+    and not stretch.rails.is_dead
+    and not is_garbled(@cars[address].sparks, stretch.rails.noise)
+}
+
+// A car's command changes only if the tick's packet is addressed to it, and reaches it intact.
+spec fn Race.obeys_only_intact_packets(self, before: Race, addressee: Address) -> Bool {
+  @cars.size == before.cars.size and every address: Address {
+    if address < @cars.size and @cars[address].decoder != before.cars[address].decoder {
+      address == addressee
+        and @cars[address].decoder.address == addressee
+        and any index: Int { before.hears_in(address, index, before.now) }
+    }
+  }
+}
