@@ -42,6 +42,10 @@ inline fn Car.catch_up(edit self, track: Track, nose: Int) {
   claim identical(self, old self) or (old self).walks_to(self, track, nose)
   claim nose < @ground.end
 
+  // However late this is, the car is credited with what it has passed, unless it's off the track.
+  claim @is_credited(old self, track, @stretch)
+  claim if old @ground == no_ground { identical(self, old self) }
+
   if nose >= @ground.end { @walk_to(track, nose) }
 }
 
@@ -59,7 +63,7 @@ spec fn Car.walks_to(self, after: Car, track: Track, nose: Int) -> Bool {
 
 fn Car.walk_to(edit self, track: Track, nose: Int) {
   require nose >= @ground.end
-  claim (old self).walks_to(self, track, nose)
+  claim (old self).walks_to(self, track, nose) and @is_credited(old self, track, @stretch)
 
   lane = track.lanes[Int(@side)][..]
   var index = @stretch
@@ -69,6 +73,7 @@ fn Car.walk_to(edit self, track: Track, nose: Int) {
       and identical(@sparks, old @sparks)
       and @calm_until == old @calm_until
       and @in_the_way_until == old @in_the_way_until
+    invariant index >= old @stretch and @is_credited(old self, track, index)
     invariant if (old self).knows_its_ground(track) {
       0 <= index < lane.size and lane[index].ground.end <= nose
     }
@@ -85,6 +90,15 @@ fn Car.walk_to(edit self, track: Track, nose: Int) {
 }
 
 inline fn Car.enter(edit self, stretch: Stretch) {
+  proved require stretch.mark is :nothing or not stretch.ground.is_curve
+  claim @counter.laps.all == old @counter.laps.all
+  claim @counter.crossed
+    == if stretch.mark is :checkpoint(number) {
+      old @counter.crossed + [number]
+    } else {
+      old @counter.crossed
+    }
+
   if stretch.ground.is_curve {
     @driver.enter_curve()
   } else if stretch.mark is :checkpoint(number) {

@@ -208,6 +208,10 @@ fn Race.put_down(edit self, address: Address, nose: Int, clearance: Size) -> Boo
   proved require address < @cars.size and not @is_slotted(address)
   claim @has_resolved(old self, address)
 
+  // It starts from the stretch that it's put on, so no checkpoint that it skidded past is credited.
+  claim identical(@cars[address].counter, old @cars[address].counter)
+  claim if result { @nose(address, @now) == nose < @cars[address].ground.end }
+
   at_rest = Motion { nose, speed: 0 }
   if @join_lane(address, @cars[address].side, at_rest, clearance) is some(obstacle) {
     @wait_for(obstacle)
@@ -234,6 +238,7 @@ fn Race.come_off(edit self, address: Address, cause: Trouble) {
 fn Race.skid(edit self, address: Address, cause: Trouble) {
   proved require @is_lifted(address) and @cars[address].left_lane_at == @now
   claim @has_resolved(old self, address) and not @is_slotted(address)
+  claim identical(@cars[address].counter, old @cars[address].counter)
 
   @record(address, cause)
   @cars[address].request = none

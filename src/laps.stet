@@ -7,7 +7,8 @@ pub type LapCounter {
   next_checkpoint: Size = 0,
   // Cars start behind the line, so the first crossing only starts a lap.
   lap_start: Microseconds? = none,
-  crossed: ProofOnly<List<Int>> = proof_only([]),  // Every checkpoint crossed since the line.
+  // Every checkpoint crossed since the line.
+  pub readonly crossed: ProofOnly<List<Int>> = proof_only([]),
 }
   claim @next_checkpoint <= @checkpoint_count
   claim every count in 0..=@checkpoint_count {

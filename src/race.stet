@@ -58,14 +58,29 @@ type Race {
 }
 
 pub fn run(layout: Layout, settings: Settings) -> Outcome {
+  // A car's laps can't be added to or lost but by its counter, which is told only of the stretches
+  // that the car enters in its slot.
+  claim never uses LapLog.push except [LapCounter.cross_line]
+  claim never uses LapCounter.new except [Race.new]
+  claim never uses LapCounter.cross_line except [Race.cross_line]
+  claim never uses LapCounter.cross_checkpoint except [Car.enter]
+  claim never uses Car.enter except [Car.catch_up, Race.enter_next_stretch]
+
   var race = Race(layout, settings)
   race.run_until(settings.ticks)
+  race.into_outcome()
+}
+
+fn Race.into_outcome(take self) -> Outcome {
+  claim result.cars.size == @cars.size
+  claim every address, car in @cars { result.cars[address].laps.all == car.counter.laps.all }
+
   var cars = List<CarOutcome>()
-  for car in take race.cars {
+  for car in take @cars {
     cars.push(CarOutcome { laps: car.counter.into_laps(), troubles: car.troubles })
   }
 
-  Outcome { cars, spots: take race.spots }
+  Outcome { cars, spots: take @spots }
 }
 
 fn Race.new(layout: Layout, settings: Settings) -> Race {

@@ -90,3 +90,20 @@ spec fn Race.obeys_only_intact_packets(self, before: Race, addressee: Address) -
     }
   }
 }
+
+// The checkpoints at the starts of a lane's stretches, from `first` to `last`, in order.
+spec fn checkpoints_among(stretches: [Stretch], first: Int, last: Int) -> [Int] {
+  decreases last - first + 1
+
+  if last < first { return [] }
+  earlier = checkpoints_among(stretches, first, last - 1)
+  if stretches.get(last)?.mark is some(:checkpoint(number)) { earlier + [number] } else { earlier }
+}
+
+// Its counter has been told of just the checkpoints that it has passed on its way to stretch
+// `last`.
+spec fn Car.is_credited(self, before: Car, track: Track, last: Int) -> Bool {
+  passed = checkpoints_among(track.lanes[Int(before.side)], before.stretch + 1, last)
+  @counter.crossed == before.counter.crossed + passed
+    and @counter.laps.all == before.counter.laps.all
+}

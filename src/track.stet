@@ -84,6 +84,7 @@ pub spec fn fits_in(lane: [Stretch], index: Int) -> Bool {
     and ground.next_event <= line
     and (switch_ahead?.event_after else 0) <= line
     and ground.is_dead == rails.is_dead
+    and (mark is :nothing or not ground.is_curve)
     and if ground.is_plain { rails == Rails {} }
 }
 
@@ -100,7 +101,9 @@ fn check_cut(lane: [Stretch]) {
     furthest = max(ground.end, max(ground.next_event, switch_ahead?.event_after else 0))
     is_in_place = 0 <= start == joint and stretch.end() == ground.end and furthest <= line
     has_its_rails = ground.is_dead == rails.is_dead and (rails == Rails {} or not ground.is_plain)
-    if not (is_in_place and has_its_rails and (mark is :start_line) == (index == 0)) {
+    has_its_mark =
+      (mark is :start_line) == (index == 0) and (mark is :nothing or not ground.is_curve)
+    if not (is_in_place and has_its_rails and has_its_mark) {
       panic("the survey agrees with itself")
     }
 
