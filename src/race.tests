@@ -1,6 +1,7 @@
 import ./layout { Rails }
 import ./plain
-import ./samples { club, random_layout }
+import ./samples { club, jammed, random_layout }
+import ./steward { Scene, Sighting, Steward, Totals }
 
 // The real race, with its laps in lists, as the plain version has them.
 fn run_unpacked(plan: layout.Layout, settings: Settings) -> plain.Outcome {
@@ -241,6 +242,12 @@ test "a race on the club circuit agrees with the plain version" {
   expect run_unpacked(club(cars, 1), settings) == plain.run(club(cars, 1), settings)
 }
 
+test "a full field that's held in a long jam, and then let go, agrees with the plain version" {
+  set_time_limit(120s)
+  settings = Settings { ticks: 2500, marshal_ticks: 1500, seed: 1 }
+  expect run_unpacked(jammed(), settings) == plain.run(jammed(), settings)
+}
+
 test "the races that are compared have laps and every kind of trouble" {
   var cars = List<plain.CarOutcome>()
   for seed in 0..30 {
@@ -306,6 +313,83 @@ test "a flap never moves beneath a car" (seed: Int) {
       }
     }
   })
+}
+
+// What can be seen of a race from the trackside. `noses` has where the cars were a tick before.
+fn Race.scene(self, noses: [Int]) -> Scene {
+  cars = List.filled_by(@cars.size, address => {
+    car = @cars[address]
+    Sighting {
+      lane: @lane_of(address),
+      nose: @nose_of(address),
+      travel: if @lane_of(address) is none {
+        @way_to_crash(address, noses[address])
+      } else {
+        @speed_of(address)
+      },
+      is_changing_lane: car.decoder.command.is_changing_lane,
+      lap_count: car.counter.laps.size,
+      last_lap: car.counter.laps.last,
+    }
+  })
+
+  Scene { tick: @now, cars, flaps: @switches.map(switch => switch.is_thrown) }
+}
+
+// How far a car went from `nose` to the stretch where it came off.
+fn Race.way_to_crash(self, address: Address, nose: Int) -> Int {
+  stretch = @stretch_of(address)
+  if stretch.start <= nose < stretch.end() { return 0 }
+  (stretch.start - nose).floor_mod(@rings[Int(@cars[address].side)].length)
+}
+
+// The marshals have to take a tick at least, or a car could come off and be put back unseen.
+fn stewarded(plan: layout.Layout, settings: Settings) -> Totals {
+  var race = Race(plan, settings), noses = List.filled(plan.cars.size, 0)
+  var steward = Steward(plan, race.scene(noses))
+  for _ in 0..settings.ticks {
+    for address, edit nose in noses { nose = race.nose_of(address) }
+    race.step()
+    steward.watch(race.scene(noses))
+  }
+
+  steward.totals
+}
+
+test "a steward sees no rule broken in a race of up to 64 cars" (seed: Int, marshal_ticks: u8) {
+  set_time_limit(120s)
+  plan = random_layout(seed, [4, 16, 64][seed.floor_mod(3)])
+  expect stewarded(plan, Settings {
+    ticks: 3000,
+    marshal_ticks: 1 + Int(marshal_ticks),
+    seed,
+  }) succeeds
+}
+
+test "the races that a steward watches have laps that count, and laps that don't" {
+  set_time_limit(120s)
+  seen = List.filled_by(30, seed => stewarded(random_layout(seed), Settings {
+    ticks: 4000,
+    marshal_ticks: 20,
+    seed,
+  }))
+
+  expect seen.sum(totals => totals.laps) > 100 and seen.sum(totals => totals.spoiled_laps) > 10
+}
+
+test "a steward sees no rule broken by a full field on the club circuit, in five minutes" {
+  set_time_limit(120s)
+  seen = stewarded(club(64, 1), Settings { ticks: 60_000, marshal_ticks: 600, seed: 1 })
+  expect seen.laps > 64 and seen.flap_moves > 50 and seen.held_flaps > 0
+}
+
+test "a steward sees no rule broken by a full field in five minutes of long jams" {
+  set_time_limit(120s)
+  seen = stewarded(jammed(), Settings { ticks: 60_000, marshal_ticks: 3000, seed: 1 })
+  expect seen.laps > 10
+    and seen.longest_jam > 2000
+    and seen.flap_moves > 10
+    and seen.held_flaps > 1000
 }
 
 test "a car's command changes only in its turn, on live rails, and to its driver's" (seed: Int) {

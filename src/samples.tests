@@ -46,3 +46,28 @@ pub fn club(car_count: Size, seed: Int) -> Layout {
   plan.cars = rng.sample(plan.cars, car_count)
   plan
 }
+
+// A full field, whose slower cars stall on a dead strip, so that it queues back over two switches.
+// The queue seldom leaves those clear, so there are two more beyond the strip.
+pub fn jammed() -> Layout {
+  var text = """
+    straight 1500
+    switch left
+    checkpoint
+    switch right
+    straight 600
+    straight 400 dead=both
+    curve left 400 180
+    switch left
+    switch right
+    checkpoint
+    straight 9000
+    """
+  for number in 0..64 {
+    habit = ["weave", "keep", "pass", "left", "right"][number % 5]
+    text.add("\ndriver {number} lanes={habit} headway={number % 3 * 25}")
+    text.add("\ncar {number} {number} speed={if number % 16 < 2 { 1 } else { 3 + number % 4 }}")
+  }
+
+  layout.parse(text)
+}
