@@ -59,22 +59,51 @@ ahead, a switch, a dead strip or the line, or slide off. Packets that could only
 command are skipped, and only those that noise garbles are turned into bits.
 
 ## What's proved
+These are proved of every tick of every race that the command runs. `Race.tick` has the claims, and
+src/rules.stet their terms.
+- **Cars never pass through each other in one lane.** No two overlap at the end of a tick. Of two that
+  stay in a lane, neither goes further than the other's tail was, and they keep their order.
+- **A switch never moves beneath a car.** And a flap that has no car over it at the end of a tick is
+  where it was last asked to be. That its sensor asks in the right tick is only tested.
+- **A car obeys only intact packets that are addressed to it.** Its command changes only in its own
+  turn, while it's in its slot, on live rails, and when no spark has been drawn for that packet. That
+  the new command is its driver's, and that a skipped packet would have changed nothing, is only tested.
+- **No alarm is late** for the car ahead, the line, or a place that a flap or a marshal waits for, even
+  if the car's packets are skipped. Alarms for slides, stalls, sensors, forks and dead strips, and for a
+  car that sleeps in a jam, are only tested.
+
+The lap rule is proved in pieces, and only a test watches a whole race for it.
+- Crossing the line counts a lap exactly when the car's counter has been told of the line before, and
+  of every checkpoint in order since. The laps that are kept are exactly those, and they read back
+  from their bytes unchanged. The number of laps, the best and the total agree with them.
+- A car that's looked at late is credited with just the checkpoints that it has passed meanwhile, in
+  order. It's credited with none while it's off the track or being put back, and it crosses the line
+  only once its nose is there. Working out the moment of that crossing is only tested.
+
+These are proved of the parts.
 - **Motion.** A glide gives the place and speed that a car with nothing in its way would have if it
-  were moved in every tick.
+  were moved in every tick. The tick that it gives for reaching a place is never late.
+- **Rings.** A car joins a lane exactly where it fits. When one joins or leaves, the lane has the same
+  other cars, in the same order.
 - **Packets.** A decoder obeys each intact packet that's addressed to it, and no other packet changes
   its command. Noise, which flips bits within a run of 8, never makes a packet that any car obeys.
   Handing a decoder a command directly does the same as sending it that command's intact packet.
-- **Laps.** Crossing the line counts a lap exactly when the car has crossed it before, and has crossed
-  every checkpoint in order since.
+
+The proofs are about ticks that finish, and don't say that a car ever moves.
+
+## What's checked as it runs
+The proofs take a track as it was surveyed. That each lane's stretches join up from the line, and that
+a car's short view of them agrees with their rails, is checked once as the track is built. That a switch
+lies within its lanes is checked whenever its flap is tried. Overflow and indexes are checked where
+they aren't proved. If any of those failed, the program would stop with a panic.
 
 ## What's only tested
-Two of the four rules are only tested: **that cars never pass through each other in one lane, and that
-a switch never moves beneath a car.** Both depend on each car being woken in time.
-
-How the race uses the proved parts is only tested too: which packets can be skipped, that a command
-is handed over only when its packet would have arrived intact, that sensors are where their pieces
-are, that the motor follows the decoder, and that a lap that counts is kept. So are the drivers, the
-marshals, the file reader and the report. Random races and the club circuit are compared with a plain
-version that has no rings and moves every car in every tick. Random races are also watched tick by
-tick for cars that overlap, flaps that move beneath a car and commands that weren't sent. Overflow
-and indexes are checked at run time where they aren't proved.
+Besides what's named above: that the survey puts each sensor, checkpoint and bad rail where its piece
+is, that the motor follows the decoder, and the drivers, the marshals, the file reader and the report.
+- Random races, the club circuit and a jam of 64 cars are compared with a plain version that has no
+  rings and moves every car in every tick.
+- A *steward*, who knows only the layout's pieces, watches races tick by tick. It looks for cars that
+  overlap or pass, flaps that move beneath a car or aren't as the last car at the sensor asked, and
+  laps that are counted or dropped wrongly. It sees random races of up to 64 cars, and five minutes
+  each of a full field on the club circuit and in long jams.
+- Short random races are also watched for commands that weren't sent.
