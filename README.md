@@ -98,7 +98,7 @@ lies within its lanes is checked whenever its flap is tried. Overflow and indexe
 they aren't proved. If any of those failed, the program would stop with a panic.
 
 ## What's only tested
-Besides what's named above: that the survey puts each sensor, checkpoint and bad rail where its piece
+Besides what's named above: that the survey puts each switch, checkpoint and bad rail where its piece
 is, that the motor follows the decoder, and the drivers, the marshals, the file reader and the report.
 - Random races, the club circuit and a jam of 64 cars are compared with a plain version that has no
   rings and moves every car in every tick.

@@ -7,6 +7,9 @@
 // another car could be affected, and the car is woken then. A needless alarm changes nothing.
 // They're only set as far ahead as the car's next packet, which starts a new glide. A car whose
 // packets could only repeat its command is calm, and they're skipped.
+//
+// rules.stet has the rules that each tick claims. Their proof is in bookkeeping.stet and
+// lemmas.stet.
 part alarms, bookkeeping, car, controller, incidents, lemmas, rules
 
 import random { Rng }
