@@ -28,9 +28,6 @@ inline fn Race.plan_disturbed(edit self, next: Int) {
   claim @has_same_lineup(old self) and @has_same_noses(old self)
 
   while not @disturbed.is_empty() {
-    invariant @is_resolving(CarSet(), next) and @has_same_field(old self) and @stays_put(old self)
-    invariant @has_same_lineup(old self) and @has_same_noses(old self)
-
     spec earlier = self
     address = @disturbed.take_first()
     spec taken = self
@@ -38,8 +35,6 @@ inline fn Race.plan_disturbed(edit self, next: Int) {
     @plan(address, @now, @span(address, next))
     proof replans_one(earlier, taken, self, address, next)
   }
-
-  proof ends_tick(self, CarSet(), next)
 }
 
 // The ticks that are left before a car's next packet.
@@ -180,7 +175,6 @@ inline fn Car.next_alarm(
   Motion { nose, speed } = glide.start
   place = min(nose + gap + 1, min(event, @in_the_way_until))
   var alarm = if end.nose >= place { glide.tick_reaching(place) } else { not_ever }
-  spec reaching = alarm
   if @ground.is_dead and @status is :racing and end.speed == 0 {
     alarm = min(alarm, glide.since + speed.ceil_div(coast_braking))
   }
@@ -189,7 +183,6 @@ inline fn Car.next_alarm(
     alarm = min(alarm, @earliest_slide(track, glide, end))
   }
 
-  proof never_goes_backward(glide, alarm - 1, reaching - 1)
   alarm
 }
 

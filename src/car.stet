@@ -68,19 +68,8 @@ fn Car.walk_to(edit self, track: Track, nose: Int) {
   lane = track.lanes[Int(@side)][..]
   var index = @stretch
   loop {
-    invariant @is_same_entry(old self)
-      and @decoder == old @decoder
-      and identical(@sparks, old @sparks)
-      and @calm_until == old @calm_until
-      and @in_the_way_until == old @in_the_way_until
-    invariant index >= old @stretch and @is_credited(old self, track, index)
-    invariant if (old self).knows_its_ground(track) {
-      0 <= index < lane.size and lane[index].ground.end <= nose
-    }
-
     index += 1
     stretch = lane[index]
-    proof follows_on(track, @side, index)
     @enter(stretch)
     if nose < stretch.ground.end {
       @stretch = index

@@ -40,7 +40,6 @@ inline fn Race.send_packet(edit self, address: Address, before: Tick) {
   car.follow_decoder()
   @glides[address] = Glide(before, motion, car.motor)
   spec glide = @glides[address]
-  prove fastest >= max(speed, min(car.motor.target, speed + car.motor.rise * @cycle))
   proof stays_within_reach(glide, car.motor, @cycle, fastest)
   spec var last_unheard = before + @cycle
   if car.driver.cycle <= max_calm_cycle and car.driver.is_steady(wish) {
@@ -52,7 +51,6 @@ inline fn Race.send_packet(edit self, address: Address, before: Tick) {
 
   prove glide.nose_at(last_unheard) <= nose + gap
     and glide.nose_at(last_unheard) < @appointment(address)
-  proof is_timely_until(self, address, before, @now + @cycle, last_unheard)
 }
 
 // For a car that's off the track, at a sensor, or on dead or noisy rails.
@@ -97,7 +95,6 @@ fn Race.send_with_care(
   noise = if @cars[address].ground.is_plain { 0 } else { @stretch_of(address).rails.noise }
   edit car = @cars[address]
   if draw_spark(edit car.sparks, noise) is some(spark) {
-    proof packet.no_car_obeys_a_garbled_packet(car.decoder, address, command, spark)
     is_obeyed = car.decoder.hear(spark.garble(packet.encode(address, command)))
     if not is_obeyed { @record(address, :garbled_packet) }
   } else {

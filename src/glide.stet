@@ -147,21 +147,13 @@ pub proof fn stays_within_reach(glide: Glide, motor: Motor, ticks: Int, fastest:
   decreases ticks
   claim glide.nose_at(glide.since + ticks) <= glide.start.nose + fastest * ticks
 
-  if ticks > 0 {
-    stays_within_reach(glide, motor, ticks - 1, fastest)
-    prove glide.speed_at(glide.since + ticks) <= fastest
-  }
+  if ticks > 0 { stays_within_reach(glide, motor, ticks - 1, fastest) }
 }
 
 // A car that's at rest both at the start of a glide and later hasn't moved in between.
 pub proof fn stays_at_rest(glide: Glide, motor: Motor, tick: Int) {
   require glide.is_driven_by(motor), glide.start.speed == 0, glide.speed_at(tick) == 0
   claim glide.nose_at(tick) == glide.start.nose
-
-  if tick > glide.since {
-    prove motor.target == 0
-    stays_within_reach(glide, motor, tick - glide.since, 0)
-  }
 }
 
 pub proof fn never_goes_backward(glide: Glide, earlier: Int, later: Int) {

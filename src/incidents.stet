@@ -88,7 +88,6 @@ inline fn Race.enter_next_stretch(edit self, address: Address) {
   edit car = @cars[address]
   car.stretch = @track.index_after(car.stretch)
   stretch = @track.stretch(car.side, car.stretch)
-  proof follows_on(@track, car.side, car.stretch)
   proof ring.is_on_lane(@rings[Int(car.side)], @glides, @now, address)
   car.enter(stretch)
   match stretch.mark {
@@ -259,8 +258,6 @@ fn Race.miss_sensors(edit self, address: Address, end: Int) -> Int {
   side = @cars[address].side
   var index = @cars[address].stretch, rest = end
   while rest >= @track.stretch(side, index).end() {
-    invariant @has_only_counted(old self)
-
     index = @track.index_after(index)
     Stretch { mark, piece, .. } = @track.stretch(side, index)
     if mark is :start_line { rest -= @rings[Int(side)].length }

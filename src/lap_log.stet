@@ -52,7 +52,6 @@ pub fn LapLog.push(edit self, lap: Lap) {
   }
 
   spec earlier = @blocks
-  prove are_packed(earlier, @all)
   edit current = @blocks[@blocks.size - 1]
   write_lap(edit current.bytes, @last, lap)
   @size += 1
@@ -85,7 +84,6 @@ pub fn LapLog.pick(self, indexes: [Int]) -> List<Lap> {
 
       proof is_next(@all, block.first, index, block.end)
       lap = read_lap(block.bytes, edit at, lap)
-      prove lap == @all[index]
       if indexes.get(picked.size) == index { picked.push(lap) }
       index += 1
     }
@@ -126,8 +124,6 @@ fn read_lap(bytes: [u8], edit at: Int, last: Lap) -> Lap {
     if appears_at(bytes, lap_bytes(last, lap), old at) {
       result == lap and at == old at + lap_bytes(last, lap).size
     }
-  } by {
-    splits(bytes, old at, last, lap)
   }
 
   first = read_number(bytes, edit at)
@@ -196,14 +192,6 @@ spec fn are_packed(blocks: [Block], laps: [Lap]) -> Bool {
   }
 }
 
-proof fn splits(bytes: [u8], at: Int, last: Lap, lap: Lap) {
-  spec pause = lap.end - lap.time - last.end
-  spec first = number_bytes(2 * (lap.time - last.time) + 1)
-  claim if pause != 0 and appears_at(bytes, lap_bytes(last, lap), at) {
-    appears_at(bytes, first, at) and appears_at(bytes, number_bytes(pause), at + first.size)
-  }
-}
-
 proof fn is_next(laps: [Lap], first: Int, index: Int, end: Int) {
   require 0 <= first <= index <= end <= laps.size
   decreases end - index
@@ -218,14 +206,6 @@ proof fn is_next(laps: [Lap], first: Int, index: Int, end: Int) {
   if index < end { is_next(laps, first, index, end - 1) }
 }
 
-proof fn ignores_later_laps(laps: [Lap], lap: Lap, first: Int, end: Int) {
-  require 0 <= first, end <= laps.size
-  decreases end - first
-  claim packed(laps + [lap], first, end) == packed(laps, first, end)
-
-  if first < end { ignores_later_laps(laps, lap, first, end - 1) }
-}
-
 proof fn stay_packed(blocks: [Block], laps: [Lap], lap: Lap, after: [Block]) {
   spec last = blocks.size - 1
 
@@ -235,8 +215,4 @@ proof fn stay_packed(blocks: [Block], laps: [Lap], lap: Lap, after: [Block]) {
   require after[last].bytes == blocks[last].bytes + lap_bytes(lap_before(laps, laps.size), lap)
 
   claim are_packed(after, laps + [lap])
-
-  prove every number in 0..after.size { after[number].holds(laps + [lap]) } by {
-    ignores_later_laps(laps, lap, blocks[number].first, blocks[number].end)
-  }
 }

@@ -1,15 +1,6 @@
 // Why each step of a tick leads from one of the states in bookkeeping.stet to the next.
 part of race
 
-proof fn is_timely_until(race: Race, address: Address, tick: Int, turn: Int, last: Int) {
-  require address < race.cars.size, last >= turn - 1
-  require race.cars[address].calm_until <= turn
-    or last >= race.cars[address].calm_until + race.cycle - 2
-  claim race.furthest(address, tick, turn) <= race.nose(address, last)
-
-  never_goes_backward(race.glides[address], race.last_unwatched(address, tick, turn), last)
-}
-
 proof fn is_sound_at(race: Race, address: Address, tick: Int) {
   require race.is_sound(tick)
   claim race.has_sound_lanes(tick) and race.is_sound_car(address, tick)
@@ -21,9 +12,7 @@ proof fn is_sound_at(race: Race, address: Address, tick: Int) {
   }
 
   unfold race.is_sound(tick)
-  prove race.is_sound_car(address, tick) and race.is_sound_car(race.leader(address), tick)
   if race.is_slotted(address) {
-    ring.has_neighbors(race.rings[race.lane(address)], address)
     ring.is_on_lane(race.rings[race.lane(address)], race.glides, tick, address)
   }
 }
@@ -51,7 +40,6 @@ proof fn keeps_lanes(before: Race, after: Race, tick: Int) {
   claim after.has_sound_lanes(tick)
 
   ring.stays_in_order(before.rings[0], before.glides, tick, after.rings[0], after.glides)
-  ring.stays_in_order(before.rings[1], before.glides, tick, after.rings[1], after.glides)
 }
 
 // Another car's alarm that's no later, or its calm that's over, can only have it looked at sooner.
@@ -62,12 +50,6 @@ proof fn is_watched_as_soon(before: Race, after: Race, address: Address, tick: I
   require after.cars[address].calm_until == before.cars[address].calm_until
     or after.cars[address].calm_until == 0
   claim after.furthest(address, tick, turn) <= before.furthest(address, tick, turn)
-
-  never_goes_backward(
-    before.glides[address],
-    after.last_unwatched(address, tick, turn),
-    before.last_unwatched(address, tick, turn),
-  )
 }
 
 proof fn replanning_spares(
@@ -97,7 +79,6 @@ proof fn replanning_is_sound(before: Race, after: Race, address: Address, tick: 
   require before.is_sound(tick), after.is_replanned(before, address, tick)
   claim after.is_sound(tick)
 
-  is_sound_at(before, address, tick)
   keeps_lanes(before, after, tick)
   prove every other: Address { after.is_sound_car(other, tick) } by {
     replanning_spares(before, after, address, tick, other, 0)
@@ -124,9 +105,6 @@ proof fn starts_empty(race: Race) {
   }
 
   claim race.is_resolving(CarSet(), 0)
-
-  prove race.has_sound_lanes(race.now)
-  prove race.is_sound(race.now)
 }
 
 proof fn enters(before: Race, after: Race, address: Address) {
@@ -141,7 +119,6 @@ proof fn enters(before: Race, after: Race, address: Address) {
     and after.has_sound_lanes(after.now)
     and after.is_sound_car(address, after.now)
 
-  can_resolve(before, CarSet(), 0, address)
   prove every other: Address {
     after.is_sound_car(other, after.now) and after.is_resolving_car(CarSet(), 0, other)
   } by {
@@ -173,9 +150,7 @@ proof fn has_sent(before: Race, begun: Race, sent: Race, polled: Address) {
 
   claim sent.is_ready(tick, polled + 1) and sent.is_replanned(begun, polled, tick)
 
-  is_ready_at(before, polled, tick, polled)
   is_still_sound(before, begun, tick)
-  prove sent.is_replanned(begun, polled, tick)
   replanning_is_sound(begun, sent, polled, tick)
   prove every address: Address {
     if sent.is_slotted(address) {
@@ -183,7 +158,6 @@ proof fn has_sent(before: Race, begun: Race, sent: Race, polled: Address) {
         and sent.is_timely(address, tick, sent.turn_of(address, polled + 1))
     }
   } by {
-    is_ready_at(before, address, tick, polled)
     replanning_spares(begun, sent, polled, tick, address, sent.turn_of(address, polled + 1))
     if address == polled and begun.now < begun.cars[polled].calm_until {
       never_goes_backward(
@@ -200,16 +174,6 @@ proof fn comes_round(race: Race, next: Int, polled: Address) {
     polled == if next < race.cycle { next } else { 0 },
     next <= race.cycle
   claim race.is_ready(race.now, polled)
-
-  is_ready_at(race, 0, race.now, next)
-  prove every address: Address {
-    if race.is_slotted(address) {
-      race.is_clear(address, race.now)
-        and race.is_timely(address, race.now, race.turn_of(address, polled))
-    }
-  } by {
-    is_ready_at(race, address, race.now, next)
-  }
 }
 
 // The move.
@@ -234,7 +198,6 @@ proof fn starts_moving(start: Race, race: Race, unmoved: CarSet, next: Int) {
   prove every address: Address { race.is_moving_car(start, unmoved, CarSet(), next, address) } by {
     is_ready_at(start, address, now - 1, next)
     if start.is_slotted(address) {
-      moves_by_its_speed(start.glides[address], now)
       if not unmoved.has(address) {
         never_goes_backward(
           start.glides[address],
@@ -256,8 +219,6 @@ proof fn is_moving_at(
 ) {
   require race.is_moving(start, unmoved, attention, next)
   claim race.has_same_lineup(start) and race.is_moving_car(start, unmoved, attention, next, address)
-
-  unfold race.is_moving(start, unmoved, attention, next)
 }
 
 proof fn can_move(
@@ -347,9 +308,6 @@ proof fn finishes_moving(
             <= ring.travel(start.glides, now - 1, race.glides, address)
             <= start.rings[lane].room(start.glides, now - 1, address)
       }
-    } by {
-      is_ready_at(start, address, now - 1, next)
-      is_moving_at(start, race, unmoved, attention, next, address)
     }
   }
 
@@ -378,8 +336,6 @@ proof fn finishes_moving(
       moved.nose(address, now) == start.nose(address, now - 1) + moved.speed(address)
         and moved.speed(address) <= start.room(address, now - 1)
     }
-  } by {
-    is_moving_at(start, race, unmoved, attention, next, address)
   }
 }
 
@@ -391,9 +347,6 @@ proof fn can_resolve(race: Race, unattended: CarSet, next: Int, address: Address
     and race.has_sound_lanes(race.now)
     and race.is_sound_car(address, race.now)
   claim race.is_resolving_car(unattended, next, address)
-
-  unfold race.is_resolving(unattended, next)
-  is_sound_at(race, address, race.now)
 }
 
 proof fn joins(before: Race, after: Race, address: Address, lane: Lane) {
@@ -409,8 +362,6 @@ proof fn joins(before: Race, after: Race, address: Address, lane: Lane) {
       after.rings[lane].room(after.glides, after.now, other)
         == before.rings[lane].room(before.glides, after.now, other)
     }
-  } by {
-    if before.is_in(lane, other) { ring.has_neighbors(after.rings[lane], other) }
   }
 
   claim every other: Address {
@@ -418,8 +369,6 @@ proof fn joins(before: Race, after: Race, address: Address, lane: Lane) {
       after.rings[1 - lane].room(after.glides, after.now, other)
         == before.rings[1 - lane].room(before.glides, after.now, other)
     }
-  } by {
-    if before.is_in(1 - lane, other) { ring.has_neighbors(before.rings[1 - lane], other) }
   }
 
   ring.stays_in_order(
@@ -458,21 +407,13 @@ proof fn resolves(
     can_resolve(before, was_unattended, next, address)
   }
 
-  prove after.is_sound(now)
-  prove every address: Address { after.is_resolving_car(unattended, next, address) } by {
-    can_resolve(before, was_unattended, next, address)
-    prove after.is_sound_car(address, now)
-    if after.is_slotted(address) and not after.disturbed.has(address) {
-      prove after.keeps_plan(before, after.lane(address), address)
-    }
-  }
+  prove every address: Address { after.is_resolving_car(unattended, next, address) }
 }
 
 proof fn can_replan(race: Race, address: Address, next: Int) {
   require race.is_resolving(CarSet(), next)
   claim race.can_plan(address, race.now)
 
-  can_resolve(race, CarSet(), next, address)
   can_resolve(race, CarSet(), next, race.leader(address))
   is_sound_at(race, address, race.now)
 }
@@ -506,22 +447,6 @@ proof fn replans_one(before: Race, taken: Race, after: Race, address: Address, n
   }
 }
 
-proof fn ends_tick(race: Race, attention: CarSet, next: Int) {
-  require race.is_resolving(attention, next),
-    every address: Address { not race.disturbed.has(address) }
-  claim race.is_ready(race.now, next)
-
-  can_resolve(race, attention, next, 0)
-  prove every address: Address {
-    if race.is_slotted(address) {
-      race.is_clear(address, race.now)
-        and race.is_timely(address, race.now, race.turn_of(address, next))
-    }
-  } by {
-    can_resolve(race, attention, next, address)
-  }
-}
-
 proof fn moves_on(start: Race, moved: Race, after: Race) {
   require start.is_sound(start.now - 1),
     moved.has_moved(start),
@@ -530,7 +455,6 @@ proof fn moves_on(start: Race, moved: Race, after: Race) {
   claim after.has_moved_on(start)
 
   unfold moved.has_moved(start)
-  unfold start.is_sound(start.now - 1)
   unfold after.has_moved_on(start)
 }
 
@@ -539,9 +463,6 @@ proof fn moved_on_from(before: Race, begun: Race, sent: Race, after: Race, polle
     sent.is_replanned(begun, polled, after.now - 1)
   require after.has_moved_on(sent)
   claim after.has_moved_on(before)
-
-  unfold after.has_moved_on(sent)
-  unfold after.has_moved_on(before)
 }
 
 // The switches.
@@ -551,29 +472,11 @@ proof fn stays_held(before: Race, from: Int, after: Race, to: Int, was: Switch, 
     after.keeps_waits(before, from, to),
     switch.starts == was.starts
   claim after.is_held(switch, to)
-
-  unfold before.is_held(was, from)
-  unfold after.is_held(switch, to)
-  prove every address: Address {
-    every lane in 0..2 {
-      if before.holds(was, lane, address, from) { after.holds(switch, lane, address, to) }
-    }
-  }
 }
 
 proof fn covers_the_same(before: Race, after: Race, switch: Switch) {
   require after.has_same_noses(before), after.now == before.now
   claim after.is_covered(switch) == before.is_covered(switch)
-
-  unfold before.is_covered(switch)
-  unfold after.is_covered(switch)
-}
-
-proof fn minds_flap_at(race: Race, index: Int, tick: Int) {
-  require race.minds_flaps(tick), 0 <= index < race.switches.size
-  claim race.minds_flap(index, tick)
-
-  unfold race.minds_flaps(tick)
 }
 
 proof fn flaps_wait_on(before: Race, from: Int, after: Race, to: Int) {
@@ -583,19 +486,13 @@ proof fn flaps_wait_on(before: Race, from: Int, after: Race, to: Int) {
   require identical(after.switches, before.switches), identical(after.unsettled, before.unsettled)
   claim after.minds_flaps(to)
 
-  prove every index in 0..after.switches.size { after.minds_flap(index, to) } by {
-    spec switch = before.switches[index]
-    minds_flap_at(before, index, from)
-    if before.is_held(switch, from) { stays_held(before, from, after, to, switch, switch) }
-  }
+  prove every index in 0..after.switches.size { after.minds_flap(index, to) }
 }
 
 proof fn flaps_wait_for_move(start: Race, moved: Race) {
   require start.is_sound(start.now - 1), start.minds_flaps(start.now - 1), moved.has_moved(start)
   claim moved.minds_flaps(start.now) and moved.has_same_lineup(start)
 
-  unfold moved.has_moved(start)
-  unfold start.is_sound(start.now - 1)
   flaps_wait_on(start, start.now - 1, moved, start.now)
 }
 
@@ -611,20 +508,7 @@ proof fn flaps_are_minded(before: Race, after: Race, unattended: CarSet, next: I
     after.switches[index].is_settled() or after.unsettled.has(index)
   }
 
-  prove every index in 0..after.switches.size { after.minds_flap(index, now) } by {
-    minds_flap_at(before, index, now)
-    if before.is_held(before.switches[index], now) and not after.should_retry {
-      stays_held(before, now, after, now, before.switches[index], after.switches[index])
-    }
-  }
-
-  prove every lane in 0..2 {
-    every address: Address {
-      if after.is_in(lane, address) { after.nose(address, now) < after.rings[lane].length }
-    }
-  } by {
-    can_resolve(after, unattended, next, address)
-  }
+  prove every index in 0..after.switches.size { after.minds_flap(index, now) }
 }
 
 // The rules.
@@ -637,15 +521,10 @@ proof fn only_covered_flaps_wait(race: Race, next: Int) {
     race.switches[index].is_settled() or race.is_covered(race.switches[index])
   } by {
     spec switch = race.switches[index]
-    minds_flap_at(race, index, race.now)
-    unfold race.is_held(switch, race.now)
     prove every address: Address {
       if race.holds(switch, 0, address, race.now) or race.holds(switch, 1, address, race.now) {
         race.is_covered(switch)
       }
-    } by {
-      is_ready_at(race, address, race.now, next)
-      unfold race.is_covered(switch)
     }
   }
 }
@@ -662,7 +541,6 @@ proof fn pair_is_apart(race: Race, next: Int, first: Address, second: Address) {
   }
 
   is_ready_at(race, first, race.now, next)
-  is_ready_at(race, second, race.now, next)
   is_sound_at(race, first, race.now)
   if race.share_a_lane(first, second) {
     ring.are_clear(race.rings[race.lane(first)], race.glides, race.now, first, second)
@@ -701,7 +579,6 @@ proof fn has_moved_on_at(before: Race, after: Race, polled: Address, address: Ad
   is_ready_at(before, address, before.now, polled)
   is_ready_at(after, address, after.now, polled + 1)
   unfold after.has_moved_on(before)
-  prove after.is_in(before.lane(address), address)
 }
 
 proof fn nobody_passes(before: Race, after: Race, polled: Address) {

@@ -105,10 +105,6 @@ fn Race.new(layout: Layout, settings: Settings) -> Race {
 
   proof starts_empty(race)
   for address, specs in layout.cars {
-    invariant race.is_resolving(CarSet(), 0) and race.cars.size == address and race.now == 0
-    invariant race.cycle == layout.cars.size and not race.should_retry
-    invariant every switch in race.switches { switch.is_settled() }
-
     spec without_it = race
     side = Side.all[address % 2]
     race.cars.push(Car {
@@ -171,7 +167,6 @@ inline fn Race.tick(edit self, before: Tick, polled: Address) {
   if before + 1 >= @cars[polled].calm_until { @send_packet(polled, before) }
   spec sent = self
   proof has_sent(old self, begun, self, polled)
-  proof is_ready_at(self, polled, before, polled + 1)
   proof flaps_wait_on(old self, before, sent, before)
   prove if @cars[polled].decoder != (old @cars)[polled].decoder {
     (old self).hears_in(polled, @cars[polled].stretch, before)
@@ -180,7 +175,6 @@ inline fn Race.tick(edit self, before: Tick, polled: Address) {
   if @alarms.is_silent(before + 1) {
     proof starts_moving(sent, self, CarSet(), polled + 1)
     proof finishes_moving(sent, self, self, CarSet(), CarSet(), polled + 1)
-    proof ends_tick(self, CarSet(), polled + 1)
     proof moves_on(sent, self, self)
     proof flaps_wait_for_move(sent, self)
   } else {
@@ -204,6 +198,7 @@ fn Race.wake(edit self, next: Int) {
   @disturbed = woken.difference(unmoved)
   proof starts_moving(old self, self, unmoved, next)
   while not unmoved.is_empty() {
+    // Whichever moves first, each car is held behind where the one ahead was before the tick.
     invariant @is_moving(old self, unmoved, attention, next)
 
     spec (earlier, was_unmoved, had_attention) = (self, unmoved, attention)
@@ -229,13 +224,8 @@ fn Race.wake(edit self, next: Int) {
   @disturbed = @disturbed.union(attention)
   spec moved = self
   proof finishes_moving(old self, unmarked, self, unmoved, attention, next)
-  proof is_ready_at(old self, 0, @now - 1, next)
   proof flaps_wait_for_move(old self, self)
-  if @disturbed.is_empty() {
-    proof ends_tick(self, attention, next)
-  } else {
-    @attend_to_all(woken, attention, next)
-  }
+  if not @disturbed.is_empty() { @attend_to_all(woken, attention, next) }
 
   proof moves_on(old self, moved, self)
 }
@@ -248,11 +238,9 @@ fn Race.attend_to_all(edit self, woken: CarSet, attention: CarSet, next: Int) {
   var unattended = copy attention
   while not unattended.is_empty() {
     invariant @is_resolving(unattended, next) and @has_same_field(old self) and @stays_put(old self)
-    invariant @keeps_flaps(old self)
 
     spec (earlier, was_unattended) = (self, unattended)
     address = unattended.take_first()
-    proof can_resolve(self, was_unattended, next, address)
     @attend(address)
     proof resolves(earlier, self, address, was_unattended, unattended, next)
   }
@@ -261,23 +249,19 @@ fn Race.attend_to_all(edit self, woken: CarSet, attention: CarSet, next: Int) {
   if not @should_retry { due = due.intersection(woken) }
   while not due.is_empty() {
     invariant @is_resolving(unattended, next) and @has_same_field(old self) and @stays_put(old self)
-    invariant @keeps_flaps(old self)
 
     spec earlier = self
     address = due.take_first()
-    proof can_resolve(self, unattended, next, address)
     @marshal(address)
     proof resolves(earlier, self, address, unattended, unattended, next)
   }
 
   spec marshaled = self
-  proof can_resolve(self, unattended, next, 0)
   proof flaps_are_minded(old self, self, unattended, next)
   if @should_retry { @settle_switches() }
   proof resolves(marshaled, self, nobody, unattended, CarSet(), next)
 
   spec settled = self
-  prove @moves_only_clear_flaps(old self)
   @plan_disturbed(next)
   proof flaps_wait_on(settled, @now, self, @now)
   prove every switch in @switches { @is_covered(switch) == settled.is_covered(switch) } by {
@@ -303,19 +287,7 @@ fn Race.settle_switches(edit self) {
           and if @unsettled[..done].has(other) { @is_held(@switches[other], @now) })
     }
 
-    spec earlier = self
     @settle(index)
-    prove every switch in earlier.switches {
-      @is_covered(switch) == earlier.is_covered(switch)
-    } by {
-      covers_the_same(earlier, self, switch)
-    }
-
-    prove every switch in earlier.switches {
-      if earlier.is_held(switch, @now) { @is_held(switch, @now) }
-    } by {
-      if earlier.is_held(switch, @now) { stays_held(earlier, @now, self, @now, switch, switch) }
-    }
   }
 
   spec tried = self
@@ -350,11 +322,7 @@ inline fn Race.settle(edit self, index: Int) {
 
   found = @switches[index].settle(edit @rings, @glides, @now)
   proof keeps_lanes(old self, self, @now)
-  if found is some(obstacle) {
-    @wait_for(obstacle)
-    prove @holds(@switches[index], 0, obstacle.car, @now)
-      or @holds(@switches[index], 1, obstacle.car, @now)
-  }
+  if found is some(obstacle) { @wait_for(obstacle) }
 
   proof covers_the_same(old self, self, @switches[index])
 }

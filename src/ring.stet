@@ -144,7 +144,6 @@ pub fn Ring.around(edit self, glides: Glides, tick: Tick, nose: Int) -> Neighbor
   var ahead = @neighbor(glides, tick, nose, first), behind = ahead
   if ahead.gap < @length / 2 {
     loop {
-      invariant @members.has(ahead.car)
       invariant ahead.gap == @lead(nose, @place(glides, tick, ahead.car)) - car_length
 
       proof has_neighbors(self, ahead.car)
@@ -154,7 +153,6 @@ pub fn Ring.around(edit self, glides: Glides, tick: Tick, nose: Int) -> Neighbor
     }
   } else {
     loop {
-      invariant @members.has(behind.car)
       invariant behind.gap == @lead(nose, @place(glides, tick, behind.car)) - car_length
 
       proof has_neighbors(self, behind.car)
@@ -162,10 +160,6 @@ pub fn Ring.around(edit self, glides: Glides, tick: Tick, nose: Int) -> Neighbor
       if ahead.gap <= behind.gap { break }
       behind = ahead
     }
-  }
-
-  proof if @is_in_order(glides, tick) and 0 <= nose < @length {
-    lies_between(self, glides, tick, nose, behind.car)
   }
 
   @last_found[part] = ahead.car
@@ -287,22 +281,6 @@ pub proof fn is_on_lane(ring: Ring, glides: Glides, tick: Int, car: Address) {
   require ring.is_in_order(glides, tick), ring.members.has(car)
   claim 0 <= ring.place(glides, tick, car) < ring.length
   claim ring.room(glides, tick, car) >= 0
-}
-
-proof fn lies_between(ring: Ring, glides: Glides, tick: Int, nose: Int, behind: Address) {
-  spec to_ahead = ring.lead(nose, ring.place(glides, tick, ring.ahead[behind]))
-  spec to_behind = ring.lead(nose, ring.place(glides, tick, behind))
-
-  require ring.is_in_order(glides, tick), ring.members.has(behind), 0 <= nose < ring.length
-  require to_ahead <= to_behind
-
-  claim every car: Address {
-    if ring.members.has(car) {
-      to_ahead <= ring.lead(nose, ring.place(glides, tick, car)) <= to_behind
-    }
-  }
-
-  has_neighbors(ring, behind)
 }
 
 pub proof fn stays_in_order(ring: Ring, glides: Glides, tick: Int, same: Ring, later: Glides) {

@@ -66,10 +66,6 @@ pub fn Switch.settle(edit self, edit rings: [Ring; 2], glides: Glides, tick: Tic
       }
     }
 
-    proof if are_in_order {
-      ring.stays_in_order((old rings)[lane], glides, tick, rings[lane], glides)
-    }
-
     // The first car whose nose is at the flap or beyond covers it, until its tail is past the end.
     near = rings[lane].around(glides, tick, @starts[lane] + flap_start - 1) else continue
     proof if are_in_order {

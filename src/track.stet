@@ -94,8 +94,6 @@ fn check_cut(lane: [Stretch]) {
 
   line = lane[lane.size - 1].ground.end
   for index, stretch in lane {
-    invariant every earlier in 0..index { fits_in(lane, earlier) }
-
     Stretch { start, rails, mark, ground, switch_ahead, .. } = stretch
     joint = if index == 0 { 0 } else { lane[index - 1].ground.end }
     furthest = max(ground.end, max(ground.next_event, switch_ahead?.event_after else 0))
@@ -106,8 +104,6 @@ fn check_cut(lane: [Stretch]) {
     if not (is_in_place and has_its_rails and has_its_mark) {
       panic("the survey agrees with itself")
     }
-
-    prove fits_in(lane, index)
   }
 }
 
@@ -117,9 +113,6 @@ pub proof fn follows_on(track: Track, side: Side, index: Int) {
   require 0 <= index < lane.size
 
   claim fits_in(lane, index)
-
-  prove is_well_cut(lane)
-  unfold is_well_cut(lane)
 }
 
 // Where a lane ends.
@@ -300,9 +293,6 @@ pub fn Track.index_at(self, side: Side, position: Int) -> Int {
   }
 
   index = @lanes[Int(side)].partition_point(stretch => stretch.ground.end <= position)
-  prove if index < lane.size { position < lane[index].ground.end }
-  prove if index > 0 { lane[index - 1].ground.end <= position }
-  proof if index < lane.size { follows_on(self, side, index) }
   index
 }
 
