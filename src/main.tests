@@ -60,3 +60,19 @@ test "the example gives its report every time, and another with another seed" wi
     expect run_command("hall --rows 5 --seed 2").stdout.bytes != hall_report
   })
 }
+
+// The second car gets its first packet a tick later, and makes that up exactly.
+test "two cars that finish level share first place" with scenarios {
+  with_tool(() => {
+    level = "straight 4000\ndriver a\ncar x a speed=1 accel=50\ncar y a speed=1 accel=100"
+    expect run_command("- -t 5s", input: level).stdout.lines()[5..12] == [
+      "place  car  driver  laps   best   mean",
+      "1      x    a          1  4.000  4.000",
+      "1      y    a          1  4.000  4.000",
+      "",
+      "Lap chart (time and place)",
+      "lap         x         y",
+      "  1  4.000 P1  4.000 P1",
+    ]
+  })
+}
