@@ -78,3 +78,25 @@ test "the summary says whether the ends meet" {
   expect track_summary(three_cars()).lines()[2]
     == "ITS ENDS DON'T MEET: they miss by 0.900 m and 0.000 degrees."
 }
+
+// There are so few of these that cars often finish level.
+type LapSeconds = Int where 1 <= it <= 2
+type FewLaps = List<LapSeconds> where it.size <= 3
+
+test "one car is placed above another just if it did better" (times: [FewLaps; 3]) {
+  cars = times.map(laps => car_with(List.filled_by(laps.size, i => laps[..=i].sum(s => s * 1000))))
+  var places = Map<Text, Int>()
+  for row in standings(three_cars(), Outcome { cars, spots: [] }).lines()[2..] {
+    cells = row.words().list()
+    places[cells[1]] = cells[0].to_int() else panic("a place is a number")
+  }
+
+  expect places.values().is_sorted() and places.values()[0] == 1
+  for a, first in three_cars().cars {
+    for b, second in three_cars().cars {
+      did_better = times[a].size > times[b].size
+        or (times[a].size == times[b].size and times[a].sum() < times[b].sum())
+      expect (places[first.name] < places[second.name]) == did_better
+    }
+  }
+}
