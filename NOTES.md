@@ -20,7 +20,8 @@
 - Cars start at rest behind the line, in the file's order, left and right in rows 250 mm apart. Lap 1
   is timed from a car's first crossing of the line.
 - The most laps wins, and then whoever finished that many first. A place in the lap chart is the
-  order in which the cars finished that lap.
+  order in which the cars finished that lap. Cars that are level to the microsecond share a place, and
+  so do all those with no laps.
 - With more cars, each gets a packet less often, so drivers brake earlier and leave longer gaps.
 - A car that catches another is held behind it. It's a bump if it loses 0.5 m/s or more at once, and
   neither car comes off.

@@ -37,21 +37,28 @@ fn titled_table(title: Str, rows: [List<Text>], text_columns: Int) -> Text {
   "{title}\n{unicode.format_table(rows, alignments)}"
 }
 
-// The cars' addresses, by most laps, and then by who finished that many first.
+// A key that sorts by most laps, and then by who finished that many first.
+fn finishing_rank(car: CarOutcome) -> (Int, Int) { (-car.laps.size, car.laps.last.end) }
+
+// The cars' addresses, with the winner's first.
 fn finishing_order(cars: [CarOutcome]) -> List<Int> {
-  List
-    .filled_by(cars.size, address => address)
-    .sorted_by(address => (-cars[address].laps.size, cars[address].laps.last.end))
+  List.filled_by(cars.size, address => address).sorted_by(address => finishing_rank(cars[address]))
+}
+
+// Cars that finish level share a place.
+fn finishing_place(cars: [CarOutcome], address: Int) -> Int {
+  1 + cars.count(other => finishing_rank(other) < finishing_rank(cars[address]))
 }
 
 fn standings(layout: Layout, outcome: Outcome) -> Text {
   var rows: List<List<Text>> = [
     heading(["place", "car", "driver", "laps", "best", "mean"], outcome),
   ]
-  for index, address in finishing_order(outcome.cars) {
+  for address in finishing_order(outcome.cars) {
     specs = layout.cars[address]
     laps = outcome.cars[address].laps
-    var row: List<Text> = ["{index + 1}", specs.name, specs.driver.name, "{laps.size}"]
+    place = finishing_place(outcome.cars, address)
+    var row: List<Text> = ["{place}", specs.name, specs.driver.name, "{laps.size}"]
     if laps.best_time is some(best) {
       row.extend([seconds_text(best), seconds_text(laps.total_time / laps.size)])
     } else {
