@@ -76,3 +76,12 @@ test "two cars that finish level share first place" with scenarios {
     ]
   })
 }
+
+// These are "jörg" and "jürg" in Latin-1.
+test "names that aren't UTF-8 are refused, and not taken for each other" with scenarios {
+  with_tool(() => {
+    input = concat(["straight 900\ndriver j", [0xf6], "rg\ncar red j", [0xfc], "rg"])
+    expect run_command("- -t 0s", input: input)
+      == CommandResult { exit_code: 1, stderr: "slotcars: line 2: the text isn't UTF-8\n" }
+  })
+}
