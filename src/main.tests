@@ -85,3 +85,27 @@ test "names that aren't UTF-8 are refused, and not taken for each other" with sc
       == CommandResult { exit_code: 1, stderr: "slotcars: line 2: the text isn't UTF-8\n" }
   })
 }
+
+type NonAscii = u8 where it >= 0x80
+
+test "a name is read exactly or refused, and a comment is never read" (odd: List<NonAscii>)
+    with scenarios {
+  with_tool(() => {
+    name = concat(["zoë", odd])
+    input = concat(["straight 900 # ", name, "\ndriver ", name, "\ncar red ", name])
+    result = run_command("- -t 0s", input: input)
+    if name.utf8() is none {
+      expect result
+        == CommandResult { exit_code: 1, stderr: "slotcars: line 2: the text isn't UTF-8\n" }
+    } else {
+      expect result.exit_code == 0 and result.stdout.contains("red  zoë")
+    }
+  })
+}
+
+test "a byte-order mark and CR LF make no difference" with scenarios {
+  with_tool(() => {
+    expect run_command("- -t 10s", input: "\u{feff}" + oval.replace("\n", "\r\n"))
+      == run_command("oval -t 10s")
+  })
+}
