@@ -22,7 +22,7 @@ option or a file that can't be read, and 3 if the output couldn't be written.
 
 ## The layout file
 Each line has a piece, a driver or a car, and `#` starts a comment. The pieces go in racing order
-from the start line. Numbers can have three decimals.
+from the start line. Numbers can have three decimals. All but the comments has to be UTF-8.
 
     straight 1650
     switch right                # 350 mm long, and leads from the left lane to the right

@@ -74,13 +74,16 @@ pub fn Layout.lane_length(self, side: Side) -> Int {
   @pieces.sum(piece => piece.shape.length(side))
 }
 
-pub fn parse(text: Str) -> Layout fails Mistake {
+const byte_order_mark = "\u{feff}"
+
+pub fn parse(contents: [u8]) -> Layout fails Mistake {
   var layout = Layout {
     pieces: [Piece { line_number: 0, label: "start line", shape: :start_line }],
   }
 
   var drivers = Map<Text, Habits>()
-  for index, words in text.lines() {
+  lines = contents.strip_prefix(byte_order_mark) else contents
+  for index, words in lines.split('\n') {
     var line = Line(index + 1, words)
     if line.is_empty() { continue }
     keyword = line.operand("keyword")

@@ -27,16 +27,13 @@ fn report_error(exit_code: u8, message: Str) -> u8 {
   io.report(exit_code, "slotcars: {system.unquoted_line(message)}")
 }
 
-fn read_text(file: cli.FileOrDash) -> Text {
-  var text = ""
-  io.reader_or_stdin(file.path()).each_line(line => text.add("{line.utf8_lossy()}\n"))
-  text
-}
-
 fn main() -> u8 {
   options = cli.read<Options>("slotcars") catch e { return cli.report(e) }
-  text = read_text(options.file) catch e { return report_error(2, "{e}") }
-  plan = layout.parse(text) catch e {
+  contents = io.reader_or_stdin(options.file.path()).read_all() catch e {
+    return report_error(2, "{e}")
+  }
+
+  plan = layout.parse(contents) catch e {
     place = if e.line_number is some(number) { "line {number}: " } else { "" }
     return report_error(1, "{place}{e.message}")
   }

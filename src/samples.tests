@@ -42,7 +42,7 @@ const club_text: [u8] = embed "../examples/club.txt"
 
 // The club circuit, with some of its cars, chosen by the seed.
 pub fn club(car_count: Size, seed: Int) -> Layout {
-  var plan = layout.parse(club_text.utf8_lossy()), rng = random.new(seed)
+  var plan = layout.parse(club_text), rng = random.new(seed)
   plan.cars = rng.sample(plan.cars, car_count)
   plan
 }

@@ -16,8 +16,11 @@ pub type Line {
   settings: Map<Text, Text>,
 }
 
-pub fn Line.new(number: Int, text: Str) -> Line {
-  words = text.cut('#').0.words().list()
+// A comment is never read, so it can be in any encoding.
+pub fn Line.new(number: Int, bytes: [u8]) -> Line {
+  text = bytes.cut('#').0.utf8()
+    else fail Mistake { line_number: number, message: "the text isn't UTF-8" }
+  words = text.words().list()
   var line = Line { number, text: words.join(" "), operands: Deque(), settings: Map() }
   for word in words {
     (name, setting) = word.cut('=')
