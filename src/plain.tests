@@ -189,6 +189,13 @@ fn World.tick(edit self) {
   }
 }
 
+// The square of the speed from which a car can brake to `speed` within `room`, up to `limit`. On a
+// long track that needs more than 64 bits.
+fn braking_square(speed: Int, braking: Int, room: Int, limit: Int) -> Int {
+  square: i128 = speed * speed + 2 * braking * room
+  Int(min(max(square, 0), i128(limit)))
+}
+
 // The throttle and the button that a driver chooses.
 fn World.drive(self, i: Int) -> (Int, Bool) {
   car = @cars[i]
@@ -202,7 +209,7 @@ fn World.drive(self, i: Int) -> (Int, Bool) {
     if zone.shape is not :curve(_) { continue }
     speed = slide_speed(car, zone) * driver.nerve / 100_000
     room = if number == here { 0 } else { max(zone.start - car.nose - reach, 0) }
-    alone = min(alone, speed * speed + 2 * braking * room)
+    alone = braking_square(speed, braking, room, alone)
   }
 
   var nearest = @ahead(car.lane, car.nose) else panic("it's in its lane"), square = alone
@@ -214,7 +221,7 @@ fn World.drive(self, i: Int) -> (Int, Bool) {
   (gap, j) = nearest
   if j != i {
     room = gap - car.speed * cycle - car.speed * driver.headway / 5000
-    square = (@cars[j].speed * @cars[j].speed + 2 * braking * room).clamp(0, alone)
+    square = braking_square(@cars[j].speed, braking, room, alone)
   }
 
   is_clear = @fits(1 - car.lane, @abreast(i), 300 * mm, 300 * mm)

@@ -1,6 +1,6 @@
 import ./layout { Rails }
 import ./plain
-import ./samples { club, jammed, random_layout }
+import ./samples { club, jammed, odd_layout, random_layout }
 import ./steward { Scene, Sighting, Steward, Totals }
 
 // The real race, with its laps in lists, as the plain version has them.
@@ -235,6 +235,30 @@ test "a race of many cars, with traffic jams, agrees with the plain version" (se
     == plain.run(random_layout(seed, 32), settings)
 }
 
+test "a race on an odd layout agrees with the plain version" (seed: Int, marshal_ticks: u8) {
+  set_time_limit(120s)
+  settings = Settings { ticks: 2000, marshal_ticks, seed }
+  expect run_unpacked(odd_layout(seed), settings) == plain.run(odd_layout(seed), settings)
+}
+
+// The car covers 2.5 mm in its first tick, and 5 mm in each after that.
+test "a race in which a nose lands exactly on a joint agrees with the plain version" {
+  piece = each(
+    "curve left 600 90",
+    "switch right",
+    "straight 300 dead=both",
+    "straight 300 noise=50",
+    "checkpoint",
+  )
+  plan = layout.parse("""
+    straight 502.5
+    {piece}
+    driver a nerve=150 lanes=weave
+    car x a speed=1 accel=100 grip=1
+    """)
+  expect run_unpacked(plan, ten_seconds) == plain.run(plan, ten_seconds)
+}
+
 test "a race on the club circuit agrees with the plain version" {
   set_time_limit(120s)
   (cars, ticks) = each((1, 8000), (6, 8000), (20, 5000), (64, 2000))
@@ -364,6 +388,12 @@ test "a steward sees no rule broken in a race of up to 64 cars" (seed: Int, mars
     marshal_ticks: 1 + Int(marshal_ticks),
     seed,
   }) succeeds
+}
+
+test "a steward sees no rule broken on an odd layout" (seed: Int, marshal_ticks: u8) {
+  set_time_limit(120s)
+  settings = Settings { ticks: 3000, marshal_ticks: 1 + Int(marshal_ticks), seed }
+  expect stewarded(odd_layout(seed), settings) succeeds
 }
 
 test "the races that a steward watches have laps that count, and laps that don't" {

@@ -1,6 +1,7 @@
 // Layouts that several modules' tests use.
 import random { Rng }
 import ./layout { Layout }
+import ./units { thousandths_text }
 
 pub fn with_one_car(pieces: Str) -> Layout { layout.parse("{pieces}\ndriver ann\ncar red ann") }
 
@@ -32,6 +33,57 @@ pub fn random_layout(seed: Int, max_cars: Int = 8) -> Layout {
     text.add(" lanes={one_of(edit rng, "keep left right pass weave weave")}\n")
     text.add("car {number} {number} speed={one_of(edit rng, "1 3.3 5 20")}")
     for name in ["accel", "brake", "grip"] { text.add(" {name}={one_of(edit rng, "1 8 20 100")}") }
+    text.add("\n")
+  }
+
+  layout.parse(text)
+}
+
+// A number with three decimals, which is often at one end of its range.
+fn number_in(edit rng: Rng, low: Int, high: Int) -> Text {
+  match rng.below(4) {
+    0 => "{low}"
+    1 => "{high}"
+    else => thousandths_text(rng.between(low * 1000, high * 1000))
+  }
+}
+
+// Has what `random_layout` never does: any piece just after the line, numbers that aren't round,
+// and lanes that are kilometers long or barely hold the grid.
+pub fn odd_layout(seed: Int) -> Layout {
+  var rng = random.new(seed), pieces = List<Text>()
+  (max_length, max_radius) = if rng.below(4) == 0 { (100_000, 100_000) } else { (1000, 400) }
+  for _ in 0..rng.between(0, 12) {
+    side = one_of(edit rng, "left right")
+    dead = one_of(edit rng, "none none none none none none none left right both")
+    noise = if rng.below(3) == 0 { number_in(edit rng, 0, 100) } else { "0" }
+    rails = "dead={dead} noise={noise}"
+    pieces.push(match rng.below(4) {
+      0 => "checkpoint\n"
+      1 => "straight {number_in(edit rng, 1, max_length)} {rails}\n"
+      2 => "switch {side} {rails}\n"
+      else => {
+        radius = number_in(edit rng, 100, max_radius)
+        "curve {side} {radius} {number_in(edit rng, 1, 360)} {rails}\n"
+      }
+    })
+  }
+
+  car_count = rng.between(1, 8)
+  room_for_grid = if rng.below(8) == 0 {
+    "straight 100000\n".repeat(25)
+  } else {
+    "straight {car_count.ceil_div(2) * 250}\n"
+  }
+
+  pieces.insert(rng.between(0, pieces.size), room_for_grid)
+  var text = pieces.join("")
+  for number in 0..car_count {
+    text.add("driver {number} nerve={number_in(edit rng, 50, 150)}")
+    text.add(" wobble={number_in(edit rng, 0, 1000)} headway={number_in(edit rng, 0, 200)}")
+    text.add(" lanes={one_of(edit rng, "keep left right pass weave")}\n")
+    text.add("car {number} {number} speed={number_in(edit rng, 1, 20)}")
+    for name in ["accel", "brake", "grip"] { text.add(" {name}={number_in(edit rng, 1, 100)}") }
     text.add("\n")
   }
 
