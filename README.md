@@ -18,7 +18,8 @@ On the 70 m circuit in examples/club.txt, a day takes about 0.5 s with 6 cars, 0
 | `--rows` | `12` | The most laps and trouble spots to show, or 0 for all |
 
 The file can be `-`, for standard input. The exit code is 1 for a mistake in the file, 2 for a wrong
-option or a file that can't be read, and 3 if the output couldn't be written.
+option or a file that can't be read, and 3 if the output couldn't be written. A pipe that's closed early,
+as by `| head`, ends it quietly with 141.
 
 ## The layout file
 Each line has a piece, a driver or a car, and `#` starts a comment. The pieces go in racing order

@@ -50,6 +50,17 @@ test "--rows limits the lap chart, and 0 shows all of it" with scenarios {
   })
 }
 
+// Besides the wait, a lap has 1 s of driving, 0.5 s each of coasting and pushing, and 46 ms that
+// are lost in speeding up.
+test "--marshal sets how long a stalled car waits" with scenarios {
+  with_tool(() => {
+    input = "straight 500 dead=both\nstraight 1000\ndriver a\ncar x a speed=1"
+    wait = each(0, 3, 7)
+    row = run_command("- -t 30s --marshal {wait}s", input: input).stdout.lines()[6]
+    expect row.words().list()[4] == "{2 + wait}.046"
+  })
+}
+
 const hall: [u8] = embed "../examples/hall.txt"
 const hall_report: [u8] = embed "../examples/hall.out"
 

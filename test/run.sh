@@ -11,3 +11,13 @@ code=0
 echo ramp | "$PROGRAM" - 2> err || code=$?
 [ "$code" = 1 ]
 grep -q 'line 1: unknown keyword' err
+
+code=0
+"$PROGRAM" circle >&- 2> err || code=$?
+[ "$code" = 3 ]
+grep -q 'the output is incomplete' err
+
+# The chart is far longer than a pipe holds.
+{ "$PROGRAM" circle --time 100h --rows 0 2> err || echo $? > code; } | head -1 > out
+[ "$(cat code)" = 141 ]
+[ ! -s err ]
