@@ -259,6 +259,19 @@ test "a race in which a nose lands exactly on a joint agrees with the plain vers
   expect run_unpacked(plan, ten_seconds) == plain.run(plan, ten_seconds)
 }
 
+// The curve is 52 mm long and the skid 50 mm, so a slide that came a tick late would cost the lap.
+test "a car that's too fast slides off in the tick in which its nose just touches the curve" {
+  car = race_for(6, """
+    straight 502.5
+    curve left 600 5.4
+    checkpoint
+    straight 1000
+    driver a nerve=150
+    car x a speed=1 accel=100 grip=1
+    """).cars[0]
+  expect car.troubles.count(:slid_off) == 2 and car.laps.size == 1
+}
+
 test "a race on the club circuit agrees with the plain version" {
   set_time_limit(120s)
   (cars, ticks) = each((1, 8000), (6, 8000), (20, 5000), (64, 2000))
