@@ -1,6 +1,16 @@
 # Notes
 
 ## Open questions
+- Should a car that has come off still be in the way? It's in no lane until it's put back, so rules 1
+  and 2 leave it out: it can skid past a car and be put back ahead of it, others drive by where it
+  lies, and it holds no flap still. It could instead stop behind the car ahead, and block the lane.
+- Should a skid over the line void the lap? It now runs on to the next crossing, and counts as one
+  slow lap, whose checkpoints may have been crossed on different times round.
+- Should a car be held behind where the one ahead is, and not where it was a tick before? At 5 m/s
+  that's 25 mm. A car that changes lanes into less room than that slows the one behind, which can be
+  counted as a bump though it was no faster.
+- Should a marshal help a car that's at rest on `noise=100`? It never hears a packet, so if its
+  throttle is off it blocks its lane for good, and the report shows only garbled packets.
 - The spec gives no file format, packet format or physics, so all of them are this program's own,
   and copy no maker's system. The figures in them are plausible, but weren't measured on real cars.
 - Should a track whose ends don't meet be refused? It's raced as if they did, with a warning, since
@@ -28,6 +38,7 @@
 - A car that comes off skids on along its lane, slowing at 10 m/s². No sensor sees it meanwhile, so a
   checkpoint just after a corner costs laps. A skid over the line makes two laps count as one.
 - A marshal puts it back where it stopped, once there's 1 m clear behind, or after 2 s in any gap.
+  It still has its last command.
 - On a dead strip a car coasts, slowing at 2 m/s², and keeps its last command for the far side. If it
   stops there, it blocks the lane until a marshal pushes it off at 0.5 m/s. A car that starts or is
   put back on a dead strip is pushed at once.

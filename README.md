@@ -61,7 +61,8 @@ command are skipped, and only those that noise garbles are turned into bits.
 
 ## What's proved
 These are proved of every tick of every race that the command runs. `Race.tick` has the claims, and
-src/rules.stet their terms.
+src/rules.stet their terms. They're about cars in their slots. One that has come off is in no lane, so
+it can be put back ahead of a car that it skidded past, and a flap can move where it lies.
 - **Cars never pass through each other in one lane.** No two overlap at the end of a tick. Of two that
   stay in a lane, neither goes further than the other's tail was, and they keep their order.
 - **A switch never moves beneath a car.** And a flap that has no car over it at the end of a tick is
@@ -102,7 +103,7 @@ they aren't proved. If any of those failed, the program would stop with a panic.
 Besides what's named above: that the survey puts each switch, checkpoint and bad rail where its piece
 is, that the motor follows the decoder, and the drivers, the marshals, the file reader and the report.
 - Random races, the club circuit and a jam of 64 cars are compared with a plain version that has no
-  rings and moves every car in every tick.
+  rings and moves every car in every tick. The random lanes are from 250 mm to kilometers long.
 - A *steward*, who knows only the layout's pieces, watches races tick by tick. It looks for cars that
   overlap or pass, flaps that move beneath a car or aren't as the last car at the sensor asked, and
   laps that are counted or dropped wrongly. It sees random races of up to 64 cars, and five minutes
