@@ -1,22 +1,9 @@
 # Notes
 
 ## Open questions
-- Should a car that has come off still be in the way? It's in no lane until it's put back, so rules 1
-  and 2 leave it out: it can skid past a car and be put back ahead of it, others drive by where it
-  lies, and it holds no flap still. It could instead stop behind the car ahead, and block the lane.
-- Should a skid over the line void the lap? It now runs on to the next crossing, and counts as one
-  slow lap, whose checkpoints may have been crossed on different times round.
-- Should a car be held behind where the one ahead is, and not where it was a tick before? At 5 m/s
-  that's 25 mm. A car that changes lanes into less room than that slows the one behind, which can be
-  counted as a bump though it was no faster.
-- Should a marshal help a car that's at rest on `noise=100`? It never hears a packet, so if its
-  throttle is off it blocks its lane for good, and the report shows only garbled packets.
-- The spec gives no file format, packet format or physics, so all of them are this program's own,
-  and copy no maker's system. The figures in them are plausible, but weren't measured on real cars.
-- Should a track whose ends don't meet be refused? It's raced as if they did, with a warning, since
-  real track flexes and a club may want to try part of a layout.
-- Should a race be able to end after a number of laps? It only ends by time, since on a bad layout
-  no lap may ever count.
+- Should a stall clear a car's past for `--why`, as coming off does? A stalled car is still in its
+  slot, so it doesn't now. A packet that was lost before the stall can be charged for a slide just
+  after the push.
 
 ## Rules that must always hold
 1. Cars never pass through each other in one lane.
@@ -24,8 +11,16 @@
 3. A car obeys only intact packets that are addressed to it.
 4. A lap counts only after every checkpoint has been crossed in order.
 5. The same file and options always give the same race.
+6. Every slide, swipe and stall is charged exactly once, so with `--why --rows 0` the calls add up to
+   those three columns of the standings.
+7. Asking why never changes the race or the usual report.
+8. Each `laps if mended` is exactly what editing the file and racing it again would give.
 
 ## Other rules
+- The file format, the packet format and the physics are this program's own, and copy no maker's
+  system. Their figures are plausible, but weren't measured on real cars.
+- A track whose ends don't meet is raced as if they did, with a warning.
+- A race ends by time, and never after a number of laps.
 - Every car is 150 mm long. The lanes are 100 mm apart, and the track is 200 mm wide.
 - Cars start at rest behind the line, in the file's order, left and right in rows 250 mm apart. Lap 1
   is timed from a car's first crossing of the line.
@@ -34,14 +29,19 @@
   so do all those with no laps.
 - With more cars, each gets a packet less often, so drivers brake earlier and leave longer gaps.
 - A car that catches another is held behind it. It's a bump if it loses 0.5 m/s or more at once, and
-  neither car comes off.
+  neither car comes off. It's held behind where the one ahead was a tick before, so a car that changes
+  lanes just in front of another can slow it, and be bumped, though the other was no faster.
 - A car that comes off skids on along its lane, slowing at 10 m/s². No sensor sees it meanwhile, so a
-  checkpoint just after a corner costs laps. A skid over the line makes two laps count as one.
+  checkpoint just after a corner costs laps. A skid over the line makes two laps count as one, whose
+  checkpoints may have been crossed on different times round.
+- A car that's off is in nobody's way, so rules 1 and 2 leave it out. It can skid past a car and be put
+  back ahead of it, others drive by where it lies, and it holds no flap still.
 - A marshal puts it back where it stopped, once there's 1 m clear behind, or after 2 s in any gap.
   It still has its last command.
 - On a dead strip a car coasts, slowing at 2 m/s², and keeps its last command for the far side. If it
   stops there, it blocks the lane until a marshal pushes it off at 0.5 m/s. A car that starts or is
-  put back on a dead strip is pushed at once.
+  put back on a dead strip is pushed at once, and that isn't a call.
+- No marshal comes for noise. A car at rest on `noise=100` with its throttle off blocks its lane for good.
 - A switch has its sensor at the start, its flap from 100 to 150 mm and its fork at 200 mm. A car in
   either lane holds the flap still, and the latest request waits until it's clear. So a car close
   behind another goes the same way.
@@ -51,3 +51,22 @@
   They brake for the lane that they're in, so a switch just before a corner can catch them out.
 - Trouble spots are ranked by calls for a marshal, then by other incidents, and then by lost packets.
 - Times on the command line are rounded down to a whole tick.
+
+### Causes, for `--why`
+- A packet *brakes* if its throttle stands for less than the car's speed before that tick. One that's
+  missed or garbled is judged by what the driver meant to send. Its cause is `dead strip` or `noise`, at
+  the piece and lane where it was lost. On rails that are both dead and noisy, it's `dead strip`.
+- A slide goes by what happened since the car last obeyed a packet that didn't brake. It's charged to
+  the earliest packet that braked and was lost. Failing that, if the car changed lanes and slid in the
+  curve's inner lane, it's `lane change`, at the last switch where it changed, in the lane that it left.
+  Otherwise it's `cornering`, where it slid.
+- A swipe is `flap` if the car didn't ask to change at that switch's sensor, as when it started or was
+  put back beyond the sensor. Failing that, if its last packet before the sensor was lost and had the
+  button released, it's charged to that packet. Otherwise it's `lane change`. `flap` and `lane change`
+  are charged where the swipe is counted.
+- A tick's packet comes before the sensor or the fork that the car reaches in that tick.
+- A stall is `dead strip`, where the car stopped.
+- Nothing from before a car came off is charged for a later call, and a car that's off loses no packets.
+- A wait lasts from the tick of the call to the one in which the car is put back or pushed, or else to
+  the race's last tick.
+- Causes are ranked by most seconds, then by the file's order, left before right, and alphabetically.
