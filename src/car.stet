@@ -29,6 +29,7 @@ type Car {
   is_waited_for: Bool = false,  // The car behind counts on this one staying still.
   request: Bool? = none,        // What the sensor read from this car, until it reaches the fork.
   sparks: Rng,
+  garbled_at: Tick = 0,  // The last tick in which its packet was garbled.
   counter: LapCounter,
   troubles: Tally = Tally {},
   // The last tick in which it changed lanes or came off.

@@ -96,7 +96,10 @@ fn Race.send_with_care(
   edit car = @cars[address]
   if draw_spark(edit car.sparks, noise) is some(spark) {
     is_obeyed = car.decoder.hear(spark.garble(packet.encode(address, command)))
-    if not is_obeyed { @record(address, :garbled_packet) }
+    if not is_obeyed {
+      car.garbled_at = @now
+      @record(address, :garbled_packet)
+    }
   } else {
     car.decoder.hear_clearly(command)
   }

@@ -123,6 +123,7 @@ fn Race.cross_sensor(edit self, address: Address, switch: Int) {
 
   is_changing_lane = @cars[address].decoder.command.is_changing_lane
   @cars[address].request = is_changing_lane
+  @note_sensor(address)
   @switches[switch].request(is_changing_lane)
   if @switches[switch].is_settled() { return }
   @unsettled.push_unique(switch)
@@ -135,20 +136,24 @@ fn Race.take_fork(edit self, address: Address, is_thrown: Bool) {
   claim @has_gone_on(old self, address)
 
   side = @cars[address].side
-  if @cars[address].request.take() is some(request) and request != is_thrown {
+  if @cars[address].request is some(request) and request != is_thrown {
     @record(address, :misrouted)
   }
 
-  if not is_thrown { return }
-  motion = @glides[address].at(@now)
-  nose = @abreast_of(address, motion.nose)
-  proof follows_on(@track, side.other(), @cars[address].stretch)
-  @leave_lane(address)
-  if @join_lane(address, side.other(), Motion { ..motion, nose }, 0) is not none {
-    return @skid(address, :swiped)
+  if is_thrown {
+    motion = @glides[address].at(@now)
+    nose = @abreast_of(address, motion.nose)
+    proof follows_on(@track, side.other(), @cars[address].stretch)
+    @leave_lane(address)
+    if @join_lane(address, side.other(), Motion { ..motion, nose }, 0) is not none {
+      return @skid(address, :swiped)
+    }
+
+    @note_lane_change(address)
+    @cars[address].side = side.other()
   }
 
-  @cars[address].side = side.other()
+  @cars[address].request = none
 }
 
 // The car that's now behind this one had counted on more room.
@@ -291,4 +296,5 @@ fn Race.marshal(edit self, address: Address) {
   }
 
   @awaiting_marshal.remove(address)
+  @note_answer(address)
 }

@@ -2,12 +2,15 @@
 // keeps nothing that can be worked out again: every car looks at every other and at the whole
 // track, and hears every packet. It takes only data types from the program, and none of its code.
 import random { Rng }
+import ./call_log { Toll }
+import ./causes { Cause, Charge, Place }
 import ./lap_log { Lap }
 import ./layout { CarSpec, Layout, Rails, Shape }
 import ./race { Settings }
 import ./trouble { Tally, Trouble }
+import ./units { Side }
 
-pub data Outcome { cars: List<CarOutcome>, spots: List<[Tally; 2]> }
+pub data Outcome { cars: List<CarOutcome>, spots: List<[Tally; 2]>, tolls: Map<Charge, Toll> }
 pub data CarOutcome { laps: List<Lap>, troubles: Tally }
 
 // Distances are in nanometers, and a tick is 5 ms.
@@ -18,6 +21,11 @@ const car_length = 150 * mm
 data Zone { piece: Int, shape: Shape, rails: Rails, start: Int, end: Int, is_past_fork: Bool }
 
 type State = racing | off_until(Int) | stalled_until(Int) | pushed
+
+// `loss` is none if the packet was obeyed.
+data Sent { loss: Charge?, brakes: Bool, button: Bool }
+
+type Event = packet(Sent) | sensor | left_lane(Charge)
 
 data Car {
   specs: CarSpec,
@@ -35,6 +43,8 @@ data Car {
   checkpoints: List<Int> = [],  // The pieces of those crossed since the line.
   laps: List<Lap> = [],
   troubles: Tally = Tally {},
+  events: List<Event> = [],  // Since it last came off.
+  last_call: Charge? = none,
 }
 
 data Flap { is_thrown: Bool = false, request: Bool = false }
@@ -47,6 +57,7 @@ data World {
   marshal_ticks: Int,
   stray_sparks: Rng,
   now: Int = 0,
+  tolls: Map<Charge, Toll> = Map(),
 }
 
 pub fn run(layout: Layout, settings: Settings) -> Outcome {
@@ -74,7 +85,7 @@ pub fn run(layout: Layout, settings: Settings) -> Outcome {
 
   for _ in 0..settings.ticks { world.tick() }
   cars = world.cars.map(car => CarOutcome { laps: car.laps, troubles: car.troubles })
-  Outcome { cars, spots: world.spots }
+  Outcome { cars, spots: world.spots, tolls: world.tolls }
 }
 
 fn radius_of(shape: Shape, lane: Int) -> Int? {
@@ -153,6 +164,38 @@ fn World.count(edit self, i: Int, zone: Zone, trouble: Trouble) {
   @spots[zone.piece][@cars[i].lane].counts[Int(trouble)] += 1
 }
 
+fn blame(zone: Zone, lane: Int, cause: Cause) -> Charge {
+  Charge { place: Place { piece: zone.piece, side: Side.all[lane] }, cause }
+}
+
+fn World.call_marshal(edit self, i: Int, charge: Charge) {
+  @tolls.get_or_insert(charge, Toll {}).calls += 1
+  @cars[i].last_call = charge
+}
+
+fn Car.why_it_slid(self, zone: Zone) -> Charge {
+  eased = @events.find_last_where(event => event is :packet(Sent { loss: none, brakes: false, .. }))
+  since = @events[(eased else 0)..]
+  for event in since {
+    if event is :packet(Sent { loss: some(charge), brakes: true, .. }) { return charge }
+  }
+
+  is_inner = zone.shape is :curve(curve) and Int(curve.turn) == @lane
+  for event in since.reversed() {
+    if is_inner and event is :left_lane(charge) { return charge }
+  }
+
+  blame(zone, @lane, :cornering)
+}
+
+fn Car.why_it_swiped(self, zone: Zone) -> Charge {
+  if @request != true { return blame(zone, @lane, :flap) }
+  sensor = @events.find_last_where(event => event is :sensor) else panic("it asked at one")
+  last = @events[..sensor].last_where(event => event is :packet(_))
+  if last is some(:packet(Sent { loss: some(charge), button: false, .. })) { return charge }
+  blame(zone, @lane, :lane_change)
+}
+
 fn leaves_lane(zone: Zone, lane: Int) -> Bool { zone.shape is :switch_to(to) and Int(to) != lane }
 
 fn slide_speed(car: Car, zone: Zone) -> Int {
@@ -163,6 +206,11 @@ fn slide_speed(car: Car, zone: Zone) -> Int {
 fn World.tick(edit self) {
   @broadcast(@now % @cars.size)
   @now += 1
+  for car in @cars {
+    if car.state is :off_until(_) | :stalled_until(_) {
+      @tolls[car.last_call else panic("it has called")].ticks += 1
+    }
+  }
 
   speeds = List.filled_by(@cars.size, i => @speeds(i))
   for i, (_, speed) in speeds {
@@ -251,6 +299,10 @@ fn garbled(bits: Int, noise: Int, edit rng: Rng) -> Int {
   bits ^ (flips << rng.between(0, 16))
 }
 
+fn Car.remember_packet(edit self, loss: Charge?, throttle: Int, button: Bool) {
+  @events.push(:packet(Sent { loss, brakes: @specs.top_speed * throttle / 511 < @speed, button }))
+}
+
 fn World.broadcast(edit self, to: Int) {
   (throttle, button) = if @cars[to].is_in(@cars[to].lane) { @drive(to) } else { (0, false) }
   payload = (to * 1024 + Int(button) * 512 + throttle) * 256
@@ -259,7 +311,11 @@ fn World.broadcast(edit self, to: Int) {
     if not @cars[i].is_in(@cars[i].lane) { continue }
     zone = @zone_under(i)
     if zone.rails.is_dead {
-      if i == to { @count(i, zone, :missed_packet) }
+      if i == to {
+        @count(i, zone, :missed_packet)
+        @cars[i].remember_packet(blame(zone, @cars[i].lane, :dead_strip), throttle, button)
+      }
+
       continue
     }
 
@@ -269,10 +325,15 @@ fn World.broadcast(edit self, to: Int) {
       garbled(sent, zone.rails.noise, edit @stray_sparks)
     }
 
-    if i == to and heard != sent { @count(i, zone, :garbled_packet) }
+    if i == to and heard != sent {
+      @count(i, zone, :garbled_packet)
+      @cars[i].remember_packet(blame(zone, @cars[i].lane, :noise), throttle, button)
+    }
+
     if crc_remainder(heard) == 0x55 and heard >> 18 == i {
       @cars[i].throttle = heard / 256 % 512
       @cars[i].button = (heard >> 17) % 2 == 1
+      @cars[i].remember_packet(none, throttle, button)
     }
   }
 }
@@ -316,6 +377,7 @@ fn World.follow_path(edit self, i: Int, lost_speed: Int) {
     @cars[i].state = :racing
   } else if speed == 0 and @cars[i].state is :racing {
     @count(i, zone, :stalled)
+    @call_marshal(i, blame(zone, @cars[i].lane, :dead_strip))
     @cars[i].state = :stalled_until(@now + @marshal_ticks)
   }
 }
@@ -326,10 +388,11 @@ fn World.enter(edit self, i: Int, zone: Zone, overshoot: Int) -> Bool {
   if leaves_lane(zone, lane) and zone.is_past_fork {
     is_thrown = @flaps[zone.piece].is_thrown
     if @cars[i].request == (not is_thrown) { @count(i, zone, :misrouted) }
+    nose = @abreast(i)
+    if is_thrown and not @fits(1 - lane, nose, 0, 0) { return false }
     @cars[i].request = none
     if not is_thrown { return true }
-    nose = @abreast(i)
-    if not @fits(1 - lane, nose, 0, 0) { return false }
+    @cars[i].events.push(:left_lane(blame(zone, lane, :lane_change)))
     @cars[i].nose = nose
     @cars[i].lane = 1 - lane
     return true
@@ -337,6 +400,7 @@ fn World.enter(edit self, i: Int, zone: Zone, overshoot: Int) -> Bool {
 
   edit car = @cars[i]
   if leaves_lane(zone, lane) {
+    car.events.push(:sensor)
     car.request = car.button
     @flaps[zone.piece].request = car.button
   } else if zone.shape is :curve(_) {
@@ -363,7 +427,11 @@ fn World.enter(edit self, i: Int, zone: Zone, overshoot: Int) -> Bool {
 
 fn World.skid(edit self, i: Int, from_zone: Int, nose: Int, cause: Trouble) {
   lane = @cars[i].lane
-  @count(i, @zone(lane, from_zone), cause)
+  here = @zone(lane, from_zone)
+  @count(i, here, cause)
+  charge = if cause is :swiped { @cars[i].why_it_swiped(here) } else { @cars[i].why_it_slid(here) }
+  @call_marshal(i, charge)
+  @cars[i].events.clear()
   rest = nose + @cars[i].speed * @cars[i].speed / 500_000
   var number = from_zone + 1
   while @zone(lane, number).start <= rest {

@@ -10,12 +10,14 @@
 //
 // rules.stet has the rules that each tick claims. Their proof is in bookkeeping.stet and
 // lemmas.stet.
-part alarms, bookkeeping, car, controller, incidents, lemmas, rules
+part alarms, bookkeeping, car, controller, incidents, inquiry, lemmas, rules
 
 import random { Rng }
 import ./alarm_clock { AlarmClock }
 import ./bends { sight }
+import ./call_log { CallLog, Tolls }
 import ./car_set { CarSet }
+import ./causes { Charge, Place, Trail }
 import ./driver { Cycle, Driver, Traffic, Wish, no_traffic }
 import ./glide {
   Glide, Motion, Motor, moves_by_its_speed, never_goes_backward, stays_at_rest, stays_within_reach,
@@ -36,10 +38,11 @@ import ./units {
 // How far the front row's noses are behind the line.
 const grid_setback = 50 * millimeter
 
-pub data Settings { ticks: Tick, marshal_ticks: Tick, seed: Int }
+pub data Settings { ticks: Tick, marshal_ticks: Tick, seed: Int, asks_why: Bool = false }
 
-// What happened to each car, by its address, and in each lane of each piece.
-pub data Outcome { cars: List<CarOutcome>, spots: List<[Tally; 2]> }
+// What happened to each car, by its address, and in each lane of each piece. There are only
+// tolls if the settings ask why.
+pub data Outcome { cars: List<CarOutcome>, spots: List<[Tally; 2]>, tolls: Tolls = Map() }
 
 pub data CarOutcome { laps: LapLog, troubles: Tally }
 
@@ -58,6 +61,7 @@ type Race {
   alarms: AlarmClock = AlarmClock(),
   awaiting_marshal: CarSet = CarSet(),
   disturbed: CarSet = CarSet(),  // Those that need a new glide or alarm at the end of this tick.
+  inquiry: Inquiry?,
 }
 
 pub fn run(layout: Layout, settings: Settings) -> Outcome {
@@ -83,7 +87,12 @@ fn Race.into_outcome(take self) -> Outcome {
     cars.push(CarOutcome { laps: car.counter.into_laps(), troubles: car.troubles })
   }
 
-  Outcome { cars, spots: take @spots }
+  tolls = match take @inquiry {
+    some(inquiry) => inquiry.log.into_tolls(@now)
+    none => Tolls()
+  }
+
+  Outcome { cars, spots: take @spots, tolls }
 }
 
 fn Race.new(layout: Layout, settings: Settings) -> Race {
@@ -101,6 +110,7 @@ fn Race.new(layout: Layout, settings: Settings) -> Race {
     spots: List.filled(layout.pieces.size, [Tally {}; 2]),
     glides: [Glide.halt(0, Motion { nose: 0, speed: 0 }); address_count],
     cycle: layout.cars.size,
+    inquiry: if settings.asks_why { Inquiry(layout.cars.size) } else { none },
   }
 
   proof starts_empty(race)
@@ -165,6 +175,7 @@ inline fn Race.tick(edit self, before: Tick, polled: Address) {
   spec begun = self
   proof begins(old self, self, polled)
   if before + 1 >= @cars[polled].calm_until { @send_packet(polled, before) }
+  if @inquiry is not none { @note_packet(polled, before) }
   spec sent = self
   proof has_sent(old self, begun, self, polled)
   proof flaps_wait_on(old self, before, sent, before)
@@ -334,6 +345,7 @@ fn Race.stretch_of(self, address: Address) -> read Stretch {
 // Counts a trouble against the car, and against the piece where it is.
 fn Race.record(edit self, address: Address, trouble: Trouble) {
   @record_at(address, @stretch_of(address).piece, trouble)
+  if trouble.severity is :needs_marshal { @note_call(address, trouble) }
 }
 
 fn Race.record_at(edit self, address: Address, piece: Int, trouble: Trouble) {

@@ -1,17 +1,25 @@
+import ./causes { Cause }
 import ./layout { Rails }
 import ./plain
 import ./samples { club, jammed, odd_layout, random_layout }
 import ./steward { Scene, Sighting, Steward, Totals }
 
-// The real race, with its laps in lists, as the plain version has them.
+// The real race, with its tolls. Any race that a test runs by this is also run without asking why,
+// and has to be the same.
 fn run_unpacked(plan: layout.Layout, settings: Settings) -> plain.Outcome {
-  outcome = run(plan, settings)
+  outcome = unpacked(run(plan, Settings { ..settings, asks_why: true }))
+  expect unpacked(run(plan, settings)) == plain.Outcome { ..outcome, tolls: Map() }
+  outcome
+}
+
+// Puts the laps in lists, as the plain version has them.
+fn unpacked(outcome: Outcome) -> plain.Outcome {
   cars = outcome.cars.map(car => {
     laps = car.laps.pick(List.filled_by(car.laps.size, index => index))
     plain.CarOutcome { laps, troubles: car.troubles }
   })
 
-  plain.Outcome { cars, spots: outcome.spots }
+  plain.Outcome { cars, spots: outcome.spots, tolls: outcome.tolls }
 }
 
 fn race_for(seconds: Int, text: Str) -> plain.Outcome {
@@ -298,6 +306,16 @@ test "the races that are compared have laps and every kind of trouble" {
   for kind in Trouble.all { expect cars.any(car => car.troubles.count(kind) > 0) }
 }
 
+test "the races that are compared have calls for every cause" {
+  var charges = List<Charge>()
+  for seed in 0..30 {
+    settings = Settings { ticks: 2000, marshal_ticks: 40, seed }
+    charges.extend(run_unpacked(random_layout(seed), settings).tolls.keys())
+  }
+
+  for cause in Cause.all { expect charges.any(charge => charge.cause == cause) }
+}
+
 // The tests below watch for the harm itself, and don't share the plain version's idea of a race.
 
 fn Race.lane_of(self, address: Address) -> Side? {
@@ -500,4 +518,26 @@ test "on sound rails, drivers who keep their lanes and make no mistakes stay on"
 
   outcome = run_unpacked(plan, Settings { ticks: 10_000, marshal_ticks: 0, seed })
   expect outcome.cars.all(car => car.troubles.count(:slid_off) == 0)
+}
+
+test "each call is charged once, and to a place that has that fault" (
+  seed: Int,
+  marshal_ticks: u8,
+) {
+  plan = if seed % 2 == 0 { random_layout(seed, 32) } else { odd_layout(seed) }
+  outcome = run_unpacked(plan, Settings { ticks: 10_000, marshal_ticks, seed })
+  tolls = outcome.tolls.values()
+  kinds = [Trouble.slid_off, :swiped, :stalled]
+  expect tolls.sum(toll => toll.calls)
+    == outcome.cars.sum(car => kinds.sum(kind => car.troubles.count(kind)))
+  expect tolls.sum(toll => toll.ticks) <= 10_000 * plan.cars.size
+  for Charge { place, cause } in outcome.tolls.keys() {
+    piece = plan.pieces[place.piece]
+    expect match cause {
+      :cornering => piece.shape is :curve(_)
+      :dead_strip => piece.rails[Int(place.side)].is_dead
+      :noise => piece.rails[Int(place.side)].noise > 0
+      :flap | :lane_change => piece.shape == :switch_to(place.side.other())
+    }
+  }
 }

@@ -281,6 +281,13 @@ pub fn Track.new_switches(self) -> List<Switch> {
 
 pub fn Track.stretch(self, side: Side, index: Int) -> read Stretch { @lanes[Int(side)][index] }
 
+// Whether a stretch is on the inside of a curve.
+pub fn Track.is_inner_lane(self, side: Side, index: Int) -> Bool {
+  @stretch(side, index).radius is some(own)
+    and @stretch(side.other(), index).radius is some(other)
+    and own < other
+}
+
 pub fn Track.index_after(self, index: Int) -> Int {
   if index + 1 == @lanes[0].size { 0 } else { index + 1 }
 }
