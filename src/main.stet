@@ -2,6 +2,7 @@ import cli
 import io
 import system
 import ./layout
+import ./mending
 import ./race
 import ./report
 import ./units { tick_ms }
@@ -16,7 +17,8 @@ data Options {
   time: Period = 10m,    // how long the race lasts
   marshal: Period = 3s,  // how long a marshal takes to reach a car
   seed: Int = 1,         // picks the drivers' mistakes and the sparks
-  rows: Rows = 12,       // the most laps and trouble spots to show, or 0 for all
+  rows: Rows = 12,       // the most laps, trouble spots and causes to show, or 0 for all
+  why: Bool,             // say why the marshals were called, and what's worth mending
 }
 
 Options is cli.Cli {
@@ -42,10 +44,19 @@ fn main() -> u8 {
     ticks: options.time.ms() / tick_ms,
     marshal_ticks: options.marshal.ms() / tick_ms,
     seed: options.seed,
+    asks_why: options.why,
   }
 
   max_rows = if options.rows == 0 { Int.max_value() } else { options.rows }
-  output = report.text(plan, race.run(plan, settings), max_rows)
+  outcome = race.run(plan, settings)
+  var output = report.text(plan, outcome, max_rows)
+  if options.why {
+    output.add("\n")
+    output.add(report.cause_table(plan, outcome.tolls, max_rows, charge => {
+      mending.laps_gained(plan, settings, outcome, charge)
+    }))
+  }
+
   io.with_stdout(add => add(output)) catch e {
     return report_error(3, "the output is incomplete: {e}")
   }

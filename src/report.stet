@@ -1,11 +1,13 @@
 // Writes what the command prints.
 import unicode { Align }
+import ./call_log { Tolls }
+import ./causes { Charge, Place }
 import ./floor
 import ./lap_log { Lap }
 import ./layout { Layout }
 import ./race { CarOutcome, Outcome }
 import ./trouble { Tally, Trouble }
-import ./units { Side, meters_text, millimeter, seconds_text, thousandths_text }
+import ./units { Side, meters_text, millimeter, seconds_text, thousandths_text, tick_microseconds }
 
 pub fn text(layout: Layout, outcome: Outcome, max_rows: Int) -> Text {
   [
@@ -124,14 +126,24 @@ fn trouble_cells(tally: Tally, outcome: Outcome) -> List<Text> {
   })
 }
 
-data Spot { piece: Int, side: Side, tally: Tally }
+fn place_cells(layout: Layout, place: Place) -> List<Text> {
+  piece = layout.pieces[place.piece]
+  line = if piece.shape is :start_line { "-" } else { "{piece.line_number}" }
+  [line, piece.label, place.side.name]
+}
+
+fn worst_title(name: Str, count: Int, max_rows: Int) -> Text {
+  if max_rows < count { "{name} (the worst {max_rows} of {count})" } else { "{name} (worst first)" }
+}
+
+data Spot { place: Place, tally: Tally }
 
 fn trouble_spots(layout: Layout, outcome: Outcome, max_rows: Int) -> Text {
   var spots = List<Spot>()
   for piece, lanes in outcome.spots {
     for side in Side.all {
       tally = lanes[Int(side)]
-      if not tally.is_empty() { spots.push(Spot { piece, side, tally }) }
+      if not tally.is_empty() { spots.push(Spot { place: Place { piece, side }, tally }) }
     }
   }
 
@@ -140,14 +152,11 @@ fn trouble_spots(layout: Layout, outcome: Outcome, max_rows: Int) -> Text {
 
   var rows: List<List<Text>> = [heading(["line", "piece", "lane"], outcome)]
   for spot in spots[..min(max_rows, spots.size)] {
-    piece = layout.pieces[spot.piece]
-    line = if piece.shape is :start_line { "-" } else { "{piece.line_number}" }
-    place: List<Text> = [line, piece.label, spot.side.name]
-    rows.push(place + trouble_cells(spot.tally, outcome))
+    rows.push(place_cells(layout, spot.place) + trouble_cells(spot.tally, outcome))
   }
 
-  shown = if max_rows < spots.size { "the worst {max_rows} of {spots.size}" } else { "worst first" }
-  "{titled_table("Trouble spots ({shown})", rows, 3)}\n{legend(outcome)}"
+  title = worst_title("Trouble spots", spots.size, max_rows)
+  "{titled_table(title, rows, 3)}\n{legend(outcome)}"
 }
 
 fn legend(outcome: Outcome) -> Text {
@@ -157,4 +166,39 @@ fn legend(outcome: Outcome) -> Text {
   })
 
   unicode.format_table(rows, [])
+}
+
+// `laps_gained` runs a whole race, so it's only called for the rows that are shown.
+pub fn cause_table(
+  layout: Layout,
+  tolls: Tolls,
+  max_rows: Int,
+  laps_gained: fn(Charge) -> Int?,
+) -> Text {
+  if tolls.is_empty() { return "No marshal was called.\n" }
+  ranked = tolls.keys().sorted_by(charge => {
+    (-tolls[charge].ticks, charge.place.piece, Int(charge.place.side), charge.cause.label)
+  })
+
+  var rows: List<List<Text>> = [
+    ["line", "piece", "lane", "cause", "calls", "seconds", "laps if mended"],
+  ]
+  for charge in ranked.first_items(max_rows) {
+    toll = tolls[charge]
+    seconds = seconds_text(toll.ticks * tick_microseconds)
+    cells: List<Text> = [
+      charge.cause.label,
+      "{toll.calls}",
+      seconds,
+      gain_cell(laps_gained(charge)),
+    ]
+    rows.push(place_cells(layout, charge.place) + cells)
+  }
+
+  titled_table(worst_title("Causes", ranked.size, max_rows), rows, 4)
+}
+
+fn gain_cell(gain: Int?) -> Text {
+  laps = gain else return "-"
+  if laps > 0 { "+{laps}" } else { "{laps}" }
 }

@@ -1,3 +1,5 @@
+import ./call_log { Toll }
+import ./causes { Cause }
 import ./lap_log { LapLog }
 
 fn car_with(lap_ends_ms: [Int]) -> CarOutcome {
@@ -99,4 +101,52 @@ test "one car is placed above another just if it did better" (times: [FewLaps; 3
       expect (places[first.name] < places[second.name]) == did_better
     }
   }
+}
+
+fn tied_tolls() -> Tolls {
+  var tolls = Tolls()
+  for (piece, side, cause, ticks) in [
+    (2, Side.left, Cause.cornering, 200),
+    (1, :right, :flap, 200),
+    (1, :left, :noise, 200),
+    (1, :left, :dead_strip, 200),
+    (2, :right, :noise, 201),
+  ] {
+    tolls[Charge { place: Place { piece, side }, cause }] = Toll { calls: 1 + tolls.size, ticks }
+  }
+
+  tolls
+}
+
+fn switch_and_curve() -> Layout {
+  layout.parse("switch left\ncurve left 400 90\ndriver a\ncar x a")
+}
+
+test "causes go by their seconds, and then by the file's order, the lane and the alphabet" {
+  text = cause_table(switch_and_curve(), tied_tolls(), 5, charge => match charge.cause {
+    :cornering => none
+    :dead_strip => 59
+    :flap | :lane_change => -3
+    :noise => 0
+  })
+
+  expect text.lines() == [
+    "Causes (worst first)",
+    "line  piece              lane   cause       calls  seconds  laps if mended",
+    "2     curve left 400 90  right  noise           5    1.005               0",
+    "1     switch left        left   dead strip      4    1.000             +59",
+    "1     switch left        left   noise           3    1.000               0",
+    "1     switch left        right  flap            2    1.000              -3",
+    "2     curve left 400 90  left   cornering       1    1.000               -",
+  ]
+}
+
+test "no race is run for a cause that isn't shown" {
+  var races = 0
+  text = cause_table(switch_and_curve(), tied_tolls(), 2, _ => {
+    races += 1
+    0
+  })
+
+  expect text.starts_with("Causes (the worst 2 of 5)") and text.lines().size == 4 and races == 2
 }
