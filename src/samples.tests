@@ -12,6 +12,10 @@ fn one_of(edit rng: Rng, choices: Str) -> Text {
 
 // A short, crowded and faulty circuit, so that a few seconds on it have every kind of trouble.
 pub fn random_layout(seed: Int, max_cars: Int = 8) -> Layout {
+  layout.parse(random_file(seed, max_cars))
+}
+
+pub fn random_file(seed: Int, max_cars: Int = 8) -> Text {
   var rng = random.new(seed), text = "straight {max_cars * 125}\n"
   for _ in 0..rng.between(0, 12) {
     side = one_of(edit rng, "left right")
@@ -36,7 +40,7 @@ pub fn random_layout(seed: Int, max_cars: Int = 8) -> Layout {
     text.add("\n")
   }
 
-  layout.parse(text)
+  text
 }
 
 // A number with three decimals, which is often at one end of its range.
