@@ -205,6 +205,21 @@ spec fn Race.has_only_looked(self, before: Race) -> Bool {
   @has_same_rings(before) and identical(self, Race { ..before, rings: @rings })
 }
 
+spec fn Race.has_only_noted(self, before: Race) -> Bool {
+  identical(self, Race { ..before, inquiry: @inquiry })
+}
+
+spec fn Race.has_only_watched(self, before: Race) -> Bool {
+  @has_same_rings(before) and identical(self, Race { ..before, rings: @rings, inquiry: @inquiry })
+}
+
+// If there's an inquiry, it has this many more calls.
+spec fn Race.has_charged(self, before: Race, calls: Int) -> Bool {
+  if before.inquiry is some(earlier) {
+    @inquiry is some(later) and later.log.call_count() == earlier.log.call_count() + calls
+  }
+}
+
 spec fn Race.has_only_counted(self, before: Race) -> Bool {
   identical(self, Race { ..before, spots: @spots, cars: @cars })
     and @cars.size == before.cars.size

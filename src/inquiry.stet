@@ -15,6 +15,8 @@ fn Race.place_of(self, address: Address) -> Place {
 // Notes what became of this tick's packet. One that was skipped would have repeated the car's
 // command, so it counts as obeyed.
 fn Race.note_packet(edit self, address: Address, before: Tick) {
+  claim @has_only_watched(old self)
+
   if @cars[address].status is :off_track(_) { return }
   motion = @glides[address].at(before)
   loss = @packet_loss(address)
@@ -42,24 +44,32 @@ fn Race.packet_loss(self, address: Address) -> Charge? {
 }
 
 fn Race.meant_command(edit self, address: Address, before: Tick, motion: Motion) -> Command {
+  claim @has_only_looked(old self)
+
   wish = @ask_driver(address, before, motion)
   throttle = @cars[address].driver.throttle_for(wish.square)
   Command { throttle, is_changing_lane: @presses_button(address, before, wish, throttle, motion) }
 }
 
 fn Race.note_sensor(edit self, address: Address) {
+  claim @has_only_noted(old self)
+
   edit inquiry = @inquiry else return
   inquiry.trails[address].cross_sensor()
 }
 
 // The car's side is still the one that it's leaving.
 fn Race.note_lane_change(edit self, address: Address) {
+  claim @has_only_noted(old self)
+
   from = @place_of(address)
   edit inquiry = @inquiry else return
   inquiry.trails[address].change_lanes(from)
 }
 
 fn Race.note_call(edit self, address: Address, trouble: Trouble) {
+  claim @has_only_noted(old self) and @has_charged(old self, 1)
+
   place = @place_of(address)
   is_inner_lane = @track.is_inner_lane(place.side, @cars[address].stretch)
   has_asked = @cars[address].request == true
@@ -76,6 +86,8 @@ fn Race.note_call(edit self, address: Address, trouble: Trouble) {
 }
 
 fn Race.note_answer(edit self, address: Address) {
+  claim @has_only_noted(old self)
+
   edit inquiry = @inquiry else return
   inquiry.log.answer(address, @now)
 }

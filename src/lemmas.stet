@@ -145,7 +145,7 @@ proof fn has_sent(before: Race, begun: Race, sent: Race, polled: Address) {
   require if begun.now >= begun.cars[polled].calm_until {
     sent.has_had_its_turn(begun, polled)
   } else {
-    identical(sent, begun)
+    sent.has_only_watched(begun)
   }
 
   claim sent.is_ready(tick, polled + 1) and sent.is_replanned(begun, polled, tick)

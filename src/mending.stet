@@ -14,6 +14,17 @@ fn total_laps(outcome: Outcome) -> Int { outcome.cars.sum(car => car.laps.size) 
 
 // The piece keeps its old label.
 fn mended(layout: Layout, charge: Charge) -> Layout? {
+  claim (result is none) == (charge.cause is :cornering)
+
+  // Nothing else is touched.
+  claim if result is some(after) {
+    after.cars == layout.cars
+      and after.pieces.size == layout.pieces.size
+      and every other in 0..layout.pieces.size {
+        other == charge.place.piece or after.pieces[other] == layout.pieces[other]
+      }
+  }
+
   Place { piece: index, side } = charge.place
   var after = copy layout
   edit piece = after.pieces[index]

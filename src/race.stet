@@ -73,6 +73,9 @@ pub fn run(layout: Layout, settings: Settings) -> Outcome {
   claim never uses LapCounter.cross_checkpoint except [Car.enter]
   claim never uses Car.enter except [Car.catch_up, Race.enter_next_stretch]
 
+  // A call is only charged as it's counted.
+  claim never uses CallLog.call except [Race.record]
+
   var race = Race(layout, settings)
   race.run_until(settings.ticks)
   race.into_outcome()
@@ -344,6 +347,8 @@ fn Race.stretch_of(self, address: Address) -> read Stretch {
 
 // Counts a trouble against the car, and against the piece where it is.
 fn Race.record(edit self, address: Address, trouble: Trouble) {
+  claim @has_charged(old self, Int(trouble is :slid_off | :swiped | :stalled))
+
   @record_at(address, @stretch_of(address).piece, trouble)
   if trouble.severity is :needs_marshal { @note_call(address, trouble) }
 }
