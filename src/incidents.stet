@@ -70,6 +70,7 @@ fn Race.attend(edit self, address: Address) {
 
   proof follows_on(@track, @cars[address].side, @cars[address].stretch)
   if motion.nose >= @cars[address].in_the_way_until { @make_way(address) }
+  prove @has_resolved(old self, address)  // This makes the claim's proof quicker and steadier.
   if not @cars[address].ground.is_dead {
     @cars[address].status = :racing
   } else if motion.speed == 0 and @cars[address].status is :racing {
