@@ -15,11 +15,40 @@ On the 70 m circuit in examples/club.txt, a day takes about 0.5 s with 6 cars, 0
 | `--time` | `10m` | How long the race lasts |
 | `--marshal` | `3s` | How long a marshal takes to reach a car that has stopped |
 | `--seed` | `1` | Picks the drivers' mistakes and the noise |
-| `--rows` | `12` | The most laps and trouble spots to show, or 0 for all |
+| `--rows` | `12` | The most laps, trouble spots and causes to show, or 0 for all |
+| `--why` | | Also says why the marshals were called, and what's worth mending |
 
 The file can be `-`, for standard input. The exit code is 1 for a mistake in the file, 2 for a wrong
 option or a file that can't be read, and 3 if the output couldn't be written. A pipe that's closed early,
 as by `| head`, ends it quietly with 141.
+
+## Why the marshals were called
+Trouble spots say where cars came off. `--why` adds a table of what made them. On the hall circuit,
+`--rows 2 --why` shows that the slides at the first curve come from the dead strip before it.
+
+    Causes (the worst 2 of 8)
+    line  piece                   lane   cause       calls  seconds  laps if mended
+    6     straight 250 dead=left  left   dead strip     81  269.635             +59
+    8     curve left 300 90       right  cornering      31  102.890               -
+
+Each slide, swipe or stall is a call, and is charged to one cause at one piece and lane. NOTES.md has
+the exact rules. `seconds` totals the waits for a marshal, and the most come first. `laps if mended` is
+the change in all the cars' laps together, when the race is run again with that one thing mended.
+
+| Cause | What happened | How it's mended |
+|-|-|-|
+| `dead strip` | A car stopped there, or lost a packet that braked or released the button | That lane of the piece is live |
+| `noise` | A packet that braked or released the button was garbled | The piece has no noise |
+| `flap` | A car that didn't ask to change lanes was switched into another | The switch becomes `straight 350`, with the same settings |
+| `lane change` | A car changed lanes into another, or into the inside of a curve that it slid off | The same |
+| `cornering` | A car slid off for none of those reasons | It isn't, so the table shows `-` |
+
+Each row that's shown, but for `cornering`, takes as long as the race itself. So a day on the club
+circuit with 64 cars takes about 2 s a row. The table has its limits:
+- **A cause is a rule of thumb.** A car that lost a packet or changed lanes might have come off anyway.
+- **Things are mended one at a time,** so the gains don't add up. A second fault can hide what mending
+  the first would gain, and taking out a switch can lose laps, since cars pass there.
+- **A small gain may be the seed's luck.** Any change sends the race another way, so try other seeds.
 
 ## The layout file
 Each line has a piece, a driver or a car, and `#` starts a comment. The pieces go in racing order
@@ -90,14 +119,19 @@ These are proved of the parts.
 - **Packets.** A decoder obeys each intact packet that's addressed to it, and no other packet changes
   its command. Noise, which flips bits within a run of 8, never makes a packet that any car obeys.
   Handing a decoder a command directly does the same as sending it that command's intact packet.
+- **Causes.** Noting a packet, a sensor, a lane change, a call or the end of a wait changes nothing but
+  the notes, and where a ring's next search starts. Recording a slide, swipe or stall at a car's place
+  charges exactly one call, and nothing else charges one. Mending changes no car, and no piece but the
+  one that's charged. Which cause is charged, its seconds and what's done to that piece are only tested.
 
 The proofs are about ticks that finish, and don't say that a car ever moves.
 
 ## What's checked as it runs
 The proofs take a track as it was surveyed. That each lane's stretches join up from the line, and that
 a car's short view of them agrees with their rails, is checked once as the track is built. That a switch
-lies within its lanes is checked whenever its flap is tried. Overflow and indexes are checked where
-they aren't proved. If any of those failed, the program would stop with a panic.
+lies within its lanes is checked whenever its flap is tried. With `--why`, each call and its answer are
+checked to come in turn. Overflow and indexes are checked where they aren't proved. If any of those
+failed, the program would stop with a panic.
 
 ## What's only tested
 Besides what's named above: that the survey puts each switch, checkpoint and bad rail where its piece
@@ -108,4 +142,8 @@ is, that the motor follows the decoder, and the drivers, the marshals, the file 
   overlap or pass, flaps that move beneath a car or aren't as the last car at the sensor asked, and
   laps that are counted or dropped wrongly. It sees random races of up to 64 cars, and five minutes
   each of a full field on the club circuit and in long jams.
+- The plain version also keeps all that has happened to each car, and has to find the same causes,
+  calls and seconds. Each of those races is run with and without asking why, and has to be the same.
+- On random files, the command's calls have to add up to the standings', its usual report has to be the
+  same with `--why`, and each `laps if mended` has to be what the edited file gives.
 - Short random races are also watched for commands that weren't sent.
