@@ -144,7 +144,6 @@ fn Race.take_fork(edit self, address: Address, is_thrown: Bool) {
   if is_thrown {
     motion = @glides[address].at(@now)
     nose = @abreast_of(address, motion.nose)
-    proof follows_on(@track, side.other(), @cars[address].stretch)
     @leave_lane(address)
     if @join_lane(address, side.other(), Motion { ..motion, nose }, 0) is not none {
       return @skid(address, :swiped)

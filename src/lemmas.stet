@@ -455,7 +455,6 @@ proof fn moves_on(start: Race, moved: Race, after: Race) {
   claim after.has_moved_on(start)
 
   unfold moved.has_moved(start)
-  unfold after.has_moved_on(start)
 }
 
 proof fn moved_on_from(before: Race, begun: Race, sent: Race, after: Race, polled: Address) {

@@ -251,6 +251,7 @@ fn Race.attend_to_all(edit self, woken: CarSet, attention: CarSet, next: Int) {
 
   var unattended = copy attention
   while not unattended.is_empty() {
+    // Attention moves no car along its lane.
     invariant @is_resolving(unattended, next) and @has_same_field(old self) and @stays_put(old self)
 
     spec (earlier, was_unattended) = (self, unattended)

@@ -144,6 +144,7 @@ pub fn Ring.around(edit self, glides: Glides, tick: Tick, nose: Int) -> Neighbor
   var ahead = @neighbor(glides, tick, nose, first), behind = ahead
   if ahead.gap < @length / 2 {
     loop {
+      // This goes back from a car that's ahead, keeping its gap.
       invariant ahead.gap == @lead(nose, @place(glides, tick, ahead.car)) - car_length
 
       proof has_neighbors(self, ahead.car)
@@ -153,9 +154,9 @@ pub fn Ring.around(edit self, glides: Glides, tick: Tick, nose: Int) -> Neighbor
     }
   } else {
     loop {
+      // This goes forward from a car that's behind, keeping its gap.
       invariant behind.gap == @lead(nose, @place(glides, tick, behind.car)) - car_length
 
-      proof has_neighbors(self, behind.car)
       ahead = @neighbor(glides, tick, nose, @ahead[behind.car])
       if ahead.gap <= behind.gap { break }
       behind = ahead
