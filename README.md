@@ -48,7 +48,7 @@ circuit with 64 cars takes about 2 s a row. The table has its limits:
 - **A cause is a rule of thumb.** A car that lost a packet or changed lanes might have come off anyway.
 - **Things are mended one at a time,** so the gains don't add up. A second fault can hide what mending
   the first would gain, and taking out a switch can lose laps, since cars pass there.
-- **A small gain may be the seed's luck.** Any change sends the race another way, so try other seeds.
+- **A small gain may be the seed's luck.** Any change can send the race another way, so try other seeds.
 
 ## The layout file
 Each line has a piece, a driver or a car, and `#` starts a comment. The pieces go in racing order
