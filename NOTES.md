@@ -1,9 +1,9 @@
 # Notes
 
 ## Open questions
-- Should a stall clear a car's past for `--why`, as coming off does? A stalled car is still in its
-  slot, so it doesn't now. A packet that was lost before the stall can be charged for a slide just
-  after the push.
+- Should a spring move a flap that has a car over it? The ticket for springs has the flap go back in
+  the tick in which its time runs out, but rule 2 outranks that. So the request ends on time, and the
+  flap waits until it's clear. A car that's on the flap by then still changes lanes.
 
 ## Rules that must always hold
 1. Cars never pass through each other in one lane.
@@ -15,6 +15,7 @@
    those three columns of the standings.
 7. Asking why never changes the race or the usual report.
 8. Each `laps if mended` is exactly what editing the file and racing it again would give.
+9. A sprung flap goes back by itself, even if no other car ever comes to its sensor.
 
 ## Other rules
 - The file format, the packet format and the physics are this program's own, and copy no maker's
@@ -45,12 +46,18 @@
 - A switch has its sensor at the start, its flap from 100 to 150 mm and its fork at 200 mm. A car in
   either lane holds the flap still, and the latest request waits until it's clear. So a car close
   behind another goes the same way.
+- A spring's time counts from the tick in which its switch's sensor last read a car that asked to
+  change lanes. With `spring=200`, a request in tick 1000 ends in tick 1040, after the cars have moved,
+  so a car that asks in tick 1040 starts the time afresh. One that doesn't ask ends the request at once.
+- A request that runs out while a car holds the flap straight never throws it.
+- A car that asked to change, but finds that the flap has sprung back, goes straight on and is
+  `misrouted`. Drivers don't know about springs, and go by the flap as it is.
 - At the fork, the whole car changes lanes at once. If there's no room it comes off, and the car that
   it hit carries on.
 - Drivers who look want 300 mm clear, ahead and behind, before they press the lane change button.
   They brake for the lane that they're in, so a switch just before a corner can catch them out.
 - Trouble spots are ranked by calls for a marshal, then by other incidents, and then by lost packets.
-- Times on the command line are rounded down to a whole tick.
+- Times on the command line, and a spring's, are rounded down to a whole tick.
 
 ### Causes, for `--why`
 - A packet *brakes* if its throttle stands for less than the car's speed before that tick. One that's
@@ -67,6 +74,9 @@
 - A tick's packet comes before the sensor or the fork that the car reaches in that tick.
 - A stall is `dead strip`, where the car stopped.
 - Nothing from before a car came off is charged for a later call, and a car that's off loses no packets.
+- A stall doesn't clear a car's past, so a packet that was lost before it can be charged for a slide
+  just after the push.
+- A switch that's mended into `straight 350` keeps `dead` and `noise`, and drops `spring`.
 - A wait lasts from the tick of the call to the one in which the car is put back or pushed, or else to
   the race's last tick.
 - Causes are ranked by most seconds, then by the file's order, left before right, and alphabetically.
