@@ -125,7 +125,7 @@ fn Race.cross_sensor(edit self, address: Address, switch: Int) {
   is_changing_lane = @cars[address].decoder.command.is_changing_lane
   @cars[address].request = is_changing_lane
   @note_sensor(address)
-  @switches[switch].request(is_changing_lane)
+  @switches[switch].request(is_changing_lane, @now)
   if @switches[switch].is_settled() { return }
   @unsettled.push_unique(switch)
   @should_retry = true

@@ -6,28 +6,46 @@
 //
 // No car covers more than 100 mm in a tick, so each of those is reached in a different tick, and a
 // car is still over the flap when it takes the fork.
+//
+// A switch may have a spring, which ends a request to change lanes after a set time.
 import ./packet { Address }
 import ./ring { Glides, Obstacle, Ring }
-import ./units { Lane, Tick, car_length, millimeter }
+import ./units { Lane, Tick, car_length, millimeter, not_ever }
 
 pub const piece_length = 350 * millimeter
 pub const fork_offset = 200 * millimeter
 const flap_start = 100 * millimeter
 const flap_end = 150 * millimeter
 
+// How many ticks a request to change lanes lasts.
+pub type Spring = Tick where it > 0
+
 pub type Switch {
   pub readonly is_thrown: Bool = false,
   pub readonly starts: [Int; 2],  // Where the piece starts in each lane.
+  pub readonly spring: Spring?,
+  pub readonly asked_at: Tick = 0,  // The last tick in which a car asked to change lanes.
   should_be_thrown: Bool = false,
 }
 
-pub fn Switch.new(starts: [Int; 2]) -> Switch { Switch { starts } }
+pub fn Switch.new(starts: [Int; 2], spring: Spring? = none) -> Switch { Switch { starts, spring } }
 
 // Notes what a car at the sensor wants, in place of any earlier request.
-pub fn Switch.request(edit self, is_changing_lane: Bool) {
+pub fn Switch.request(edit self, is_changing_lane: Bool, tick: Tick) {
   claim @is_thrown == old @is_thrown and @should_be_thrown == is_changing_lane
 
   @should_be_thrown = is_changing_lane
+  if is_changing_lane { @asked_at = tick }
+}
+
+// The tick in which the spring will end the request, unless another car comes to the sensor first.
+pub fn Switch.request_end(self) -> Int {
+  if @should_be_thrown and @spring is some(ticks) { @asked_at + ticks } else { not_ever }
+}
+
+// Ends the request if its time has run out. The flap is left for `settle` to move.
+pub fn Switch.spring_back(edit self, tick: Tick) {
+  if tick >= @request_end() { @should_be_thrown = false }
 }
 
 pub fn Switch.is_settled(self) -> Bool { @is_thrown == @should_be_thrown }
