@@ -126,9 +126,9 @@ fn Race.cross_sensor(edit self, address: Address, switch: Int) {
   @cars[address].request = is_changing_lane
   @note_sensor(address)
   @switches[switch].request(is_changing_lane, @now)
-  if @switches[switch].is_settled() { return }
-  @unsettled.push_unique(switch)
-  @should_retry = true
+  end = @switches[switch].request_end()
+  if end != not_ever { @springs.set(switch, end) }
+  @try_flap_soon(switch)
 }
 
 // A car goes the way that the flap points, whatever it asked for.

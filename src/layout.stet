@@ -1,9 +1,9 @@
 // Reads a layout file, whose format is in README.md.
 import ./packet { address_count }
-import ./switch
+import ./switch { Spring }
 import ./units {
   Rate, Side, Speed, lane_spacing, max_speed, meter_per_second, meter_per_second_squared,
-  millimeter,
+  millimeter, tick_microseconds,
 }
 import ./words { Line, Mistake, Quantity }
 
@@ -51,7 +51,7 @@ pub data Piece { line_number: Int, label: Text, shape: Shape, rails: [Rails; 2] 
 // Dead rails carry neither power nor packets. `noise` is how many in 100,000 packets are garbled.
 pub data Rails { is_dead: Bool = false, noise: Int = 0 }
 
-pub type Shape = start_line | checkpoint | straight(Int) | curve(Curve) | switch_to(Side)
+pub type Shape = start_line | checkpoint | straight(Int) | curve(Curve) | switch_to(Side, Spring?)
 
 // The radius is that of the center line, and the angle is in thousandths of a degree.
 pub data Curve { turn: Side, radius: Int, angle: Int }
@@ -64,10 +64,14 @@ pub fn Shape.length(self, side: Side) -> Int {
   match self {
     :start_line | :checkpoint => 0
     :straight(length) => length
-    :switch_to(_) => switch.piece_length
+    :switch_to(_, _) => switch.piece_length
     // 355/113 is pi to seven digits. The radius is a whole number of micrometers.
     :curve(curve) => curve.lane_radius(side) / 1000 * curve.angle * 355 / (113 * 180)
   }
+}
+
+pub fn Shape.spring(self) -> Spring? {
+  if self is :switch_to(_, spring) { spring } else { none }
 }
 
 pub fn Layout.lane_length(self, side: Side) -> Int {
@@ -167,7 +171,7 @@ fn read_piece(keyword: Str, edit line: Line) -> Piece {
   shape: Shape = match keyword {
     "checkpoint" => :checkpoint
     "straight" => :straight(read_distance(edit line, "length", 1))
-    "switch" => :switch_to(read_side(edit line))
+    "switch" => :switch_to(read_side(edit line), read_spring(edit line))
     "curve" => :curve(read_curve(edit line))
     else => fail line.mistake("unknown keyword '{keyword}'")
   }
@@ -187,6 +191,12 @@ fn read_rails(edit line: Line) -> [Rails; 2] {
     Rails { is_dead: dead is "left" | "both", noise },
     Rails { is_dead: dead is "right" | "both", noise },
   ]
+}
+
+fn read_spring(edit line: Line) -> Spring? {
+  times = Quantity { name: "spring", low: 5, high: 10_000, unit: "ms" }
+  microseconds = try line.optional_number_setting(times)
+  microseconds / tick_microseconds
 }
 
 fn read_curve(edit line: Line) -> Curve {

@@ -49,6 +49,27 @@ test refusal {
     "1: angle must be from 1 to 360 degrees, with at most 3 decimals, not '1.0005'"
 }
 
+fn spring_of(piece: Str) -> Int? { with_one_car(piece).pieces[1].shape.spring() }
+
+test spring_of {
+  "switch left"                               => none
+  "switch left spring=5"                      => 1
+  "switch left spring=9.999"                  => 1
+  "switch right dead=both spring=200 noise=5" => 40
+  "switch left spring=10000"                  => 2000
+}
+
+test "a spring that's out of range, or isn't a number with three decimals at most, is refused" {
+  value = each("4.999", "10000.001", "0", "-200", "200.0001", "200ms", "none", "")
+  expect refusal("switch left spring={value}")
+    == "1: spring must be from 5 to 10000 ms, with at most 3 decimals, not '{value}'"
+}
+
+test "only a switch can have a spring" {
+  line = each("straight 350", "curve left 400 90", "checkpoint", "driver b", "car b a")
+  expect refusal("driver a\n{line} spring=200") == "2: unknown setting 'spring'"
+}
+
 test "a car's settings are converted exactly, and those left out have their usual values" {
   expect parse("straight 250\ndriver ann nerve=97.5\ncar red ann speed=4.001 grip=1").cars == [
     CarSpec {

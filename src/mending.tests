@@ -21,6 +21,20 @@ test "a mended layout is the one that the edited file gives" {
   expect mended(around(faulty), Charge { place: Place { piece: 2, side }, cause }) == expected
 }
 
+test "a switch keeps its spring unless it's taken out" {
+  (cause, edited) = each(
+    (Cause.dead_strip, "switch left dead=left noise=5 spring=200"),
+    (Cause.noise, "switch left dead=both spring=200"),
+    (Cause.flap, "straight 350 dead=both noise=5"),
+    (Cause.lane_change, "straight 350 dead=both noise=5"),
+  )
+  faulty = "switch left dead=both noise=5 spring=200"
+  var expected = around(edited)
+  expected.pieces[2].label = faulty
+  expect mended(around(faulty), Charge { place: Place { piece: 2, side: :right }, cause })
+    == expected
+}
+
 test "there's nothing to mend for cornering" {
   charge = Charge { place: Place { piece: 2, side: :left }, cause: :cornering }
   expect mended(around("curve left 400 90"), charge) is none

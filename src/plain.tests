@@ -47,7 +47,8 @@ data Car {
   last_call: Charge? = none,
 }
 
-data Flap { is_thrown: Bool = false, request: Bool = false }
+// `age` is the number of ticks since the sensor last read a car.
+data Flap { is_thrown: Bool = false, request: Bool = false, age: Int = 0 }
 
 data World {
   zones: [List<Zone>; 2],
@@ -101,7 +102,7 @@ fn zones_of(layout: Layout, lane: Int) -> List<Zone> {
       :start_line | :checkpoint => [0]
       :straight(length) => [length]
       :curve(curve) => [(radius_of(shape, lane) else 0) / 1000 * curve.angle * 355 / 20_340]
-      :switch_to(_) => [200 * mm, 150 * mm]
+      :switch_to(_, _) => [200 * mm, 150 * mm]
     }
 
     for part, length in lengths {
@@ -196,7 +197,9 @@ fn Car.why_it_swiped(self, zone: Zone) -> Charge {
   blame(zone, @lane, :lane_change)
 }
 
-fn leaves_lane(zone: Zone, lane: Int) -> Bool { zone.shape is :switch_to(to) and Int(to) != lane }
+fn leaves_lane(zone: Zone, lane: Int) -> Bool {
+  zone.shape is :switch_to(to, _) and Int(to) != lane
+}
 
 fn slide_speed(car: Car, zone: Zone) -> Int {
   radius = radius_of(zone.shape, car.lane) else return Int.max_value()
@@ -225,7 +228,10 @@ fn World.tick(edit self) {
   for i in 0..@cars.size { @marshal(i) }
   for number in 0..@zones[0].size {
     zone = @zone(0, number)
-    if zone.shape is not :switch_to(_) or zone.is_past_fork { continue }
+    :switch_to(_, spring) = zone.shape else continue
+    if zone.is_past_fork { continue }
+    if @flaps[zone.piece].age == spring { @flaps[zone.piece].request = false }
+    @flaps[zone.piece].age += 1
     is_covered = @cars.any(car => {
       start = @zone(car.lane, number).start
       car.is_in(car.lane)
@@ -403,6 +409,7 @@ fn World.enter(edit self, i: Int, zone: Zone, overshoot: Int) -> Bool {
     car.events.push(:sensor)
     car.request = car.button
     @flaps[zone.piece].request = car.button
+    @flaps[zone.piece].age = 0
   } else if zone.shape is :curve(_) {
     car.early = car.mistakes.between(-car.specs.driver.wobble, car.specs.driver.wobble)
   } else if zone.shape is :checkpoint {

@@ -1,6 +1,7 @@
 // Runs the race on one clock. In each tick the controller sends one packet, every car moves, and
-// then each car that needs attention or a marshal gets it, in the order of their addresses. The
-// switches move last, when every car is in its place.
+// then each car that needs attention or a marshal gets it, in the order of their addresses. Then
+// springs end any requests that have run out, and the switches move last, when every car is in its
+// place.
 //
 // Most cars aren't touched in most ticks, since a car's glide already says where it is. When a car
 // is given a glide, an alarm is set for the first tick in which that could stop being true or
@@ -27,6 +28,7 @@ import ./laps { LapCounter }
 import ./layout { Layout, grid_spacing }
 import ./packet { Address, Command, Decoder, Spark, Throttle, address_count, full_throttle }
 import ./ring { Glides, Obstacle, Ring }
+import ./spring_clock { SpringClock }
 import ./switch { Switch }
 import ./track { Ground, Stretch, Track, fits_in, follows_on }
 import ./trouble { Tally, Trouble }
@@ -59,6 +61,7 @@ type Race {
   cycle: Cycle,
   now: Tick = 0,  // The number of ticks that have begun.
   alarms: AlarmClock = AlarmClock(),
+  springs: SpringClock = SpringClock(),
   awaiting_marshal: CarSet = CarSet(),
   disturbed: CarSet = CarSet(),  // Those that need a new glide or alarm at the end of this tick.
   inquiry: Inquiry?,
@@ -103,7 +106,7 @@ fn Race.new(layout: Layout, settings: Settings) -> Race {
   claim result.minds_flaps(0) and not result.should_retry
 
   track = Track(layout)
-  switches = track.new_switches()
+  switches = track.new_switches(layout)
   rings = [Ring(track.line(0)), Ring(track.line(1))]
   var race = Race {
     track,
@@ -186,7 +189,7 @@ inline fn Race.tick(edit self, before: Tick, polled: Address) {
     (old self).hears_in(polled, @cars[polled].stretch, before)
   }
 
-  if @alarms.is_silent(before + 1) {
+  if @alarms.is_silent(before + 1) and not @springs.is_due(before + 1) {
     proof starts_moving(sent, self, CarSet(), polled + 1)
     proof finishes_moving(sent, self, self, CarSet(), CarSet(), polled + 1)
     proof moves_on(sent, self, self)
@@ -239,7 +242,7 @@ fn Race.wake(edit self, next: Int) {
   spec moved = self
   proof finishes_moving(old self, unmarked, self, unmoved, attention, next)
   proof flaps_wait_for_move(old self, self)
-  if not @disturbed.is_empty() { @attend_to_all(woken, attention, next) }
+  if not @disturbed.is_empty() or @springs.is_due(@now) { @attend_to_all(woken, attention, next) }
 
   proof moves_on(old self, moved, self)
 }
@@ -271,6 +274,8 @@ fn Race.attend_to_all(edit self, woken: CarSet, attention: CarSet, next: Int) {
     proof resolves(earlier, self, address, unattended, unattended, next)
   }
 
+  while @springs.take_due(@now) is some(switch) { @spring_back(switch) }
+
   spec marshaled = self
   proof flaps_are_minded(old self, self, unattended, next)
   if @should_retry { @settle_switches() }
@@ -282,6 +287,18 @@ fn Race.attend_to_all(edit self, woken: CarSet, attention: CarSet, next: Int) {
   prove every switch in @switches { @is_covered(switch) == settled.is_covered(switch) } by {
     covers_the_same(settled, self, switch)
   }
+}
+
+fn Race.spring_back(edit self, switch: Int) {
+  @switches[switch].spring_back(@now)
+  @try_flap_soon(switch)
+}
+
+// Has a flap tried at the end of this tick, if it has a move to make.
+inline fn Race.try_flap_soon(edit self, switch: Int) {
+  if @switches[switch].is_settled() { return }
+  @unsettled.push_unique(switch)
+  @should_retry = true
 }
 
 fn Race.settle_switches(edit self) {

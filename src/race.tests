@@ -1,7 +1,7 @@
 import ./causes { Cause }
 import ./layout { Rails }
 import ./plain
-import ./samples { club, jammed, odd_layout, random_layout }
+import ./samples { club, jammed, odd_layout, random_layout, sprung }
 import ./steward { Scene, Sighting, Steward, Totals }
 
 // The real race, with its tolls. Any race that a test runs by this is also run without asking why,
@@ -249,6 +249,24 @@ test "a race on an odd layout agrees with the plain version" (seed: Int, marshal
   expect run_unpacked(odd_layout(seed), settings) == plain.run(odd_layout(seed), settings)
 }
 
+test "a race with springs agrees with the plain version" (seed: Int, marshal_ticks: u8) {
+  set_time_limit(120s)
+  plan = sprung_layout(seed)
+  settings = Settings { ticks: 1500, marshal_ticks, seed }
+  expect run_unpacked(plan, settings) == plain.run(plan, settings)
+}
+
+fn sprung_layout(seed: Int) -> layout.Layout {
+  sprung(
+    match seed.floor_mod(4) {
+      0 => odd_layout(seed)
+      1 => random_layout(seed, 20)
+      else => random_layout(seed)
+    },
+    seed,
+  )
+}
+
 // The car covers 2.5 mm in its first tick, and 5 mm in each after that.
 test "a race in which a nose lands exactly on a joint agrees with the plain version" {
   piece = each(
@@ -291,6 +309,13 @@ test "a full field that's held in a long jam, and then let go, agrees with the p
   set_time_limit(120s)
   settings = Settings { ticks: 2500, marshal_ticks: 1500, seed: 1 }
   expect run_unpacked(jammed(), settings) == plain.run(jammed(), settings)
+}
+
+test "the club circuit and a long jam agree with the plain version when they have springs" {
+  set_time_limit(120s)
+  (plan, ticks) = each((sprung(club(6, 1), 1), 8000), (sprung(jammed(), 1), 2500))
+  settings = Settings { ticks, marshal_ticks: 1500, seed: 1 }
+  expect run_unpacked(plan, settings) == plain.run(plan, settings)
 }
 
 test "the races that are compared have laps and every kind of trouble" {
@@ -444,7 +469,8 @@ test "cars never overlap or pass through each other in one lane" (seed: Int) {
 
 test "a flap never moves beneath a car" (seed: Int) {
   pieces = random_layout(seed).pieces
-  switch_pieces = List.filled_by(pieces.size, i => i).filter(i => pieces[i].shape is :switch_to(_))
+  switch_pieces =
+    List.filled_by(pieces.size, i => i).filter(i => pieces[i].shape is :switch_to(_, _))
   watch(seed, (before, after) => {
     for index, piece in switch_pieces {
       if before.switches[index].is_thrown == after.switches[index].is_thrown { continue }
@@ -624,7 +650,7 @@ test "each call is charged once, and to a place that has that fault" (
       :cornering => piece.shape is :curve(_)
       :dead_strip => piece.rails[Int(place.side)].is_dead
       :noise => piece.rails[Int(place.side)].noise > 0
-      :flap | :lane_change => piece.shape == :switch_to(place.side.other())
+      :flap | :lane_change => piece.shape is :switch_to(to, _) and to == place.side.other()
     }
   }
 }

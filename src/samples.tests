@@ -94,6 +94,18 @@ pub fn odd_layout(seed: Int) -> Layout {
   layout.parse(text)
 }
 
+// Gives most of the switches a spring. The short ones often run out before the car is across.
+pub fn sprung(take plan: Layout, seed: Int) -> Layout {
+  var rng = random.stream(seed, 1)
+  for edit piece in plan.pieces {
+    :switch_to(to, _) = piece.shape else continue
+    longest = [3, 30, 30, 200, 2000][rng.below(5)]
+    if rng.below(6) > 0 { piece.shape = :switch_to(to, rng.between(1, longest)) }
+  }
+
+  plan
+}
+
 const club_text: [u8] = embed "../examples/club.txt"
 
 // The club circuit, with some of its cars, chosen by the seed.

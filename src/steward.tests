@@ -63,7 +63,7 @@ fn laid_out(layout: Layout, side: Side) -> List<(Int, Shape)> {
 }
 
 fn switches_in(layout: Layout, side: Side) -> List<Int> {
-  laid_out(layout, side).filter(piece => piece.1 is :switch_to(_)).map(piece => piece.0)
+  laid_out(layout, side).filter(piece => piece.1 is :switch_to(_, _)).map(piece => piece.0)
 }
 
 fn posts_in(layout: Layout, side: Side) -> List<(Int, Post)> {
@@ -72,7 +72,7 @@ fn posts_in(layout: Layout, side: Side) -> List<(Int, Post)> {
     match shape {
       :start_line => posts.push((start, :line))
       :checkpoint => posts.push((start, :checkpoint(replace(edit checkpoints, checkpoints + 1))))
-      :switch_to(to) => {
+      :switch_to(to, _) => {
         if to != side { posts.push((start, :sensor(switches))) }
         switches += 1
       }

@@ -154,7 +154,7 @@ fn cut_lane(layout: Layout, side: Side) -> List<Stretch> {
         stretches.push(Stretch { ..whole, mark: :checkpoint(checkpoints) })
         checkpoints += 1
       }
-      :switch_to(to) => {
+      :switch_to(to, _) => {
         approach = Stretch { ..whole, length: fork_offset }
         exit = Stretch { ..whole, start: approach.end(), length: length - fork_offset }
         if side == to {
@@ -266,13 +266,14 @@ fn find_risks(edit stretches: [Stretch], all_bends: [Bend]) {
 fn Stretch.is_hazard(self) -> Bool { @rails != Rails {} or @mark is :sensor(_) }
 
 // The switches, in order, with their flaps set straight on.
-pub fn Track.new_switches(self) -> List<Switch> {
+pub fn Track.new_switches(self, layout: Layout) -> List<Switch> {
   claim every switch in result { switch.is_settled() }
 
   var switches = List<Switch>()
   for index in 0..@lanes[0].size {
     if Side.all.any(side => @stretch(side, index).mark is :sensor(_)) {
-      switches.push(Switch([@stretch(:left, index).start, @stretch(:right, index).start]))
+      (left, right) = (@stretch(:left, index), @stretch(:right, index))
+      switches.push(Switch([left.start, right.start], layout.pieces[left.piece].shape.spring()))
     }
   }
 

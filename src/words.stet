@@ -53,7 +53,12 @@ pub fn Line.number_operand(edit self, quantity: Quantity) -> Int {
 
 // Returns a setting in thousandths of its unit. `usual` is in whole units.
 pub fn Line.number_setting(edit self, quantity: Quantity, usual: Int) -> Int {
-  word = @setting(quantity.name) else return usual * 1000
+  @optional_number_setting(quantity) else (usual * 1000)
+}
+
+// Returns a setting in thousandths of its unit, if the line has it.
+pub fn Line.optional_number_setting(edit self, quantity: Quantity) -> Int? {
+  word = try @setting(quantity.name)
   @thousandths(word, quantity)
 }
 
