@@ -1,7 +1,6 @@
 // Runs the race on one clock. In each tick the controller sends one packet, every car moves, and
-// then each car that needs attention or a marshal gets it, in the order of their addresses. Then
-// springs end any requests that have run out, and the switches move last, when every car is in its
-// place.
+// then each car that needs attention or a marshal gets it, in the order of their addresses. The
+// switches move last, when every car is in its place, and then any whose springs' time has run out.
 //
 // Most cars aren't touched in most ticks, since a car's glide already says where it is. When a car
 // is given a glide, an alarm is set for the first tick in which that could stop being true or
@@ -13,6 +12,7 @@
 // lemmas.stet.
 part alarms, bookkeeping, car, controller, incidents, inquiry, lemmas, rules
 
+import hint
 import random { Rng }
 import ./alarm_clock { AlarmClock }
 import ./bends { sight }
@@ -189,7 +189,7 @@ inline fn Race.tick(edit self, before: Tick, polled: Address) {
     (old self).hears_in(polled, @cars[polled].stretch, before)
   }
 
-  if @alarms.is_silent(before + 1) and not @springs.is_due(before + 1) {
+  if @alarms.is_silent(before + 1) {
     proof starts_moving(sent, self, CarSet(), polled + 1)
     proof finishes_moving(sent, self, self, CarSet(), CarSet(), polled + 1)
     proof moves_on(sent, self, self)
@@ -199,6 +199,7 @@ inline fn Race.tick(edit self, before: Tick, polled: Address) {
   }
 
   proof moved_on_from(old self, begun, sent, self, polled)
+  if @springs.is_due(before + 1) { @release_springs(polled + 1) }
 }
 
 // Makes this tick's move for each car whose alarm has rung. `next` is the address whose packet is
@@ -242,7 +243,7 @@ fn Race.wake(edit self, next: Int) {
   spec moved = self
   proof finishes_moving(old self, unmarked, self, unmoved, attention, next)
   proof flaps_wait_for_move(old self, self)
-  if not @disturbed.is_empty() or @springs.is_due(@now) { @attend_to_all(woken, attention, next) }
+  if not @disturbed.is_empty() { @attend_to_all(woken, attention, next) }
 
   proof moves_on(old self, moved, self)
 }
@@ -274,8 +275,6 @@ fn Race.attend_to_all(edit self, woken: CarSet, attention: CarSet, next: Int) {
     proof resolves(earlier, self, address, unattended, unattended, next)
   }
 
-  while @springs.take_due(@now) is some(switch) { @spring_back(switch) }
-
   spec marshaled = self
   proof flaps_are_minded(old self, self, unattended, next)
   if @should_retry { @settle_switches() }
@@ -289,9 +288,16 @@ fn Race.attend_to_all(edit self, woken: CarSet, attention: CarSet, next: Int) {
   }
 }
 
-fn Race.spring_back(edit self, switch: Int) {
-  @switches[switch].spring_back(@now)
-  @try_flap_soon(switch)
+// Ends each request whose time has run out, and moves its flap unless a car is over it.
+fn Race.release_springs(edit self, next: Int) {
+  hint.no_inline()  // A copy of this in the loop of ticks would slow a race that has no springs.
+  while @springs.take_due(@now) is some(switch) {
+    @switches[switch].spring_back(@now)
+    @try_flap_soon(switch)
+  }
+
+  @settle_switches()
+  @plan_disturbed(next)
 }
 
 // Has a flap tried at the end of this tick, if it has a move to make.
