@@ -231,6 +231,72 @@ test "a driver who looks doesn't ask for a lane with a car alongside" {
   expect race.cars[0].side == :left and race.cars[0].troubles.is_empty()
 }
 
+// The ticks in which each flap moves, in five seconds from a standing start at the given
+// millimeters. At 1 m/s, a car that starts at 500 mm reaches a sensor at 1 m in tick 101.
+fn flap_moves(text: Str, noses_mm: [Int]) -> List<List<Int>> {
+  var race = Race(layout.parse(text), ten_seconds)
+  for address, nose in noses_mm { race.place(address, nose) }
+  var moves = List.filled(race.switches.size, List<Int>())
+  for _ in 0..1000 {
+    before = copy race.switches
+    race.step()
+    for index, switch in race.switches {
+      if switch.is_thrown != before[index].is_thrown { moves[index].push(race.now) }
+    }
+  }
+
+  moves
+}
+
+// A switch at 1 m, and a car at 1 m/s for each habit. The cars take the left and right lanes in
+// turn.
+fn sprung_switch(spring_ms: Int, habits: Str) -> Text {
+  var text = "straight 1000\nswitch right spring={spring_ms}\nstraight 9000"
+  for number, habit in habits.words().list() {
+    text.add("\ndriver {number} lanes={habit} headway=0")
+    text.add("\ncar {number} {number} speed=1 accel=100")
+  }
+
+  text
+}
+
+// The car reaches the flap 20 ticks after the sensor, and is clear of it after 60.
+test "a flap springs back with no other car to ask, but not from beneath this one" {
+  (spring_ms, back) = each((5, 102), (95, 120), (100, 161), (300, 161), (305, 162), (4000, 901))
+  expect flap_moves(sprung_switch(spring_ms, "weave"), [500]) == [[101, back]]
+}
+
+// The car is stalled from about tick 270 to tick 870.
+test "a flap springs back while nothing else moves" {
+  text =
+    sprung_switch(2000, "weave").replace("straight 9000", "straight 400 dead=both\nstraight 9000")
+  expect flap_moves(text, [500]) == [[101, 501]]
+}
+
+// The second car in the left lane reaches the sensor in tick 201.
+fn moves_with_follower(spring_ms: Int, habit: Str) -> List<Int> {
+  flap_moves(sprung_switch(spring_ms, "weave keep {habit}"), [500, 3000, 10])[0]
+}
+
+test moves_with_follower {
+  495, "weave"  => [101, 200, 201, 300]
+  500, "weave"  => [101, 301]
+  1000, "weave" => [101, 401]
+  1000, "keep"  => [101, 201]
+}
+
+// The car in the right lane is over the flap from before tick 101, and is clear in tick 112.
+test "a request that runs out while the flap is held never throws it" {
+  expect flap_moves(sprung_switch(55, "weave keep"), [500, 750])[0].is_empty()
+  expect flap_moves(sprung_switch(60, "weave keep"), [500, 750]) == [[112, 113]]
+}
+
+test "each switch keeps its own time" {
+  text =
+    sprung_switch(2000, "weave").replace("straight 9000", "switch left spring=500\nstraight 9000")
+  expect flap_moves(text, [500]) == [[101, 501], [171, 271]]
+}
+
 test "a race agrees with the plain version" (seed: Int, marshal_ticks: u8) {
   settings = Settings { ticks: 1500, marshal_ticks, seed }
   expect run_unpacked(random_layout(seed), settings) == plain.run(random_layout(seed), settings)
@@ -538,6 +604,19 @@ test "a steward sees no rule broken on an odd layout" (seed: Int, marshal_ticks:
   set_time_limit(120s)
   settings = Settings { ticks: 3000, marshal_ticks: 1 + Int(marshal_ticks), seed }
   expect stewarded(odd_layout(seed), settings) succeeds
+}
+
+test "a steward sees no rule broken in a race with springs" (seed: Int, marshal_ticks: u8) {
+  set_time_limit(120s)
+  settings = Settings { ticks: 3000, marshal_ticks: 1 + Int(marshal_ticks), seed }
+  expect stewarded(sprung_layout(seed), settings) succeeds
+}
+
+test "a steward sees no rule broken by a full field with springs, in five minutes" {
+  set_time_limit(120s)
+  plan = sprung(each(club(64, 1), jammed()), 1)
+  seen = stewarded(plan, Settings { ticks: 60_000, marshal_ticks: 600, seed: 1 })
+  expect seen.lapsed_requests > 50 and seen.held_flaps > 50
 }
 
 test "the races that a steward watches have laps that count, and laps that don't" {

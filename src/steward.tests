@@ -28,7 +28,8 @@ pub data Totals {
   spoiled_laps: Int = 0,
   flap_moves: Int = 0,
   held_flaps: Int = 0,
-  longest_jam: Int = 0,  // The most ticks on end with half the field at rest in its slots.
+  lapsed_requests: Int = 0,  // Those that a spring ended.
+  longest_jam: Int = 0,      // The most ticks on end with half the field at rest in its slots.
 }
 
 pub type Steward {
@@ -36,10 +37,11 @@ pub type Steward {
   lengths: [Int; 2],
   posts: [List<(Int, Post)>; 2],  // In order of their places, for two laps.
   switches: [List<Int>; 2],       // Where each starts.
+  springs: List<Int?>,
   checkpoint_count: Int,
   last: Scene,
   lapping: List<Lapping>,
-  requests: List<Bool>,
+  requests: List<Int?>,  // The tick of each switch's request to change lanes, while it stands.
   jam: Int = 0,
 }
 
@@ -50,10 +52,11 @@ pub fn Steward.new(layout: Layout, grid: Scene) -> Steward {
     lengths: [layout.lane_length(:left), layout.lane_length(:right)],
     posts: [posts_in(layout, :left), posts_in(layout, :right)],
     switches: [switches_in(layout, :left), switches_in(layout, :right)],
+    springs: springs_in(layout),
     checkpoint_count: layout.pieces.count(piece => piece.shape is :checkpoint),
     last: grid,
     lapping: List.filled(layout.cars.size, Lapping {}),
-    requests: List.filled(grid.flaps.size, false),
+    requests: List.filled(grid.flaps.size, none),
   }
 }
 
@@ -64,6 +67,15 @@ fn laid_out(layout: Layout, side: Side) -> List<(Int, Shape)> {
 
 fn switches_in(layout: Layout, side: Side) -> List<Int> {
   laid_out(layout, side).filter(piece => piece.1 is :switch_to(_, _)).map(piece => piece.0)
+}
+
+fn springs_in(layout: Layout) -> List<Int?> {
+  var springs = List<Int?>()
+  for piece in layout.pieces {
+    if piece.shape is :switch_to(_, spring) { springs.push(spring) }
+  }
+
+  springs
 }
 
 fn posts_in(layout: Layout, side: Side) -> List<(Int, Post)> {
@@ -115,7 +127,7 @@ fn Steward.follow(edit self, address: Int, car: Sighting, tick: Int) {
 fn Steward.pass(edit self, address: Int, car: Sighting, post: Post, tick: Int) {
   edit lapping = @lapping[address]
   match post {
-    :sensor(switch) => @requests[switch] = car.is_changing_lane
+    :sensor(switch) => @requests[switch] = if car.is_changing_lane { tick } else { none }
     :checkpoint(number) => if number == lapping.checkpoints { lapping.checkpoints += 1 }
     :line => {
       if lapping.has_started and lapping.checkpoints == @checkpoint_count {
@@ -167,8 +179,14 @@ fn Steward.gaps(self, scene: Scene, side: Side) -> List<(Int, Int)> {
 }
 
 fn Steward.check_flap(edit self, scene: Scene, index: Int) {
+  if @requests[index] is some(asked) and scene.tick - asked == @springs[index] {
+    @requests[index] = none
+    @totals.lapsed_requests += 1
+  }
+
+  is_asked = @requests[index] is not none
   (was_thrown, is_thrown) = (@last.flaps[index], scene.flaps[index])
-  if was_thrown == is_thrown and is_thrown == @requests[index] { return }
+  if was_thrown == is_thrown and is_thrown == is_asked { return }
   is_covered = scene.cars.any(car => {
     side = car.lane else return false
     nose = car.nose - @switches[Int(side)][index]
@@ -182,7 +200,7 @@ fn Steward.check_flap(edit self, scene: Scene, index: Int) {
 
     @totals.held_flaps += 1
   } else {
-    if is_thrown != @requests[index] {
+    if is_thrown != is_asked {
       fail Breach { what: "tick {scene.tick}: flap {index} isn't as asked" }
     }
 
