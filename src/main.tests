@@ -795,6 +795,10 @@ fn column_total(rows: [Map<Text, Text>], heading: Str) -> Int {
   })
 }
 
+fn without_setting(line: Str, name: Str) -> Text {
+  line.words().filter(word => not word.starts_with("{name}=")).join(" ")
+}
+
 // Edits a line of a file as the row of a cause says to.
 fn mended_by_hand(file: Str, row: Map<Text, Text>) -> Text {
   var lines = file.lines().map(line => "{line}")
@@ -802,8 +806,8 @@ fn mended_by_hand(file: Str, row: Map<Text, Text>) -> Text {
   other_lane = if row["lane"] == "left" { "right" } else { "left" }
   line = match row["cause"] {
     "dead strip" => line.replace("dead={row["lane"]}", "").replace("=both", "={other_lane}")
-    "noise" => line.words().filter(word => not word.starts_with("noise=")).join(" ")
-    else => line.replace("switch {other_lane}", "straight 350")
+    "noise" => without_setting(line, "noise")
+    else => without_setting(line, "spring").replace("switch {other_lane}", "straight 350")
   }
 
   lines.join("\n")
@@ -814,7 +818,10 @@ test "--why adds to the usual report, its calls add up, and each gain is that of
 ) with scenarios {
   set_time_limit(120s)
   with_tool(() => {
+    (left, right) = each(("", ""), (" spring=60", " spring=400"))
     file = random_file(seed)
+      .replace("switch left", "switch left{left}")
+      .replace("switch right", "switch right{right}")
     command = "- --time 20s --marshal 300ms --seed={seed} --rows 0"
     usual = run_command(command, input: file).stdout
     report = run_command("{command} --why", input: file).stdout
