@@ -551,6 +551,24 @@ spec fn Race.keeps_flaps(self, before: Race) -> Bool {
     }
 }
 
+// Each request that a spring will end has a timer.
+spec fn times_springs(switches: [Switch], springs: SpringClock) -> Bool {
+  every index in 0..switches.size {
+    end = switches[index].request_end()
+    end == not_ever or springs.has(index, end)
+  }
+}
+
+spec fn Race.has_only_sprung(self, before: Race) -> Bool {
+  identical(self, Race {
+    ..before,
+    switches: @switches,
+    springs: @springs,
+    unsettled: @unsettled,
+    should_retry: @should_retry,
+  })
+}
+
 // Every car in a lane is short of the line.
 spec fn Race.is_within_lap(self) -> Bool {
   every lane in 0..2 {

@@ -510,6 +510,22 @@ proof fn flaps_are_minded(before: Race, after: Race, unattended: CarSet, next: I
   prove every index in 0..after.switches.size { after.minds_flap(index, now) }
 }
 
+// The springs.
+
+proof fn resumes(before: Race, after: Race, next: Int) {
+  require before.is_ready(before.now, next), after.has_only_sprung(before)
+  claim after.is_resolving(CarSet(), next)
+
+  unfold before.is_ready(before.now, next)
+  unfold before.is_sound(before.now)
+  unfold after.is_sound(before.now)
+}
+
+proof fn stays_moved_on(start: Race, moved: Race, after: Race) {
+  require moved.has_moved_on(start), after.stays_put(moved), after.now == moved.now
+  claim after.has_moved_on(start)
+}
+
 // The rules.
 
 proof fn only_covered_flaps_wait(race: Race, next: Int) {

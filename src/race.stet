@@ -66,6 +66,7 @@ type Race {
   disturbed: CarSet = CarSet(),  // Those that need a new glide or alarm at the end of this tick.
   inquiry: Inquiry?,
 }
+  claim times_springs(@switches, @springs)
 
 pub fn run(layout: Layout, settings: Settings) -> Outcome {
   // A car's laps can't be added to or lost but by its counter, which is told only of the stretches
@@ -75,6 +76,9 @@ pub fn run(layout: Layout, settings: Settings) -> Outcome {
   claim never uses LapCounter.cross_line except [Race.cross_line]
   claim never uses LapCounter.cross_checkpoint except [Car.enter]
   claim never uses Car.enter except [Car.catch_up, Race.enter_next_stretch]
+
+  // Only a sensor starts a spring's time.
+  claim never uses Switch.request except [Race.cross_sensor]
 
   // A call is only charged as it's counted.
   claim never uses CallLog.call except [Race.record]
@@ -172,7 +176,10 @@ inline fn Race.tick(edit self, before: Tick, polled: Address) {
 
   // A switch never moves beneath a car, and it does move once it's clear.
   claim @moves_only_clear_flaps(old self)
-  claim @moves_every_clear_flap() by { only_covered_flaps_wait(self, polled + 1) }
+  claim @moves_every_clear_flap()
+
+  // A sprung flap goes back by itself.
+  claim @has_sprung_back()
 
   // A car obeys only intact packets that are addressed to it.
   claim @obeys_only_intact_packets(old self, polled)
@@ -199,7 +206,13 @@ inline fn Race.tick(edit self, before: Tick, polled: Address) {
   }
 
   proof moved_on_from(old self, begun, sent, self, polled)
-  if @springs.is_due(before + 1) { @release_springs(polled + 1) }
+  spec woken = self
+  if @springs.is_due(before + 1) {
+    @release_springs(polled + 1)
+    proof stays_moved_on(old self, woken, self)
+  }
+
+  proof only_covered_flaps_wait(self, polled + 1)
 }
 
 // Makes this tick's move for each car whose alarm has rung. `next` is the address whose packet is
@@ -290,14 +303,31 @@ fn Race.attend_to_all(edit self, woken: CarSet, attention: CarSet, next: Int) {
 
 // Ends each request whose time has run out, and moves its flap unless a car is over it.
 fn Race.release_springs(edit self, next: Int) {
+  proved require 0 <= next <= @cycle and @is_ready(@now, next) and @minds_flaps(@now)
+  claim @has_same_field(old self) and @is_ready(@now, next) and @stays_put(old self)
+  claim @minds_flaps(@now) and not @should_retry and @moves_only_clear_flaps(old self)
+  claim @has_same_noses(old self) and not @springs.is_due(@now)
+
   hint.no_inline()  // A copy of this in the loop of ticks would slow a race that has no springs.
   while @springs.take_due(@now) is some(switch) {
+    invariant @has_only_sprung(old self) and @keeps_flaps(old self)
+
     @switches[switch].spring_back(@now)
     @try_flap_soon(switch)
   }
 
+  proof resumes(old self, self, next)
+  proof flaps_are_minded(old self, self, CarSet(), next)
+  spec sprung = self
   @settle_switches()
+  proof resolves(sprung, self, nobody, CarSet(), CarSet(), next)
+
+  spec settled = self
   @plan_disturbed(next)
+  proof flaps_wait_on(settled, @now, self, @now)
+  prove every switch in @switches { @is_covered(switch) == settled.is_covered(switch) } by {
+    covers_the_same(settled, self, switch)
+  }
 }
 
 // Has a flap tried at the end of this tick, if it has a move to make.
@@ -313,7 +343,7 @@ fn Race.settle_switches(edit self) {
     @switches[index].is_settled() or @unsettled.has(index)
   }
 
-  claim @has_sound_lanes(@now) and @follows(old self, nobody)
+  claim @has_sound_lanes(@now) and @follows(old self, nobody) and @has_same_noses(old self)
   claim @minds_flaps(@now) and not @should_retry and @moves_only_clear_flaps(old self)
 
   for done, index in copy @unsettled {

@@ -64,6 +64,13 @@ spec fn Race.moves_every_clear_flap(self) -> Bool {
   every switch in @switches { switch.is_settled() or @is_covered(switch) }
 }
 
+// A flap whose spring's time has run out is straight, unless a car is over it.
+spec fn Race.has_sprung_back(self) -> Bool {
+  every switch in @switches {
+    if switch.has_run_out(@now) and switch.is_thrown { @is_covered(switch) }
+  }
+}
+
 // Whether the next packet for a car will be garbled.
 fn is_garbled(sparks: Rng, noise: Int) -> Bool {
   var next = copy sparks

@@ -33,6 +33,8 @@ pub fn Switch.new(starts: [Int; 2], spring: Spring? = none) -> Switch { Switch {
 // Notes what a car at the sensor wants, in place of any earlier request.
 pub fn Switch.request(edit self, is_changing_lane: Bool, tick: Tick) {
   claim @is_thrown == old @is_thrown and @should_be_thrown == is_changing_lane
+  claim @starts == old @starts and @spring == old @spring
+  claim @asked_at == if is_changing_lane { tick } else { old @asked_at }
 
   @should_be_thrown = is_changing_lane
   if is_changing_lane { @asked_at = tick }
@@ -43,8 +45,18 @@ pub fn Switch.request_end(self) -> Int {
   if @should_be_thrown and @spring is some(ticks) { @asked_at + ticks } else { not_ever }
 }
 
+// Whether the switch has a spring, and no car has asked to change lanes within its time.
+pub spec fn Switch.has_run_out(self, tick: Int) -> Bool {
+  @spring is some(ticks) and tick - @asked_at >= ticks
+}
+
 // Ends the request if its time has run out. The flap is left for `settle` to move.
 pub fn Switch.spring_back(edit self, tick: Tick) {
+  claim identical(self, Switch { ..old self, should_be_thrown: @should_be_thrown })
+
+  // It's never early or late, and a switch with no spring is left alone.
+  claim @should_be_thrown == (old @should_be_thrown and not @has_run_out(tick))
+
   if tick >= @request_end() { @should_be_thrown = false }
 }
 
@@ -58,7 +70,7 @@ pub fn Switch.settle(edit self, edit rings: [Ring; 2], glides: Glides, tick: Tic
   spec are_in_order = every lane in 0..2 { (old rings)[lane].is_in_order(glides, tick) }
   claim every lane in 0..2 { rings[lane].is_same_as((old rings)[lane]) }
   claim every lane in 0..2 { @clear_place(lane) < rings[lane].length }
-  claim @starts == old @starts and @should_be_thrown == old @should_be_thrown
+  claim identical(self, Switch { ..old self, is_thrown: @is_thrown })
   claim @is_thrown == if result is none { @should_be_thrown } else { old @is_thrown }
 
   // It stays still if a car is over it, and only then.

@@ -267,7 +267,7 @@ fn Stretch.is_hazard(self) -> Bool { @rails != Rails {} or @mark is :sensor(_) }
 
 // The switches, in order, with their flaps set straight on.
 pub fn Track.new_switches(self, layout: Layout) -> List<Switch> {
-  claim every switch in result { switch.is_settled() }
+  claim every switch in result { switch.is_idle() }
 
   var switches = List<Switch>()
   for index in 0..@lanes[0].size {
