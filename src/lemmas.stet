@@ -454,7 +454,7 @@ proof fn moves_on(start: Race, moved: Race, after: Race) {
     after.now == start.now
   claim after.has_moved_on(start)
 
-  unfold moved.has_moved(start)
+  unfold moved.has_moved(start)  // This spares the prover a long search.
 }
 
 proof fn moved_on_from(before: Race, begun: Race, sent: Race, after: Race, polled: Address) {

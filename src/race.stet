@@ -153,6 +153,7 @@ fn Race.run_until(edit self, last: Tick) {
 
   var polled: Address = @now % @cycle
   for before in @now..last {
+    // Each tick leaves the race as the next one needs it.
     invariant @now == before and polled < @cycle and @is_ready(before, polled)
     invariant @minds_flaps(before) and not @should_retry
 
@@ -310,6 +311,7 @@ fn Race.release_springs(edit self, next: Int) {
 
   hint.no_inline()  // A copy of this in the loop of ticks would slow a race that has no springs.
   while @springs.take_due(@now) is some(switch) {
+    // No car or flap moves yet, and each flap that now has a move to make is listed.
     invariant @has_only_sprung(old self) and @keeps_flaps(old self)
 
     @switches[switch].spring_back(@now)

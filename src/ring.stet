@@ -147,7 +147,6 @@ pub fn Ring.around(edit self, glides: Glides, tick: Tick, nose: Int) -> Neighbor
       // This goes back from a car that's ahead, keeping its gap.
       invariant ahead.gap == @lead(nose, @place(glides, tick, ahead.car)) - car_length
 
-      proof has_neighbors(self, ahead.car)
       behind = @neighbor(glides, tick, nose, @behind[ahead.car])
       if behind.gap >= ahead.gap { break }
       ahead = behind

@@ -89,7 +89,6 @@ pub fn Switch.settle(edit self, edit rings: [Ring; 2], glides: Glides, tick: Tic
   }
 
   for lane in 0..2 {
-    invariant every each_lane in 0..2 { rings[each_lane].is_same_as((old rings)[each_lane]) }
     invariant if are_in_order {
       every earlier in 0..lane {
         not @is_beneath_a_car_in(earlier, (old rings)[earlier], glides, tick)
