@@ -8,7 +8,7 @@ the drivers' habits, and it races them and prints the standings, a lap chart and
 
 The first race prints [examples/hall.out](examples/hall.out). The second takes under a second.
 On the 70 m circuit in examples/club.txt, a day takes about 0.5 s with 6 cars, 0.9 s with 20 and
-1.6 s with 64, in under 1.5 MB. `slow/time_club.sh tmp/slotcars` times those.
+1.6 s with 64, in under 1.5 MB. `slow/time_club.sh tmp/slotcars` times those. Springs add little.
 
 | Option | Usually | Meaning |
 |-|-|-|
@@ -39,7 +39,7 @@ the change in all the cars' laps together, when the race is run again with that 
 |-|-|-|
 | `dead strip` | A car stopped there, or lost a packet that braked or released the button | That lane of the piece is live |
 | `noise` | A packet that braked or released the button was garbled | The piece has no noise |
-| `flap` | A car that didn't ask to change lanes was switched into another | The switch becomes `straight 350`, with the same settings |
+| `flap` | A car that didn't ask to change lanes was switched into another | The switch becomes `straight 350`, with the same `dead` and `noise`, and no `spring` |
 | `lane change` | A car changed lanes into another, or into the inside of a curve that it slid off | The same |
 | `cornering` | A car slid off for none of those reasons | It isn't, so the table shows `-` |
 
@@ -71,12 +71,18 @@ A straight is 1 mm to 100 m long, a radius is 100 mm to 100 m, and an angle is 1
 |-|-|-|-|-|
 | a piece | `dead` | `none`, `left`, `right`, `both` | `none` | The lanes with no power and no packets |
 | | `noise` | 0 to 100 | 0 | The percentage of packets that are garbled |
+| a switch | `spring` | 5 to 10000 | none | How many ms the flap stays thrown after the last car asked for it |
 | a driver | `nerve` | 50 to 150 | 90 | Cornering speed, as a percentage of the speed that slides off |
 | | `wobble` | 0 to 1000 | 10 | How many ms early or late they may brake |
 | | `headway` | 0 to 5000 | 50 | How many ms they stay behind the car ahead |
 | | `lanes` | `keep`, `left`, `right`, `pass`, `weave` | `pass` | Never changes, heads for one lane, changes when held up, or always changes without looking |
 | a car | `speed` | 1 to 20 | 5 | Top speed, in m/s |
 | | `accel`, `brake`, `grip` | 1 to 100 | 8, 12, 20 | In m/s². `grip` is the most that it can corner at |
+
+A flap stays thrown until another car asks otherwise. With `switch right spring=200`, it also goes back
+200 ms after its sensor last read a car that asked to change lanes. If a car is over it then, it waits
+until it's clear. The flap is 100 mm beyond the sensor, so a slow car can find it straight again. That
+car goes straight on, and counts as `misrouted`.
 
 ## How it works
 The clock ticks every 5 ms. In each tick the controller sends one 24-bit packet, to each of up to 64
@@ -95,7 +101,11 @@ it can be put back ahead of a car that it skidded past, and a flap can move wher
 - **Cars never pass through each other in one lane.** No two overlap at the end of a tick. Of two that
   stay in a lane, neither goes further than the other's tail was, and they keep their order.
 - **A switch never moves beneath a car.** And a flap that has no car over it at the end of a tick is
-  where it was last asked to be. That its sensor asks in the right tick is only tested.
+  where it was last asked to be, by a car or by its spring. That its sensor asks in the right tick is
+  only tested.
+- **A sprung flap goes back by itself.** Once the spring's time has passed since the last request to
+  change lanes, the flap is straight at the end of every tick in which no car is over it. That each
+  switch has the file's `spring`, and that a race never ends a request too soon, is only tested.
 - **A car obeys only intact packets that are addressed to it.** Its command changes only in its own
   turn, while it's in its slot, on live rails, and when no spark has been drawn for that packet. That
   the new command is its driver's, and that a skipped packet would have changed nothing, is only tested.
@@ -116,6 +126,8 @@ These are proved of the parts.
   were moved in every tick. The tick that it gives for reaching a place is never late.
 - **Rings.** A car joins a lane exactly where it fits. When one joins or leaves, the lane has the same
   other cars, in the same order.
+- **Springs.** Each request to change lanes starts the time afresh. Given the tick, a spring ends a
+  request exactly when its time has run out, and a switch with no spring keeps its request.
 - **Packets.** A decoder obeys each intact packet that's addressed to it, and no other packet changes
   its command. Noise, which flips bits within a run of 8, never makes a packet that any car obeys.
   Handing a decoder a command directly does the same as sending it that command's intact packet.
@@ -142,6 +154,8 @@ is, that the motor follows the decoder, and the drivers, the marshals, the file 
   overlap or pass, flaps that move beneath a car or aren't as the last car at the sensor asked, and
   laps that are counted or dropped wrongly. It sees random races of up to 64 cars, and five minutes
   each of a full field on the club circuit and in long jams.
+- The plain version and the steward are also given random layouts, the club circuit and the jam with
+  springs on most switches.
 - The plain version also keeps all that has happened to each car, and has to find the same causes,
   calls and seconds. Each of those races is run with and without asking why, and has to be the same.
 - On random files, the command's calls have to add up to the standings', its usual report has to be the
