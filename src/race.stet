@@ -12,7 +12,6 @@
 // lemmas.stet.
 part alarms, bookkeeping, car, controller, incidents, inquiry, lemmas, rules
 
-import hint
 import random { Rng }
 import ./alarm_clock { AlarmClock }
 import ./bends { sight }
@@ -289,10 +288,21 @@ fn Race.attend_to_all(edit self, woken: CarSet, attention: CarSet, next: Int) {
     proof resolves(earlier, self, address, unattended, unattended, next)
   }
 
-  spec marshaled = self
   proof flaps_are_minded(old self, self, unattended, next)
+  proof resolves(self, self, nobody, unattended, CarSet(), next)
+  @settle_and_plan(next)
+}
+
+// Moves the flaps that are free to move, and then gives each disturbed car its new glide.
+fn Race.settle_and_plan(edit self, next: Int) {
+  proved require 0 <= next <= @cycle and @is_resolving(CarSet(), next) and @minds_flaps(@now)
+  claim @has_same_field(old self) and @is_ready(@now, next) and @stays_put(old self)
+  claim @minds_flaps(@now) and not @should_retry and @moves_only_clear_flaps(old self)
+  claim @has_same_noses(old self)
+
+  proof flaps_are_minded(self, self, CarSet(), next)
   if @should_retry { @settle_switches() }
-  proof resolves(marshaled, self, nobody, unattended, CarSet(), next)
+  proof resolves(old self, self, nobody, CarSet(), CarSet(), next)
 
   spec settled = self
   @plan_disturbed(next)
@@ -309,7 +319,6 @@ fn Race.release_springs(edit self, next: Int) {
   claim @minds_flaps(@now) and not @should_retry and @moves_only_clear_flaps(old self)
   claim @has_same_noses(old self) and not @springs.is_due(@now)
 
-  hint.no_inline()  // A copy of this in the loop of ticks would slow a race that has no springs.
   while @springs.take_due(@now) is some(switch) {
     // No car or flap moves yet, and each flap that now has a move to make is listed.
     invariant @has_only_sprung(old self) and @keeps_flaps(old self)
@@ -320,16 +329,7 @@ fn Race.release_springs(edit self, next: Int) {
 
   proof resumes(old self, self, next)
   proof flaps_are_minded(old self, self, CarSet(), next)
-  spec sprung = self
-  @settle_switches()
-  proof resolves(sprung, self, nobody, CarSet(), CarSet(), next)
-
-  spec settled = self
-  @plan_disturbed(next)
-  proof flaps_wait_on(settled, @now, self, @now)
-  prove every switch in @switches { @is_covered(switch) == settled.is_covered(switch) } by {
-    covers_the_same(settled, self, switch)
-  }
+  @settle_and_plan(next)
 }
 
 // Has a flap tried at the end of this tick, if it has a move to make.
