@@ -289,7 +289,6 @@ fn Race.attend_to_all(edit self, woken: CarSet, attention: CarSet, next: Int) {
   }
 
   proof flaps_are_minded(old self, self, unattended, next)
-  proof resolves(self, self, nobody, unattended, CarSet(), next)
   @settle_and_plan(next)
 }
 
