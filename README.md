@@ -95,48 +95,51 @@ ahead, a switch, a dead strip or the line, or slide off. Packets that could only
 command are skipped, and only those that noise garbles are turned into bits.
 
 ## What's proved
-These are proved of every tick of every race that the command runs. `Race.tick` has the claims, and
-src/rules.stet their terms. They're about cars in their slots. One that has come off is in no lane, so
-it can be put back ahead of a car that it skidded past, and a flap can move where it lies.
-- **Cars never pass through each other in one lane.** No two overlap at the end of a tick. Of two that
-  stay in a lane, neither goes further than the other's tail was, and they keep their order.
-- **A switch never moves beneath a car.** And a flap that has no car over it at the end of a tick is
-  where it was last asked to be, by a car or by its spring. That its sensor asks in the right tick is
-  only tested.
+The rules below are proved of every tick of every race that the command runs. `Race.tick` has the
+claims, and src/rules.stet their terms. They're about cars in their slots. One that has come off is in
+no lane, so it can be put back ahead of a car that it skidded past, and a flap can move where it lies.
+Nothing is proved to keep the cars moving, so a race could stop in a jam that never clears.
+- **Cars never pass through each other in one lane.** No two overlap at the end of a tick. Two that
+  stay in a lane keep their order, and neither goes further in a tick than the other's tail was.
+- **A switch never moves beneath a car.** A flap that has no car over it at the end of a tick is
+  where it was last asked to be, by its sensor or its spring.
 - **A sprung flap goes back by itself.** Once the spring's time has passed since the last request to
-  change lanes, the flap is straight at the end of every tick in which no car is over it. That each
-  switch has the file's `spring`, and that a race never ends a request too soon, is only tested.
+  change lanes, the flap is straight at the end of every tick in which no car is over it.
 - **A car obeys only intact packets that are addressed to it.** Its command changes only in its own
-  turn, while it's in its slot, on live rails, and when no spark has been drawn for that packet. That
-  the new command is its driver's, and that a skipped packet would have changed nothing, is only tested.
-- **No alarm is late** for the car ahead, the line, or a place that a flap or a marshal waits for, even
-  if the car's packets are skipped. Alarms for slides, stalls, sensors, forks and dead strips, and for a
-  car that sleeps in a jam, are only tested.
+  turn, on live rails, and when noise hasn't garbled that packet. That the new command is its
+  driver's, and that a skipped packet would have changed nothing, is only tested.
+- **A car is never woken too late** for the car ahead, the line, or a place that a flap or a marshal is
+  waiting for it to reach. Waking it for slides, stalls, sensors, forks and dead strips, and when a jam
+  clears, is only tested.
 
-The lap rule is proved in pieces, and only a test watches a whole race for it.
-- Crossing the line counts a lap exactly when the car's counter has been told of the line before, and
-  of every checkpoint in order since. The laps that are kept are exactly those, and they read back
-  from their bytes unchanged. The number of laps, the best and the total agree with them.
-- A car that's looked at late is credited with just the checkpoints that it has passed meanwhile, in
-  order. It's credited with none while it's off the track or being put back, and it crosses the line
-  only once its nose is there. Working out the moment of that crossing is only tested.
+The rest of what a switch does is only tested: that its sensor passes on each car's button in the right
+tick, that it has the file's `spring`, that no request ends too soon, and that cars go the way the flap
+points.
+
+**A lap counts only after every checkpoint has been crossed in order.** This is proved of each car's lap
+counter. That the race tells the counter of every crossing, and of the right moment, is only tested.
+- The counter counts a lap exactly when it has been told of the line, then of every checkpoint in order,
+  and then of the line again. It keeps just those laps, and the number of laps, the best time and the
+  total time agree with them.
+- A car that passes checkpoints without being woken is later credited with just those, in order. It
+  crosses the line only once its nose is there.
+- A car is credited with nothing while it's off the track or being put back. So a skid over the line
+  makes two laps count as one, whose checkpoints may have been crossed on different times round.
 
 These are proved of the parts.
 - **Motion.** A glide gives the place and speed that a car with nothing in its way would have if it
   were moved in every tick. The tick that it gives for reaching a place is never late.
-- **Rings.** A car joins a lane exactly where it fits. When one joins or leaves, the lane has the same
-  other cars, in the same order.
-- **Springs.** Each request to change lanes starts the time afresh. Given the tick, a spring ends a
-  request exactly when its time has run out, and a switch with no spring keeps its request.
-- **Packets.** A decoder obeys each intact packet that's addressed to it, and no other packet changes
-  its command. Noise, which flips bits within a run of 8, never makes a packet that any car obeys.
-  Handing a decoder a command directly does the same as sending it that command's intact packet.
-- **Causes.** Noting a packet, a sensor, a lane change, a call or the end of a wait changes nothing but
-  the notes, and where a ring's next search starts. Recording a slide, swipe or stall at a car's place
-  charges exactly one call, and nothing else charges one. Mending changes no car, and no piece but the
-  one that's charged. Which cause is charged, its seconds and what's done to that piece are only tested.
-
-The proofs are about ticks that finish, and don't say that a car ever moves.
+- **Rings.** A lane takes a car if there's room for it, and only then. When one joins or leaves, the
+  lane has the same other cars, in the same order.
+- **Springs.** Each request to change lanes starts the time afresh. When a spring is told the tick, it
+  ends the request if its time has run out, and only then. A switch with no spring keeps its request.
+- **Packets.** A car's decoder obeys each intact packet that's addressed to it, and no other packet
+  changes its command. Noise, which flips bits within a run of 8, never makes a packet that any car
+  obeys. Handing a decoder a command directly does the same as sending it that command's intact packet.
+- **Causes, for `--why`.** Taking notes on a car changes no car, flap or count. Each slide, swipe or
+  stall that's noted is charged as exactly one call, and nothing else is. Mending changes no car, and no
+  piece but the one that's charged. That the calls add up to the standings', which cause is charged, its
+  seconds and its `laps if mended` are only tested.
 
 ## What's checked as it runs
 The proofs take a track as it was surveyed. That each lane's stretches join up from the line, and that
