@@ -50,3 +50,62 @@ more froze within 10 minutes.
 - A day on the club circuit with 64 cars took under 4 s with noise on every piece, a whole lane dead,
   no headway or `--rows 0`. So did a day on a spiral of 20,000 curves. An hour took about 2 s on 40,000
   sprung switches, and on 10,000 checkpoints that are 1 mm apart.
+
+## 2027-01-07, of 395403b
+
+The last review compared the race with the plain version. This one looked for what's wrong in both.
+
+### Bug: a car that comes off beside a queue is never put back, and the report doesn't say so
+
+    { printf 'straight 2100\ncurve left 200 90\ncurve left 200 90 dead=left\nstraight 2100\n'
+      printf 'curve left 200 180\ndriver d wobble=40\n'
+      for i in $(seq 8); do echo "car c$i d"; done; } > queue.txt
+    tmp/main queue.txt --time 24h --why
+
+**The right answer.** c1 is back in the race some seconds after it slides off, or else the report says
+that it never was. The marshal takes 3 s, and NOTES.md has a car put back "after 2 s in any gap". The
+lane keeps moving, with only three cars on its 5.1 m.
+
+**What it did.** c1 slides off once, in the first 10 s, and lies there all day. It ends on 2 laps, with
+a mean of 2.063 s and `slid` 1, and no warning. The three cars just like it in its lane do about 8,100
+laps each. They stall on the dead strip in turn, and one of them is always at c1's place. So this keeps
+to NOTES.md if "any gap" means one at that very place, but no club would leave a car out for a day.
+`--why` misleads too. Its worst cause is `cornering` on line 2, left, with 3 calls, 86401.485 s and
+nothing to mend. That's ahead of the dead strip, and of two causes with over 25,000 calls each.
+
+This isn't the freeze above, since it needs no crowd and no switch, and the other cars race on. It
+happened with 6 of the seeds from 1 to 20. On 4,422 small ovals with a dead strip in or after a curve, 4
+to 12 usual cars and a marshal of 3 to 10 s, 146 left a car out for the whole second half of an hour.
+
+### Bug: with `accel=100`, a car that's standing still is `bumped` 200 times a second
+
+    { printf 'curve left 500 180\nstraight 2000\ncurve left 500 180\nstraight 1900 noise=100\n'
+      printf 'straight 100\ndriver d\ncar a d speed=2 accel=100\ncar b d speed=2\ncar c d speed=2\n'
+    } | tmp/main -
+
+**The right answer.** Car a runs into the parked car c and stays there, so it has 2 bumps or so, as it
+does with `accel=99.999`. NOTES.md says that it's a bump if a car "loses 0.5 m/s or more at once", and a
+car at rest has no speed to lose.
+
+**What it did.** Car a has 119,356 bumps in the ten minutes, and so does line 4 in the trouble spots.
+
+It also shows in an ordinary queue, with no noise. Take `straight 1400`, `curve left 300 180`,
+`straight 1400 dead=left`, `curve left 300 180` and eight cars with `speed=2` and a usual driver. Line 2
+gets 161 bumps with `accel=100`, and 71 with `accel=99.999`, for the same laps and stalls.
+
+### For the owner to decide
+- **The floor size depends on where the start line is.** An oval of two `straight 4000` and two
+  `curve left 500 180` takes 5.200 m by 1.200 m. With the line 45 degrees into a curve, it takes 4.028 m
+  by 4.028 m. The box is always square to the start line, which neither README.md nor NOTES.md says.
+- **Track that lies on other track gets no warning.** With the pieces of examples/hall.txt pasted twice,
+  27 m of track "takes 5.450 m by 2.200 m, and its ends meet". A crossing could be a bridge, though.
+
+### Tried, with no bug found
+- 6,000 random files with sound rails, no switches, `wobble=0` and `nerve` up to 100: no car slid off.
+- In 3,471 random races, the full lap chart agreed with the standings' laps, best, mean and order, and
+  the trouble spots added up to the standings. Cutting each straight in two changed no standing or lap.
+- 434 random daylong races: none panicked, and the slowest took 9 s. One with 64 cars of `accel=100` and
+  a lane that's nearly all dead took 20 s. The hall circuit ran for the full `--time 10000h` in 4.5
+  minutes, and a steady car's laps hadn't drifted after 1,000 hours.
+- A full disk, closed input and output, links, a slow pipe, UTF-16, the file twice, the program's own
+  output as its input, the extreme seeds and `--marshal 10000h`. The exit codes were as README.md says.
