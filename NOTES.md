@@ -1,9 +1,7 @@
 # Notes
 
 ## Open questions
-- Should a spring move a flap that has a car over it? The ticket for springs has the flap go back in
-  the tick in which its time runs out, but rule 2 outranks that. So the request ends on time, and the
-  flap waits until it's clear. A car that's on the flap by then still changes lanes.
+None.
 
 ## Rules that must always hold
 1. Cars never pass through each other in one lane.
@@ -49,6 +47,8 @@
 - A spring's time counts from the tick in which its switch's sensor last read a car that asked to
   change lanes. With `spring=200`, a request in tick 1000 ends in tick 1040, after the cars have moved,
   so a car that asks in tick 1040 starts the time afresh. One that doesn't ask ends the request at once.
+- A request ends on time even if a car is over the flap, which then waits until it's clear. A car
+  that's on the flap by then still changes lanes.
 - A request that runs out while a car holds the flap straight never throws it.
 - A car that asked to change, but finds that the flap has sprung back, goes straight on and is
   `misrouted`. Drivers don't know about springs, and go by the flap as it is.
