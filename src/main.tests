@@ -194,7 +194,7 @@ test "on the hall circuit, the slides are charged to the dead strip before the c
 
     slid:       cornered too hard, and came off
     swiped:     was switched into a car, and came off
-    misrouted:  met a flap that couldn't move in time
+    misrouted:  didn't go the way that it asked at a switch
     bumped:     ran into the car ahead
     missed:     lost a packet on a dead strip
 
@@ -431,7 +431,7 @@ test "a swipe is charged to the flap if the car didn't ask to change lanes" with
     6     switch left   right       2          .
 
     swiped:     was switched into a car, and came off
-    misrouted:  met a flap that couldn't move in time
+    misrouted:  didn't go the way that it asked at a switch
 
     Causes (worst first)
     line  piece         lane   cause        calls  seconds  laps if mended
@@ -532,7 +532,7 @@ test "a car that's slower than the spring is misrouted, and quicker ones cross" 
     line  piece                   lane   misrouted
     6     switch left spring=150  right          1
 
-    misrouted:  met a flap that couldn't move in time
+    misrouted:  didn't go the way that it asked at a switch
     """)
 }
 
@@ -580,7 +580,7 @@ test "each switch's spring keeps its own time" with scenarios {
     2     switch right spring=300  left           1
     6     switch left spring=300   right          1
 
-    misrouted:  met a flap that couldn't move in time
+    misrouted:  didn't go the way that it asked at a switch
     """)
 }
 
@@ -614,7 +614,7 @@ test "a spring's time is rounded down, so a lone car just misses the flap" with 
     line  piece                       lane  misrouted
     2     switch right spring=99.999  left          4
 
-    misrouted:  met a flap that couldn't move in time
+    misrouted:  didn't go the way that it asked at a switch
     """)
 }
 

@@ -56,6 +56,15 @@ test "one call for a marshal is worse than any number of bumps" {
     == "2      red   ann        3  1.000  1.100     1       2"
 }
 
+test "the legend says what became of a car, and doesn't guess why" {
+  var outcome = close_finish()
+  for trouble in [Trouble.misrouted, :missed_checkpoint] { outcome.cars[0].troubles.add(trouble) }
+  expect legend(outcome).lines() == [
+    "uncounted:  passed a checkpoint or the line while off the track",
+    "misrouted:  didn't go the way that it asked at a switch",
+  ]
+}
+
 test "the lap chart shows the lead changing, and a dead heat" {
   expect lap_chart(three_cars(), close_finish(), 3).lines() == [
     "Lap chart (time and place)",
