@@ -27,7 +27,7 @@ line  piece               lane   slid  swiped  misrouted  bumped  missed  garble
 
 slid:       cornered too hard, and came off
 swiped:     was switched into a car, and came off
-misrouted:  met a flap that couldn't move in time
+misrouted:  didn't go the way that it asked at a switch
 bumped:     ran into the car ahead
 missed:     lost a packet on a dead strip
 garbled:    lost a packet to noise

@@ -6,8 +6,8 @@ pub table Trouble   | heading: Str | severity: Severity | meaning: Str {
   slid_off          | "slid"       | :needs_marshal     | "cornered too hard, and came off"
   swiped            | "swiped"     | :needs_marshal     | "was switched into a car, and came off"
   stalled           | "stalled"    | :needs_marshal     | "stopped on a dead strip"
-  missed_checkpoint | "uncounted"  | :costs_time        | "skidded past a checkpoint or the line"
-  misrouted         | "misrouted"  | :costs_time        | "met a flap that couldn't move in time"
+  missed_checkpoint | "uncounted"  | :costs_time        | "passed a checkpoint or the line while off the track"
+  misrouted         | "misrouted"  | :costs_time        | "didn't go the way that it asked at a switch"
   bumped            | "bumped"     | :costs_time        | "ran into the car ahead"
   missed_packet     | "missed"     | :loses_packet      | "lost a packet on a dead strip"
   garbled_packet    | "garbled"    | :loses_packet      | "lost a packet to noise"

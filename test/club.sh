@@ -1,6 +1,6 @@
 #!/bin/sh
 # Races for an hour on the club circuit with the built program, $PROGRAM. The checksums are those of
-# the reports that it printed when it still moved every car in every tick.
+# the reports that it printed when it still moved every car in every tick, with today's legend.
 set -e
 
 club="$(dirname "$0")/../examples/club.txt"
@@ -9,6 +9,6 @@ checksum_with() {
   "$PROGRAM" field --time 1h --rows 0 | cksum
 }
 
-[ "$(checksum_with 6)" = "4046448959 18704" ]
-[ "$(checksum_with 20)" = "329506888 54091" ]
-[ "$(checksum_with 64)" = "2014931663 83366" ]
+[ "$(checksum_with 6)" = "4121482831 18710" ]
+[ "$(checksum_with 20)" = "2975164565 54097" ]
+[ "$(checksum_with 64)" = "2677101600 83386" ]
