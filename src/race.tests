@@ -73,6 +73,21 @@ test "a fast car that can't brake stops at the tail of a parked one beyond the l
   expect race.nose_of(2) == 50 * millimeter and race.cars[2].troubles.count(:bumped) > 0
 }
 
+test "a car that runs into a parked one, and stays there, is bumped once" {
+  cars = race_for(45, """
+    curve left 500 180
+    straight 2000
+    curve left 500 180
+    straight 1900 noise=100
+    straight 100
+    driver d wobble=0
+    car a d speed=2 accel={each("8", "99.999", "100")}
+    car b d speed=2
+    car c d speed=2
+    """).cars
+  expect cars[0].troubles.count(:bumped) == 1
+}
+
 // A tight curve between two straights, with a checkpoint 50 mm into it.
 fn hairpin(habits: Str) -> Text {
   """
