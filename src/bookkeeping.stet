@@ -232,6 +232,10 @@ spec fn Race.has_only_counted(self, before: Race) -> Bool {
 
 spec fn Race.speed(self, address: Address) -> Int { @glides[address].speed_at(@now) }
 
+spec fn Race.bumps(self, address: Address) -> Int {
+  if address < @cars.size { @cars[address].troubles.count(:bumped) } else { 0 }
+}
+
 // The gap that a car had to the one ahead before this tick, as `move` works it out.
 spec fn Race.last_gap(self, address: Address) -> Int {
   leader = @leader(address)

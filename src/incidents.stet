@@ -15,6 +15,11 @@ inline fn Race.move(edit self, address: Address, unmoved: CarSet, next: Int) -> 
   proved require @can_move(address)
   claim @has_made_move(old self, address, unmoved, next, result)
 
+  // A car isn't bumped unless it really loses 0.5 m/s.
+  claim if @bumps(address) != (old self).bumps(address) {
+    (old @glides)[address].speed_at(@now - 1) - @speed(address) >= meter_per_second / 2
+  }
+
   proof follows_on(@track, @cars[address].side, @cars[address].stretch)
   before = @glides[address].at(@now - 1)
   edit car = @cars[address]

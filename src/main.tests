@@ -777,7 +777,8 @@ test "a spring that's too short, or isn't on a switch, is a mistake in the file"
   })
 }
 
-test "cars that brake hard into a queue are bumped only for the speed that it takes off them" with scenarios {
+test "cars that brake hard into a queue are bumped only for the speed that it takes off them"
+    with scenarios {
   input = """
     straight 1400
     curve left 300 180

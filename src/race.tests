@@ -579,6 +579,7 @@ fn Race.scene(self, noses: [Int]) -> Scene {
       is_changing_lane: car.decoder.command.is_changing_lane,
       lap_count: car.counter.laps.size,
       last_lap: car.counter.laps.last,
+      bumps: car.troubles.count(:bumped),
     }
   })
 
@@ -634,7 +635,7 @@ test "a steward sees no rule broken by a full field with springs, in five minute
   expect seen.lapsed_requests > 50 and seen.held_flaps > 50
 }
 
-test "the races that a steward watches have laps that count, and laps that don't" {
+test "the races that a steward watches have laps that count, laps that don't, and bumps" {
   set_time_limit(120s)
   seen = List.filled_by(30, seed => stewarded(random_layout(seed), Settings {
     ticks: 4000,
@@ -643,6 +644,7 @@ test "the races that a steward watches have laps that count, and laps that don't
   }))
 
   expect seen.sum(totals => totals.laps) > 100 and seen.sum(totals => totals.spoiled_laps) > 10
+  expect seen.sum(totals => totals.bumps) > 10
 }
 
 test "a steward sees no rule broken by a full field on the club circuit, in five minutes" {

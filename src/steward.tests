@@ -2,7 +2,7 @@
 // where things are from the layout's pieces alone, and nothing of rings, stretches or alarms.
 import ./lap_log { Lap }
 import ./layout { Layout, Shape }
-import ./units { Side, millimeter }
+import ./units { Side, meter_per_second, millimeter }
 
 // `lane` is none if the car is off the track. `travel` is how far it went in its slot in this tick.
 pub data Sighting {
@@ -12,6 +12,7 @@ pub data Sighting {
   is_changing_lane: Bool,
   lap_count: Int,
   last_lap: Lap,
+  bumps: Int,
 }
 
 pub data Scene { tick: Int, cars: List<Sighting>, flaps: List<Bool> }
@@ -26,6 +27,7 @@ data Lapping { has_started: Bool = false, checkpoints: Int = 0, laps: Int = 0 }
 pub data Totals {
   laps: Int = 0,
   spoiled_laps: Int = 0,
+  bumps: Int = 0,
   flap_moves: Int = 0,
   held_flaps: Int = 0,
   lapsed_requests: Int = 0,  // Those that a spring ended.
@@ -109,6 +111,7 @@ pub fn Steward.watch(edit self, take scene: Scene) {
 
 fn Steward.follow(edit self, address: Int, car: Sighting, tick: Int) {
   was = @last.cars[address]
+  @totals.bumps += car.bumps - was.bumps
   if was.lane is some(side) and car.travel > 0 {
     var next = @posts[Int(side)].partition_point(post => post.0 <= was.nose)
     while @posts[Int(side)].get(next) is some((place, post)) and place <= was.nose + car.travel {
@@ -145,13 +148,18 @@ fn Steward.pass(edit self, address: Int, car: Sighting, post: Post, tick: Int) {
   }
 }
 
-// Each car that stays in the lane has to stay behind where the next one's tail was.
+// Each car that stays in the lane has to stay behind where the next one's tail was. One that's
+// bumped has to be seen to lose 0.5 m/s.
 fn Steward.check_spacing(self, scene: Scene, side: Side) {
   length = @lengths[Int(side)]
   for (address, gap) in @gaps(@last, side) {
     (was, car) = (@last.cars[address], scene.cars[address])
     if not (0 <= car.travel <= gap) {
       fail Breach { what: "tick {scene.tick}: car {address} passed another" }
+    }
+
+    if car.bumps != was.bumps and was.travel - car.travel < meter_per_second / 2 {
+      fail Breach { what: "tick {scene.tick}: car {address} was bumped, but hardly slowed" }
     }
 
     if car.lane == side and car.nose != (was.nose + car.travel) % length {
