@@ -27,9 +27,10 @@ None.
   order in which the cars finished that lap. Cars that are level to the microsecond share a place, and
   so do all those with no laps.
 - With more cars, each gets a packet less often, so drivers brake earlier and leave longer gaps.
-- A car that catches another is held behind it. It's a bump if it loses 0.5 m/s or more at once, and
-  neither car comes off. It's held behind where the one ahead was a tick before, so a car that changes
-  lanes just in front of another can slow it, and be bumped, though the other was no faster.
+- A car that catches another is held behind it. It's a bump if that leaves it 0.5 m/s or more below
+  both its speed in the tick before and the speed that it would have had with a clear lane. Neither
+  car comes off. It's held behind where the one ahead was a tick before, so a car that changes lanes
+  just in front of another can slow it, and be bumped, though the other was no faster.
 - A car that comes off skids on along its lane, slowing at 10 m/s². No sensor sees it meanwhile, so a
   checkpoint just after a corner costs laps. A skid over the line makes two laps count as one, whose
   checkpoints may have been crossed on different times round.

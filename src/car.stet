@@ -4,6 +4,11 @@ part of race
 // A car that loses this much speed against the one ahead has bumped it, and isn't just leaning.
 const bump_speed = meter_per_second / 2
 
+// Speed that a car hadn't yet gained, or would have shed anyway, isn't lost against the one ahead.
+inline fn is_bump(last_speed: Speed, free_speed: Speed, held_speed: Int) -> Bool {
+  min(last_speed, free_speed) - held_speed >= bump_speed
+}
+
 // How quickly a car slows on dead rails, and how fast a marshal pushes it off them if it stops.
 const coast_braking = 2 * meter_per_second_squared
 const push_speed = meter_per_second / 2
@@ -144,7 +149,7 @@ inline fn Car.has_met_something(self, motion: Motion) -> Bool {
 
 // Whether the car can be held still by another from now on, with no bump or stall to record.
 fn Car.can_lean(self, speed: Speed) -> Bool {
-  @motor.speed_after(speed) < bump_speed and not (@ground.is_dead and @status is :racing)
+  not is_bump(speed, @motor.speed_after(speed), 0) and not (@ground.is_dead and @status is :racing)
 }
 
 inline fn Car.set_motor(edit self) {

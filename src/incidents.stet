@@ -36,7 +36,7 @@ inline fn Race.move(edit self, address: Address, unmoved: CarSet, next: Int) -> 
   car.calm_until = 0
   has_met_something = car.has_met_something(motion)
   if car.is_waited_for & (speed > 0) { @release_follower(address) }
-  if free_speed - speed >= bump_speed {
+  if is_bump(before.speed, free_speed, speed) {
     @record_at(address, @track.piece_at(@cars[address].side, before.nose), :bumped)
   }
 

@@ -215,6 +215,7 @@ fn World.tick(edit self) {
     }
   }
 
+  last_speeds = @cars.map(car => car.speed)
   speeds = List.filled_by(@cars.size, i => @speeds(i))
   for i, (_, speed) in speeds {
     @cars[i].speed = speed
@@ -222,7 +223,8 @@ fn World.tick(edit self) {
   }
 
   for i, (unblocked, speed) in speeds {
-    if @cars[i].is_in(@cars[i].lane) { @follow_path(i, unblocked - speed) }
+    is_bumped = speed <= last_speeds[i] - 2_500_000 and speed <= unblocked - 2_500_000
+    if @cars[i].is_in(@cars[i].lane) { @follow_path(i, is_bumped) }
   }
 
   for i in 0..@cars.size { @marshal(i) }
@@ -360,12 +362,12 @@ fn World.speeds(self, i: Int) -> (Int, Int) {
 }
 
 // Deals with everything that a car has just driven over.
-fn World.follow_path(edit self, i: Int, lost_speed: Int) {
+fn World.follow_path(edit self, i: Int, is_bumped: Bool) {
   lane = @cars[i].lane
   speed = @cars[i].speed
   from = (@cars[i].nose - speed).floor_mod(@length(lane))
   first = @zone_at(lane, from)
-  if lost_speed >= 2_500_000 { @count(i, @zone(lane, first), :bumped) }
+  if is_bumped { @count(i, @zone(lane, first), :bumped) }
 
   var number = first
   while @zone(lane, number).start <= from + speed {
