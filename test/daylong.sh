@@ -23,6 +23,13 @@ timeout 120 "$PROGRAM" crowded --time 24h > out
 grep -q '^place .* laps  *best  *mean  *slid  *swiped  *stalled  *uncounted' out
 [ "$(awk '$2 ~ /^c[0-9]+$/ && $3 ~ /^d/ && $4 + $10 > 1000' out | wc -l)" = 64 ]
 
+# The first car slides off beside the queue for a dead strip, and still has its share of the laps.
+printf 'straight 2100\ncurve left 200 90\ncurve left 200 90 dead=left\nstraight 2100\n' > queue
+printf 'curve left 200 180\ndriver d wobble=40\n' >> queue
+for car in $(seq 8); do echo "car c$car d"; done >> queue
+"$PROGRAM" queue --time 24h > out
+[ "$(awk '$2 ~ /^c[0-9]+$/ && $3 == "d" && $4 > 5000' out | wc -l)" = 8 ]
+
 # The largest numbers that a file may give overflow nothing.
 printf 'curve left 100000 360\nstraight 100000\ncurve right 100 1\nswitch left\n' > extreme
 echo 'driver a nerve=150 wobble=1000 headway=5000' >> extreme
