@@ -1,8 +1,8 @@
 import ./causes { Cause }
 import ./layout { Rails }
 import ./plain
-import ./samples { club, jammed, odd_layout, random_layout, sprung }
-import ./steward { Scene, Sighting, Steward, Totals }
+import ./samples { club, crowded_layout, jammed, odd_layout, random_layout, sprung }
+import ./steward { Scene, Sighting, Steward, Totals, Wreck }
 
 // The real race, with its tolls. Any race that a test runs by this is also run without asking why,
 // and has to be the same.
@@ -580,6 +580,10 @@ fn Race.scene(self, noses: [Int]) -> Scene {
       lap_count: car.counter.laps.size,
       last_lap: car.counter.laps.last,
       bumps: car.troubles.count(:bumped),
+      wreck: match car.status {
+        :off_track(reached_at) => Wreck { side: car.side, reached_at }
+        else => none
+      },
     }
   })
 
@@ -626,6 +630,25 @@ test "a steward sees no rule broken in a race with springs" (seed: Int, marshal_
   set_time_limit(120s)
   settings = Settings { ticks: 3000, marshal_ticks: 1 + Int(marshal_ticks), seed }
   expect stewarded(sprung_layout(seed), settings) succeeds
+}
+
+test "a steward sees no rule broken in a minute on a crowded circuit" (
+  seed: Int,
+  marshal_ticks: u8,
+) {
+  set_time_limit(120s)
+  settings = Settings { ticks: 12_000, marshal_ticks: 1 + Int(marshal_ticks), seed }
+  expect stewarded(crowded_layout(seed), settings) succeeds
+}
+
+test "on crowded circuits, cars are carried, and some have to wait for room" {
+  set_time_limit(120s)
+  seen = List.filled_by(30, seed => {
+    stewarded(crowded_layout(seed), Settings { ticks: 12_000, marshal_ticks: 200, seed })
+  })
+
+  expect seen.count(totals => totals.carries > 0) >= 5
+  expect seen.count(totals => totals.carries > 0 and totals.waits_for_room > 0) >= 3
 }
 
 test "a steward sees no rule broken by a full field with springs, in five minutes" {

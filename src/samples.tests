@@ -94,6 +94,36 @@ pub fn odd_layout(seed: Int) -> Layout {
   layout.parse(text)
 }
 
+// A small circuit that barely holds its grid, with places where cars queue or stop for good. Those
+// that come off often find their place taken, or the whole lane full.
+pub fn crowded_layout(seed: Int) -> Layout {
+  var rng = random.new(seed), pieces = List<Text>()
+  for _ in 0..rng.between(2, 5) {
+    side = one_of(edit rng, "left right")
+    piece = match rng.below(3) {
+      0 => "switch {side}"
+      1 => "curve {side} {one_of(edit rng, "100 200")} {one_of(edit rng, "45 90 180")}"
+      else => "straight {one_of(edit rng, "250 301 700")}"
+    }
+
+    rails = one_of(edit rng, "noise=0 noise=0 noise=0 noise=100 dead=left dead=right dead=both")
+    pieces.push("{piece} {rails}{if rng.below(3) == 0 { "\ncheckpoint" } else { "" }}\n")
+  }
+
+  pieces.insert(rng.between(0, pieces.size), "switch left\n")
+  var text = pieces.join("")
+  bare = with_one_car(text)
+  rows = min(bare.lane_length(:left), bare.lane_length(:right)) / layout.grid_spacing
+  for number in 0..2 * rows - rng.below(rows) {
+    text.add("driver {number} nerve={one_of(edit rng, "70 100 150")}")
+    text.add(" lanes={one_of(edit rng, "keep left left weave")}\n")
+    text.add("car {number} {number} speed={one_of(edit rng, "1 2 5")}")
+    text.add(" accel={one_of(edit rng, "8 100")} grip={one_of(edit rng, "1 20")}\n")
+  }
+
+  layout.parse(text)
+}
+
 // Gives most of the switches a spring. The short ones often run out before the car is across.
 pub fn sprung(take plan: Layout, seed: Int) -> Layout {
   var rng = random.stream(seed, 1)

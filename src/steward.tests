@@ -13,7 +13,11 @@ pub data Sighting {
   lap_count: Int,
   last_lap: Lap,
   bumps: Int,
+  wreck: Wreck?,
 }
+
+// A car that's off the track, and the tick in which the marshal gets to it.
+pub data Wreck { side: Side, reached_at: Int }
 
 pub data Scene { tick: Int, cars: List<Sighting>, flaps: List<Bool> }
 
@@ -28,6 +32,8 @@ pub data Totals {
   laps: Int = 0,
   spoiled_laps: Int = 0,
   bumps: Int = 0,
+  carries: Int = 0,
+  waits_for_room: Int = 0,  // The ticks that overdue cars spent beside a full lane.
   flap_moves: Int = 0,
   held_flaps: Int = 0,
   lapsed_requests: Int = 0,  // Those that a spring ended.
@@ -101,6 +107,7 @@ fn posts_in(layout: Layout, side: Side) -> List<(Int, Post)> {
 pub fn Steward.watch(edit self, take scene: Scene) {
   for address, car in scene.cars { @follow(address, car, scene.tick) }
   for side in Side.all { @check_spacing(scene, side) }
+  for address in 0..scene.cars.size { @check_marshal(scene, address) }
   for index in 0..scene.flaps.size { @check_flap(scene, index) }
 
   at_rest = scene.cars.count(car => car.lane is not none and car.travel == 0)
@@ -184,6 +191,28 @@ fn Steward.gaps(self, scene: Scene, side: Side) -> List<(Int, Int)> {
     nose_ahead = cars.get(i + 1)?.0 else (cars[0].0 + @lengths[Int(side)])
     (cars[i].1, nose_ahead - car_length - cars[i].0)
   })
+}
+
+// A car that's off has to be back 10 s after the marshal reached it, if its lane has room anywhere.
+// Until then it can only be put back where it lies.
+fn Steward.check_marshal(edit self, scene: Scene, address: Int) {
+  (was, car) = (@last.cars[address], scene.cars[address])
+  wreck = was.wreck else return
+  is_overdue = scene.tick >= wreck.reached_at + 2000
+  if car.nose != was.nose {
+    if not is_overdue or car.lane != wreck.side {
+      fail Breach { what: "tick {scene.tick}: car {address} was moved too soon, or not put back" }
+    }
+
+    @totals.carries += 1
+  } else if is_overdue and car.lane is none {
+    gaps = @gaps(scene, wreck.side)
+    if gaps.is_empty() or gaps.any(other => other.1 >= car_length) {
+      fail Breach { what: "tick {scene.tick}: car {address} is still off, though there's room" }
+    }
+
+    @totals.waits_for_room += 1
+  }
 }
 
 fn Steward.check_flap(edit self, scene: Scene, index: Int) {
