@@ -14,6 +14,7 @@ None.
 7. Asking why never changes the race or the usual report.
 8. Each `laps if mended` is exactly what editing the file and racing it again would give.
 9. A sprung flap goes back by itself, even if no other car ever comes to its sensor.
+10. A car that's off is back within 10 s of the marshal reaching it, if its lane has room anywhere.
 
 ## Other rules
 - The file format, the packet format and the physics are this program's own, and copy no maker's
@@ -36,8 +37,13 @@ None.
   checkpoints may have been crossed on different times round.
 - A car that's off is in nobody's way, so rules 1 and 2 leave it out. It can skid past a car and be put
   back ahead of it, others drive by where it lies, and it holds no flap still.
-- A marshal puts it back where it stopped, once there's 1 m clear behind, or after 2 s in any gap.
-  It still has its last command.
+- A marshal puts it back where it stopped, once there's 1 m clear behind, or after 2 s as soon as it
+  fits there. It still has its last command.
+- If it isn't back 10 s after the marshal reached it, it's carried forward along its lane, in that
+  tick, by the least distance that leaves it overlapping no car. Touching is allowed. If the lane has no
+  room anywhere, that happens in the first tick that has some. It's still one call, and a checkpoint or
+  line that it's carried over is missed and `uncounted`, as in a skid.
+- Marshals act after the cars have moved, in the file's order, so the earlier car gets a gap first.
 - On a dead strip a car coasts, slowing at 2 m/s², and keeps its last command for the far side. If it
   stops there, it blocks the lane until a marshal pushes it off at 0.5 m/s. A car that starts or is
   put back on a dead strip is pushed at once, and that isn't a call.

@@ -8,6 +8,9 @@ const skid_braking = 10 * meter_per_second_squared
 const marshal_clearance = meter
 const marshal_patience = 2000 / tick_ms
 
+// After this many ticks, the marshal carries the car to the nearest room ahead.
+const carry_delay = 10_000 / tick_ms
+
 // Moves a car for this tick. It's held behind where the car ahead was before the tick, so that it
 // doesn't matter which moves first. Returns whether it needs attention, and otherwise sends it on.
 // That has to wait if the car ahead is among the `unmoved`, whose places aren't yet final.
@@ -256,25 +259,25 @@ fn Race.skid(edit self, address: Address, cause: Trouble) {
   // The marshal sets off once the car has stopped, or else a skid would be a shortcut.
   Motion { nose, speed } = @glides[address].at(@now)
   @call_marshal(address, :off_track(@now + speed / skid_braking + @marshal_ticks))
-  rest = @miss_sensors(address, nose + speed * speed / (2 * skid_braking))
+  end = nose + speed * speed / (2 * skid_braking)
+  @miss_sensors(address, @cars[address].stretch, end)
+  rest = end % @rings[Int(@cars[address].side)].length
   @glides[address] = Glide.halt(@now, Motion { nose: rest, speed: 0 })
   proof keeps_lanes(old self, self, @now)
 }
 
-// Records what a skid as far as `end` passes, and returns that place as counted from the line.
-fn Race.miss_sensors(edit self, address: Address, end: Int) -> Int {
+// Records what a car that's off the track passes on its way from stretch `first` to `end`.
+fn Race.miss_sensors(edit self, address: Address, first: Int, end: Int) {
   claim @has_only_counted(old self)
 
   side = @cars[address].side
-  var index = @cars[address].stretch, rest = end
+  var index = first, rest = end
   while rest >= @track.stretch(side, index).end() {
     index = @track.index_after(index)
     Stretch { mark, piece, .. } = @track.stretch(side, index)
     if mark is :start_line { rest -= @rings[Int(side)].length }
     if mark is :start_line | :checkpoint(_) { @record_at(address, piece, :missed_checkpoint) }
   }
-
-  rest
 }
 
 fn Race.call_marshal(edit self, address: Address, status: Status) {
@@ -289,8 +292,11 @@ fn Race.marshal(edit self, address: Address) {
 
   match @cars[address].status {
     :off_track(due) => {
+      if @now < due { return }
+      var nose = @glides[address].at(@now).nose
+      if @now >= due + carry_delay { nose = @carry(address, nose) else return }
       clearance = if @now < due + marshal_patience { marshal_clearance } else { 0 }
-      if @now < due or not @put_down(address, @glides[address].at(@now).nose, clearance) { return }
+      if not @put_down(address, nose, clearance) { return }
     }
     :stalled(due) => {
       if @now < due { return }
@@ -302,4 +308,19 @@ fn Race.marshal(edit self, address: Address) {
 
   @awaiting_marshal.remove(address)
   @note_answer(address)
+}
+
+// Takes a car that's off the track from `nose` to the nearest room ahead, and returns that place.
+// If the lane is full, the car stays where it is.
+fn Race.carry(edit self, address: Address, nose: Int) -> Int? {
+  side = @cars[address].side
+  if @full_at[Int(side)] == @now { return none }  // Marshals come last, and only add cars.
+  way = @rings[Int(side)].way_to_room(@glides, @now, nose) else {
+    @full_at[Int(side)] = @now
+    @wait_for_room(Int(side))
+    return none
+  }
+
+  @miss_sensors(address, @track.index_at(side, nose), nose + way)
+  @rings[Int(side)].beyond(nose, way)
 }

@@ -442,21 +442,39 @@ fn World.skid(edit self, i: Int, from_zone: Int, nose: Int, cause: Trouble) {
   @call_marshal(i, charge)
   @cars[i].events.clear()
   rest = nose + @cars[i].speed * @cars[i].speed / 500_000
+  @go_unseen(i, from_zone, rest)
+  @cars[i].request = none
+  @cars[i].state = :off_until(@now + @cars[i].speed / 250_000 + @marshal_ticks)
+}
+
+fn World.go_unseen(edit self, i: Int, from_zone: Int, to: Int) {
+  lane = @cars[i].lane
   var number = from_zone + 1
-  while @zone(lane, number).start <= rest {
+  while @zone(lane, number).start <= to {
     zone = @zone(lane, number)
     if zone.start == zone.end { @count(i, zone, :missed_checkpoint) }
     number += 1
   }
 
-  @cars[i].nose = rest % @length(lane)
-  @cars[i].request = none
-  @cars[i].state = :off_until(@now + @cars[i].speed / 250_000 + @marshal_ticks)
+  @cars[i].nose = to % @length(lane)
+}
+
+// The nearest room is where the car lies, or else just in front of another.
+fn World.carry(edit self, i: Int) {
+  (lane, nose) = (@cars[i].lane, @cars[i].nose)
+  var ways: List<Int> = [0]
+  for other in @cars {
+    ways.push((other.nose + car_length - nose).floor_mod(@length(lane)))
+  }
+
+  way = ways.filter(way => @fits(lane, nose + way, 0, 0)).min() else return
+  @go_unseen(i, @zone_at(lane, nose), nose + way)
 }
 
 fn World.marshal(edit self, i: Int) {
   if @cars[i].state is :stalled_until(due) and @now >= due { @cars[i].state = :pushed }
   :off_until(due) = @cars[i].state else return
+  if @now >= due + 2000 { @carry(i) }
   clearance = if @now < due + 400 { 1000 * mm } else { 0 }
   if @now >= due and @fits(@cars[i].lane, @cars[i].nose, clearance, 0) {
     @cars[i].speed = 0

@@ -62,6 +62,7 @@ type Race {
   alarms: AlarmClock = AlarmClock(),
   springs: SpringClock = SpringClock(),
   awaiting_marshal: CarSet = CarSet(),
+  full_at: [Int; 2] = [-1; 2],   // The last tick in which a marshal found each lane full.
   disturbed: CarSet = CarSet(),  // Those that need a new glide or alarm at the end of this tick.
   inquiry: Inquiry?,
 }

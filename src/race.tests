@@ -337,6 +337,13 @@ test "a race with springs agrees with the plain version" (seed: Int, marshal_tic
   expect run_unpacked(plan, settings) == plain.run(plan, settings)
 }
 
+test "a race on a crowded circuit agrees with the plain version" (seed: Int, marshal_ticks: u8) {
+  set_time_limit(120s)
+  plan = crowded_layout(seed)
+  settings = Settings { ticks: 7000, marshal_ticks, seed }
+  expect run_unpacked(plan, settings) == plain.run(plan, settings)
+}
+
 fn sprung_layout(seed: Int) -> layout.Layout {
   sprung(
     match seed.floor_mod(4) {
@@ -641,14 +648,21 @@ test "a steward sees no rule broken in a minute on a crowded circuit" (
   expect stewarded(crowded_layout(seed), settings) succeeds
 }
 
+// Few random races fill a lane, so those that do are also compared with the plain version.
 test "on crowded circuits, cars are carried, and some have to wait for room" {
   set_time_limit(120s)
-  seen = List.filled_by(30, seed => {
-    stewarded(crowded_layout(seed), Settings { ticks: 12_000, marshal_ticks: 200, seed })
-  })
+  var with_carries = 0, with_waits = 0
+  for seed in 0..70 {
+    (plan, settings) = (crowded_layout(seed), Settings { ticks: 12_000, marshal_ticks: 200, seed })
+    seen = stewarded(plan, settings)
+    if seen.carries == 0 { continue }
+    with_carries += 1
+    if seen.waits_for_room == 0 { continue }
+    with_waits += 1
+    expect run_unpacked(plan, settings) == plain.run(plan, settings)
+  }
 
-  expect seen.count(totals => totals.carries > 0) >= 5
-  expect seen.count(totals => totals.carries > 0 and totals.waits_for_room > 0) >= 3
+  expect with_carries >= 15 and with_waits >= 3
 }
 
 test "a steward sees no rule broken by a full field with springs, in five minutes" {

@@ -178,6 +178,30 @@ pub fn Ring.has_room(edit self, glides: Glides, tick: Tick, nose: Int, clearance
 // A car that's in the way until it has gone this much further, or left its lane.
 pub data Obstacle { car: Address, distance: Int }
 
+// How far another car would have to go from `nose` to overlap none, or none if the lane is full.
+pub fn Ring.way_to_room(edit self, glides: Glides, tick: Tick, nose: Int) -> Int? {
+  require 0 <= nose < @length
+
+  var way = 0
+  while way < @length {
+    near = @around(glides, tick, @beyond(nose, way)) else return way
+    if near.ahead.gap < 0 {
+      way += near.ahead.gap + 2 * car_length
+    } else if near.behind.gap < 0 {
+      way -= near.behind.gap
+    } else {
+      return way
+    }
+  }
+
+  none
+}
+
+// The place that's `way` ahead of a nose, which is less than a lap.
+pub inline fn Ring.beyond(self, nose: Int, way: Int) -> Int {
+  if way < @length - nose { nose + way } else { way - (@length - nose) }
+}
+
 // Puts a car in the lane, unless there's no room for it and for `clearance` behind it.
 pub fn Ring.insert(
   edit self,

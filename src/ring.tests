@@ -77,3 +77,21 @@ test "a car joins exactly where it fits, and the ring stays in order" (
     }
   }
 }
+
+fn way_to_room_mm(noses_mm: [Int], from_mm: Int) -> Int? {
+  var parked = parked_at(noses_mm)
+  parked.ring.way_to_room(parked.glides, 0, from_mm * millimeter).map(way => way / millimeter)
+}
+
+test way_to_room_mm {
+  [], 500                 => 0
+  [500], 350              => 0
+  [500], 351              => 299
+  [500], 500              => 150
+  [500], 650              => 0
+  [100, 400], 100         => 150
+  [100, 399], 100         => 449
+  [900, 50], 800          => 400
+  [0, 300, 550, 800], 151 => 999
+  [0, 299, 550, 800], 151 => none
+}

@@ -98,27 +98,31 @@ pub fn odd_layout(seed: Int) -> Layout {
 // that come off often find their place taken, or the whole lane full.
 pub fn crowded_layout(seed: Int) -> Layout {
   var rng = random.new(seed), pieces = List<Text>()
-  for _ in 0..rng.between(2, 5) {
+  for _ in 0..rng.between(2, 4) {
     side = one_of(edit rng, "left right")
     piece = match rng.below(3) {
-      0 => "switch {side}"
+      0 => "switch {one_of(edit rng, "left left right")}"
       1 => "curve {side} {one_of(edit rng, "100 200")} {one_of(edit rng, "45 90 180")}"
-      else => "straight {one_of(edit rng, "250 301 700")}"
+      else => "straight {one_of(edit rng, "150 301 500")}"
     }
 
-    rails = one_of(edit rng, "noise=0 noise=0 noise=0 noise=100 dead=left dead=right dead=both")
+    rails = if rng.below(3) == 0 { one_of(edit rng, "noise=100 dead=left dead=both") } else { "" }
     pieces.push("{piece} {rails}{if rng.below(3) == 0 { "\ncheckpoint" } else { "" }}\n")
   }
 
-  pieces.insert(rng.between(0, pieces.size), "switch left\n")
+  for piece in ["switch left\n", "curve left 200 90\n"] {
+    pieces.insert(rng.between(0, pieces.size), piece)
+  }
+
   var text = pieces.join("")
   bare = with_one_car(text)
   rows = min(bare.lane_length(:left), bare.lane_length(:right)) / layout.grid_spacing
-  for number in 0..2 * rows - rng.below(rows) {
-    text.add("driver {number} nerve={one_of(edit rng, "70 100 150")}")
-    text.add(" lanes={one_of(edit rng, "keep left left weave")}\n")
-    text.add("car {number} {number} speed={one_of(edit rng, "1 2 5")}")
-    text.add(" accel={one_of(edit rng, "8 100")} grip={one_of(edit rng, "1 20")}\n")
+  headway = one_of(edit rng, "0 50 500")
+  for number in 0..2 * rows - rng.below(2) {
+    text.add("driver {number} nerve={one_of(edit rng, "70 70 100 150")}")
+    text.add(" headway={headway} lanes={one_of(edit rng, "keep weave weave weave")}\n")
+    text.add("car {number} {number} speed={one_of(edit rng, "1 2 2 5")}")
+    text.add(" accel={one_of(edit rng, "8 100")} grip={one_of(edit rng, "1 20 20")}\n")
   }
 
   layout.parse(text)
