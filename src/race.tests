@@ -1,6 +1,7 @@
 import ./causes { Cause }
 import ./layout { Rails }
 import ./plain
+import ./report
 import ./samples { club, crowded_layout, jammed, odd_layout, random_layout, sprung }
 import ./steward { Scene, Sighting, Steward, Totals, Wreck }
 
@@ -607,7 +608,7 @@ fn Race.way_to_crash(self, address: Address, nose: Int) -> Int {
 // The marshals have to take a tick at least, or a car could come off and be put back unseen.
 fn stewarded(plan: layout.Layout, settings: Settings) -> Totals {
   var race = Race(plan, settings), noses = List.filled(plan.cars.size, 0)
-  var steward = Steward(plan, race.scene(noses))
+  var steward = Steward(plan, settings.marshal_ticks, race.scene(noses))
   for _ in 0..settings.ticks {
     for address, edit nose in noses { nose = race.nose_of(address) }
     race.step()
@@ -697,6 +698,73 @@ test "a steward sees no rule broken by a full field in five minutes of long jams
     and seen.longest_jam > 2000
     and seen.flap_moves > 10
     and seen.held_flaps > 1000
+}
+
+// The names on the report's line of stuck cars, if it has one.
+fn named_as_stuck(plan: layout.Layout, settings: Settings) -> Text? {
+  text = report.text(plan, run(plan, settings), 1)
+  line = try text.lines().first_where(line => line.starts_with("STUCK"))
+  "{try line.cut_text(": ").1}"
+}
+
+// Ends the race on each side of every tick in which the steward sees a car get stuck or get free.
+// Returns the number of those ticks.
+fn check_stuck_cars(plan: layout.Layout, settings: Settings) -> Int {
+  changes = stewarded(plan, settings).stuck
+  for index, (first, cars) in changes {
+    last = (changes.get(index + 1)?.0 else (settings.ticks + 1)) - 1
+    names = cars.map(address => plan.cars[address].name).join(", ")
+    for ticks in [first, last] {
+      expect named_as_stuck(plan, Settings { ..settings, ticks })
+        == if cars.is_empty() { none } else { names }
+    }
+  }
+
+  changes.size - 1
+}
+
+test "the report names every stuck car, and no other" (seed: Int, marshal_ticks: u8) {
+  set_time_limit(120s)
+  plan = match seed.floor_mod(4) {
+    0 => odd_layout(seed)
+    1 => random_layout(seed)
+    else => crowded_layout(seed)
+  }
+
+  _ = check_stuck_cars(plan, Settings {
+    ticks: 12_000,
+    marshal_ticks: 1 + Int(marshal_ticks),
+    seed,
+  })
+}
+
+// In 45, a car's last move is a skid beside a full lane.
+test "on crowded circuits, cars get stuck, and are named from the right tick" {
+  set_time_limit(120s)
+  changes = List.filled_by(50, seed => {
+    check_stuck_cars(crowded_layout(seed), Settings { ticks: 12_000, marshal_ticks: 200, seed })
+  })
+
+  expect changes.count(count => count > 0) >= 5 and changes[45] > 0
+}
+
+// The lane is 6 m long, so the car does exactly 11 laps in 33 s.
+test "a car that laps back to the very same place isn't stuck" {
+  plan = layout.parse("straight 6000\ndriver a\ncar x a speed=2")
+  expect named_as_stuck(plan, Settings { ticks: 8000, marshal_ticks: 600, seed: 1 }) is none
+}
+
+// It never crosses the line in its slot but at the start, and lies in one place for most of a lap.
+test "a car that skids back to the very same place isn't stuck" {
+  plan = layout.parse("""
+    straight 2934
+    curve left 250 20.34
+    driver a nerve=150 wobble=0
+    car x a speed=2 accel=100 grip=10
+    """)
+  for ticks in 8000..9000 by 100 {
+    expect named_as_stuck(plan, Settings { ticks, marshal_ticks: 600, seed: 1 }) is none
+  }
 }
 
 test "a car's command changes only in its turn, on live rails, and to its driver's" (seed: Int) {

@@ -38,6 +38,8 @@ pub data Totals {
   held_flaps: Int = 0,
   lapsed_requests: Int = 0,  // Those that a spring ended.
   longest_jam: Int = 0,      // The most ticks on end with half the field at rest in its slots.
+  // The cars that are stuck, from each tick in which that changes.
+  stuck: List<(Int, List<Int>)> = [(0, [])],
 }
 
 pub type Steward {
@@ -51,11 +53,13 @@ pub type Steward {
   lapping: List<Lapping>,
   requests: List<Int?>,  // The tick of each switch's request to change lanes, while it stands.
   jam: Int = 0,
+  marshal_ticks: Int,
+  last_moves: List<Int>,  // The last tick in which each car moved.
 }
 
 const car_length = 150 * millimeter
 
-pub fn Steward.new(layout: Layout, grid: Scene) -> Steward {
+pub fn Steward.new(layout: Layout, marshal_ticks: Int, grid: Scene) -> Steward {
   Steward {
     lengths: [layout.lane_length(:left), layout.lane_length(:right)],
     posts: [posts_in(layout, :left), posts_in(layout, :right)],
@@ -65,6 +69,8 @@ pub fn Steward.new(layout: Layout, grid: Scene) -> Steward {
     last: grid,
     lapping: List.filled(layout.cars.size, Lapping {}),
     requests: List.filled(grid.flaps.size, none),
+    marshal_ticks,
+    last_moves: List.filled(layout.cars.size, 0),
   }
 }
 
@@ -109,6 +115,7 @@ pub fn Steward.watch(edit self, take scene: Scene) {
   for side in Side.all { @check_spacing(scene, side) }
   for address in 0..scene.cars.size { @check_marshal(scene, address) }
   for index in 0..scene.flaps.size { @check_flap(scene, index) }
+  @look_for_stuck_cars(scene)
 
   at_rest = scene.cars.count(car => car.lane is not none and car.travel == 0)
   @jam = if 2 * at_rest >= scene.cars.size { @jam + 1 } else { 0 }
@@ -213,6 +220,22 @@ fn Steward.check_marshal(edit self, scene: Scene, address: Int) {
 
     @totals.waits_for_room += 1
   }
+}
+
+// A car that has come off skids until the marshal sets off.
+fn Steward.look_for_stuck_cars(edit self, scene: Scene) {
+  var stuck = List<Int>()
+  for address, car in scene.cars {
+    was = @last.cars[address]
+    is_skidding = car.wreck is some(wreck) and scene.tick <= wreck.reached_at - @marshal_ticks
+    if is_skidding or car.nose != was.nose or (was.lane is not none and car.travel > 0) {
+      @last_moves[address] = scene.tick
+    }
+
+    if scene.tick - @last_moves[address] >= 6000 + @marshal_ticks { stuck.push(address) }
+  }
+
+  if @totals.stuck.last()?.1 != stuck { @totals.stuck.push((scene.tick, stuck)) }
 }
 
 fn Steward.check_flap(edit self, scene: Scene, index: Int) {
