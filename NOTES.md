@@ -1,7 +1,8 @@
 # Notes
 
 ## Open questions
-None.
+- When does a skid stop being a move, for a stuck car? The ticket says only that it is one. It's taken
+  to last until the car has stopped, which is when the marshal sets off, and up to 2 s after it came off.
 
 ## Rules that must always hold
 1. Cars never pass through each other in one lane.
@@ -15,6 +16,7 @@ None.
 8. Each `laps if mended` is exactly what editing the file and racing it again would give.
 9. A sprung flap goes back by itself, even if no other car ever comes to its sensor.
 10. A car that's off is back within 10 s of the marshal reaching it, if its lane has room anywhere.
+11. The report names every stuck car, and no other.
 
 ## Other rules
 - The file format, the packet format and the physics are this program's own, and copy no maker's
@@ -48,6 +50,9 @@ None.
   stops there, it blocks the lane until a marshal pushes it off at 0.5 m/s. A car that starts or is
   put back on a dead strip is pushed at once, and that isn't a call.
 - No marshal comes for noise. A car at rest on `noise=100` with its throttle off blocks its lane for good.
+- A crowded race can jam for good, even on sound rails. The cars stay stopped, and are reported as stuck.
+- A skid or a carry is a move, but being put back in the same place isn't. So a car that lies beside a
+  full lane can be stuck.
 - A switch has its sensor at the start, its flap from 100 to 150 mm and its fork at 200 mm. A car in
   either lane holds the flap still, and the latest request waits until it's clear. So a car close
   behind another goes the same way.

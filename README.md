@@ -22,6 +22,16 @@ The file can be `-`, for standard input. The exit code is 1 for a mistake in the
 option or a file that can't be read, and 3 if the output couldn't be written. A pipe that's closed early,
 as by `| head`, ends it quietly with 141.
 
+## Stuck cars
+A crowded race can jam for good, and a car can be stranded on `noise=100`. A car is *stuck* if it didn't
+move at all in the race's last 30 s plus the marshal's time. A skid or a marshal's carry is a move. The
+stuck cars are named straight after the standings, in the file's order, whatever `--rows` is.
+
+    STUCK for the last 33.000 s or more: a, c
+
+The exit code is still 0. **A jam that begins within that time isn't reported,** and a race that's
+shorter than that time never has the line.
+
 ## Why the marshals were called
 Trouble spots say where cars came off. `--why` adds a table of what made them. On the hall circuit,
 `--rows 2 --why` shows that the slides at the first curve come from the dead strip before it.
@@ -49,6 +59,8 @@ circuit with 64 cars takes about 2 s a row. The table has its limits:
 - **Things are mended one at a time,** so the gains don't add up. A second fault can hide what mending
   the first would gain, and taking out a switch can lose laps, since cars pass there.
 - **A small gain may be the seed's luck.** Any change can send the race another way, so try other seeds.
+- **A jam in either race can swamp `laps if mended`.** Stuck cars are only named for the race as the file
+  has it, so race the edited file if a gain or a loss looks too large.
 
 ## The layout file
 Each line has a piece, a driver or a car, and `#` starts a comment. The pieces go in racing order

@@ -6,7 +6,7 @@ pub type LapCounter {
   checkpoint_count: Size,
   next_checkpoint: Size = 0,
   // Cars start behind the line, so the first crossing only starts a lap.
-  lap_start: Microseconds? = none,
+  pub readonly lap_start: Microseconds? = none,
   // Every checkpoint crossed since the line.
   pub readonly crossed: ProofOnly<List<Int>> = proof_only([]),
 }

@@ -10,7 +10,13 @@ import ./race { Settings }
 import ./trouble { Tally, Trouble }
 import ./units { Side }
 
-pub data Outcome { cars: List<CarOutcome>, spots: List<[Tally; 2]>, tolls: Map<Charge, Toll> }
+pub data Outcome {
+  cars: List<CarOutcome>,
+  spots: List<[Tally; 2]>,
+  tolls: Map<Charge, Toll>,
+  stuck: List<Int>,
+}
+
 pub data CarOutcome { laps: List<Lap>, troubles: Tally }
 
 // Distances are in nanometers, and a tick is 5 ms.
@@ -45,6 +51,7 @@ data Car {
   troubles: Tally = Tally {},
   events: List<Event> = [],  // Since it last came off.
   last_call: Charge? = none,
+  last_move: Int = 0,  // That of a skid is the tick in which it stops.
 }
 
 // `age` is the number of ticks since the sensor last read a car.
@@ -86,7 +93,10 @@ pub fn run(layout: Layout, settings: Settings) -> Outcome {
 
   for _ in 0..settings.ticks { world.tick() }
   cars = world.cars.map(car => CarOutcome { laps: car.laps, troubles: car.troubles })
-  Outcome { cars, spots: world.spots, tolls: world.tolls }
+  stuck = List
+    .filled_by(cars.size, i => i)
+    .filter(i => settings.ticks - world.cars[i].last_move >= 6000 + settings.marshal_ticks)
+  Outcome { cars, spots: world.spots, tolls: world.tolls, stuck }
 }
 
 fn radius_of(shape: Shape, lane: Int) -> Int? {
@@ -219,6 +229,7 @@ fn World.tick(edit self) {
   speeds = List.filled_by(@cars.size, i => @speeds(i))
   for i, (_, speed) in speeds {
     @cars[i].speed = speed
+    if speed > 0 { @cars[i].last_move = @now }
     @cars[i].nose = (@cars[i].nose + speed) % @length(@cars[i].lane)
   }
 
@@ -444,7 +455,8 @@ fn World.skid(edit self, i: Int, from_zone: Int, nose: Int, cause: Trouble) {
   rest = nose + @cars[i].speed * @cars[i].speed / 500_000
   @go_unseen(i, from_zone, rest)
   @cars[i].request = none
-  @cars[i].state = :off_until(@now + @cars[i].speed / 250_000 + @marshal_ticks)
+  @cars[i].last_move = @now + @cars[i].speed / 250_000
+  @cars[i].state = :off_until(@cars[i].last_move + @marshal_ticks)
 }
 
 fn World.go_unseen(edit self, i: Int, from_zone: Int, to: Int) {
@@ -469,6 +481,7 @@ fn World.carry(edit self, i: Int) {
 
   way = ways.filter(way => @fits(lane, nose + way, 0, 0)).min() else return
   @go_unseen(i, @zone_at(lane, nose), nose + way)
+  if way > 0 { @cars[i].last_move = @now }
 }
 
 fn World.marshal(edit self, i: Int) {

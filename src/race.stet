@@ -10,7 +10,7 @@
 //
 // rules.stet has the rules that each tick claims. Their proof is in bookkeeping.stet and
 // lemmas.stet.
-part alarms, bookkeeping, car, controller, incidents, inquiry, lemmas, rules
+part alarms, bookkeeping, car, controller, incidents, inquiry, lemmas, rules, stuck
 
 import random { Rng }
 import ./alarm_clock { AlarmClock }
@@ -43,7 +43,12 @@ pub data Settings { ticks: Tick, marshal_ticks: Tick, seed: Int, asks_why: Bool 
 
 // What happened to each car, by its address, and in each lane of each piece. There are only
 // tolls if the settings ask why.
-pub data Outcome { cars: List<CarOutcome>, spots: List<[Tally; 2]>, tolls: Tolls = Map() }
+pub data Outcome {
+  cars: List<CarOutcome>,
+  spots: List<[Tally; 2]>,
+  tolls: Tolls = Map(),
+  stuck: Stuck = Stuck {},
+}
 
 pub data CarOutcome { laps: LapLog, troubles: Tally }
 
@@ -84,11 +89,11 @@ pub fn run(layout: Layout, settings: Settings) -> Outcome {
   claim never uses CallLog.call except [Race.record]
 
   var race = Race(layout, settings)
-  race.run_until(settings.ticks)
-  race.into_outcome()
+  stuck = race.run_to_end(settings.ticks)
+  race.into_outcome(stuck)
 }
 
-fn Race.into_outcome(take self) -> Outcome {
+fn Race.into_outcome(take self, take stuck: Stuck) -> Outcome {
   claim result.cars.size == @cars.size
   claim every address, car in @cars { result.cars[address].laps.all == car.counter.laps.all }
 
@@ -102,7 +107,7 @@ fn Race.into_outcome(take self) -> Outcome {
     none => Tolls()
   }
 
-  Outcome { cars, spots: take @spots, tolls }
+  Outcome { cars, spots: take @spots, tolls, stuck }
 }
 
 fn Race.new(layout: Layout, settings: Settings) -> Race {

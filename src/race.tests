@@ -20,7 +20,7 @@ fn unpacked(outcome: Outcome) -> plain.Outcome {
     plain.CarOutcome { laps, troubles: car.troubles }
   })
 
-  plain.Outcome { cars, spots: outcome.spots, tolls: outcome.tolls }
+  plain.Outcome { cars, spots: outcome.spots, tolls: outcome.tolls, stuck: outcome.stuck.cars }
 }
 
 fn race_for(seconds: Int, text: Str) -> plain.Outcome {

@@ -5,14 +5,14 @@ import ./causes { Charge, Place }
 import ./floor
 import ./lap_log { Lap }
 import ./layout { Layout }
-import ./race { CarOutcome, Outcome }
+import ./race { CarOutcome, Outcome, Stuck }
 import ./trouble { Tally, Trouble }
 import ./units { Side, meters_text, millimeter, seconds_text, thousandths_text, tick_microseconds }
 
 pub fn text(layout: Layout, outcome: Outcome, max_rows: Int) -> Text {
   [
     track_summary(layout),
-    standings(layout, outcome),
+    standings(layout, outcome) + stuck_line(layout, outcome.stuck),
     lap_chart(layout, outcome, max_rows),
     trouble_spots(layout, outcome, max_rows),
   ].join("\n")
@@ -71,6 +71,12 @@ fn standings(layout: Layout, outcome: Outcome) -> Text {
   }
 
   titled_table("Standings (times in seconds)", rows, 3)
+}
+
+fn stuck_line(layout: Layout, stuck: Stuck) -> Text {
+  if stuck.cars.is_empty() { return "" }
+  names = stuck.cars.map(address => layout.cars[address].name).join(", ")
+  "STUCK for the last {seconds_text(stuck.ticks * tick_microseconds)} s or more: {names}\n"
 }
 
 // A row for each lap that's shown, with the time that each car took over it, and the place that the
