@@ -20,10 +20,21 @@ fn Race.wait_for(edit self, obstacle: Obstacle) {
 // No car goes backward, so a full lane stays full until one of its cars leaves, or has gone far
 // enough to open a car's length behind it.
 fn Race.wait_for_room(edit self, lane: Lane) {
+  proved require @has_sound_lanes(@now) and @is_within_lap()
+  proved require @rings[lane].is_full(@glides, @now)
+  claim @has_only_waited(old self)
+
   var cars = copy @rings[lane].members
   while not cars.is_empty() {
+    invariant @has_only_waited(old self)
+    invariant every car: Address {
+      if cars.has(car) { @is_in(lane, car) }
+    }
+
     car = cars.take_first()
     behind = @rings[lane].behind[car]
+    proof ring.has_neighbors(@rings[lane], car)
+    proof ring.has_short_gap(@rings[lane], @glides, @now, behind)
     gap = @rings[lane].gap(@glides[behind].at(@now).nose, @glides[car].at(@now).nose)
     @wait_for(Obstacle { car, distance: car_length - gap })
   }

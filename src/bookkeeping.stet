@@ -433,6 +433,13 @@ spec fn Race.follows(self, before: Race, subject: Int) -> Bool {
     }
 }
 
+spec fn Race.has_only_waited(self, before: Race) -> Bool {
+  identical(@rings, before.rings)
+    and identical(@glides, before.glides)
+    and @follows(before, nobody)
+    and @keeps_flaps(before)
+}
+
 spec fn Race.leaves_alone(self, before: Race, address: Address) -> Bool {
   @glides[address] == before.glides[address]
     and @is_in(0, address) == before.is_in(0, address)

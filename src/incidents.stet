@@ -287,7 +287,7 @@ fn Race.call_marshal(edit self, address: Address, status: Status) {
 
 fn Race.marshal(edit self, address: Address) {
   proved require @has_sound_lanes(@now) and @is_sound_car(address, @now)
-  proved require if @is_slotted(address) { @is_clear(address, @now) }
+  proved require @is_within_lap() and if @is_slotted(address) { @is_clear(address, @now) }
   claim @has_resolved(old self, address)
 
   match @cars[address].status {
@@ -313,9 +313,16 @@ fn Race.marshal(edit self, address: Address) {
 // Takes a car that's off the track from `nose` to the nearest room ahead, and returns that place.
 // If the lane is full, the car stays where it is.
 fn Race.carry(edit self, address: Address, nose: Int) -> Int? {
+  proved require @has_sound_lanes(@now) and @is_within_lap() and @is_sound_car(address, @now)
+  proved require address < @cars.size and not @is_slotted(address)
+  claim @has_resolved(old self, address) and not @is_slotted(address)
+  claim identical(@cars[address].counter, old @cars[address].counter)
+
   side = @cars[address].side
   if @full_at[Int(side)] == @now { return none }  // Marshals come last, and only add cars.
-  way = @rings[Int(side)].way_to_room(@glides, @now, nose) else {
+  found = @rings[Int(side)].way_to_room(@glides, @now, nose)
+  proof keeps_lanes(old self, self, @now)
+  way = found else {
     @full_at[Int(side)] = @now
     @wait_for_room(Int(side))
     return none

@@ -349,6 +349,12 @@ proof fn can_resolve(race: Race, unattended: CarSet, next: Int, address: Address
   claim race.is_resolving_car(unattended, next, address)
 }
 
+proof fn are_within_lap(race: Race, unattended: CarSet, next: Int) {
+  require race.is_resolving(unattended, next),
+    every address: Address { not unattended.has(address) }
+  claim race.is_within_lap()
+}
+
 proof fn joins(before: Race, after: Race, address: Address, lane: Lane) {
   require before.is_lifted(address), after.rings[lane].has_gained(before.rings[lane], address)
   require identical(after.rings[1 - lane], before.rings[1 - lane]), after.now == before.now

@@ -155,11 +155,12 @@ fn Race.new(layout: Layout, settings: Settings) -> Race {
 
 fn Race.run_until(edit self, last: Tick) {
   proved require @is_ready(@now, @now % @cycle) and @minds_flaps(@now) and not @should_retry
+  claim @is_ready(@now, @now % @cycle) and @minds_flaps(@now) and not @should_retry
 
   var polled: Address = @now % @cycle
   for before in @now..last {
     // Each tick leaves the race as the next one needs it.
-    invariant @now == before and polled < @cycle and @is_ready(before, polled)
+    invariant @now == before and polled == before % @cycle and @is_ready(before, polled)
     invariant @minds_flaps(before) and not @should_retry
 
     @tick(before, polled)
@@ -290,6 +291,7 @@ fn Race.attend_to_all(edit self, woken: CarSet, attention: CarSet, next: Int) {
 
     spec earlier = self
     address = due.take_first()
+    proof are_within_lap(self, unattended, next)
     @marshal(address)
     proof resolves(earlier, self, address, unattended, unattended, next)
   }

@@ -76,6 +76,28 @@ pub spec fn Ring.room(self, glides: Glides, tick: Int, car: Address) -> Int {
   @lead(@place(glides, tick, car), @place(glides, tick, @ahead[car])) - car_length
 }
 
+// Whether another car with its nose at `nose` would overlap none of these.
+pub spec fn Ring.fits(self, glides: Glides, tick: Int, nose: Int) -> Bool {
+  every car: Address {
+    if @members.has(car) { @are_apart(nose, @place(glides, tick, car)) }
+  }
+}
+
+pub spec fn Ring.is_full(self, glides: Glides, tick: Int) -> Bool {
+  opaque
+
+  every nose in 0..@length { not @fits(glides, tick, nose) }
+}
+
+// Whether there's no room from `nose` until at least `way` ahead of it.
+spec fn Ring.is_blocked(self, glides: Glides, tick: Int, nose: Int, way: Int) -> Bool {
+  every place in 0..@length {
+    if @fits(glides, tick, place) {
+      way <= if place == nose { 0 } else { @lead(nose, place) }
+    }
+  }
+}
+
 // Whether nothing differs but where a search starts.
 pub spec fn Ring.is_same_as(self, other: Ring) -> Bool {
   @length == other.length
@@ -181,10 +203,27 @@ pub data Obstacle { car: Address, distance: Int }
 // How far another car would have to go from `nose` to overlap none, or none if the lane is full.
 pub fn Ring.way_to_room(edit self, glides: Glides, tick: Tick, nose: Int) -> Int? {
   require 0 <= nose < @length
+  proved require @is_in_order(glides, tick)
+  claim @is_same_as(old self)
+
+  // A car fits there, and nowhere nearer.
+  claim if result is some(way) {
+    0 <= way < @length
+      and (old self).fits(glides, tick, @beyond(nose, way))
+      and (old self).is_blocked(glides, tick, nose, way)
+  } else {
+    (old self).is_full(glides, tick)
+  }
 
   var way = 0
   while way < @length {
+    // Each step goes just clear of a car that's in the way.
+    invariant @is_same_as(old self) and way >= 0 and (old self).is_blocked(glides, tick, nose, way)
+
+    proof stays_in_order(old self, glides, tick, self, glides)
     near = @around(glides, tick, @beyond(nose, way)) else return way
+    proof is_on_lane(old self, glides, tick, near.behind.car)
+    proof is_on_lane(old self, glides, tick, near.ahead.car)
     if near.ahead.gap < 0 {
       way += near.ahead.gap + 2 * car_length
     } else if near.behind.gap < 0 {
@@ -305,6 +344,18 @@ pub proof fn is_on_lane(ring: Ring, glides: Glides, tick: Int, car: Address) {
   require ring.is_in_order(glides, tick), ring.members.has(car)
   claim 0 <= ring.place(glides, tick, car) < ring.length
   claim ring.room(glides, tick, car) >= 0
+}
+
+// In a full lane no gap is as long as a car.
+pub proof fn has_short_gap(ring: Ring, glides: Glides, tick: Int, car: Address) {
+  spec nose = ring.place(glides, tick, car) + car_length
+  spec place = if nose < ring.length { nose } else { nose - ring.length }
+
+  require ring.is_in_order(glides, tick), ring.is_full(glides, tick), ring.members.has(car)
+
+  claim ring.room(glides, tick, car) < car_length
+
+  prove not ring.fits(glides, tick, place)
 }
 
 pub proof fn stays_in_order(ring: Ring, glides: Glides, tick: Int, same: Ring, later: Glides) {
