@@ -389,6 +389,21 @@ spec fn Race.is_lifted(self, address: Address) -> Bool {
     and every lane in 0..2 { not @is_in(lane, address) }
 }
 
+spec fn Race.fits_at(self, address: Address, nose: Int) -> Bool {
+  @rings[@lane(address)].fits(@glides, @now, nose)
+}
+
+spec fn Race.has_no_room_for(self, address: Address) -> Bool {
+  @full_at[@lane(address)] == @now or @rings[@lane(address)].is_full(@glides, @now)
+}
+
+// The car is off the track, and the marshal reached it 10 s ago or more.
+spec fn Race.is_overdue(self, address: Address) -> Bool {
+  address < @cars.size
+    and @cars[address].status is :off_track(due)
+    and (@now - due) * tick_ms >= 10_000
+}
+
 const nobody = -1
 
 // No car has moved in its lane.

@@ -187,6 +187,10 @@ fn Race.join_lane(
       and every lane in 0..2 { @is_in(lane, address) == (lane == Int(side)) }
   }
 
+  claim if clearance == 0 and (old @rings)[Int(side)].fits(old @glides, @now, motion.nose) {
+    result is none
+  }
+
   edit lane = @rings[Int(side)]
   if lane.insert(@glides, @now, address, motion.nose, clearance) is some(obstacle) {
     proof keeps_lanes(old self, self, @now)
@@ -223,6 +227,10 @@ fn Race.put_down(edit self, address: Address, nose: Int, clearance: Size) -> Boo
   // It starts from the stretch that it's put on, so no checkpoint that it skidded past is credited.
   claim identical(@cars[address].counter, old @cars[address].counter)
   claim if result { @nose(address, @now) == nose < @cars[address].ground.end }
+
+  // A car that needs no clearance is put down wherever it fits.
+  claim result == @is_slotted(address)
+  claim if clearance == 0 and (old self).fits_at(address, nose) { result }
 
   at_rest = Motion { nose, speed: 0 }
   if @join_lane(address, @cars[address].side, at_rest, clearance) is some(obstacle) {
@@ -290,6 +298,11 @@ fn Race.marshal(edit self, address: Address) {
   proved require @is_within_lap() and if @is_slotted(address) { @is_clear(address, @now) }
   claim @has_resolved(old self, address)
 
+  // After 10 s a car is put back, unless its lane is full, or was earlier in this tick.
+  claim if (old self).is_overdue(address) and not @is_slotted(address) {
+    (old self).has_no_room_for(address)
+  }
+
   match @cars[address].status {
     :off_track(due) => {
       if @now < due { return }
@@ -317,6 +330,15 @@ fn Race.carry(edit self, address: Address, nose: Int) -> Int? {
   proved require address < @cars.size and not @is_slotted(address)
   claim @has_resolved(old self, address) and not @is_slotted(address)
   claim identical(@cars[address].counter, old @cars[address].counter)
+  claim if result is some(place) {
+    @fits_at(address, place)
+  } else {
+    (old self).has_no_room_for(address)
+  }
+
+  claim every lane in 0..2 {
+    @full_at[lane] == (old @full_at)[lane] or (old @rings)[lane].is_full(old @glides, @now)
+  }
 
   side = @cars[address].side
   if @full_at[Int(side)] == @now { return none }  // Marshals come last, and only add cars.
