@@ -287,6 +287,7 @@ fn Race.attend_to_all(edit self, woken: CarSet, attention: CarSet, next: Int) {
   var due = copy @awaiting_marshal
   if not @should_retry { due = due.intersection(woken) }
   while not due.is_empty() {
+    // A marshal moves no car that's in a lane.
     invariant @is_resolving(unattended, next) and @has_same_field(old self) and @stays_put(old self)
 
     spec earlier = self

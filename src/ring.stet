@@ -222,8 +222,6 @@ pub fn Ring.way_to_room(edit self, glides: Glides, tick: Tick, nose: Int) -> Int
 
     proof stays_in_order(old self, glides, tick, self, glides)
     near = @around(glides, tick, @beyond(nose, way)) else return way
-    proof is_on_lane(old self, glides, tick, near.behind.car)
-    proof is_on_lane(old self, glides, tick, near.ahead.car)
     if near.ahead.gap < 0 {
       way += near.ahead.gap + 2 * car_length
     } else if near.behind.gap < 0 {
