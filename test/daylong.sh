@@ -30,6 +30,14 @@ for car in $(seq 8); do echo "car c$car d"; done >> queue
 "$PROGRAM" queue --time 24h > out
 [ "$(awk '$2 ~ /^c[0-9]+$/ && $3 == "d" && $4 > 5000' out | wc -l)" = 8 ]
 
+# These all weave into one lane, which stays full, so several lie beside it for most of the day while
+# the rest crawl by. It takes about 7 s.
+printf 'switch left\nstraight 7751\ncurve left 100 90\n' > full
+echo 'driver d lanes=weave headway=5000 nerve=150' >> full
+for car in $(seq 0 63); do echo "car c$car d accel=8 brake=100"; done >> full
+timeout 120 "$PROGRAM" full --time 24h > out
+grep -q '^STUCK for the last 33\.000 s or more: c16, c31, c36, c48, c53$' out
+
 # The largest numbers that a file may give overflow nothing.
 printf 'curve left 100000 360\nstraight 100000\ncurve right 100 1\nswitch left\n' > extreme
 echo 'driver a nerve=150 wobble=1000 headway=5000' >> extreme
