@@ -51,8 +51,7 @@
   put back on a dead strip is pushed at once, and that isn't a call.
 - No marshal comes for noise. A car at rest on `noise=100` with its throttle off blocks its lane for good.
 - A crowded race can jam for good, even on sound rails. The cars stay stopped, and are reported as stuck.
-- A skid or a carry is a move, but being put back in the same place isn't. So a car that lies beside a
-  full lane can be stuck.
+- Being put back in the same place isn't a move, and a car that lies beside a full lane can be stuck.
 - A switch has its sensor at the start, its flap from 100 to 150 mm and its fork at 200 mm. A car in
   either lane holds the flap still, and the latest request waits until it's clear. So a car close
   behind another goes the same way.

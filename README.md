@@ -23,6 +23,9 @@ option or a file that can't be read, and 3 if the output couldn't be written. A 
 as by `| head`, ends it quietly with 141.
 
 ## Stuck cars
+A marshal puts a car back where it stopped. If it isn't back 10 s after the marshal reached it, it's
+carried forward to the nearest room in its lane, as soon as there is any.
+
 A crowded race can jam for good, and a car can be stranded on `noise=100`. A car is *stuck* if it didn't
 move at all in the race's last 30 s plus the marshal's time. A skid or a marshal's carry is a move. The
 stuck cars are named straight after the standings, in the file's order, whatever `--rows` is.
@@ -110,7 +113,7 @@ command are skipped, and only those that noise garbles are turned into bits.
 The rules below are proved of every tick of every race that the command runs. `Race.tick` has the
 claims, and src/rules.stet their terms. They're about cars in their slots. One that has come off is in
 no lane, so it can be put back ahead of a car that it skidded past, and a flap can move where it lies.
-Nothing is proved to keep the cars moving, so a race could stop in a jam that never clears.
+Nothing is proved to keep the cars moving, and a race can stop in a jam that never clears.
 - **Cars never pass through each other in one lane.** No two overlap at the end of a tick. Two that
   stay in a lane keep their order, and neither goes further in a tick than the other's tail was.
 - **A switch never moves beneath a car.** A flap that has no car over it at the end of a tick is
@@ -135,14 +138,20 @@ counter. That the race tells the counter of every crossing, and of the right mom
   total time agree with them.
 - A car that passes checkpoints without being woken is later credited with just those, in order. It
   crosses the line only once its nose is there.
-- A car is credited with nothing while it's off the track or being put back. So a skid over the line
-  makes two laps count as one, whose checkpoints may have been crossed on different times round.
+- A car is credited with nothing while it's off the track or being put back. So a skid or a carry over
+  the line makes two laps count as one, whose checkpoints may have been crossed on different times round.
 
 These are proved of the parts.
 - **Motion.** A glide gives the place and speed that a car with nothing in its way would have if it
   were moved in every tick. The tick that it gives for reaching a place is never late.
 - **Rings.** A lane takes a car if there's room for it, and only then. When one joins or leaves, the
   lane has the same other cars, in the same order.
+- **Carries.** The search for room finds the nearest place ahead where a car overlaps none, and fails
+  only if there's none in the lane. A marshal who tries after 10 s puts the car back, unless the lane
+  is full, or was earlier in that tick. That the marshal tries at 10 s, and again in the first tick with
+  room, is only tested, as are the car's ending up at that place and what it misses on the way.
+- **Bumps.** A car's move counts as a bump only if it loses 0.5 m/s or more. That every such bump is
+  counted, unless the car would have slowed anyway, is only tested.
 - **Springs.** Each request to change lanes starts the time afresh. When a spring is told the tick, it
   ends the request if its time has run out, and only then. A switch with no spring keeps its request.
 - **Packets.** A car's decoder obeys each intact packet that's addressed to it, and no other packet
@@ -162,13 +171,18 @@ failed, the program would stop with a panic.
 
 ## What's only tested
 Besides what's named above: that the survey puts each switch, checkpoint and bad rail where its piece
-is, that the motor follows the decoder, and the drivers, the marshals, the file reader and the report.
+is, that the motor follows the decoder, and the drivers, the marshals, the file reader and the report,
+including which cars it names as stuck.
 - Random races, the club circuit and a jam of 64 cars are compared with a plain version that has no
   rings and moves every car in every tick. The random lanes are from 250 mm to kilometers long.
 - A *steward*, who knows only the layout's pieces, watches races tick by tick. It looks for cars that
   overlap or pass, flaps that move beneath a car or aren't as the last car at the sensor asked, and
   laps that are counted or dropped wrongly. It sees random races of up to 64 cars, and five minutes
   each of a full field on the club circuit and in long jams.
+- The steward also looks for a bump with too little loss of speed, and a car that's carried too soon or
+  left off while its lane has room. It and the plain version are given small, crowded circuits for that.
+- Random races are ended just before and after each tick in which the steward sees a car get stuck or
+  free, and the report has to name the same cars.
 - The plain version and the steward are also given random layouts, the club circuit and the jam with
   springs on most switches.
 - The plain version also keeps all that has happened to each car, and has to find the same causes,
