@@ -1,27 +1,11 @@
-import ./causes { Cause }
+import ./comparison { compare_with_plain, run_unpacked }
 import ./layout { Rails }
 import ./plain
 import ./report
-import ./samples { club, crowded_layout, jammed, odd_layout, random_layout, sprung }
+import ./samples { club, crowded_layout, jammed, odd_layout, random_layout, sprung, sprung_layout }
 import ./steward { Scene, Sighting, Steward, Totals, Wreck }
 
-// The real race, with its tolls. Any race that a test runs by this is also run without asking why,
-// and has to be the same.
-fn run_unpacked(plan: layout.Layout, settings: Settings) -> plain.Outcome {
-  outcome = unpacked(run(plan, Settings { ..settings, asks_why: true }))
-  expect unpacked(run(plan, settings)) == plain.Outcome { ..outcome, tolls: Map() }
-  outcome
-}
-
-// Puts the laps in lists, as the plain version has them.
-fn unpacked(outcome: Outcome) -> plain.Outcome {
-  cars = outcome.cars.map(car => {
-    laps = car.laps.pick(List.filled_by(car.laps.size, index => index))
-    plain.CarOutcome { laps, troubles: car.troubles }
-  })
-
-  plain.Outcome { cars, spots: outcome.spots, tolls: outcome.tolls, stuck: outcome.stuck.cars }
-}
+const ten_seconds = Settings { ticks: 2000, marshal_ticks: 600, seed: 1 }
 
 fn race_for(seconds: Int, text: Str) -> plain.Outcome {
   run_unpacked(layout.parse(text), Settings { ticks: seconds * 200, marshal_ticks: 600, seed: 1 })
@@ -217,8 +201,6 @@ test "a car that slides off far from any sensor has been told of the lane change
   expect race.cars[0].decoder.command.is_changing_lane
 }
 
-const ten_seconds = Settings { ticks: 2000, marshal_ticks: 600, seed: 1 }
-
 // Races cars from a standing start at the given millimeters, until they're past the first switch.
 fn past_first_switch(cars: Str, noses_mm: [Int]) -> Race {
   drivers = "driver straight lanes=keep headway=0\ndriver weaver lanes=weave headway=0"
@@ -313,67 +295,6 @@ test "each switch keeps its own time" {
   expect flap_moves(text, [500]) == [[101, 501], [171, 271]]
 }
 
-test "a race agrees with the plain version" (seed: Int, marshal_ticks: u8) {
-  settings = Settings { ticks: 1500, marshal_ticks, seed }
-  expect run_unpacked(random_layout(seed), settings) == plain.run(random_layout(seed), settings)
-}
-
-test "a race of many cars, with traffic jams, agrees with the plain version" (seed: Int) {
-  set_time_limit(120s)
-  settings = Settings { ticks: 1000, marshal_ticks: 100, seed }
-  expect run_unpacked(random_layout(seed, 32), settings)
-    == plain.run(random_layout(seed, 32), settings)
-}
-
-test "a race on an odd layout agrees with the plain version" (seed: Int, marshal_ticks: u8) {
-  set_time_limit(120s)
-  settings = Settings { ticks: 2000, marshal_ticks, seed }
-  expect run_unpacked(odd_layout(seed), settings) == plain.run(odd_layout(seed), settings)
-}
-
-test "a race with springs agrees with the plain version" (seed: Int, marshal_ticks: u8) {
-  set_time_limit(120s)
-  plan = sprung_layout(seed)
-  settings = Settings { ticks: 1500, marshal_ticks, seed }
-  expect run_unpacked(plan, settings) == plain.run(plan, settings)
-}
-
-test "a race on a crowded circuit agrees with the plain version" (seed: Int, marshal_ticks: u8) {
-  set_time_limit(120s)
-  plan = crowded_layout(seed)
-  settings = Settings { ticks: 7000, marshal_ticks, seed }
-  expect run_unpacked(plan, settings) == plain.run(plan, settings)
-}
-
-fn sprung_layout(seed: Int) -> layout.Layout {
-  sprung(
-    match seed.floor_mod(4) {
-      0 => odd_layout(seed)
-      1 => random_layout(seed, 20)
-      else => random_layout(seed)
-    },
-    seed,
-  )
-}
-
-// The car covers 2.5 mm in its first tick, and 5 mm in each after that.
-test "a race in which a nose lands exactly on a joint agrees with the plain version" {
-  piece = each(
-    "curve left 600 90",
-    "switch right",
-    "straight 300 dead=both",
-    "straight 300 noise=50",
-    "checkpoint",
-  )
-  plan = layout.parse("""
-    straight 502.5
-    {piece}
-    driver a nerve=150 lanes=weave
-    car x a speed=1 accel=100 grip=1
-    """)
-  expect run_unpacked(plan, ten_seconds) == plain.run(plan, ten_seconds)
-}
-
 // The curve is 52 mm long and the skid 50 mm, so a slide that came a tick late would cost the lap.
 test "a car that's too fast slides off in the tick in which its nose just touches the curve" {
   car = race_for(6, """
@@ -387,56 +308,11 @@ test "a car that's too fast slides off in the tick in which its nose just touche
   expect car.troubles.count(:slid_off) == 2 and car.laps.size == 1
 }
 
-test "a race on the club circuit agrees with the plain version" {
-  set_time_limit(120s)
-  (cars, ticks) = each((1, 8000), (6, 8000), (20, 5000), (64, 2000))
-  settings = Settings { ticks, marshal_ticks: 600, seed: cars }
-  expect run_unpacked(club(cars, 1), settings) == plain.run(club(cars, 1), settings)
-}
-
-test "a full field that's held in a long jam, and then let go, agrees with the plain version" {
-  set_time_limit(120s)
-  settings = Settings { ticks: 2500, marshal_ticks: 1500, seed: 1 }
-  expect run_unpacked(jammed(), settings) == plain.run(jammed(), settings)
-}
-
-test "the club circuit and a long jam agree with the plain version when they have springs" {
-  set_time_limit(120s)
-  (plan, ticks) = each((sprung(club(6, 1), 1), 8000), (sprung(jammed(), 1), 2500))
-  settings = Settings { ticks, marshal_ticks: 1500, seed: 1 }
-  expect run_unpacked(plan, settings) == plain.run(plan, settings)
-}
-
-test "the races that are compared have laps and every kind of trouble" {
-  var cars = List<plain.CarOutcome>()
-  for seed in 0..30 {
-    settings = Settings { ticks: 2000, marshal_ticks: 40, seed }
-    outcome = run_unpacked(random_layout(seed), settings)
-    expect outcome == plain.run(random_layout(seed), settings)
-    cars.extend(outcome.cars)
-  }
-
-  expect cars.sum(car => car.laps.size) > 50
-  for kind in Trouble.all { expect cars.any(car => car.troubles.count(kind) > 0) }
-}
-
-test "the races that are compared have calls for every cause" {
-  var charges = List<Charge>()
-  for seed in 0..30 {
-    settings = Settings { ticks: 2000, marshal_ticks: 40, seed }
-    charges.extend(run_unpacked(random_layout(seed), settings).tolls.keys())
-  }
-
-  for cause in Cause.all { expect charges.any(charge => charge.cause == cause) }
-}
-
 // The calls in a short race, which has to agree with the plain version. Random races seldom have
 // the cases that use this.
 fn calls_in(text: Str) -> List<Text> {
-  plan = layout.parse(text)
   settings = Settings { ticks: 2400, marshal_ticks: 600, seed: 1 }
-  outcome = run_unpacked(plan, settings)
-  expect outcome == plain.run(plan, settings)
+  outcome = compare_with_plain(layout.parse(text), settings)
   outcome.tolls
     .map((charge, toll) => {
       "line {charge.place.piece}, {charge.place.side}: {toll.calls} {charge.cause.label}"
@@ -660,7 +536,7 @@ test "on crowded circuits, cars are carried, and some have to wait for room" {
     with_carries += 1
     if seen.waits_for_room == 0 { continue }
     with_waits += 1
-    expect run_unpacked(plan, settings) == plain.run(plan, settings)
+    _ = compare_with_plain(plan, settings)
   }
 
   expect with_carries >= 15 and with_waits >= 3

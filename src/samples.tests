@@ -140,6 +140,17 @@ pub fn sprung(take plan: Layout, seed: Int) -> Layout {
   plan
 }
 
+pub fn sprung_layout(seed: Int) -> Layout {
+  sprung(
+    match seed.floor_mod(4) {
+      0 => odd_layout(seed)
+      1 => random_layout(seed, 20)
+      else => random_layout(seed)
+    },
+    seed,
+  )
+}
+
 const club_text: [u8] = embed "../examples/club.txt"
 
 // The club circuit, with some of its cars, chosen by the seed.
