@@ -3,7 +3,7 @@ import ./causes { Cause, Charge }
 import ./layout { Layout }
 import ./plain
 import ./race { Outcome, Settings }
-import ./samples { club, crowded_layout, jammed, odd_layout, random_layout, sprung, sprung_layout }
+import ./samples { Draws, Family, club, jammed, random_layout, sprung }
 import ./trouble { Trouble }
 
 // Runs a race, which has to agree with the plain version.
@@ -31,32 +31,13 @@ fn unpacked(outcome: Outcome) -> plain.Outcome {
   plain.Outcome { cars, spots: outcome.spots, tolls: outcome.tolls, stuck: outcome.stuck.cars }
 }
 
-test "a race agrees with the plain version" (seed: Int, marshal_ticks: u8) {
-  _ = compare_with_plain(random_layout(seed), Settings { ticks: 1500, marshal_ticks, seed })
-}
-
-test "a race of many cars, with traffic jams, agrees with the plain version" (seed: Int) {
+test "a random race agrees with the plain version" (draws: Draws) {
   set_time_limit(120s)
-  _ = compare_with_plain(random_layout(seed, 32), Settings {
-    ticks: 1000,
-    marshal_ticks: 100,
-    seed,
-  })
-}
-
-test "a race on an odd layout agrees with the plain version" (seed: Int, marshal_ticks: u8) {
-  set_time_limit(120s)
-  _ = compare_with_plain(odd_layout(seed), Settings { ticks: 2000, marshal_ticks, seed })
-}
-
-test "a race with springs agrees with the plain version" (seed: Int, marshal_ticks: u8) {
-  set_time_limit(120s)
-  _ = compare_with_plain(sprung_layout(seed), Settings { ticks: 1500, marshal_ticks, seed })
-}
-
-test "a race on a crowded circuit agrees with the plain version" (seed: Int, marshal_ticks: u8) {
-  set_time_limit(120s)
-  _ = compare_with_plain(crowded_layout(seed), Settings { ticks: 7000, marshal_ticks, seed })
+  family = each(Family.all)
+  ticks = family.plain_ticks else return
+  for (seed, marshal_ticks) in draws[..family.races] {
+    _ = compare_with_plain(family.layout(seed), Settings { ticks, marshal_ticks, seed })
+  }
 }
 
 // The car covers 2.5 mm in its first tick, and 5 mm in each after that.

@@ -3,7 +3,7 @@
 import ./comparison { compare_with_plain, run_unpacked }
 import ./layout { Rails }
 import ./report
-import ./samples { club, crowded_layout, jammed, odd_layout, random_layout, sprung, sprung_layout }
+import ./samples { Draws, Family, club, crowded_layout, jammed, odd_layout, random_layout, sprung }
 import ./steward { Scene, Sighting, Steward, Totals, Wreck }
 
 fn Race.lane_of(self, address: Address) -> Side? {
@@ -172,35 +172,14 @@ fn stewarded(plan: layout.Layout, settings: Settings) -> Totals {
   steward.totals
 }
 
-test "a steward sees no rule broken in a race of up to 64 cars" (seed: Int, marshal_ticks: u8) {
+test "a steward sees no rule broken in a random race" (draws: Draws) {
   set_time_limit(120s)
-  plan = random_layout(seed, [4, 16, 64][seed.floor_mod(3)])
-  expect stewarded(plan, Settings {
-    ticks: 3000,
-    marshal_ticks: 1 + Int(marshal_ticks),
-    seed,
-  }) succeeds
-}
-
-test "a steward sees no rule broken on an odd layout" (seed: Int, marshal_ticks: u8) {
-  set_time_limit(120s)
-  settings = Settings { ticks: 3000, marshal_ticks: 1 + Int(marshal_ticks), seed }
-  expect stewarded(odd_layout(seed), settings) succeeds
-}
-
-test "a steward sees no rule broken in a race with springs" (seed: Int, marshal_ticks: u8) {
-  set_time_limit(120s)
-  settings = Settings { ticks: 3000, marshal_ticks: 1 + Int(marshal_ticks), seed }
-  expect stewarded(sprung_layout(seed), settings) succeeds
-}
-
-test "a steward sees no rule broken in a minute on a crowded circuit" (
-  seed: Int,
-  marshal_ticks: u8,
-) {
-  set_time_limit(120s)
-  settings = Settings { ticks: 12_000, marshal_ticks: 1 + Int(marshal_ticks), seed }
-  expect stewarded(crowded_layout(seed), settings) succeeds
+  family = each(Family.all)
+  ticks = family.steward_ticks else return
+  for (seed, marshal_ticks) in draws[..family.races] {
+    settings = Settings { ticks, marshal_ticks: 1 + Int(marshal_ticks), seed }
+    expect stewarded(family.layout(seed), settings) succeeds
+  }
 }
 
 // Few random races fill a lane, so those that do are also compared with the plain version.

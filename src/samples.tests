@@ -1,7 +1,33 @@
 // Layouts that several modules' tests use.
 import random { Rng }
 import ./layout { Layout }
-import ./units { thousandths_text }
+import ./units { Tick, thousandths_text }
+
+// Which random layouts get which check, and for how many ticks: a comparison with the plain version
+// in comparison.tests, and a steward in rules.tests. `races` is how many are run for each generated
+// input, so that the quick ones are tried more often.
+pub table Family | plain_ticks: Tick? | steward_ticks: Tick? | races: Size {
+  few_cars       | 1500               | none                 | 4
+  many_cars      | 1000               | none                 | 2
+  any_field      | none               | 3000                 | 2
+  odd            | 2000               | 3000                 | 4
+  with_springs   | 1500               | 3000                 | 4
+  crowded        | 7000               | 12_000               | 1
+}
+
+pub fn Family.layout(self, seed: Int) -> Layout {
+  match self {
+    :few_cars => random_layout(seed)
+    :many_cars => random_layout(seed, 32)
+    :any_field => random_layout(seed, [4, 16, 64][seed.floor_mod(3)])
+    :odd => odd_layout(seed)
+    :with_springs => sprung_layout(seed)
+    :crowded => crowded_layout(seed)
+  }
+}
+
+// A seed and a marshal's ticks for each of a family's races.
+pub type Draws = [(Int, u8); 4]
 
 pub fn with_one_car(pieces: Str) -> Layout { layout.parse("{pieces}\ndriver ann\ncar red ann") }
 
@@ -140,7 +166,7 @@ pub fn sprung(take plan: Layout, seed: Int) -> Layout {
   plan
 }
 
-pub fn sprung_layout(seed: Int) -> Layout {
+fn sprung_layout(seed: Int) -> Layout {
   sprung(
     match seed.floor_mod(4) {
       0 => odd_layout(seed)
