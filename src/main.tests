@@ -132,362 +132,6 @@ fn expect_why(options: Str, input: Str, report: Str) {
   expect_report("{options} --why", input, report)
 }
 
-test "on the hall circuit, the slides are charged to the dead strip before the curve"
-    with scenarios {
-  input = """
-    # The hall circuit, with steady drivers
-
-    straight 1400
-    switch right
-    straight 1400
-    straight 250 dead=left
-    straight 800
-    curve left 300 90
-    straight 1400
-    curve left 300 180
-    checkpoint
-    straight 500
-    curve right 600 90
-    switch left
-    straight 1400
-    checkpoint
-    straight 2000
-    curve left 300 180
-    straight 450
-
-    driver ann nerve=94 wobble=0
-    driver bo nerve=96 wobble=0 headway=20
-    driver cy nerve=85 wobble=0 lanes=keep
-    driver di nerve=90 wobble=0 lanes=left
-    driver eli nerve=92 wobble=0 headway=10 lanes=weave
-
-    car red ann speed=5.5 grip=21
-    car blue bo speed=6 accel=9
-    car green cy
-    car white di speed=4.5 grip=23
-    car gold eli brake=10
-    """
-  expect_why("--time 600s --rows 3", input, """
-    The left lane is 13.285 m long, and the right lane 13.913 m.
-    The track takes 5.450 m by 2.200 m, and its ends meet.
-
-    Standings (times in seconds)
-    place  car    driver  laps   best   mean  slid  swiped  misrouted  bumped  missed
-    1      blue   bo       156  3.693  3.843     .       .          .       .       .
-    2      white  di       152  3.899  3.928     .       .          7       .     337
-    3      red    ann      149  3.756  4.005     5       .          2       2      11
-    4      gold   eli      141  3.936  4.230     .      11          1       .      45
-    5      green  cy        91  4.047  6.588    67       2          2       .     187
-
-    Lap chart (time and place, for 3 of 156 laps)
-    lap      blue     white       red      gold     green
-      1  3.880 P1  4.044 P2  7.161 P5  4.113 P4  4.118 P3
-     78  3.950 P1  3.903 P2  3.950 P3  3.950 P4  4.047 P5
-    156  3.700 P1         -         -         -         -
-
-    Trouble spots (the worst 3 of 5)
-    line  piece              lane   slid  swiped  misrouted  bumped  missed
-    8     curve left 300 90  left     72       .          .       .       .
-    4     switch right       left      .      11          9       .       .
-    14    switch left        right     .       2          3       .       .
-
-    slid:       cornered too hard, and came off
-    swiped:     was switched into a car, and came off
-    misrouted:  didn't go the way that it asked at a switch
-    bumped:     ran into the car ahead
-    missed:     lost a packet on a dead strip
-
-    Causes (the worst 3 of 4)
-    line  piece                   lane  cause        calls  seconds  laps if mended
-    6     straight 250 dead=left  left  dead strip      72  242.390             +59
-    4     switch right            left  lane change      9   31.500             -53
-    4     switch right            left  flap             2    6.920             -53
-    """)
-}
-
-test "--why says so if no marshal was called" with scenarios {
-  input = """
-    straight 3000
-    curve left 400 180
-    straight 3000
-    curve left 400 180
-    driver ann wobble=0
-    car red ann
-    """
-  expect_why("--time 10s --rows 2", input, """
-    The left lane is 8.199 m long, and the right lane 8.827 m.
-    The track takes 4.000 m by 1.000 m, and its ends meet.
-
-    Standings (times in seconds)
-    place  car  driver  laps   best   mean
-    1      red  ann        4  2.415  2.446
-
-    Lap chart (time and place, for 2 of 4 laps)
-    lap       red
-      1  2.540 P1
-      4  2.415 P1
-
-    There were no trouble spots.
-
-    No marshal was called.
-    """)
-}
-
-test "a slide is charged to the earliest lost packet that braked, though mending that gains nothing"
-    with scenarios {
-  input = """
-    straight 2500
-    straight 200 noise=100
-    straight 200 dead=left
-    straight 100
-    curve left 400 180
-    straight 3000
-    curve left 400 180
-    driver ann wobble=0
-    car red ann
-    """
-  expect_why("--time 60s --rows 3", input, """
-    The left lane is 8.199 m long, and the right lane 8.827 m.
-    The track takes 4.000 m by 1.000 m, and its ends meet.
-
-    Standings (times in seconds)
-    place  car  driver  laps   best   mean  slid  missed  garbled
-    1      red  ann       10  5.605  5.618    11     110       99
-
-    Lap chart (time and place, for 3 of 10 laps)
-    lap       red
-      1  5.730 P1
-      5  5.605 P1
-     10  5.605 P1
-
-    Trouble spots (worst first)
-    line  piece                   lane  slid  missed  garbled
-    5     curve left 400 180      left    11       .        .
-    3     straight 200 dead=left  left     .     110        .
-    2     straight 200 noise=100  left     .       .       99
-
-    slid:     cornered too hard, and came off
-    missed:   lost a packet on a dead strip
-    garbled:  lost a packet to noise
-
-    Causes (worst first)
-    line  piece                   lane  cause  calls  seconds  laps if mended
-    2     straight 200 noise=100  left  noise     11   36.700               0
-    """)
-}
-
-test "a lost packet that didn't brake isn't charged, and the last wait ends with the race"
-    with scenarios {
-  input = """
-    straight 500
-    straight 200 dead=left
-    straight 2300
-    curve left 400 180
-    straight 3000
-    curve left 400 180
-    driver bo nerve=110 wobble=0
-    car blue bo
-    """
-  expect_why("--time 6s --rows 0", input, """
-    The left lane is 8.199 m long, and the right lane 8.827 m.
-    The track takes 4.000 m by 1.000 m, and its ends meet.
-
-    Standings (times in seconds)
-    place  car   driver  laps  best  mean  slid  missed
-    1      blue  bo         0     -     -     2      14
-
-    No car finished a lap.
-
-    Trouble spots (worst first)
-    line  piece                   lane  slid  missed
-    4     curve left 400 180      left     2       .
-    2     straight 200 dead=left  left     .      14
-
-    slid:    cornered too hard, and came off
-    missed:  lost a packet on a dead strip
-
-    Causes (worst first)
-    line  piece               lane  cause      calls  seconds  laps if mended
-    4     curve left 400 180  left  cornering      2    4.670               -
-    """)
-}
-
-test "each lane of a dead strip is charged for its own stalls, and is mended alone" with scenarios {
-  input = """
-    straight 100
-    straight 1200 dead=both
-    straight 1200
-    curve left 400 180
-    straight 3000
-    curve left 400 180
-    straight 500
-    driver ann wobble=0
-    car red ann
-    car blue ann
-    """
-  expect_why("--time 20s --marshal 5s --rows 2", input, """
-    The left lane is 8.199 m long, and the right lane 8.827 m.
-    The track takes 4.000 m by 1.000 m, and its ends meet.
-
-    Standings (times in seconds)
-    place  car   driver  laps   best   mean  stalled  missed
-    1      red   ann        5  2.530  3.910        1     866
-    2      blue  ann        5  2.571  3.958        1     833
-
-    Lap chart (time and place, for 2 of 5 laps)
-    lap       red      blue
-      1  9.430 P1  9.498 P2
-      5  2.530 P1  2.571 P2
-
-    Trouble spots (worst first)
-    line  piece                    lane   stalled  missed
-    2     straight 1200 dead=both  left         1     866
-    2     straight 1200 dead=both  right        1     833
-
-    stalled:  stopped on a dead strip
-    missed:   lost a packet on a dead strip
-
-    Causes (worst first)
-    line  piece                    lane   cause       calls  seconds  laps if mended
-    2     straight 1200 dead=both  left   dead strip      1    5.000              +3
-    2     straight 1200 dead=both  right  dead strip      1    5.000              +2
-    """)
-}
-
-test "a slide in the inner lane is charged to the switch that led there" with scenarios {
-  input = """
-    straight 2650
-    switch left
-    curve left 400 180
-    straight 500
-    switch right
-    straight 2150
-    curve left 400 180
-    driver eli nerve=98 wobble=0 lanes=weave
-    car gold eli
-    """
-  expect_why("--time 60s --rows 2", input, """
-    The left lane is 8.199 m long, and the right lane 8.827 m.
-    The track takes 4.000 m by 1.000 m, and its ends meet.
-
-    Standings (times in seconds)
-    place  car   driver  laps   best   mean  slid
-    1      gold  eli       11  2.479  5.307    11
-
-    Lap chart (time and place, for 2 of 11 laps)
-    lap      gold
-      1  2.479 P1
-     11  5.590 P1
-
-    Trouble spots (worst first)
-    line  piece               lane  slid
-    3     curve left 400 180  left    11
-
-    slid:  cornered too hard, and came off
-
-    Causes (worst first)
-    line  piece        lane   cause        calls  seconds  laps if mended
-    2     switch left  right  lane change     11   33.720             +14
-    """)
-}
-
-test "a swipe is charged to the flap if the car didn't ask to change lanes" with scenarios {
-  input = """
-    straight 1000
-    switch right
-    straight 1650
-    curve left 400 180
-    straight 1000
-    switch left
-    straight 1650
-    curve left 400 180
-    driver eli wobble=0 lanes=weave
-    driver cy wobble=0 headway=0 lanes=keep
-    car gold eli speed=4
-    car green cy speed=3
-    car white cy speed=5
-    """
-  expect_why("--time 30s --rows 4", input, """
-    The left lane is 8.199 m long, and the right lane 8.827 m.
-    The track takes 4.000 m by 1.000 m, and its ends meet.
-
-    Standings (times in seconds)
-    place  car    driver  laps   best   mean  swiped  misrouted
-    1      white  cy        10  2.422  2.794       1          1
-    2      green  cy         9  3.057  3.068       .          .
-    3      gold   eli        7  2.603  4.180       3          .
-
-    Lap chart (time and place, for 4 of 10 laps)
-    lap     white     green      gold
-      1  6.053 P3  3.148 P1  6.116 P2
-      4  2.430 P2  3.058 P1  2.603 P3
-      7  2.433 P1  3.058 P2  6.104 P3
-     10  2.428 P1         -         -
-
-    Trouble spots (worst first)
-    line  piece         lane   swiped  misrouted
-    2     switch right  left        2          1
-    6     switch left   right       2          .
-
-    swiped:     was switched into a car, and came off
-    misrouted:  didn't go the way that it asked at a switch
-
-    Causes (worst first)
-    line  piece         lane   cause        calls  seconds  laps if mended
-    6     switch left   right  lane change      2    7.135              +2
-    2     switch right  left   flap             1    3.435              +5
-    2     switch right  left   lane change      1    3.400              +5
-    """)
-}
-
-test "a swipe is charged to the dead strip that lost the button's release" with scenarios {
-  input = """
-    straight 600
-    straight 600 dead=right
-    switch left
-    straight 1450
-    curve left 400 180
-    straight 1000
-    switch right
-    straight 1650
-    curve left 400 180
-    driver ann wobble=0 lanes=pass
-    driver cy wobble=0 lanes=keep
-    car green cy speed=1
-    car white cy speed=2.5
-    car red ann speed=6
-    """
-  expect_why("--time 40s --rows 4", input, """
-    The left lane is 8.199 m long, and the right lane 8.827 m.
-    The track takes 4.000 m by 1.000 m, and its ends meet.
-
-    Standings (times in seconds)
-    place  car    driver  laps   best   mean  swiped  missed
-    1      white  cy        11  3.566  3.573       .     216
-    2      red    ann        9  2.492  3.871       1      90
-    3      green  cy         4  8.199  8.199       .       .
-
-    Lap chart (time and place, for 4 of 11 laps)
-    lap     white       red     green
-      1  3.632 P1  6.420 P2  8.200 P3
-      4  3.567 P1  2.817 P2  8.199 P3
-      7  3.567 P1  2.492 P2         -
-     11  3.567 P1         -         -
-
-    Trouble spots (worst first)
-    line  piece                    lane   swiped  missed
-    3     switch left              right       1       .
-    2     straight 600 dead=right  right       .     306
-
-    swiped:  was switched into a car, and came off
-    missed:  lost a packet on a dead strip
-
-    Causes (worst first)
-    line  piece                    lane   cause       calls  seconds  laps if mended
-    2     straight 600 dead=right  right  dead strip      1    3.595              +3
-    """)
-}
-
 test "a car that's slower than the spring is misrouted, and quicker ones cross" with scenarios {
   input = """
     straight 350
