@@ -132,294 +132,6 @@ fn expect_why(options: Str, input: Str, report: Str) {
   expect_report("{options} --why", input, report)
 }
 
-test "a car that's slower than the spring is misrouted, and quicker ones cross" with scenarios {
-  input = """
-    straight 350
-    switch right spring=150
-    straight 1400
-    curve left 400 180
-    straight 700
-    switch left spring=150
-    straight 1050
-    curve left 400 180
-
-    driver ann nerve=80 wobble=0 headway=0 lanes=pass
-    driver bo nerve=85 wobble=0 headway=50 lanes=pass
-    driver cy nerve=90 wobble=0 headway=50 lanes=weave
-    car red ann speed=5
-    car blue bo speed=5
-    car green cy speed=2.5
-    """
-  expect_report("--time 20s --rows 0", input, """
-    The left lane is 6.399 m long, and the right lane 7.027 m.
-    The track takes 3.100 m by 1.000 m, and its ends meet.
-
-    Standings (times in seconds)
-    place  car    driver  laps   best   mean  misrouted
-    1      red    ann        8  2.237  2.255          .
-    2      blue   bo         8  2.212  2.278          .
-    3      green  cy         7  2.709  2.724          1
-
-    Lap chart (time and place)
-    lap       red      blue     green
-      1  2.340 P1  2.342 P2  2.713 P3
-      2  2.246 P2  2.215 P1  2.709 P3
-      3  2.237 P2  2.219 P1  2.709 P3
-      4  2.248 P2  2.212 P1  2.709 P3
-      5  2.240 P2  2.214 P1  2.811 P3
-      6  2.245 P1  2.573 P2  2.709 P3
-      7  2.237 P1  2.220 P2  2.709 P3
-      8  2.248 P1  2.230 P2         -
-
-    Trouble spots (worst first)
-    line  piece                   lane   misrouted
-    6     switch left spring=150  right          1
-
-    misrouted:  didn't go the way that it asked at a switch
-    """)
-}
-
-test "each switch's spring keeps its own time" with scenarios {
-  input = """
-    straight 1050
-    switch right spring=300
-    straight 700
-    curve left 400 180
-    straight 700
-    switch left spring=300
-    straight 1050
-    curve left 400 180
-
-    driver ann nerve=95 wobble=0 headway=0 lanes=weave
-    driver bo nerve=90 wobble=0 headway=0 lanes=left
-    driver cy nerve=85 wobble=0 headway=0 lanes=left
-    car red ann speed=3
-    car blue bo speed=5
-    car green cy speed=2.5
-    """
-  expect_report("--time 20s --rows 0", input, """
-    The left lane is 6.399 m long, and the right lane 7.027 m.
-    The track takes 3.100 m by 1.000 m, and its ends meet.
-
-    Standings (times in seconds)
-    place  car    driver  laps   best   mean  misrouted
-    1      red    ann        8  2.344  2.357          2
-    2      blue   bo         8  2.062  2.364          .
-    3      green  cy         7  2.666  2.667          .
-
-    Lap chart (time and place)
-    lap       red      blue     green
-      1  2.381 P2  2.263 P1  2.668 P3
-      2  2.347 P2  2.078 P1  2.666 P3
-      3  2.345 P2  2.062 P1  2.667 P3
-      4  2.344 P2  2.068 P1  2.667 P3
-      5  2.346 P2  2.442 P1  2.667 P3
-      6  2.345 P2  2.668 P1  2.667 P3
-      7  2.344 P2  2.666 P1  2.666 P3
-      8  2.402 P1  2.666 P2         -
-
-    Trouble spots (worst first)
-    line  piece                    lane   misrouted
-    2     switch right spring=300  left           1
-    6     switch left spring=300   right          1
-
-    misrouted:  didn't go the way that it asked at a switch
-    """)
-}
-
-test "a spring's time is rounded down, so a lone car just misses the flap" with scenarios {
-  input = """
-    straight 700
-    switch right spring=99.999
-    straight 700
-    curve left 400 180
-    straight 1750
-    curve left 400 180
-
-    driver ann wobble=0 lanes=right
-    car red ann speed=1
-    """
-  expect_report("--time 20s --rows 0", input, """
-    The left lane is 5.699 m long, and the right lane 6.327 m.
-    The track takes 2.750 m by 1.000 m, and its ends meet.
-
-    Standings (times in seconds)
-    place  car  driver  laps   best   mean  misrouted
-    1      red  ann        3  5.699  5.699          4
-
-    Lap chart (time and place)
-    lap       red
-      1  5.700 P1
-      2  5.699 P1
-      3  5.699 P1
-
-    Trouble spots (worst first)
-    line  piece                       lane  misrouted
-    2     switch right spring=99.999  left          4
-
-    misrouted:  didn't go the way that it asked at a switch
-    """)
-}
-
-test "the longest spring lets a slow car across" with scenarios {
-  input = """
-    straight 700
-    switch right spring=10000
-    straight 700
-    curve left 400 180
-    straight 1750
-    curve left 400 180
-
-    driver ann wobble=0 lanes=right
-    car red ann speed=1
-    """
-  expect_report("--time 20s --rows 0", input, """
-    The left lane is 5.699 m long, and the right lane 6.327 m.
-    The track takes 2.750 m by 1.000 m, and its ends meet.
-
-    Standings (times in seconds)
-    place  car  driver  laps   best   mean
-    1      red  ann        3  6.327  6.328
-
-    Lap chart (time and place)
-    lap       red
-      1  6.328 P1
-      2  6.327 P1
-      3  6.327 P1
-
-    There were no trouble spots.
-    """)
-}
-
-test "--why mends a sprung switch into a straight" with scenarios {
-  input = """
-    straight 350
-    switch right spring=150
-    straight 1400
-    curve left 400 180
-    straight 700
-    switch left spring=150
-    straight 1050
-    curve left 400 180
-
-    driver ann nerve=80 wobble=0 headway=50 lanes=weave
-    driver bo nerve=90 wobble=0 headway=50 lanes=weave
-    driver cy nerve=95 wobble=0 headway=0 lanes=pass
-    car red ann speed=4
-    car blue bo speed=5
-    car green cy speed=2
-    """
-  expect_why("--time 20s --rows 0", input, """
-    The left lane is 6.399 m long, and the right lane 7.027 m.
-    The track takes 3.100 m by 1.000 m, and its ends meet.
-
-    Standings (times in seconds)
-    place  car    driver  laps   best   mean  swiped
-    1      blue   bo         7  2.073  2.702       1
-    2      red    ann        6  2.325  3.131       1
-    3      green  cy         6  3.200  3.200       .
-
-    Lap chart (time and place)
-    lap      blue       red     green
-      1  2.214 P1  6.713 P3  3.200 P2
-      2  2.087 P1  2.475 P3  3.200 P2
-      3  5.559 P2  2.325 P3  3.200 P1
-      4  2.073 P1  2.325 P3  3.200 P2
-      5  2.118 P1  2.476 P3  3.200 P2
-      6  2.399 P1  2.474 P2  3.200 P3
-      7  2.461 P1         -         -
-
-    Trouble spots (worst first)
-    line  piece                    lane   swiped
-    2     switch right spring=150  left        1
-    6     switch left spring=150   right       1
-
-    swiped:  was switched into a car, and came off
-
-    Causes (worst first)
-    line  piece                    lane   cause        calls  seconds  laps if mended
-    2     switch right spring=150  left   lane change      1    3.685              +1
-    6     switch left spring=150   right  lane change      1    3.430              +2
-    """)
-}
-
-test "--why keeps the dead lane of a sprung switch that it mends" with scenarios {
-  input = """
-    straight 700
-    switch right spring=400
-    straight 1050
-    curve left 400 180
-    straight 700
-    switch left dead=right spring=400
-    straight 1050
-    curve left 400 180
-
-    driver ann nerve=90 wobble=0 headway=0 lanes=right
-    driver bo nerve=95 wobble=0 headway=20 lanes=weave
-    driver cy nerve=80 wobble=0 headway=50 lanes=weave
-    car red ann speed=3
-    car blue bo speed=3
-    car green cy speed=5
-    """
-  expect_why("--time 20s --rows 0", input, """
-    The left lane is 6.399 m long, and the right lane 7.027 m.
-    The track takes 3.100 m by 1.000 m, and its ends meet.
-
-    Standings (times in seconds)
-    place  car    driver  laps   best   mean  swiped  missed
-    1      red    ann        8  2.439  2.461       .      57
-    2      green  cy         8  2.352  2.451       .      31
-    3      blue   bo         6  2.342  2.926       1      32
-
-    Lap chart (time and place)
-    lap       red     green      blue
-      1  2.439 P1  2.501 P2  5.823 P3
-      2  2.470 P1  2.352 P2  2.342 P3
-      3  2.463 P1  2.442 P2  2.346 P3
-      4  2.463 P1  2.457 P2  2.348 P3
-      5  2.462 P1  2.465 P2  2.346 P3
-      6  2.465 P1  2.464 P2  2.349 P3
-      7  2.464 P1  2.461 P2         -
-      8  2.464 P1  2.462 P2         -
-
-    Trouble spots (worst first)
-    line  piece                              lane   swiped  missed
-    6     switch left dead=right spring=400  right       1     120
-
-    swiped:  was switched into a car, and came off
-    missed:  lost a packet on a dead strip
-
-    Causes (worst first)
-    line  piece                              lane   cause        calls  seconds  laps if mended
-    6     switch left dead=right spring=400  right  lane change      1    3.285              +2
-    """)
-}
-
-test "a spring that's too short, or isn't on a switch, is a mistake in the file" with scenarios {
-  (piece, message) = each(
-    (
-      "switch right spring=4.999",
-      "spring must be from 5 to 10000 ms, with at most 3 decimals, not '4.999'",
-    ),
-    ("straight 350 spring=200", "unknown setting 'spring'"),
-  )
-  input = """
-    straight 700
-    {piece}
-    straight 700
-    curve left 400 180
-    straight 1750
-    curve left 400 180
-
-    driver ann wobble=0 lanes=right
-    car red ann speed=1
-    """
-  with_tool(() => {
-    expect run_command("-", input: input)
-      == CommandResult { exit_code: 1, stderr: "slotcars: line 2: {message}\n" }
-  })
-}
-
 test "cars that brake hard into a queue are bumped only for the speed that it takes off them"
     with scenarios {
   input = """

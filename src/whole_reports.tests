@@ -91,3 +91,50 @@ test "a swipe is charged to the dead strip that lost the button's release" with 
   input = layout("dead_strip_before_switch")
   expect_report("--time 40s --rows 4 --why", input, report("dead_strip_before_switch"))
 }
+
+// Springs.
+
+test "a car that's slower than the spring is misrouted, and quicker ones cross" with scenarios {
+  input = layout("slower_than_spring")
+  expect_report("--time 20s --rows 0", input, report("slower_than_spring"))
+}
+
+test "each switch's spring keeps its own time" with scenarios {
+  input = layout("two_springs")
+  expect_report("--time 20s --rows 0", input, report("two_springs"))
+}
+
+test "a spring's time is rounded down, so a lone car just misses the flap" with scenarios {
+  input = layout("lone_car").replace("spring=100", "spring=99.999")
+  expect_report("--time 20s --rows 0", input, report("spring_rounded_down"))
+}
+
+test "the longest spring lets a slow car across" with scenarios {
+  input = layout("lone_car").replace("spring=100", "spring=10000")
+  expect_report("--time 20s --rows 0", input, report("longest_spring"))
+}
+
+test "--why mends a sprung switch into a straight" with scenarios {
+  input = layout("swipes_at_springs")
+  expect_report("--time 20s --rows 0 --why", input, report("swipes_at_springs"))
+}
+
+test "--why keeps the dead lane of a sprung switch that it mends" with scenarios {
+  input = layout("dead_sprung_switch")
+  expect_report("--time 20s --rows 0 --why", input, report("dead_sprung_switch"))
+}
+
+test "a spring that's too short, or isn't on a switch, is a mistake in the file" with scenarios {
+  (piece, message) = each(
+    (
+      "switch right spring=4.999",
+      "spring must be from 5 to 10000 ms, with at most 3 decimals, not '4.999'",
+    ),
+    ("straight 350 spring=200", "unknown setting 'spring'"),
+  )
+  input = layout("lone_car").replace("switch right spring=100", piece)
+  with_tool(() => {
+    expect run_command("-", input: input)
+      == CommandResult { exit_code: 1, stderr: "slotcars: line 2: {message}\n" }
+  })
+}
