@@ -132,204 +132,6 @@ fn expect_why(options: Str, input: Str, report: Str) {
   expect_report("{options} --why", input, report)
 }
 
-test "cars that brake hard into a queue are bumped only for the speed that it takes off them"
-    with scenarios {
-  input = """
-    straight 1400
-    curve left 300 180
-    straight 1400 dead=left
-    curve left 300 180
-    driver d wobble=0
-    car c1 d speed=2 accel=100 brake=100
-    car c2 d speed=2 accel=100 brake=100
-    car c3 d speed=2 accel=100 brake=100
-    car c4 d speed=2 accel=100 brake=100
-    car c5 d speed=2 accel=100 brake=100
-    car c6 d speed=2 accel=100 brake=100
-    car c7 d speed=2 accel=100 brake=100
-    car c8 d speed=2 accel=100 brake=100
-    """
-  expect_report("--time 20s --rows 0", input, """
-    The left lane is 4.371 m long, and the right lane 4.999 m.
-    The track takes 2.200 m by 0.800 m, and its ends meet.
-
-    Standings (times in seconds)
-    place  car  driver  laps   best   mean  stalled  bumped  missed
-    1      c2   d          7  2.500  2.500        .       .       .
-    2      c4   d          7  2.500  2.500        .       .       .
-    3      c6   d          7  2.500  2.500        .       .       .
-    4      c8   d          7  2.500  2.500        .       .       .
-    5      c1   d          3  6.288  6.293        3       .     360
-    6      c3   d          3  6.211  6.526        3       2     377
-    7      c5   d          2  6.351  6.817        3       3     383
-    8      c7   d          2  6.531  6.976        3       4     378
-
-    Lap chart (time and place)
-    lap        c2        c4        c6        c8        c1        c3        c5        c7
-      1  2.500 P1  2.500 P2  2.500 P3  2.500 P4  6.288 P5  7.153 P6  7.283 P7  7.421 P8
-      2  2.500 P1  2.500 P2  2.500 P3  2.500 P4  6.295 P5  6.211 P6  6.351 P7  6.531 P8
-      3  2.500 P1  2.500 P2  2.500 P3  2.500 P4  6.295 P5  6.215 P6         -         -
-      4  2.500 P1  2.500 P2  2.500 P3  2.500 P4         -         -         -         -
-      5  2.500 P1  2.500 P2  2.500 P3  2.500 P4         -         -         -         -
-      6  2.500 P1  2.500 P2  2.500 P3  2.500 P4         -         -         -         -
-      7  2.500 P1  2.500 P2  2.500 P3  2.500 P4         -         -         -         -
-
-    Trouble spots (worst first)
-    line  piece                    lane  stalled  bumped  missed
-    3     straight 1400 dead=left  left       12       9    1498
-
-    stalled:  stopped on a dead strip
-    bumped:   ran into the car ahead
-    missed:   lost a packet on a dead strip
-    """)
-}
-
-test "a car that comes off beside a queue is carried to the front of it" with scenarios {
-  input = """
-    straight 1050
-    curve left 200 90
-    curve left 200 90 dead=left
-    straight 1050
-    curve left 200 180
-    driver d wobble=0 lanes=keep nerve=80
-    driver e wobble=0 lanes=keep nerve=102
-    car c1 e
-    car c2 d
-    car c3 d
-    car c4 d
-    car c5 d
-    car c6 d
-    car c7 d
-    car c8 d
-    car c9 d
-    """
-  expect_why("--time 30s --rows 0", input, """
-    The left lane is 3.042 m long, and the right lane 3.671 m.
-    The track takes 1.650 m by 0.600 m, and its ends meet.
-
-    Standings (times in seconds)
-    place  car  driver  laps   best   mean  slid  stalled  uncounted  missed
-    1      c2   d         17  1.679  1.706     .        .          .       .
-    2      c4   d         17  1.701  1.717     .        .          .       .
-    3      c6   d         17  1.706  1.726     .        .          .       .
-    4      c8   d         16  1.709  1.736     .        .          .       .
-    5      c3   d          3  1.673  6.981     .        2          .     162
-    6      c5   d          3  1.762  8.103     .        2          .     164
-    7      c7   d          3  1.842  9.220     .        2          .     166
-    8      c9   d          2  5.197  8.403     .        3          .     215
-    9      c1   e          0      -      -     3        .          1       .
-
-    Lap chart (time and place)
-    lap        c2        c4        c6        c8         c3         c5         c7         c9  c1
-      1  1.748 P1  1.797 P3  1.848 P5  1.886 P6   1.673 P2   1.762 P4   1.842 P7   5.197 P8   -
-      2  1.701 P1  1.741 P2  1.768 P3  1.796 P4   5.050 P5   8.290 P6  11.598 P7  11.609 P8   -
-      3  1.707 P1  1.728 P2  1.751 P3  1.762 P4  14.219 P5  14.257 P6  14.219 P7          -   -
-      4  1.710 P1  1.720 P2  1.738 P3  1.749 P4          -          -          -          -   -
-      5  1.710 P1  1.712 P2  1.718 P3  1.740 P4          -          -          -          -   -
-      6  1.710 P1  1.710 P2  1.712 P3  1.717 P4          -          -          -          -   -
-      7  1.710 P1  1.710 P2  1.711 P3  1.726 P4          -          -          -          -   -
-      8  1.710 P1  1.710 P2  1.710 P3  1.721 P4          -          -          -          -   -
-      9  1.710 P1  1.710 P2  1.710 P3  1.712 P4          -          -          -          -   -
-     10  1.710 P1  1.710 P2  1.710 P3  1.711 P4          -          -          -          -   -
-     11  1.693 P1  1.706 P2  1.709 P3  1.710 P4          -          -          -          -   -
-     12  1.689 P1  1.702 P2  1.706 P3  1.709 P4          -          -          -          -   -
-     13  1.705 P1  1.707 P2  1.709 P3  1.710 P4          -          -          -          -   -
-     14  1.709 P1  1.709 P2  1.710 P3  1.710 P4          -          -          -          -   -
-     15  1.709 P1  1.710 P2  1.710 P3  1.710 P4          -          -          -          -   -
-     16  1.679 P1  1.701 P2  1.709 P3  1.710 P4          -          -          -          -   -
-     17  1.699 P1  1.705 P2  1.708 P3         -          -          -          -          -   -
-
-    Trouble spots (worst first)
-    line  piece                        lane  slid  stalled  uncounted  missed
-    3     curve left 200 90 dead=left  left     .        9          .     707
-    5     curve left 200 180           left     2        .          .       .
-    2     curve left 200 90            left     1        .          .       .
-    -     start line                   left     .        .          1       .
-
-    slid:       cornered too hard, and came off
-    stalled:    stopped on a dead strip
-    uncounted:  passed a checkpoint or the line while off the track
-    missed:     lost a packet on a dead strip
-
-    Causes (worst first)
-    line  piece                        lane  cause       calls  seconds  laps if mended
-    3     curve left 200 90 dead=left  left  dead strip      9   26.405             +59
-    2     curve left 200 90            left  cornering       1   13.175               -
-    5     curve left 200 180           left  cornering       2    6.845               -
-    """)
-}
-
-test "a checkpoint that a car is carried over is uncounted" with scenarios {
-  input = """
-    straight 1050
-    curve left 200 90
-    checkpoint
-    curve left 200 90 dead=left
-    straight 1050
-    curve left 200 180
-    driver d wobble=0 lanes=keep nerve=80
-    driver e wobble=0 lanes=keep nerve=102
-    car c1 e
-    car c2 d
-    car c3 d
-    car c4 d
-    car c5 d
-    car c6 d
-    car c7 d
-    car c8 d
-    car c9 d
-    """
-  expect_report("--time 30s --rows 0", input, """
-    The left lane is 3.042 m long, and the right lane 3.671 m.
-    The track takes 1.650 m by 0.600 m, and its ends meet.
-
-    Standings (times in seconds)
-    place  car  driver  laps   best   mean  slid  stalled  uncounted  missed
-    1      c2   d         17  1.679  1.706     .        .          .       .
-    2      c4   d         17  1.701  1.717     .        .          .       .
-    3      c6   d         17  1.706  1.726     .        .          .       .
-    4      c8   d         16  1.709  1.736     .        .          .       .
-    5      c3   d          3  1.673  6.981     .        2          .     162
-    6      c5   d          3  1.762  8.103     .        2          .     164
-    7      c7   d          3  1.842  9.220     .        2          .     166
-    8      c9   d          2  5.197  8.403     .        3          .     215
-    9      c1   e          0      -      -     3        .          2       .
-
-    Lap chart (time and place)
-    lap        c2        c4        c6        c8         c3         c5         c7         c9  c1
-      1  1.748 P1  1.797 P3  1.848 P5  1.886 P6   1.673 P2   1.762 P4   1.842 P7   5.197 P8   -
-      2  1.701 P1  1.741 P2  1.768 P3  1.796 P4   5.050 P5   8.290 P6  11.598 P7  11.609 P8   -
-      3  1.707 P1  1.728 P2  1.751 P3  1.762 P4  14.219 P5  14.257 P6  14.219 P7          -   -
-      4  1.710 P1  1.720 P2  1.738 P3  1.749 P4          -          -          -          -   -
-      5  1.710 P1  1.712 P2  1.718 P3  1.740 P4          -          -          -          -   -
-      6  1.710 P1  1.710 P2  1.712 P3  1.717 P4          -          -          -          -   -
-      7  1.710 P1  1.710 P2  1.711 P3  1.726 P4          -          -          -          -   -
-      8  1.710 P1  1.710 P2  1.710 P3  1.721 P4          -          -          -          -   -
-      9  1.710 P1  1.710 P2  1.710 P3  1.712 P4          -          -          -          -   -
-     10  1.710 P1  1.710 P2  1.710 P3  1.711 P4          -          -          -          -   -
-     11  1.693 P1  1.706 P2  1.709 P3  1.710 P4          -          -          -          -   -
-     12  1.689 P1  1.702 P2  1.706 P3  1.709 P4          -          -          -          -   -
-     13  1.705 P1  1.707 P2  1.709 P3  1.710 P4          -          -          -          -   -
-     14  1.709 P1  1.709 P2  1.710 P3  1.710 P4          -          -          -          -   -
-     15  1.709 P1  1.710 P2  1.710 P3  1.710 P4          -          -          -          -   -
-     16  1.679 P1  1.701 P2  1.709 P3  1.710 P4          -          -          -          -   -
-     17  1.699 P1  1.705 P2  1.708 P3         -          -          -          -          -   -
-
-    Trouble spots (worst first)
-    line  piece                        lane  slid  stalled  uncounted  missed
-    4     curve left 200 90 dead=left  left     .        9          .     707
-    6     curve left 200 180           left     2        .          .       .
-    2     curve left 200 90            left     1        .          .       .
-    -     start line                   left     .        .          1       .
-    3     checkpoint                   left     .        .          1       .
-
-    slid:       cornered too hard, and came off
-    stalled:    stopped on a dead strip
-    uncounted:  passed a checkpoint or the line while off the track
-    missed:     lost a packet on a dead strip
-    """)
-}
-
 test "a race that freezes has every car named as stuck" with scenarios {
   input = """
     switch right

@@ -138,3 +138,21 @@ test "a spring that's too short, or isn't on a switch, is a mistake in the file"
       == CommandResult { exit_code: 1, stderr: "slotcars: line 2: {message}\n" }
   })
 }
+
+// Bumps and carries.
+
+test "cars that brake hard into a queue are bumped only for the speed that it takes off them"
+    with scenarios {
+  input = layout("braking_into_queue")
+  expect_report("--time 20s --rows 0", input, report("braking_into_queue"))
+}
+
+test "a car that comes off beside a queue is carried to the front of it" with scenarios {
+  input = layout("queue")
+  expect_report("--time 30s --rows 0 --why", input, report("carried_past_queue"))
+}
+
+test "a checkpoint that a car is carried over is uncounted" with scenarios {
+  input = layout("queue").replace("90\ncurve", "90\ncheckpoint\ncurve")
+  expect_report("--time 30s --rows 0", input, report("carried_over_checkpoint"))
+}
