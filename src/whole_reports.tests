@@ -156,3 +156,26 @@ test "a checkpoint that a car is carried over is uncounted" with scenarios {
   input = layout("queue").replace("90\ncurve", "90\ncheckpoint\ncurve")
   expect_report("--time 30s --rows 0", input, report("carried_over_checkpoint"))
 }
+
+// Stuck cars.
+
+test "a race that freezes has every car named as stuck" with scenarios {
+  input = layout("frozen")
+  expect_report("--time 75s --rows 0", input, report("frozen"))
+}
+
+test "a car that's stranded on noise is stuck, and one that moved within the time isn't"
+    with scenarios {
+  input = layout("stranded")
+  expect_report("--time 33s --rows 0 --why", input, report("stranded"))
+}
+
+test "no car is stuck in a race that's shorter than 30 s and the marshal's time" with scenarios {
+  input = layout("stranded")
+  expect_report("--time 34s --marshal 5s --rows 0", input, report("stranded_too_briefly"))
+}
+
+test "a car that runs into a stranded one is bumped once, and is stuck too" with scenarios {
+  input = layout("stranded").replace("car a d speed=2", "car a d speed=2 accel=100")
+  expect_report("--time 45s --rows 0", input, report("stranded_and_bumped"))
+}
