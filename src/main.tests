@@ -36,6 +36,22 @@ test "each mistake has its message and exit code" with scenarios {
   })
 }
 
+test "a track that's just too short, or a race that's too long, is refused" with scenarios {
+  with_tool(() => {
+    expect run_command("-", input: "straight 499.999\ndriver a\ncar x a\ncar y a\ncar z a\n")
+      == CommandResult {
+        exit_code: 1,
+        stderr: "slotcars: the track is too short for the starting grid\n",
+      }
+
+    expect run_command("- --time 10001h", input: "straight 500\ndriver a\ncar x a\n")
+      == CommandResult {
+        exit_code: 2,
+        stderr: "slotcars: --time: must be from 0s to 10000h (see --help)\n",
+      }
+  })
+}
+
 test "a race that takes no time has no laps" with scenarios {
   with_tool(() => {
     expect run_command("oval -t 0s").stdout

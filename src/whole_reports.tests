@@ -179,3 +179,33 @@ test "a car that runs into a stranded one is bumped once, and is stuck too" with
   input = layout("stranded").replace("car a d speed=2", "car a d speed=2 accel=100")
   expect_report("--time 45s --rows 0", input, report("stranded_and_bumped"))
 }
+
+test "a skid is a move until the car has stopped, to the tick" with scenarios {
+  input = layout("skid_beside_full_lane")
+  stuck = report("skid_beside_full_lane")
+  not_yet = stuck.replace("STUCK for the last 33.000 s or more: c4\n", "")
+  expect_report("--time 34130ms --rows 0", input, not_yet)
+  expect_report("--time 34135ms --rows 0", input, stuck)
+}
+
+// Odd layouts, and the usual options.
+
+test "a skid over a checkpoint or the line is uncounted" with scenarios {
+  input = layout("skids_over_line")
+  expect_report("--time 20s --rows 0", input, report("skids_over_line"))
+}
+
+test "a car is pushed round a track with no power, and that isn't a call" with scenarios {
+  input = layout("no_power")
+  expect_report("--time 40s --rows 0 --why", input, report("no_power"))
+}
+
+test "a track whose ends don't meet is raced, with a warning" with scenarios {
+  input = layout("ends_apart")
+  expect_report("--time 20s --rows 0", input, report("ends_apart"))
+}
+
+test "a race usually lasts ten minutes, and shows 12 rows" with scenarios {
+  input = layout("noisy_oval")
+  expect_report("--seed 7", input, report("noisy_oval"))
+}
