@@ -2,10 +2,10 @@
 # Races for an hour on the club circuit with the built program, $PROGRAM. The checksums are those of
 # races that agree with a version that moves every car in every tick, which is too slow to run here.
 set -e
+. "$(dirname "$0")/helpers.sh"
 
-club="$(dirname "$0")/../examples/club.txt"
 checksum_with() {
-  awk -v cars="$1" '{ print } /^car / && ++seen == cars { exit }' "$club" > field
+  club_field "$1" > field
   "$PROGRAM" field --time 1h --rows 0 | cksum
 }
 

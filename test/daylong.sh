@@ -1,6 +1,7 @@
 #!/bin/sh
 # Races for a whole day on the built program, $PROGRAM. It runs in an empty folder.
 set -e
+. "$(dirname "$0")/helpers.sh"
 
 # At 2 m/s a lap of 5 m takes 2.5 s, so a day is just short of 34,560 of them. Any drift in the
 # fixed-point motion would show here.
@@ -19,16 +20,17 @@ for car in $(seq 64); do
 done >> crowded
 timeout 120 "$PROGRAM" crowded --time 24h > out
 
-# No car is left stuck. Each lap that's driven either counts, or has a checkpoint that was missed.
+# Every car's laps and its uncounted crossings add up to over 1,000. Each lap that's driven is in one
+# column or the other.
 grep -q '^place .* laps  *best  *mean  *slid  *swiped  *stalled  *uncounted' out
-[ "$(awk '$2 ~ /^c[0-9]+$/ && $3 ~ /^d/ && $4 + $10 > 1000' out | wc -l)" = 64 ]
+[ "$(standings out | awk '$4 + $10 > 1000' | wc -l)" = 64 ]
 
 # The first car slides off beside the queue for a dead strip, and still has its share of the laps.
 printf 'straight 2100\ncurve left 200 90\ncurve left 200 90 dead=left\nstraight 2100\n' > queue
 printf 'curve left 200 180\ndriver d wobble=40\n' >> queue
 for car in $(seq 8); do echo "car c$car d"; done >> queue
 "$PROGRAM" queue --time 24h > out
-[ "$(awk '$2 ~ /^c[0-9]+$/ && $3 == "d" && $4 > 5000' out | wc -l)" = 8 ]
+[ "$(standings out | awk '$3 == "d" && $4 > 5000' | wc -l)" = 8 ]
 
 # These all weave into one lane, which stays full, so several lie beside it for most of the day while
 # the rest crawl by. It takes about 7 s.

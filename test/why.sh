@@ -2,9 +2,9 @@
 # Asks why, of a whole day on the club circuit with a full field, on the built program, $PROGRAM. It
 # runs in an empty folder, and takes about 10 s.
 set -e
+. "$(dirname "$0")/helpers.sh"
 
-club="$(dirname "$0")/../examples/club.txt"
-total_laps() { awk '$2 ~ /^c[0-9]+$/ && $3 ~ /^d/ { laps += $4 } END { print laps }' "$1"; }
+total_laps() { standings "$1" | awk '{ laps += $4 } END { print laps }'; }
 
 "$PROGRAM" "$club" --time 24h --rows 2 > usual
 timeout 120 "$PROGRAM" "$club" --time 24h --rows 2 --why > out
