@@ -17,29 +17,6 @@ fn Race.wait_for(edit self, obstacle: Obstacle) {
   @disturbed.add(obstacle.car)
 }
 
-// No car goes backward, so a full lane stays full until one of its cars leaves, or has gone far
-// enough to open a car's length behind it.
-fn Race.wait_for_room(edit self, lane: Lane) {
-  proved require @has_sound_lanes(@now) and @is_within_lap()
-  proved require @rings[lane].is_full(@glides, @now)
-  claim @has_only_waited(old self)
-
-  var cars = copy @rings[lane].members
-  while not cars.is_empty() {
-    invariant @has_only_waited(old self)
-    invariant every car: Address {
-      if cars.has(car) { @is_in(lane, car) }
-    }
-
-    car = cars.take_first()
-    behind = @rings[lane].behind[car]
-    proof ring.has_neighbors(@rings[lane], car)
-    proof ring.has_short_gap(@rings[lane], @glides, @now, behind)
-    gap = @rings[lane].gap(@glides[behind].at(@now).nose, @glides[car].at(@now).nose)
-    @wait_for(Obstacle { car, distance: car_length - gap })
-  }
-}
-
 fn Race.make_way(edit self, address: Address) {
   if replace(edit @cars[address].in_the_way_until, not_ever) != not_ever { @should_retry = true }
 }
@@ -91,24 +68,6 @@ fn Race.plan(edit self, address: Address, tick: Tick, span: Span) {
       @steer(address, tick, span, motion, gap)
     }
   }
-}
-
-// A marshal tries when due, when out of patience, and when it's time to carry the car. Any other
-// tries are `wait_for`'s.
-fn Race.await_marshal(edit self, address: Address, due: Int, tick: Tick, span: Span) {
-  out_of_patience = due + marshal_patience
-  next_try = if tick < due {
-    due
-  } else if tick < out_of_patience {
-    out_of_patience
-  } else if tick < due + carry_delay {
-    due + carry_delay
-  } else {
-    not_ever
-  }
-
-  @cars[address].calm_until = next_try - @cycle + 1
-  @set_alarm(address, next_try, tick + span)
 }
 
 // Does `plan`'s work for a car that can move, given its motion and the gap to the car ahead.

@@ -4,13 +4,6 @@ part of race
 // How quickly a car that has left its slot skids to a stop.
 const skid_braking = 10 * meter_per_second_squared
 
-// A marshal waits for this much clear track behind a car's place, but only for so many ticks.
-const marshal_clearance = meter
-const marshal_patience = 2000 / tick_ms
-
-// After this many ticks, the marshal carries the car to the nearest room ahead.
-const carry_delay = 10_000 / tick_ms
-
 // Moves a car for this tick. It's held behind where the car ahead was before the tick, so that it
 // doesn't matter which moves first. Returns whether it needs attention, and otherwise sends it on.
 // That has to wait if the car ahead is among the `unmoved`, whose places aren't yet final.
@@ -286,70 +279,4 @@ fn Race.miss_sensors(edit self, address: Address, first: Int, end: Int) {
     if mark is :start_line { rest -= @rings[Int(side)].length }
     if mark is :start_line | :checkpoint(_) { @record_at(address, piece, :missed_checkpoint) }
   }
-}
-
-fn Race.call_marshal(edit self, address: Address, status: Status) {
-  @cars[address].status = status
-  @awaiting_marshal.add(address)
-}
-
-fn Race.marshal(edit self, address: Address) {
-  proved require @has_sound_lanes(@now) and @is_sound_car(address, @now)
-  proved require @is_within_lap() and if @is_slotted(address) { @is_clear(address, @now) }
-  claim @has_resolved(old self, address)
-
-  // After 10 s a car is put back, unless its lane is full, or was earlier in this tick.
-  claim if (old self).is_overdue(address) and not @is_slotted(address) {
-    (old self).has_no_room_for(address)
-  }
-
-  match @cars[address].status {
-    :off_track(due) => {
-      if @now < due { return }
-      var nose = @glides[address].at(@now).nose
-      if @now >= due + carry_delay { nose = @carry(address, nose) else return }
-      clearance = if @now < due + marshal_patience { marshal_clearance } else { 0 }
-      if not @put_down(address, nose, clearance) { return }
-    }
-    :stalled(due) => {
-      if @now < due { return }
-      @cars[address].status = :pushed
-      @cars[address].set_motor()
-    }
-    :racing | :pushed => panic("only a car in trouble awaits a marshal")
-  }
-
-  @awaiting_marshal.remove(address)
-  @note_answer(address)
-}
-
-// Takes a car that's off the track from `nose` to the nearest room ahead, and returns that place.
-// If the lane is full, the car stays where it is.
-fn Race.carry(edit self, address: Address, nose: Int) -> Int? {
-  proved require @has_sound_lanes(@now) and @is_within_lap() and @is_sound_car(address, @now)
-  proved require address < @cars.size and not @is_slotted(address)
-  claim @has_resolved(old self, address) and not @is_slotted(address)
-  claim identical(@cars[address].counter, old @cars[address].counter)
-  claim if result is some(place) {
-    @fits_at(address, place)
-  } else {
-    (old self).has_no_room_for(address)
-  }
-
-  claim every lane in 0..2 {
-    @full_at[lane] == (old @full_at)[lane] or (old @rings)[lane].is_full(old @glides, @now)
-  }
-
-  side = @cars[address].side
-  if @full_at[Int(side)] == @now { return none }  // Marshals come last, and only add cars.
-  found = @rings[Int(side)].way_to_room(@glides, @now, nose)
-  proof keeps_lanes(old self, self, @now)
-  way = found else {
-    @full_at[Int(side)] = @now
-    @wait_for_room(Int(side))
-    return none
-  }
-
-  @miss_sensors(address, @track.index_at(side, nose), nose + way)
-  @rings[Int(side)].beyond(nose, way)
 }

@@ -10,7 +10,7 @@
 //
 // rules.stet has the rules that each tick claims. Their proof is in bookkeeping.stet and
 // lemmas.stet.
-part alarms, bookkeeping, car, controller, incidents, inquiry, lemmas, rules, stuck
+part alarms, bookkeeping, car, controller, incidents, inquiry, lemmas, marshal, rules, stuck
 
 import random { Rng }
 import ./alarm_clock { AlarmClock }
