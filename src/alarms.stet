@@ -55,10 +55,10 @@ fn Race.plan(edit self, address: Address, tick: Tick, span: Span) {
   edit car = @cars[address]
   car.calm_until = 0
   match car.status {
-    :off_track(due) => @await_marshal(address, due, tick, span)
-    :stalled(due) => {
+    :off_track(stops_at) => @await_marshal(address, stops_at, tick, span)
+    :stalled(stops_at) => {
       @glides[address] = Glide.halt(tick, @glides[address].at(tick))
-      @set_alarm(address, due, tick + span)
+      @set_alarm(address, @marshal_arrival(stops_at), tick + span)
     }
     :racing | :pushed => {
       motion = @glides[address].at(tick)

@@ -400,8 +400,8 @@ spec fn Race.has_no_room_for(self, address: Address) -> Bool {
 // The car is off the track, and the marshal reached it 10 s ago or more.
 spec fn Race.is_overdue(self, address: Address) -> Bool {
   address < @cars.size
-    and @cars[address].status is :off_track(due)
-    and (@now - due) * tick_ms >= 10_000
+    and @cars[address].status is :off_track(stops_at)
+    and (@now - stops_at - @marshal_ticks) * tick_ms >= 10_000
 }
 
 const nobody = -1

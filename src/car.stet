@@ -13,7 +13,7 @@ inline fn is_bump(last_speed: Speed, free_speed: Speed, held_speed: Int) -> Bool
 const coast_braking = 2 * meter_per_second_squared
 const push_speed = meter_per_second / 2
 
-// A car that's off the track or stalled has the tick at which a marshal gets to it.
+// A car that's off the track or stalled has the tick in which it comes to a stop.
 type Status = racing | off_track(Int) | stalled(Int) | pushed
 
 // What a car has while it's off the track.

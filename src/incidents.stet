@@ -76,7 +76,7 @@ fn Race.attend(edit self, address: Address) {
     @cars[address].status = :racing
   } else if motion.speed == 0 and @cars[address].status is :racing {
     @record(address, :stalled)
-    @call_marshal(address, :stalled(@now + @marshal_ticks))
+    @call_marshal(address, :stalled(@now))
   }
 
   @cars[address].set_motor()
@@ -257,9 +257,8 @@ fn Race.skid(edit self, address: Address, cause: Trouble) {
   @cars[address].request = none
   @cars[address].ground = no_ground
 
-  // The marshal sets off once the car has stopped, or else a skid would be a shortcut.
   Motion { nose, speed } = @glides[address].at(@now)
-  @call_marshal(address, :off_track(@now + speed / skid_braking + @marshal_ticks))
+  @call_marshal(address, :off_track(@now + speed / skid_braking))
   end = nose + speed * speed / (2 * skid_braking)
   @miss_sensors(address, @cars[address].stretch, end)
   rest = end % @rings[Int(@cars[address].side)].length

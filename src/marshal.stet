@@ -1,32 +1,42 @@
 // The marshals, who push a car that has stalled, and put back one that has come off.
 part of race
 
-// A marshal waits for this much clear track behind a car's place, but only for so many ticks.
+// The clear track that a marshal would like behind a car's place.
 const marshal_clearance = meter
-const marshal_patience = 2000 / tick_ms
 
-// After this many ticks, the marshal carries the car to the nearest room ahead.
+// For how many ticks after reaching a car a marshal waits for that, and for any gap at its place.
+const marshal_patience = 2000 / tick_ms
 const carry_delay = 10_000 / tick_ms
+
+// What a marshal is doing about a car that's off the track, and the tick in which that changes.
+type Task = walk | wait_for_clear_track | take_any_gap | carry
+data Stage { task: Task, until: Int }
+
+// A marshal only sets off once the car has stopped, or else a skid would be a shortcut.
+inline fn Race.marshal_arrival(self, stops_at: Int) -> Int { stops_at + @marshal_ticks }
+
+// The marshal's timetable.
+inline fn Race.marshal_stage(self, stops_at: Int, tick: Tick) -> Stage {
+  arrival = @marshal_arrival(stops_at)
+  if tick < arrival {
+    Stage { task: :walk, until: arrival }
+  } else if tick < arrival + marshal_patience {
+    Stage { task: :wait_for_clear_track, until: arrival + marshal_patience }
+  } else if tick < arrival + carry_delay {
+    Stage { task: :take_any_gap, until: arrival + carry_delay }
+  } else {
+    Stage { task: :carry, until: not_ever }
+  }
+}
 
 fn Race.call_marshal(edit self, address: Address, status: Status) {
   @cars[address].status = status
   @awaiting_marshal.add(address)
 }
 
-// A marshal tries when due, when out of patience, and when it's time to carry the car. Any other
-// tries are `wait_for`'s.
-fn Race.await_marshal(edit self, address: Address, due: Int, tick: Tick, span: Span) {
-  out_of_patience = due + marshal_patience
-  next_try = if tick < due {
-    due
-  } else if tick < out_of_patience {
-    out_of_patience
-  } else if tick < due + carry_delay {
-    due + carry_delay
-  } else {
-    not_ever
-  }
-
+// Has a car that's off the track woken as each stage begins. Any other tries are `wait_for`'s.
+fn Race.await_marshal(edit self, address: Address, stops_at: Int, tick: Tick, span: Span) {
+  next_try = @marshal_stage(stops_at, tick).until
   @cars[address].calm_until = next_try - @cycle + 1
   @set_alarm(address, next_try, tick + span)
 }
@@ -42,15 +52,16 @@ fn Race.marshal(edit self, address: Address) {
   }
 
   match @cars[address].status {
-    :off_track(due) => {
-      if @now < due { return }
+    :off_track(stops_at) => {
+      task = @marshal_stage(stops_at, @now).task
+      if task is :walk { return }
       var nose = @glides[address].at(@now).nose
-      if @now >= due + carry_delay { nose = @carry(address, nose) else return }
-      clearance = if @now < due + marshal_patience { marshal_clearance } else { 0 }
+      if task is :carry { nose = @carry(address, nose) else return }
+      clearance = if task is :wait_for_clear_track { marshal_clearance } else { 0 }
       if not @put_down(address, nose, clearance) { return }
     }
-    :stalled(due) => {
-      if @now < due { return }
+    :stalled(stops_at) => {
+      if @now < @marshal_arrival(stops_at) { return }
       @cars[address].status = :pushed
       @cars[address].set_motor()
     }

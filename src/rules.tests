@@ -143,7 +143,7 @@ fn Race.scene(self, noses: [Int]) -> Scene {
       last_lap: car.counter.laps.last,
       bumps: car.troubles.count(:bumped),
       wreck: match car.status {
-        :off_track(reached_at) => Wreck { side: car.side, reached_at }
+        :off_track(stops_at) => Wreck { side: car.side, stops_at }
         else => none
       },
     }

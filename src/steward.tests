@@ -16,8 +16,8 @@ pub data Sighting {
   wreck: Wreck?,
 }
 
-// A car that's off the track, and the tick in which the marshal gets to it.
-pub data Wreck { side: Side, reached_at: Int }
+// A car that's off the track, and the tick in which its skid ends.
+pub data Wreck { side: Side, stops_at: Int }
 
 pub data Scene { tick: Int, cars: List<Sighting>, flaps: List<Bool> }
 
@@ -205,7 +205,7 @@ fn Steward.gaps(self, scene: Scene, side: Side) -> List<(Int, Int)> {
 fn Steward.check_marshal(edit self, scene: Scene, address: Int) {
   (was, car) = (@last.cars[address], scene.cars[address])
   wreck = was.wreck else return
-  is_overdue = scene.tick >= wreck.reached_at + 2000
+  is_overdue = scene.tick >= wreck.stops_at + @marshal_ticks + 2000
   if car.nose != was.nose {
     if not is_overdue or car.lane != wreck.side {
       fail Breach { what: "tick {scene.tick}: car {address} was moved too soon, or not put back" }
@@ -222,12 +222,12 @@ fn Steward.check_marshal(edit self, scene: Scene, address: Int) {
   }
 }
 
-// A car that has come off skids until the marshal sets off.
+// A skid is a move until the car has stopped.
 fn Steward.look_for_stuck_cars(edit self, scene: Scene) {
   var stuck = List<Int>()
   for address, car in scene.cars {
     was = @last.cars[address]
-    is_skidding = car.wreck is some(wreck) and scene.tick <= wreck.reached_at - @marshal_ticks
+    is_skidding = car.wreck is some(wreck) and scene.tick <= wreck.stops_at
     if is_skidding or car.nose != was.nose or (was.lane is not none and car.travel > 0) {
       @last_moves[address] = scene.tick
     }

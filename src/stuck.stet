@@ -36,7 +36,7 @@ fn Race.run_to_end(edit self, last: Tick) -> Stuck {
 // It's none while the car skids, since its glide is already where it will stop.
 fn Race.progress(self, address: Address) -> Progress? {
   car = @cars[address]
-  if car.status is :off_track(due) and @now < due - @marshal_ticks { return none }
+  if car.status is :off_track(stops_at) and @now < stops_at { return none }
   Progress {
     side: car.side,
     nose: @glides[address].at(@now).nose,
