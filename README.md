@@ -148,7 +148,7 @@ These are proved of the parts.
   lane has the same other cars, in the same order.
 - **Carries.** The search for room finds the nearest place ahead where a car overlaps none, and fails
   only if there's none in the lane. A marshal who tries after 10 s puts the car back, unless the lane
-  is full, or was earlier in that tick. That the marshal tries at 10 s, and again in the first tick with
+  is full. That the marshal tries at 10 s, and again in the first tick with
   room, is only tested, as are the car's ending up at that place and what it misses on the way.
 - **Bumps.** A car's move counts as a bump only if it loses 0.5 m/s or more. That every such bump is
   counted, unless the car would have slowed anyway, is only tested.

@@ -394,7 +394,13 @@ spec fn Race.fits_at(self, address: Address, nose: Int) -> Bool {
 }
 
 spec fn Race.has_no_room_for(self, address: Address) -> Bool {
-  @full_at[@lane(address)] == @now or @rings[@lane(address)].is_full(@glides, @now)
+  @rings[@lane(address)].is_full(@glides, @now)
+}
+
+spec fn Race.are_full(self, full_lanes: FullLanes) -> Bool {
+  every lane in 0..2 {
+    if full_lanes[lane] { @rings[lane].is_full(@glides, @now) }
+  }
 }
 
 // The car is off the track, and the marshal reached it 10 s ago or more.

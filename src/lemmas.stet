@@ -470,6 +470,33 @@ proof fn moved_on_from(before: Race, begun: Race, sent: Race, after: Race, polle
   claim after.has_moved_on(before)
 }
 
+// The marshals.
+
+proof fn stay_full(before: Race, after: Race, address: Address, full_lanes: FullLanes) {
+  require before.are_full(full_lanes), after.follows(before, address)
+  require every lane in 0..2 {
+    if before.is_in(lane, address) {
+      after.is_in(lane, address) and after.glides[address] == before.glides[address]
+    }
+  }
+
+  claim after.are_full(full_lanes)
+
+  prove every lane in 0..2 {
+    if full_lanes[lane] { after.rings[lane].is_full(after.glides, after.now) }
+  } by {
+    if full_lanes[lane] {
+      ring.stays_full(
+        before.rings[lane],
+        before.glides,
+        before.now,
+        after.rings[lane],
+        after.glides,
+      )
+    }
+  }
+}
+
 // The switches.
 
 proof fn stays_held(before: Race, from: Int, after: Race, to: Int, was: Switch, switch: Switch) {

@@ -41,24 +41,53 @@ fn Race.await_marshal(edit self, address: Address, stops_at: Int, tick: Tick, sp
   @set_alarm(address, next_try, tick + span)
 }
 
-fn Race.marshal(edit self, address: Address) {
+// The lanes that have been found full in one round of the marshals. They only add cars, so such a
+// lane stays full, and needn't be searched again for each car that lies beside it.
+type FullLanes = [Bool; 2]
+
+// Lets each marshal try whose car has been woken, or all of them if a car has made way.
+inline fn Race.marshal_all(edit self, woken: CarSet, next: Int) {
+  proved require 0 <= next <= @cycle and @is_resolving(CarSet(), next)
+  claim @is_resolving(CarSet(), next) and @has_same_field(old self) and @stays_put(old self)
+  claim @keeps_flaps(old self)
+
+  var due = copy @awaiting_marshal, full_lanes: FullLanes = [false; 2]
+  if not @should_retry { due = due.intersection(woken) }
+  while not due.is_empty() {
+    // A marshal moves no car that's in a lane.
+    invariant @is_resolving(CarSet(), next) and @has_same_field(old self) and @stays_put(old self)
+    invariant @keeps_flaps(old self) and @are_full(full_lanes)
+
+    spec earlier = self
+    address = due.take_first()
+    proof are_within_lap(self, CarSet(), next)
+    @marshal(address, edit full_lanes)
+    proof resolves(earlier, self, address, CarSet(), CarSet(), next)
+  }
+}
+
+fn Race.marshal(edit self, address: Address, edit full_lanes: FullLanes) {
   proved require @has_sound_lanes(@now) and @is_sound_car(address, @now)
   proved require @is_within_lap() and if @is_slotted(address) { @is_clear(address, @now) }
+  proved require @are_full(full_lanes)
   claim @has_resolved(old self, address)
+  claim @are_full(full_lanes) by { stay_full(old self, self, address, full_lanes) }
 
-  // After 10 s a car is put back, unless its lane is full, or was earlier in this tick.
+  // After 10 s a car is put back, unless its lane is full.
   claim if (old self).is_overdue(address) and not @is_slotted(address) {
     (old self).has_no_room_for(address)
   }
 
   match @cars[address].status {
     :off_track(stops_at) => {
-      task = @marshal_stage(stops_at, @now).task
-      if task is :walk { return }
-      var nose = @glides[address].at(@now).nose
-      if task is :carry { nose = @carry(address, nose) else return }
-      clearance = if task is :wait_for_clear_track { marshal_clearance } else { 0 }
-      if not @put_down(address, nose, clearance) { return }
+      is_back = match @marshal_stage(stops_at, @now).task {
+        :walk => false
+        :wait_for_clear_track => @put_down(address, @resting_place(address), marshal_clearance)
+        :take_any_gap => @put_down(address, @resting_place(address), 0)
+        :carry => @carry(address, edit full_lanes)
+      }
+
+      if not is_back { return }
     }
     :stalled(stops_at) => {
       if @now < @marshal_arrival(stops_at) { return }
@@ -72,35 +101,32 @@ fn Race.marshal(edit self, address: Address) {
   @note_answer(address)
 }
 
-// Takes a car that's off the track from `nose` to the nearest room ahead, and returns that place.
-// If the lane is full, the car stays where it is.
-fn Race.carry(edit self, address: Address, nose: Int) -> Int? {
-  proved require @has_sound_lanes(@now) and @is_within_lap() and @is_sound_car(address, @now)
-  proved require address < @cars.size and not @is_slotted(address)
-  claim @has_resolved(old self, address) and not @is_slotted(address)
-  claim identical(@cars[address].counter, old @cars[address].counter)
-  claim if result is some(place) {
-    @fits_at(address, place)
-  } else {
-    (old self).has_no_room_for(address)
-  }
+// Where a car that's off the track has its nose.
+inline fn Race.resting_place(self, address: Address) -> Int { @glides[address].at(@now).nose }
 
-  claim every lane in 0..2 {
-    @full_at[lane] == (old @full_at)[lane] or (old @rings)[lane].is_full(old @glides, @now)
-  }
+// Takes a car that's off the track to the nearest room ahead, and puts it down there. If the lane
+// is full, the car stays where it is, and this returns false.
+fn Race.carry(edit self, address: Address, edit full_lanes: FullLanes) -> Bool {
+  proved require @has_sound_lanes(@now) and @is_within_lap() and @is_sound_car(address, @now)
+  proved require address < @cars.size and not @is_slotted(address) and @are_full(full_lanes)
+  claim @has_resolved(old self, address) and result == @is_slotted(address)
+  claim identical(@cars[address].counter, old @cars[address].counter)
+  claim result or (old self).has_no_room_for(address)
+  claim (old self).are_full(full_lanes)
 
   side = @cars[address].side
-  if @full_at[Int(side)] == @now { return none }  // Marshals come last, and only add cars.
+  if full_lanes[Int(side)] { return false }
+  nose = @resting_place(address)
   found = @rings[Int(side)].way_to_room(@glides, @now, nose)
   proof keeps_lanes(old self, self, @now)
   way = found else {
-    @full_at[Int(side)] = @now
+    full_lanes[Int(side)] = true
     @wait_for_room(Int(side))
-    return none
+    return false
   }
 
   @miss_sensors(address, @track.index_at(side, nose), nose + way)
-  @rings[Int(side)].beyond(nose, way)
+  @put_down(address, @rings[Int(side)].beyond(nose, way), 0)
 }
 
 // No car goes backward, so a full lane stays full until one of its cars leaves, or has gone far

@@ -67,7 +67,6 @@ type Race {
   alarms: AlarmClock = AlarmClock(),
   springs: SpringClock = SpringClock(),
   awaiting_marshal: CarSet = CarSet(),
-  full_at: [Int; 2] = [-1; 2],   // The last tick in which a marshal found each lane full.
   disturbed: CarSet = CarSet(),  // Those that need a new glide or alarm at the end of this tick.
   inquiry: Inquiry?,
 }
@@ -284,19 +283,7 @@ fn Race.attend_to_all(edit self, woken: CarSet, attention: CarSet, next: Int) {
     proof resolves(earlier, self, address, was_unattended, unattended, next)
   }
 
-  var due = copy @awaiting_marshal
-  if not @should_retry { due = due.intersection(woken) }
-  while not due.is_empty() {
-    // A marshal moves no car that's in a lane.
-    invariant @is_resolving(unattended, next) and @has_same_field(old self) and @stays_put(old self)
-
-    spec earlier = self
-    address = due.take_first()
-    proof are_within_lap(self, unattended, next)
-    @marshal(address)
-    proof resolves(earlier, self, address, unattended, unattended, next)
-  }
-
+  @marshal_all(woken, next)
   proof flaps_are_minded(old self, self, unattended, next)
   @settle_and_plan(next)
 }

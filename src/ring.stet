@@ -356,6 +356,21 @@ pub proof fn has_short_gap(ring: Ring, glides: Glides, tick: Int, car: Address) 
   prove not ring.fits(glides, tick, place)
 }
 
+// A full lane is still full if none of its cars has left or moved.
+pub proof fn stays_full(ring: Ring, glides: Glides, tick: Int, larger: Ring, later: Glides) {
+  require ring.is_full(glides, tick), larger.length == ring.length
+  require every car: Address {
+    if ring.members.has(car) { larger.members.has(car) and later[car] == glides[car] }
+  }
+
+  claim larger.is_full(later, tick)
+
+  unfold ring.is_full(glides, tick)
+  prove every nose in 0..ring.length { not larger.fits(later, tick, nose) } by {
+    prove not ring.fits(glides, tick, nose)
+  }
+}
+
 pub proof fn stays_in_order(ring: Ring, glides: Glides, tick: Int, same: Ring, later: Glides) {
   require ring.is_in_order(glides, tick), same.is_same_as(ring)
   require ring.has_same_places(glides, tick, later, tick)
