@@ -119,44 +119,6 @@ fn Race.cross_line(edit self, address: Address) {
   proof keeps_lanes(old self, self, @now)
 }
 
-fn Race.cross_sensor(edit self, address: Address, switch: Int) {
-  proved require @can_attend(address)
-  claim @has_gone_on(old self, address)
-
-  is_changing_lane = @cars[address].decoder.command.is_changing_lane
-  @cars[address].request = is_changing_lane
-  @note_sensor(address)
-  @switches[switch].request(is_changing_lane, @now)
-  end = @switches[switch].request_end()
-  if end != not_ever { @springs.set(switch, end) }
-  @try_flap_soon(switch)
-}
-
-// A car goes the way that the flap points, whatever it asked for.
-fn Race.take_fork(edit self, address: Address, is_thrown: Bool) {
-  proved require @can_attend(address)
-  claim @has_gone_on(old self, address)
-
-  side = @cars[address].side
-  if @cars[address].request is some(request) and request != is_thrown {
-    @record(address, :misrouted)
-  }
-
-  if is_thrown {
-    motion = @glides[address].at(@now)
-    nose = @abreast_of(address, motion.nose)
-    @leave_lane(address)
-    if @join_lane(address, side.other(), Motion { ..motion, nose }, 0) is not none {
-      return @skid(address, :swiped)
-    }
-
-    @note_lane_change(address)
-    @cars[address].side = side.other()
-  }
-
-  @cars[address].request = none
-}
-
 // The car that's now behind this one had counted on more room.
 fn Race.join_lane(
   edit self,
