@@ -227,17 +227,3 @@ fn Race.skid(edit self, address: Address, cause: Trouble) {
   @glides[address] = Glide.halt(@now, Motion { nose: rest, speed: 0 })
   proof keeps_lanes(old self, self, @now)
 }
-
-// Records what a car that's off the track passes on its way from stretch `first` to `end`.
-fn Race.miss_sensors(edit self, address: Address, first: Int, end: Int) {
-  claim @has_only_counted(old self)
-
-  side = @cars[address].side
-  var index = first, rest = end
-  while rest >= @track.stretch(side, index).end() {
-    index = @track.index_after(index)
-    Stretch { mark, piece, .. } = @track.stretch(side, index)
-    if mark is :start_line { rest -= @rings[Int(side)].length }
-    if mark is :start_line | :checkpoint(_) { @record_at(address, piece, :missed_checkpoint) }
-  }
-}

@@ -10,7 +10,18 @@
 //
 // rules.stet has the rules that each tick claims. Their proof is in bookkeeping.stet and
 // lemmas.stet.
-part alarms, bookkeeping, car, controller, flaps, incidents, inquiry, lemmas, marshal, rules, stuck
+part alarms
+part bookkeeping
+part car
+part controller
+part counting
+part flaps
+part incidents
+part inquiry
+part lemmas
+part marshal
+part rules
+part stuck
 
 import random { Rng }
 import ./alarm_clock { AlarmClock }
@@ -309,19 +320,4 @@ fn Race.settle_and_plan(edit self, next: Int) {
 
 fn Race.stretch_of(self, address: Address) -> read Stretch {
   @track.stretch(@cars[address].side, @cars[address].stretch)
-}
-
-// Counts a trouble against the car, and against the piece where it is.
-fn Race.record(edit self, address: Address, trouble: Trouble) {
-  claim @has_charged(old self, Int(trouble is :slid_off | :swiped | :stalled))
-
-  @record_at(address, @stretch_of(address).piece, trouble)
-  if trouble.severity is :needs_marshal { @note_call(address, trouble) }
-}
-
-fn Race.record_at(edit self, address: Address, piece: Int, trouble: Trouble) {
-  claim @has_only_counted(old self)
-
-  @spots[piece][Int(@cars[address].side)].add(trouble)
-  @cars[address].troubles.add(trouble)
 }
