@@ -163,6 +163,23 @@ fn Race.new(layout: Layout, settings: Settings) -> Race {
   race
 }
 
+// Runs all of a new race's ticks. It pauses once, to note where the cars are, and returns those
+// that don't move after that.
+fn Race.run_to_end(edit self, last: Tick) -> Stuck {
+  proved require @now == 0 and @is_ready(0, 0) and @minds_flaps(0) and not @should_retry
+
+  ticks = @stuck_ticks()
+  if last < ticks {
+    @run_until(last)
+    return Stuck { ticks }
+  }
+
+  @run_until(last - ticks)
+  earlier = @progress_of_all()
+  @run_until(last)
+  @stuck_since(earlier)
+}
+
 fn Race.run_until(edit self, last: Tick) {
   proved require @is_ready(@now, @now % @cycle) and @minds_flaps(@now) and not @should_retry
   claim @is_ready(@now, @now % @cycle) and @minds_flaps(@now) and not @should_retry

@@ -12,25 +12,20 @@ pub data Stuck { cars: List<Int> = [], ticks: Int = 0 }
 // started a lap or been uncounted.
 data Progress { side: Side, nose: Int, lap_start: Int?, uncounted: Int }
 
-// Runs all of a new race's ticks.
-fn Race.run_to_end(edit self, last: Tick) -> Stuck {
-  proved require @now == 0 and @is_ready(0, 0) and @minds_flaps(0) and not @should_retry
+fn Race.stuck_ticks(self) -> Int { stuck_delay + @marshal_ticks }
 
-  ticks = stuck_delay + @marshal_ticks
-  if last < ticks {
-    @run_until(last)
-    return Stuck { ticks }
-  }
+fn Race.progress_of_all(self) -> List<Progress?> {
+  List.filled_by(@cars.size, address => @progress(address))
+}
 
-  @run_until(last - ticks)
-  earlier = List.filled_by(@cars.size, address => @progress(address))
-  @run_until(last)
+// `earlier` is the cars' progress as it was `stuck_ticks` ago.
+fn Race.stuck_since(self, earlier: [Progress?]) -> Stuck {
   var cars = List<Int>()
   for address, progress in earlier {
     if progress is not none and progress == @progress(address) { cars.push(address) }
   }
 
-  Stuck { cars, ticks }
+  Stuck { cars, ticks: @stuck_ticks() }
 }
 
 // It's none while the car skids, since its glide is already where it will stop.
