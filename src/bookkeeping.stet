@@ -82,8 +82,8 @@ spec fn Race.is_clear(self, address: Address, tick: Int) -> Bool {
   @nose(address, tick) < @appointment(address)
 }
 
-spec fn Race.room(self, address: Address, tick: Int) -> Int {
-  @rings[@lane(address)].room(@glides, tick, address)
+spec fn Race.gap_ahead(self, address: Address, tick: Int) -> Int {
+  @rings[@lane(address)].gap_ahead(@glides, tick, address)
 }
 
 spec fn Race.leader(self, address: Address) -> Address { @rings[@lane(address)].ahead[address] }
@@ -108,7 +108,7 @@ spec fn Race.furthest(self, address: Address, tick: Int, turn: Int) -> Int {
 // car ahead is now.
 spec fn Race.is_timely(self, address: Address, tick: Int, turn: Int) -> Bool {
   furthest = @furthest(address, tick, turn)
-  furthest < @appointment(address) and furthest <= @nose(address, tick) + @room(address, tick)
+  furthest < @appointment(address) and furthest <= @nose(address, tick) + @gap_ahead(address, tick)
 }
 
 // How every tick ends, and how it stands once its packet has been sent.
@@ -131,7 +131,7 @@ spec fn Race.can_plan(self, address: Address, tick: Int) -> Bool {
     and if @is_slotted(address) {
       @is_clear(address, tick)
         and @nose(@leader(address), tick) < length
-        and @room(address, tick) >= 0
+        and @gap_ahead(address, tick) >= 0
     }
 }
 
@@ -320,8 +320,8 @@ spec fn Race.is_moving_car(
   next: Int,
   address: Address,
 ) -> Bool {
-  (from, room, leader) =
-    (start.nose(address, @now - 1), start.room(address, @now - 1), start.leader(address))
+  (from, gap, leader) =
+    (start.nose(address, @now - 1), start.gap_ahead(address, @now - 1), start.leader(address))
   if not start.is_slotted(address) {
     return @is_sound_car(address, @now) and not unmoved.has(address) and not attention.has(address)
   }
@@ -332,22 +332,22 @@ spec fn Race.is_moving_car(
     } else {
       opened = if unmoved.has(leader) { 0 } else { @speed(leader) }
       @is_sound_car(address, @now)
-        and @speed(address) <= room
+        and @speed(address) <= gap
         and if not attention.has(address) {
           @is_clear(address, @now)
-            and (@disturbed.has(address) or @is_sent_on(address, next, from + room + opened))
+            and (@disturbed.has(address) or @is_sent_on(address, next, from + gap + opened))
         }
     }
 }
 
-// Every car in a slot has gone forward by its speed, which is no more than the room that it had.
+// Every car in a slot has gone forward by its speed, which is no more than the gap that it had.
 spec fn Race.has_moved(self, start: Race) -> Bool {
   opaque
 
   @has_same_lineup(start) and every address: Address {
     if start.is_slotted(address) {
       @nose(address, @now) == start.nose(address, @now - 1) + @speed(address)
-        and @speed(address) <= start.room(address, @now - 1)
+        and @speed(address) <= start.gap_ahead(address, @now - 1)
     }
   }
 }
@@ -478,8 +478,8 @@ spec fn Race.leaves_alone(self, before: Race, address: Address) -> Bool {
 spec fn Race.keeps_plan(self, before: Race, lane: Lane, address: Address) -> Bool {
   before.is_in(lane, address)
     and @glides[address] == before.glides[address]
-    and @rings[lane].room(@glides, @now, address)
-      >= before.rings[lane].room(before.glides, @now, address)
+    and @rings[lane].gap_ahead(@glides, @now, address)
+      >= before.rings[lane].gap_ahead(before.glides, @now, address)
     and if address < @cars.size == before.cars.size {
       @cars[address].calm_until == before.cars[address].calm_until
         and @cars[address].in_the_way_until == before.cars[address].in_the_way_until
@@ -513,7 +513,7 @@ spec fn Race.has_moved_on(self, before: Race) -> Bool {
       if before.is_in(lane, address) and not @has_left_lane(address) {
         nose = before.nose(address, @now - 1) + @speed(address)
         @is_in(lane, address)
-          and @speed(address) <= ring.room(before.glides, @now - 1, address)
+          and @speed(address) <= ring.gap_ahead(before.glides, @now - 1, address)
           and @rings[lane].place(@glides, @now, address)
             == if nose < ring.length { nose } else { nose - ring.length }
       }

@@ -7,7 +7,9 @@ const lane_change_clearance = 300 * millimeter
 // With more cars than this, a steady command lasts for too few packets to be worth looking ahead.
 const max_calm_cycle = 16
 
-// Sends the usual packet, which is on clean rails, and needs no lane change button and no alarm.
+// Every packet that's sent starts here. This finishes the usual one, which is on clean rails and
+// needs no lane change button and no alarm, and hands the others on.
+//
 // Every car hears a packet, but the others are proved to ignore it, so they aren't shown it.
 inline fn Race.send_packet(edit self, address: Address, before: Tick) {
   proved require before == @now - 1
@@ -82,7 +84,7 @@ fn Race.send_with_care(
   motion: Motion,
   gap: Int,
 ) {
-  proved require @is_slotted(address) and gap == @room(address, @now - 1)
+  proved require @is_slotted(address) and gap == @gap_ahead(address, @now - 1)
   proved require motion.nose == @nose(address, @now - 1)
     and motion.speed == @glides[address].speed_at(@now - 1)
   proved require @can_plan(address, @now - 1) and @cars[address].calm_until <= @now

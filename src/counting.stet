@@ -16,8 +16,9 @@ fn Race.record_at(edit self, address: Address, piece: Int, trouble: Trouble) {
   @cars[address].troubles.add(trouble)
 }
 
-// Records what a car that's off the track passes on its way from stretch `first` to `end`.
-fn Race.miss_sensors(edit self, address: Address, first: Int, end: Int) {
+// Counts each checkpoint, and the line, that a car passes while it's off the track, on its way from
+// stretch `first` to the place `end`.
+fn Race.record_uncounted(edit self, address: Address, first: Int, end: Int) {
   claim @has_only_counted(old self)
 
   side = @cars[address].side
@@ -26,6 +27,6 @@ fn Race.miss_sensors(edit self, address: Address, first: Int, end: Int) {
     index = @track.index_after(index)
     Stretch { mark, piece, .. } = @track.stretch(side, index)
     if mark is :start_line { rest -= @rings[Int(side)].length }
-    if mark is :start_line | :checkpoint(_) { @record_at(address, piece, :missed_checkpoint) }
+    if mark is :start_line | :checkpoint(_) { @record_at(address, piece, :uncounted) }
   }
 }

@@ -119,7 +119,7 @@ fn Race.cross_line(edit self, address: Address) {
   proof keeps_lanes(old self, self, @now)
 }
 
-// The car that's now behind this one had counted on more room.
+// The car that's now behind this one had counted on a longer gap.
 fn Race.join_lane(
   edit self,
   address: Address,
@@ -209,7 +209,7 @@ fn Race.come_off(edit self, address: Address, cause: Trouble) {
   @skid(address, cause)
 }
 
-// A car that has left its lane skids on beside the slot, where no sensor can see it.
+// A car that has left its lane skids on beside the slot, where it's credited with nothing.
 fn Race.skid(edit self, address: Address, cause: Trouble) {
   proved require @is_lifted(address) and @cars[address].left_lane_at == @now
   claim @has_resolved(old self, address) and not @is_slotted(address)
@@ -222,7 +222,7 @@ fn Race.skid(edit self, address: Address, cause: Trouble) {
   Motion { nose, speed } = @glides[address].at(@now)
   @call_marshal(address, :off_track(@now + speed / skid_braking))
   end = nose + speed * speed / (2 * skid_braking)
-  @miss_sensors(address, @cars[address].stretch, end)
+  @record_uncounted(address, @cars[address].stretch, end)
   rest = end % @rings[Int(@cars[address].side)].length
   @glides[address] = Glide.halt(@now, Motion { nose: rest, speed: 0 })
   proof keeps_lanes(old self, self, @now)

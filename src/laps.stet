@@ -1,4 +1,5 @@
-// Counts one car's laps. It knows only which sensors the car has crossed, and when.
+// Counts one car's laps. It knows only which checkpoints the car has crossed, and when it crossed
+// the line.
 import ./lap_log { Lap, LapLog, Microseconds }
 
 pub type LapCounter {

@@ -1,11 +1,11 @@
-// Crosses a sensor each microsecond, on a track with two checkpoints. L is the line.
-fn lap_times(sensors: Str) -> List<Int> {
+// Makes a crossing each microsecond, on a track with two checkpoints. L is the line.
+fn lap_times(marks: Str) -> List<Int> {
   var counter = LapCounter(2)
-  for now, sensor in sensors.bytes {
-    if sensor == 'L' { counter.cross_line(now) } else { counter.cross_checkpoint(sensor - '0') }
+  for now, mark in marks.bytes {
+    if mark == 'L' { counter.cross_line(now) } else { counter.cross_checkpoint(mark - '0') }
   }
 
-  counter.laps.pick(List.filled_by(sensors.size, index => index)).map(lap => lap.time)
+  counter.laps.pick(List.filled_by(marks.size, index => index)).map(lap => lap.time)
 }
 
 test lap_times {

@@ -7,7 +7,7 @@ proof fn is_sound_at(race: Race, address: Address, tick: Int) {
   claim if race.is_slotted(address) {
     race.is_slotted(race.leader(address))
       and race.lane(race.leader(address)) == race.lane(address)
-      and race.room(address, tick) >= 0
+      and race.gap_ahead(address, tick) >= 0
       and race.nose(address, tick) >= 0
   }
 
@@ -64,7 +64,7 @@ proof fn replanning_spares(
   claim after.is_sound_car(other, tick) and after.is_slotted(other) == before.is_slotted(other)
   claim after.appointment(other) == before.appointment(other)
     and after.nose(other, tick) == before.nose(other, tick)
-  claim after.room(other, tick) == before.room(other, tick)
+  claim after.gap_ahead(other, tick) == before.gap_ahead(other, tick)
   claim if other != address and after.is_slotted(other) {
     after.furthest(other, tick, turn) <= before.furthest(other, tick, turn)
   }
@@ -232,7 +232,7 @@ proof fn can_move(
   require start.is_ready(start.now - 1, next),
     race.is_moving(start, unmoved, attention, next),
     unmoved.has(address)
-  claim race.can_move(address) and race.last_gap(address) == start.room(address, start.now - 1)
+  claim race.can_move(address) and race.last_gap(address) == start.gap_ahead(address, start.now - 1)
   claim race.leader(address) == start.leader(address)
 
   is_ready_at(start, address, start.now - 1, next)
@@ -299,14 +299,14 @@ proof fn finishes_moving(
   is_ready_at(start, 0, now - 1, next)
   is_moving_at(start, race, unmoved, attention, next, 0)
   prove every lane in 0..2 {
-    start.rings[lane].moves_within_room(start.glides, now - 1, race.glides)
+    start.rings[lane].moves_within_gaps(start.glides, now - 1, race.glides)
   } by {
     prove every address: Address {
       if start.is_in(lane, address) {
         start.nose(address, now - 1) < start.rings[lane].length
           and 0
             <= ring.travel(start.glides, now - 1, race.glides, address)
-            <= start.rings[lane].room(start.glides, now - 1, address)
+            <= start.rings[lane].gap_ahead(start.glides, now - 1, address)
       }
     }
   }
@@ -325,8 +325,10 @@ proof fn finishes_moving(
     if start.is_slotted(address) {
       ring.no_car_passes(start.rings[start.lane(address)], start.glides, now - 1, race.glides)
       is_sound_at(start, address, now - 1)
-      prove moved.room(address, now)
-        == start.room(address, now - 1) - race.speed(address) + race.speed(start.leader(address))
+      prove moved.gap_ahead(address, now)
+        == start.gap_ahead(address, now - 1)
+          - race.speed(address)
+          + race.speed(start.leader(address))
     }
   }
 
@@ -334,7 +336,7 @@ proof fn finishes_moving(
   prove every address: Address {
     if start.is_slotted(address) {
       moved.nose(address, now) == start.nose(address, now - 1) + moved.speed(address)
-        and moved.speed(address) <= start.room(address, now - 1)
+        and moved.speed(address) <= start.gap_ahead(address, now - 1)
     }
   }
 }
@@ -365,15 +367,15 @@ proof fn joins(before: Race, after: Race, address: Address, lane: Lane) {
   claim after.rings[1 - lane].is_in_order(after.glides, after.now)
   claim every other: Address {
     if before.is_in(lane, other) and other != after.rings[lane].behind[address] {
-      after.rings[lane].room(after.glides, after.now, other)
-        == before.rings[lane].room(before.glides, after.now, other)
+      after.rings[lane].gap_ahead(after.glides, after.now, other)
+        == before.rings[lane].gap_ahead(before.glides, after.now, other)
     }
   }
 
   claim every other: Address {
     if before.is_in(1 - lane, other) {
-      after.rings[1 - lane].room(after.glides, after.now, other)
-        == before.rings[1 - lane].room(before.glides, after.now, other)
+      after.rings[1 - lane].gap_ahead(after.glides, after.now, other)
+        == before.rings[1 - lane].gap_ahead(before.glides, after.now, other)
     }
   }
 
@@ -585,7 +587,7 @@ proof fn pair_is_apart(race: Race, next: Int, first: Address, second: Address) {
     == race.rings[race.lane(first)].length
   claim race.is_in(race.lane(first), first)
   claim if race.share_a_lane(first, second) {
-    race.lead(first, second) >= race.room(first, race.now) + car_length >= car_length
+    race.lead(first, second) >= race.gap_ahead(first, race.now) + car_length >= car_length
   }
 
   is_ready_at(race, first, race.now, next)
@@ -620,7 +622,7 @@ proof fn has_moved_on_at(before: Race, after: Race, polled: Address, address: Ad
   require before.is_slotted(address), not after.has_left_lane(address)
 
   claim after.is_slotted(address) and after.lane(address) == before.lane(address)
-  claim after.speed(address) <= before.room(address, before.now)
+  claim after.speed(address) <= before.gap_ahead(address, before.now)
     and after.track.line(before.lane(address)) == length
   claim after.nose(address, after.now) == if nose < length { nose } else { nose - length }
 

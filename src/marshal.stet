@@ -125,7 +125,7 @@ fn Race.carry(edit self, address: Address, edit full_lanes: FullLanes) -> Bool {
     return false
   }
 
-  @miss_sensors(address, @track.index_at(side, nose), nose + way)
+  @record_uncounted(address, @track.index_at(side, nose), nose + way)
   @put_down(address, @rings[Int(side)].beyond(nose, way), 0)
 }
 

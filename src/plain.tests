@@ -464,7 +464,7 @@ fn World.go_unseen(edit self, i: Int, from_zone: Int, to: Int) {
   var number = from_zone + 1
   while @zone(lane, number).start <= to {
     zone = @zone(lane, number)
-    if zone.start == zone.end { @count(i, zone, :missed_checkpoint) }
+    if zone.start == zone.end { @count(i, zone, :uncounted) }
     number += 1
   }
 

@@ -95,7 +95,7 @@ test "a car that slides off skids past a checkpoint, and its laps don't count" {
   expect slides == 13  // A lap has 0.2 s of skidding, 3 s for the marshal, and the driving.
   expect car.laps.is_empty()
   expect outcome.spots[2][0].count(:slid_off) == slides
-  expect outcome.spots[3][0].count(:missed_checkpoint) == slides
+  expect outcome.spots[3][0].count(:uncounted) == slides
 }
 
 test "a driver who sometimes brakes late sometimes slides off" {

@@ -58,7 +58,7 @@ test "one call for a marshal is worse than any number of bumps" {
 
 test "the legend says what became of a car, and doesn't guess why" {
   var outcome = close_finish()
-  for trouble in [Trouble.misrouted, :missed_checkpoint] { outcome.cars[0].troubles.add(trouble) }
+  for trouble in [Trouble.misrouted, :uncounted] { outcome.cars[0].troubles.add(trouble) }
   expect legend(outcome).lines() == [
     "uncounted:  passed a checkpoint or the line while off the track",
     "misrouted:  didn't go the way that it asked at a switch",

@@ -72,7 +72,7 @@ pub spec fn Ring.is_in_order(self, glides: Glides, tick: Int) -> Bool {
 }
 
 // The clear track in front of a car.
-pub spec fn Ring.room(self, glides: Glides, tick: Int, car: Address) -> Int {
+pub spec fn Ring.gap_ahead(self, glides: Glides, tick: Int, car: Address) -> Int {
   @lead(@place(glides, tick, car), @place(glides, tick, @ahead[car])) - car_length
 }
 
@@ -341,7 +341,7 @@ pub proof fn has_neighbors(ring: Ring, car: Address) {
 pub proof fn is_on_lane(ring: Ring, glides: Glides, tick: Int, car: Address) {
   require ring.is_in_order(glides, tick), ring.members.has(car)
   claim 0 <= ring.place(glides, tick, car) < ring.length
-  claim ring.room(glides, tick, car) >= 0
+  claim ring.gap_ahead(glides, tick, car) >= 0
 }
 
 // In a full lane no gap is as long as a car.
@@ -351,7 +351,7 @@ pub proof fn has_short_gap(ring: Ring, glides: Glides, tick: Int, car: Address) 
 
   require ring.is_in_order(glides, tick), ring.is_full(glides, tick), ring.members.has(car)
 
-  claim ring.room(glides, tick, car) < car_length
+  claim ring.gap_ahead(glides, tick, car) < car_length
 
   prove not ring.fits(glides, tick, place)
 }
@@ -377,25 +377,25 @@ pub proof fn stays_in_order(ring: Ring, glides: Glides, tick: Int, same: Ring, l
   claim same.is_in_order(later, tick)
 }
 
-// When a car leaves, the others are still in order, and none has less room.
+// When a car leaves, the others are still in order, and none has a shorter gap ahead.
 pub proof fn closes_up(ring: Ring, glides: Glides, tick: Int, car: Address, smaller: Ring) {
   require ring.is_in_order(glides, tick), ring.has_gained(smaller, car)
   claim smaller.is_in_order(glides, tick)
   claim every other: Address {
     if smaller.members.has(other) {
-      smaller.room(glides, tick, other) >= ring.room(glides, tick, other)
+      smaller.gap_ahead(glides, tick, other) >= ring.gap_ahead(glides, tick, other)
     }
   }
 
   has_neighbors(ring, car)
 }
 
-// Whether each car starts short of the line, and goes forward by no more than the room that it had.
-pub spec fn Ring.moves_within_room(self, glides: Glides, tick: Int, later: Glides) -> Bool {
+// Whether each car starts short of the line, and goes forward by no more than the gap that it had.
+pub spec fn Ring.moves_within_gaps(self, glides: Glides, tick: Int, later: Glides) -> Bool {
   every car: Address {
     if @members.has(car) {
       glides[car].nose_at(tick) < @length
-        and 0 <= travel(glides, tick, later, car) <= @room(glides, tick, car)
+        and 0 <= travel(glides, tick, later, car) <= @gap_ahead(glides, tick, car)
     }
   }
 }
@@ -408,7 +408,7 @@ pub spec fn travel(glides: Glides, tick: Int, later: Glides, car: Address) -> In
 // After such a move the ring is still in order, and no car has passed another: each lead has
 // changed by just the difference in how far the two went, and not by a lap.
 pub proof fn no_car_passes(ring: Ring, glides: Glides, tick: Int, later: Glides) {
-  require ring.is_in_order(glides, tick), ring.moves_within_room(glides, tick, later)
+  require ring.is_in_order(glides, tick), ring.moves_within_gaps(glides, tick, later)
   claim ring.is_in_order(later, tick + 1)
   claim every car: Address {
     every other: Address {
@@ -459,7 +459,7 @@ proof fn keeps_pair(
   car: Address,
   other: Address,
 ) {
-  require ring.is_in_order(glides, tick), ring.moves_within_room(glides, tick, later)
+  require ring.is_in_order(glides, tick), ring.moves_within_gaps(glides, tick, later)
   require ring.members.has(car), ring.members.has(other)
   claim pair_is_kept(ring, glides, tick, later, car, other)
 
@@ -477,5 +477,5 @@ pub proof fn are_clear(ring: Ring, glides: Glides, tick: Int, car: Address, othe
     car != other
 
   claim ring.are_apart(place, other_place)
-  claim ring.room(glides, tick, car) <= ring.lead(place, other_place) - car_length
+  claim ring.gap_ahead(glides, tick, car) <= ring.lead(place, other_place) - car_length
 }

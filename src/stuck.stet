@@ -36,6 +36,6 @@ fn Race.progress(self, address: Address) -> Progress? {
     side: car.side,
     nose: @glides[address].at(@now).nose,
     lap_start: car.counter.lap_start,
-    uncounted: car.troubles.count(:missed_checkpoint),
+    uncounted: car.troubles.count(:uncounted),
   }
 }
