@@ -2,6 +2,8 @@
 // of them is ever run.
 part of race
 
+// How a race stands at one moment.
+
 // Whether the rings, the glides and what's kept about each car all agree, at the end of a tick.
 spec fn Race.is_sound(self, tick: Int) -> Bool {
   opaque
@@ -27,6 +29,12 @@ spec fn Race.lane(self, address: Address) -> Lane {
 }
 
 spec fn Race.nose(self, address: Address, tick: Int) -> Int { @glides[address].nose_at(tick) }
+
+spec fn Race.speed(self, address: Address) -> Int { @glides[address].speed_at(@now) }
+
+spec fn Race.has_left_lane(self, address: Address) -> Bool {
+  address < @cars.size and @cars[address].left_lane_at == @now
+}
 
 spec fn Race.is_sound_car(self, address: Address, tick: Int) -> Bool {
   @is_listed(address)
@@ -82,6 +90,15 @@ spec fn Race.is_clear(self, address: Address, tick: Int) -> Bool {
   @nose(address, tick) < @appointment(address)
 }
 
+// Every car in a lane is short of the line.
+spec fn Race.is_within_lap(self) -> Bool {
+  every lane in 0..2 {
+    every address: Address {
+      if @is_in(lane, address) { @nose(address, @now) < @rings[lane].length }
+    }
+  }
+}
+
 spec fn Race.gap_ahead(self, address: Address, tick: Int) -> Int {
   @rings[@lane(address)].gap_ahead(@glides, tick, address)
 }
@@ -135,7 +152,7 @@ spec fn Race.can_plan(self, address: Address, tick: Int) -> Bool {
     }
 }
 
-// The terms below compare a race with itself `before` some step.
+// How a race compares with itself `before` some step.
 
 spec fn Race.has_same_field(self, before: Race) -> Bool {
   identical(@track, before.track)
@@ -205,36 +222,31 @@ spec fn Race.has_only_looked(self, before: Race) -> Bool {
   @has_same_rings(before) and identical(self, Race { ..before, rings: @rings })
 }
 
-spec fn Race.has_only_noted(self, before: Race) -> Bool {
-  identical(self, Race { ..before, inquiry: @inquiry })
+spec fn Race.has_same_decoders(self, before: Race) -> Bool {
+  @cars.size == before.cars.size
+    and every address in 0..@cars.size { @cars[address].decoder == before.cars[address].decoder }
 }
 
-spec fn Race.has_only_watched(self, before: Race) -> Bool {
-  @has_same_rings(before) and identical(self, Race { ..before, rings: @rings, inquiry: @inquiry })
-}
-
-// If there's an inquiry, it has this many more calls.
-spec fn Race.has_charged(self, before: Race, calls: Int) -> Bool {
-  if before.inquiry is some(earlier) {
-    @inquiry is some(later) and later.log.call_count() == earlier.log.call_count() + calls
-  }
-}
-
-spec fn Race.has_only_counted(self, before: Race) -> Bool {
-  identical(self, Race { ..before, spots: @spots, cars: @cars })
-    and @cars.size == before.cars.size
+// Only glides and alarms have changed, and how far along its stretches each car is known to be.
+spec fn Race.has_same_lineup(self, before: Race) -> Bool {
+  @has_same_field(before)
+    and @has_same_rings(before)
+    and identical(@switches, before.switches)
+    and identical(@unsettled, before.unsettled)
+    and @should_retry == before.should_retry
     and every address in 0..@cars.size {
-      identical(@cars[address], Car { ..before.cars[address], troubles: @cars[address].troubles })
+      @cars[address].is_same_entry(before.cars[address])
+        and @cars[address].decoder == before.cars[address].decoder
+        and @cars[address].in_the_way_until == before.cars[address].in_the_way_until
     }
 }
 
-// While the woken cars move.
-
-spec fn Race.speed(self, address: Address) -> Int { @glides[address].speed_at(@now) }
-
-spec fn Race.bumps(self, address: Address) -> Int {
-  if address < @cars.size { @cars[address].troubles.count(:bumped) } else { 0 }
+spec fn Race.has_same_noses(self, before: Race) -> Bool {
+  @has_same_rings(before)
+    and every address: Address { @nose(address, @now) == before.nose(address, @now) }
 }
+
+// While the woken cars move.
 
 // The gap that a car had to the one ahead before this tick, as `move` works it out.
 spec fn Race.last_gap(self, address: Address) -> Int {
@@ -281,25 +293,6 @@ spec fn Race.has_made_move(
             and leader != address
             and @is_sent_on(address, next, from + gap + before.speed(leader))
         }
-    }
-}
-
-spec fn Race.has_same_decoders(self, before: Race) -> Bool {
-  @cars.size == before.cars.size
-    and every address in 0..@cars.size { @cars[address].decoder == before.cars[address].decoder }
-}
-
-// Only glides and alarms have changed, and how far along its stretches each car is known to be.
-spec fn Race.has_same_lineup(self, before: Race) -> Bool {
-  @has_same_field(before)
-    and @has_same_rings(before)
-    and identical(@switches, before.switches)
-    and identical(@unsettled, before.unsettled)
-    and @should_retry == before.should_retry
-    and every address in 0..@cars.size {
-      @cars[address].is_same_entry(before.cars[address])
-        and @cars[address].decoder == before.cars[address].decoder
-        and @cars[address].in_the_way_until == before.cars[address].in_the_way_until
     }
 }
 
@@ -352,6 +345,25 @@ spec fn Race.has_moved(self, start: Race) -> Bool {
   }
 }
 
+// A car that stays in its lane goes forward by its speed, and no further than the tail of the car
+// ahead was.
+spec fn Race.has_moved_on(self, before: Race) -> Bool {
+  opaque
+
+  every lane in 0..2 {
+    ring = before.rings[lane]
+    @rings[lane].length == ring.length and every address: Address {
+      if before.is_in(lane, address) and not @has_left_lane(address) {
+        nose = before.nose(address, @now - 1) + @speed(address)
+        @is_in(lane, address)
+          and @speed(address) <= ring.gap_ahead(before.glides, @now - 1, address)
+          and @rings[lane].place(@glides, @now, address)
+            == if nose < ring.length { nose } else { nose - ring.length }
+      }
+    }
+  }
+}
+
 // While the cars get attention, once they've all moved.
 
 // Each car is as it will be at the end of the tick, unless it's listed for what it still needs.
@@ -389,29 +401,6 @@ spec fn Race.is_lifted(self, address: Address) -> Bool {
     and every lane in 0..2 { not @is_in(lane, address) }
 }
 
-spec fn Race.fits_at(self, address: Address, nose: Int) -> Bool {
-  @rings[@lane(address)].fits(@glides, @now, nose)
-}
-
-spec fn Race.has_no_room_for(self, address: Address) -> Bool {
-  @rings[@lane(address)].is_full(@glides, @now)
-}
-
-spec fn Race.are_full(self, full_lanes: FullLanes) -> Bool {
-  every lane in 0..2 {
-    if full_lanes[lane] { @rings[lane].is_full(@glides, @now) }
-  }
-}
-
-// The car is off the track, and the marshal reached it 10 s ago or more.
-spec fn Race.is_overdue(self, address: Address) -> Bool {
-  address < @cars.size
-    and @cars[address].status is :off_track(stops_at)
-    and (@now - stops_at - @marshal_ticks) * tick_ms >= 10_000
-}
-
-const nobody = -1
-
 // No car has moved in its lane.
 spec fn Race.stays_put(self, before: Race) -> Bool {
   @cars.size == before.cars.size
@@ -431,9 +420,8 @@ spec fn Race.stays_put(self, before: Race) -> Bool {
     }
 }
 
-spec fn Race.has_left_lane(self, address: Address) -> Bool {
-  address < @cars.size and @cars[address].left_lane_at == @now
-}
+// The subject of a step that's about no one car.
+const nobody = -1
 
 // Something has happened to the `subject` alone, and any car whose plan that spoils is disturbed.
 spec fn Race.follows(self, before: Race, subject: Int) -> Bool {
@@ -502,22 +490,26 @@ spec fn Race.has_resolved(self, before: Race, address: Address) -> Bool {
     and if @is_slotted(address) { @is_clear(address, @now) }
 }
 
-// A car that stays in its lane goes forward by its speed, and no further than the tail of the car
-// ahead was.
-spec fn Race.has_moved_on(self, before: Race) -> Bool {
-  opaque
+// The marshals.
 
+// The car is off the track, and the marshal reached it 10 s ago or more.
+spec fn Race.is_overdue(self, address: Address) -> Bool {
+  address < @cars.size
+    and @cars[address].status is :off_track(stops_at)
+    and (@now - stops_at - @marshal_ticks) * tick_ms >= 10_000
+}
+
+spec fn Race.fits_at(self, address: Address, nose: Int) -> Bool {
+  @rings[@lane(address)].fits(@glides, @now, nose)
+}
+
+spec fn Race.has_no_room_for(self, address: Address) -> Bool {
+  @rings[@lane(address)].is_full(@glides, @now)
+}
+
+spec fn Race.are_full(self, full_lanes: FullLanes) -> Bool {
   every lane in 0..2 {
-    ring = before.rings[lane]
-    @rings[lane].length == ring.length and every address: Address {
-      if before.is_in(lane, address) and not @has_left_lane(address) {
-        nose = before.nose(address, @now - 1) + @speed(address)
-        @is_in(lane, address)
-          and @speed(address) <= ring.gap_ahead(before.glides, @now - 1, address)
-          and @rings[lane].place(@glides, @now, address)
-            == if nose < ring.length { nose } else { nose - ring.length }
-      }
-    }
+    if full_lanes[lane] { @rings[lane].is_full(@glides, @now) }
   }
 }
 
@@ -583,6 +575,8 @@ spec fn Race.keeps_flaps(self, before: Race) -> Bool {
     }
 }
 
+// The springs.
+
 // Each request that a spring will end has a timer.
 spec fn times_springs(switches: [Switch], springs: SpringClock) -> Bool {
   every index in 0..switches.size {
@@ -601,16 +595,31 @@ spec fn Race.has_only_sprung(self, before: Race) -> Bool {
   })
 }
 
-// Every car in a lane is short of the line.
-spec fn Race.is_within_lap(self) -> Bool {
-  every lane in 0..2 {
-    every address: Address {
-      if @is_in(lane, address) { @nose(address, @now) < @rings[lane].length }
-    }
-  }
+// The counts of troubles, and the inquiry.
+
+spec fn Race.bumps(self, address: Address) -> Int {
+  if address < @cars.size { @cars[address].troubles.count(:bumped) } else { 0 }
 }
 
-spec fn Race.has_same_noses(self, before: Race) -> Bool {
-  @has_same_rings(before)
-    and every address: Address { @nose(address, @now) == before.nose(address, @now) }
+spec fn Race.has_only_counted(self, before: Race) -> Bool {
+  identical(self, Race { ..before, spots: @spots, cars: @cars })
+    and @cars.size == before.cars.size
+    and every address in 0..@cars.size {
+      identical(@cars[address], Car { ..before.cars[address], troubles: @cars[address].troubles })
+    }
+}
+
+spec fn Race.has_only_noted(self, before: Race) -> Bool {
+  identical(self, Race { ..before, inquiry: @inquiry })
+}
+
+spec fn Race.has_only_watched(self, before: Race) -> Bool {
+  @has_same_rings(before) and identical(self, Race { ..before, rings: @rings, inquiry: @inquiry })
+}
+
+// If there's an inquiry, it has this many more calls.
+spec fn Race.has_charged(self, before: Race, calls: Int) -> Bool {
+  if before.inquiry is some(earlier) {
+    @inquiry is some(later) and later.log.call_count() == earlier.log.call_count() + calls
+  }
 }
