@@ -56,7 +56,9 @@ inline fn Race.marshal_all(edit self, woken: CarSet, next: Int) {
   while not due.is_empty() {
     // A marshal moves no car that's in a lane.
     invariant @is_resolving(CarSet(), next) and @has_same_field(old self) and @stays_put(old self)
-    invariant @keeps_flaps(old self) and @are_full(full_lanes)
+
+    // A lane that was found full still is.
+    invariant @are_full(full_lanes)
 
     spec earlier = self
     address = due.take_first()

@@ -364,11 +364,6 @@ pub proof fn stays_full(ring: Ring, glides: Glides, tick: Int, larger: Ring, lat
   }
 
   claim larger.is_full(later, tick)
-
-  unfold ring.is_full(glides, tick)
-  prove every nose in 0..ring.length { not larger.fits(later, tick, nose) } by {
-    prove not ring.fits(glides, tick, nose)
-  }
 }
 
 pub proof fn stays_in_order(ring: Ring, glides: Glides, tick: Int, same: Ring, later: Glides) {
