@@ -21,13 +21,12 @@ These are the rules that neither SPEC.md nor README.md gives.
 - The file format, the packet format and the physics are this program's own, and copy no maker's
   system. Their figures are plausible, but weren't measured on real cars.
 - Every car is 150 mm long. The lanes are 100 mm apart, and the track is 200 mm wide.
-- A track whose ends don't meet is raced as if they did, with a warning.
+- A track whose ends don't meet is raced as if they did.
 - Times on the command line, and a spring's, are rounded down to a whole tick.
 - Cars start at rest behind the line, in the file's order, left and right in rows 250 mm apart. Lap 1
   is timed from a car's first crossing of the line.
-- The most laps wins, and then whoever finished that many first. A place in the lap chart is the
-  order in which the cars finished that lap. Cars that are level to the microsecond share a place, and
-  so do all those with no laps.
+- The most laps wins, and then whoever finished that many first. Cars that are level to the microsecond
+  share a place, in the lap chart too, and so do all those with no laps.
 - Trouble spots are ranked by calls for a marshal, then by other incidents, and then by lost packets.
 
 ### Cars and marshals
@@ -42,7 +41,7 @@ These are the rules that neither SPEC.md nor README.md gives.
 - **Dead strips.** A car coasts there, slowing at 2 m/s², and keeps its last command for the far side.
   If it stops there, it blocks the lane.
 - **Skids.** A car that comes off skids on along its lane, slowing at 10 m/s², and others drive by where
-  it lies. It's credited with nothing that it passes, so a checkpoint just after a corner costs laps.
+  it lies. A checkpoint just after a corner costs laps, since cars skid over it.
 - **Marshals** set off when a car has stalled, or has come off and stopped. None comes for noise, so a
   car at rest on `noise=100` with its throttle off blocks its lane for good. They act after the cars
   have moved, in the file's order, so the earlier car gets a gap first.

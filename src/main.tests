@@ -89,6 +89,25 @@ test "the example gives its report every time, and another with another seed" wi
   })
 }
 
+const readme: [u8] = embed "../README.md"
+const readme_layout: [u8] = embed "../examples/oval.txt"
+
+// Whether README.md has this text as a whole indented block.
+fn is_in_readme(text: Str) -> Bool {
+  lines = text.lines().map(line => if line.is_empty() { "" } else { "    {line}" })
+  readme.contains("\n\n{lines.join("\n")}\n\n")
+}
+
+test "README.md's example runs as shown" with scenarios {
+  with_tool(() => {
+    expect is_in_readme(readme_layout.utf8_lossy())
+    usual = run_command("- --time 1m --rows 4", input: readme_layout).stdout
+    expect is_in_readme(usual)
+    with_causes = run_command("- --time 1m --rows 4 --why", input: readme_layout).stdout
+    expect is_in_readme(try with_causes.strip_prefix("{usual}\n"))
+  })
+}
+
 // The second car gets its first packet a tick later, and makes that up exactly.
 test "two cars that finish level share first place" with scenarios {
   with_tool(() => {
